@@ -1,0 +1,121 @@
+// A pack's food, counted in whole mouthfuls. Wild dogs carry meat home in their stomachs, and bring
+// it up again for the dogs that stayed behind.
+import ./council { DogId, Member }
+
+// A dog with this much in its belly isn't hungry. Only a hunter ever eats more.
+pub const full = 10
+
+// `load` is what a hunter is carrying for the pack, and `served` is what a dog has been given out
+// of the latest haul.
+pub data Portion { belly: Size, load: Size = 0, served: Size = 0 }
+
+// `haul` is what the hunters brought from their latest kill. `supplied` and `burned` count from the
+// beginning, and what the dogs began with is part of `supplied`.
+pub type Larder {
+  pub readonly portions: List<Portion>,
+  pub readonly haul: Size = 0,
+  pub readonly supplied: Size,
+  pub readonly burned: Size = 0,
+}
+  // What has been served comes exactly out of the haul, and the hunters still have the rest.
+  claim @haul == @portions.sum(portion => portion.served) + @portions.sum(portion => portion.load)
+  // No food is ever created or lost.
+  claim @supplied
+    == @portions.sum(portion => portion.belly) + @portions.sum(portion => portion.load) + @burned
+
+pub fn Larder.new(bellies: [Size]) -> Larder {
+  Larder { portions: bellies.map(belly => Portion { belly }), supplied: bellies.sum() }
+}
+
+pub fn Larder.carried(self) -> Size { @portions.sum(portion => portion.load) }
+
+// Starts a new haul, and deals the meat out among the hunters to carry. This is the only way in for
+// food. Anything that's left of the last haul becomes part of this one.
+pub fn Larder.load(edit self, meat: Size, hunters: [DogId]) {
+  require not hunters.is_empty() and every hunter in hunters { hunter < @portions.size }
+  claim @supplied == old @supplied + meat and @haul == old @carried() + meat
+  claim @portions.size == old @portions.size
+  claim every dog, portion in @portions {
+    portion.belly == (old @portions)[dog].belly
+      and portion.served == 0
+      and (hunters.has(dog) or portion.load == (old @portions)[dog].load)
+  }
+
+  @haul = @carried() + meat
+  @supplied += meat
+  @portions = @portions.map(portion => Portion { ..portion, served: 0 })
+  for mouthful in 0..meat { @portions[hunters[mouthful % hunters.size]].load += 1 }
+}
+
+// Moves one mouthful from a hunter's load to a dog's belly, and returns that dog. It's none if the
+// hunter has nothing left.
+pub fn Larder.serve(edit self, hunter: DogId, members: [Member]) -> DogId? {
+  require hunter < members.size == @portions.size
+  spec before = old @portions
+  claim (result is none) == (before[hunter].load == 0)
+  claim @haul == old @haul and @supplied == old @supplied and @portions.size == before.size
+  claim every dog, portion in @portions {
+    gained = if result == some(dog) { 1 } else { 0 }
+    given = if result is not none and dog == hunter { 1 } else { 0 }
+    portion.belly == before[dog].belly + gained
+      and portion.served == before[dog].served + gained
+      and portion.load == before[dog].load - given
+  }
+
+  // No grown dog is served while a pup is hungry, and no hunter while a dog at home is.
+  claim if result is some(fed) {
+    every dog, member in members {
+      if before[dog].belly < full {
+        (member.rank is not :pup or members[fed].rank is :pup)
+          and (member.state is :hunting
+            or members[fed].state is not :hunting
+            or members[fed].rank is :pup)
+      }
+    }
+  }
+
+  if @portions[hunter].load == 0 { return none }
+  fed = @hungriest(members, member => member.rank is :pup)
+    else @hungriest(members, member => member.state is not :hunting)
+    else hunter
+  @portions[hunter].load -= 1
+  @portions[fed].belly += 1
+  @portions[fed].served += 1
+  fed
+}
+
+// It's none if all of the dogs in question are full.
+fn Larder.hungriest(self, members: [Member], is_in_question: pure fn(Member) -> Bool) -> DogId? {
+  require members.size == @portions.size
+  claim if result is some(dog) { dog < members.size and is_in_question(members[dog]) }
+  claim if result is none {
+    every dog, member in members { not is_in_question(member) or @portions[dog].belly >= full }
+  }
+
+  var found: DogId? = none, least = full
+  for dog, member in members {
+    invariant if found is none {
+      least == full and every seen in 0..dog {
+        not is_in_question(members[seen]) or @portions[seen].belly >= full
+      }
+    }
+
+    if is_in_question(member) and @portions[dog].belly < least {
+      found = dog
+      least = @portions[dog].belly
+    }
+  }
+
+  found
+}
+
+// Uses up a mouthful, if the dog has one. This is the only way out for food.
+pub fn Larder.digest(edit self, dog: DogId) {
+  require dog < @portions.size
+  claim @portions[dog].belly == max((old @portions)[dog].belly - 1, 0)
+  claim @haul == old @haul and @supplied == old @supplied and @carried() == old @carried()
+
+  if @portions[dog].belly == 0 { return }
+  @portions[dog].belly -= 1
+  @burned += 1
+}
