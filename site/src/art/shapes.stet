@@ -1,0 +1,49 @@
+// What the shaders draw with. A shape is given by a point's distance from its edge, which is
+// negative inside it.
+import shading { Camera2d, Rgb, Rgba, Vec2, fract, saturate, vec2, vec3 }
+
+// The plain is seen at a slant, so a meter southward takes up less of the picture than a meter
+// eastward or upward.
+pub const slant = vec2(1, 0.62)
+
+// The part of the picture that's on the screen. `pixel` is the width of one of its pixels.
+pub data Window { camera: Camera2d, pixel: F32 }
+
+// Whether anything within `reach` of this place on the plain may be on the screen.
+pub fn Window.shows(self, at: Vec2, reach: F32) -> Bool {
+  from_middle = (at * slant - @camera.top_left - @camera.size / 2).abs()
+  from_middle.x < @camera.size.x / 2 + reach and from_middle.y < @camera.size.y / 2 + reach
+}
+
+// How much of a pixel a shape covers.
+pub fn coverage(distance: F32, pixel: F32) -> F32 { saturate(0.5 - distance / pixel) }
+
+pub fn disk(point: Vec2, center: Vec2, radius: F32) -> F32 { (point - center).length() - radius }
+
+// This is only close to the true distance, but it's exact on the edge.
+pub fn oval(point: Vec2, center: Vec2, radii: Vec2) -> F32 {
+  scaled = (point - center) / radii
+  (scaled.length() - 1) * max(scaled.length(), 0.001) / max((scaled / radii).length(), 0.001)
+}
+
+// A stroke with round ends, which tapers from one radius to the other.
+pub fn limb(point: Vec2, from: Vec2, to: Vec2, from_radius: F32, to_radius: F32) -> F32 {
+  along = saturate((point - from).dot(to - from) / max((to - from).length_squared(), 0.00001))
+  (point - from.mix(to, along)).length() - from_radius - (to_radius - from_radius) * along
+}
+
+// Joins two shapes, and fills in the corner between them.
+pub fn melt(a: F32, b: F32, softness: F32) -> F32 {
+  overlap = saturate(1 - (a - b).abs() / softness)
+  min(a, b) - overlap * overlap * softness / 4
+}
+
+// Lays a color over what's been painted so far. Both are premultiplied.
+pub fn paint(below: Rgba, color: Rgb, amount: F32) -> Rgba { below.mix(color.opaque(), amount) }
+
+// A number from 0.0 to 1.0 that looks random. It's far cheaper on a GPU than shading's `random`.
+pub fn hash(at: Vec2) -> F32 {
+  mixed = (vec3(at.x, at.y, at.x) * 0.1031).map(fract)
+  stirred = mixed + mixed.dot(vec3(mixed.y, mixed.z, mixed.x) + 33.33)
+  fract((stirred.x + stirred.y) * stirred.z)
+}
