@@ -6,7 +6,7 @@ import ./art/shapes { slant }
 import ./sim/plain
 
 pub const closest = 24.0
-const opening_scale = 9.0
+const opening_scale = 8.0
 
 pub type Camera { pub readonly zoom: Zoom, screen: Vec2 = vec2(1280, 800) }
 

@@ -1,22 +1,65 @@
 // Draws the world, from the ground up.
 import browser
-import graphics { Frame }
+import gpu
+import graphics { Frame, RenderPass }
 import shading { Camera2d, black }
 import ../sim/world { World }
+import ./dens
 import ./ground
+import ./landmarks
 import ./light
+import ./shadows { Shadow }
 import ./shapes { Window, slant }
 
 pub fn draw(world: World, camera: Camera2d, canvas: HTMLCanvasElement) {
   frame = Frame(canvas)
   window = Window { camera, pixel: camera.size.y / F32(frame.height) }
-  sky = world.sky()
   frame.render_to_screen(black, (edit pass) => {
     pass.camera = camera
-    pass.fill(pixel => ground.color_at(pixel.position_2d(), sky, window.pixel))
-    pass.fill_with_alpha(
-      :multiply,
-      pixel => light.color_at(pixel.position_2d() / slant, sky).opaque(),
-    )
+    draw_ground(edit pass, world, window)
+    draw_figures(edit pass, world, window)
+    draw_light(edit pass, world)
   })
+}
+
+fn draw_ground(edit pass: RenderPass, world: World, window: Window) {
+  sky = world.sky()
+  pass.fill(pixel => ground.color_at(pixel.position_2d(), sky, window.pixel))
+  pass.draw_quads(
+    gpu.Buffer.of(world.dens),
+    :premultiplied,
+    den => dens.quad(den),
+    (pixel, den) => dens.color_at(den, pixel.position_2d(), window.pixel),
+  )
+}
+
+// Whatever stands on the plain is drawn from north to south, so that nearer things are in front.
+fn draw_figures(edit pass: RenderPass, world: World, window: Window) {
+  sky = world.sky()
+  figures = world.landmarks
+    .filter(landmark => window.shows(landmark.at, 9))
+    .sorted_by(landmark => landmark.at.y)
+  pass.draw_quads(
+    gpu.Buffer.of(figures.map(landmark => Shadow {
+      at: landmark.shadow_at(sky),
+      radius: landmark.shadow_radius(),
+    })),
+    :multiply,
+    shadow => shadow.quad(),
+    (pixel, shadow) => shadow.color_at(pixel.position_2d()),
+  )
+  pass.draw_quads(
+    gpu.Buffer.of(figures),
+    :premultiplied,
+    figure => landmarks.quad(figure),
+    (pixel, figure) => landmarks.color_at(figure, pixel.position_2d(), sky, window.pixel),
+  )
+}
+
+fn draw_light(edit pass: RenderPass, world: World) {
+  sky = world.sky()
+  pass.fill_with_alpha(
+    :multiply,
+    pixel => light.color_at(pixel.position_2d() / slant, sky).opaque(),
+  )
 }

@@ -1,6 +1,6 @@
 // What the shaders draw with. A shape is given by a point's distance from its edge, which is
 // negative inside it.
-import shading { Camera2d, Rgb, Rgba, Vec2, fract, saturate, vec2, vec3 }
+import shading { Camera2d, Quad, Rgb, Rgba, Vec2, fract, saturate, vec2, vec3 }
 
 // The plain is seen at a slant, so a meter southward takes up less of the picture than a meter
 // eastward or upward.
@@ -47,3 +47,21 @@ pub fn hash(at: Vec2) -> F32 {
   stirred = mixed + mixed.dot(vec3(mixed.y, mixed.z, mixed.x) + 33.33)
   fract((stirred.x + stirred.y) * stirred.z)
 }
+
+// A quad for something that stands at a place on the plain.
+pub fn upright(at: Vec2, half_width: F32, height: F32) -> Quad {
+  // It reaches a little below the ground, to leave room for round feet.
+  Quad {
+    center: at * slant - vec2(0, height * 0.45),
+    across: vec2(half_width, 0),
+    down: vec2(0, height * 0.55),
+  }
+}
+
+// A quad for a circle that lies flat on the plain.
+pub fn flat(at: Vec2, radius: F32) -> Quad {
+  Quad { center: at * slant, across: vec2(radius, 0), down: vec2(0, radius * slant.y) }
+}
+
+// A point of the picture, measured rightward and upward from a place on the plain.
+pub fn above(at: Vec2, point: Vec2) -> Vec2 { (point - at * slant) * vec2(1, -1) }

@@ -8,6 +8,9 @@ const territory: F32 = 26
 
 pub const size = vec2(F32(columns + 1) * territory, F32(rows + 1) * territory)
 
+// Where the viewer starts, on the south bank of the river.
+pub const lookout = vec2(365, 212)
+
 // Roughly how far a place is from the middle of the sand river that winds across the plain.
 pub fn from_river(at: Vec2) -> F32 {
   course = size.y * 0.36 + sin(at.x * 0.016 + 1.2) * 58 + sin(at.x * 0.047) * 16
