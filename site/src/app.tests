@@ -27,7 +27,8 @@ fn color_over(tab: BrowserTab, at: Vec2, up: F32 = 0) -> TestColor {
 
 test "a den has red earth, a dark burrow and a green tree" {
   tab = open_plain()
-  den = World(1).dens.min_by(den => (den.at - plain.lookout).length()) else panic("no dens")
+  den = World(1).packs.map(pack => pack.den).min_by(den => (den.at - plain.lookout).length())
+    else panic("no dens")
   earth = color_over(tab, den.at)
   expect earth.r > earth.g + 30 and earth.g > earth.b
   expect color_over(tab, den.burrow).r < 70
@@ -37,4 +38,23 @@ test "a den has red earth, a dark burrow and a green tree" {
 
 test "a browser with no GPU is told so" {
   expect open_tab("/").is_visible("This page needs WebGPU.")
+}
+
+test "sleeping dogs are drawn where they lie, with white tips to their tails" {
+  tab = open_plain()
+  pack =
+    World(1).packs.min_by(pack => (pack.den.at - plain.lookout).length()) else panic("no packs")
+  alpha = pack.dogs[0]
+  ear = color_over(
+    tab,
+    alpha.body.at + vec2(alpha.body.facing * 0.62, 0) * alpha.size,
+    up: 0.4 * alpha.size,
+  )
+  expect ear.r < 90
+  tail = color_over(
+    tab,
+    alpha.body.at - vec2(alpha.body.facing * 0.73, 0) * alpha.size,
+    up: 0.09 * alpha.size,
+  )
+  expect tail.b > 140
 }

@@ -6,9 +6,8 @@ import shading { Camera2d, black }
 import ../sim/world { World }
 import ./dens
 import ./ground
-import ./landmarks
+import ./figures
 import ./light
-import ./shadows { Shadow }
 import ./shapes { Window, slant }
 
 pub fn draw(world: World, camera: Camera2d, canvas: HTMLCanvasElement) {
@@ -26,33 +25,27 @@ fn draw_ground(edit pass: RenderPass, world: World, window: Window) {
   sky = world.sky()
   pass.fill(pixel => ground.color_at(pixel.position_2d(), sky, window.pixel))
   pass.draw_quads(
-    gpu.Buffer.of(world.dens),
+    gpu.Buffer.of(world.packs.map(pack => pack.den)),
     :premultiplied,
     den => dens.quad(den),
     (pixel, den) => dens.color_at(den, pixel.position_2d(), window.pixel),
   )
 }
 
-// Whatever stands on the plain is drawn from north to south, so that nearer things are in front.
 fn draw_figures(edit pass: RenderPass, world: World, window: Window) {
   sky = world.sky()
-  figures = world.landmarks
-    .filter(landmark => window.shows(landmark.at, 9))
-    .sorted_by(landmark => landmark.at.y)
+  standing = gpu.Buffer.of(figures.in_window(world, window))
   pass.draw_quads(
-    gpu.Buffer.of(figures.map(landmark => Shadow {
-      at: landmark.shadow_at(sky),
-      radius: landmark.shadow_radius(),
-    })),
+    standing,
     :multiply,
-    shadow => shadow.quad(),
-    (pixel, shadow) => shadow.color_at(pixel.position_2d()),
+    figure => figure.shadow(sky).quad(),
+    (pixel, figure) => figure.shadow(sky).color_at(pixel.position_2d()),
   )
   pass.draw_quads(
-    gpu.Buffer.of(figures),
+    standing,
     :premultiplied,
-    figure => landmarks.quad(figure),
-    (pixel, figure) => landmarks.color_at(figure, pixel.position_2d(), sky, window.pixel),
+    figure => figure.quad(),
+    (pixel, figure) => figure.color_at(pixel.position_2d(), sky, window.pixel),
   )
 }
 

@@ -41,6 +41,15 @@ pub fn melt(a: F32, b: F32, softness: F32) -> F32 {
 // Lays a color over what's been painted so far. Both are premultiplied.
 pub fn paint(below: Rgba, color: Rgb, amount: F32) -> Rgba { below.mix(color.opaque(), amount) }
 
+// Paints a shape with a thin dark line around it, so that an animal stands out from the ground.
+pub fn ink(below: Rgba, color: Rgb, distance: F32, pixel: F32) -> Rgba {
+  paint(
+    paint(below, color * 0.06, coverage(distance - 0.022, pixel)),
+    color,
+    coverage(distance, pixel),
+  )
+}
+
 // A number from 0.0 to 1.0 that looks random. It's far cheaper on a GPU than shading's `random`.
 pub fn hash(at: Vec2) -> F32 {
   mixed = (vec3(at.x, at.y, at.x) * 0.1031).map(fract)

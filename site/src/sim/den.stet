@@ -18,10 +18,18 @@ pub fn Den.new(at: Vec2, edit dice: Dice) -> Den {
 }
 
 // The hotter it is, the likelier a dog is to lie down under the tree.
-pub fn Den.choose_bed(self, sky: Sky, edit dice: Dice) -> Vec2 {
-  if dice.chance(sky.heat(@at) * 0.7) {
-    @tree.shadow_at(sky) + dice.within(@tree.shadow_radius() - 0.4)
+pub fn Den.choose_bed(self, sky: Sky, taken: [Vec2], edit dice: Dice) -> Vec2 {
+  (middle, reach) = if dice.chance(sky.heat(@at) * 0.7) {
+    (@tree.shadow_at(sky), @tree.shadow_radius() - 0.4)
   } else {
-    @at + dice.within(radius - 0.8)
+    (@at, radius - 0.8)
   }
+
+  // It tries a few places, and puts up with the last if they're all crowded.
+  for _ in 0..5 {
+    bed = middle + dice.within(reach)
+    if taken.all(other => (other - bed).length_squared() > 3) { return bed }
+  }
+
+  middle + dice.within(reach)
 }

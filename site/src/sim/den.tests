@@ -1,7 +1,7 @@
 fn beds_in_shade(sky: Sky) -> Int {
   var dice = Dice(1)
   den = Den(vec2(250, 200), edit dice)
-  beds = List.filled_by(100, _ => den.choose_bed(sky, edit dice))
+  beds = List.filled_by(100, _ => den.choose_bed(sky, [], edit dice))
   beds.count(bed => den.tree.shade(bed, sky) > 0.5)
 }
 

@@ -1,0 +1,57 @@
+// Whatever stands up from the plain. They share one list, so that nearer ones can be drawn in
+// front.
+import shading { Quad, Rgba, Vec2 }
+import ../sim/scenery { Landmark }
+import ../sim/sky { Sky }
+import ../sim/world { World }
+import ./dogs { DogFigure }
+import ./landmarks
+import ./shadows { Shadow }
+import ./shapes { Window }
+
+pub type Figure = landmark(Landmark) | dog(DogFigure)
+
+// The ones that may be on the screen, from north to south.
+pub fn in_window(world: World, window: Window) -> List<Figure> {
+  var figures = List<Figure>()
+  for landmark in world.landmarks {
+    if window.shows(landmark.at, 9) { figures.push(:landmark(landmark)) }
+  }
+
+  for pack in world.packs {
+    for id, dog in pack.dogs {
+      if window.shows(dog.body.at, 2.5) { figures.push(:dog(DogFigure.of(pack, id))) }
+    }
+  }
+
+  figures.sort_by(figure => figure.at().y)
+  figures
+}
+
+fn Figure.at(self) -> Vec2 {
+  match self {
+    :landmark(landmark) => landmark.at
+    :dog(dog) => dog.at
+  }
+}
+
+pub fn Figure.shadow(self, sky: Sky) -> Shadow {
+  match self {
+    :landmark(landmark) => Shadow { at: landmark.shadow_at(sky), radius: landmark.shadow_radius() }
+    :dog(dog) => Shadow.under(dog.at, dog.size * 0.75)
+  }
+}
+
+pub fn Figure.quad(self) -> Quad {
+  match self {
+    :landmark(landmark) => landmarks.quad(landmark)
+    :dog(dog) => dog.quad()
+  }
+}
+
+pub fn Figure.color_at(self, point: Vec2, sky: Sky, pixel: F32) -> Rgba {
+  match self {
+    :landmark(landmark) => landmarks.color_at(landmark, point, sky, pixel)
+    :dog(dog) => dog.color_at(point, sky.seconds, pixel)
+  }
+}

@@ -1,0 +1,68 @@
+// A family of dogs that share a den.
+import shading { Vec2 }
+import ../rules/council { Council, DogId, Rank }
+import ../rules/larder { Larder }
+import ./den { Den }
+import ./dice { Dice }
+import ./dog { Dog }
+import ./sky { Sky }
+
+// Dogs move at every step, but only make up their minds this often.
+pub const thought_seconds: F32 = 0.25
+
+const seconds_per_mouthful: F32 = 12
+
+// The dogs are in the same order in `dogs`, `council` and `larder`.
+pub data Pack { den: Den, dogs: List<Dog>, council: Council, larder: Larder, until_thought: F32 }
+
+// Every pack has enough grown dogs to carry a yearling's rally.
+fn choose_ranks(edit dice: Dice) -> List<Rank> {
+  List.filled(2, Rank.alpha)
+    + List.filled(dice.roll(1, 2), Rank.elder)
+    + List.filled(dice.roll(3, 4), Rank.adult)
+    + List.filled(3, Rank.yearling)
+    + List.filled(dice.roll(2, 4), Rank.pup)
+}
+
+pub fn Pack.new(den: Den, sky: Sky, edit dice: Dice) -> Pack {
+  ranks = choose_ranks(edit dice)
+  var beds = List<Vec2>()
+  for _ in ranks { beds.push(den.choose_bed(sky, beds, edit dice)) }
+
+  last_meal = dice.roll(3, 9)
+  Pack {
+    den,
+    dogs: List.filled_by(ranks.size, id => Dog(ranks[id], beds[id], edit dice)),
+    council: Council(ranks),
+    larder: Larder(ranks.map(_ => last_meal + dice.roll(0, 2))),
+    until_thought: dice.between(0, thought_seconds),
+  }
+}
+
+pub fn Pack.is_pup(self, id: DogId) -> Bool { @council.members[id].rank is :pup }
+
+pub fn Pack.is_asleep(self, id: DogId) -> Bool { @council.members[id].state is :asleep }
+
+// Whether it's time for the dogs to think again.
+pub fn Pack.tick(edit self, seconds: F32) -> Bool {
+  @until_thought -= seconds
+  if @until_thought > 0 { return false }
+  @until_thought += thought_seconds
+  true
+}
+
+pub fn Pack.feel(edit self, sky: Sky, edit dice: Dice) {
+  open_heat = sky.heat(@den.at)
+  for id, edit dog in @dogs {
+    if dice.chance(thought_seconds / seconds_per_mouthful) { @larder.digest(id) }
+
+    // An acacia's leaves are thin, and only take the edge off the heat.
+    heat = if open_heat > 0 {
+      open_heat * (1 - @den.tree.shade(dog.body.at, sky) * 0.25)
+    } else {
+      0
+    }
+
+    dog.feel(@council.members[id].state, @larder.portions[id].belly, heat, thought_seconds)
+  }
+}
