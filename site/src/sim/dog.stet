@@ -1,6 +1,6 @@
 // One dog's body and feelings. Its rank and whether it's awake are in its pack's council, and what
 // it has eaten is in the larder.
-import shading { Vec2, saturate }
+import shading { Vec2, saturate, vec2 }
 import ../rules/council { Rank, State }
 import ../rules/larder
 import ./body { Body, ease }
@@ -17,6 +17,7 @@ pub data Dog {
   seed: F32,
   stance: F32 = 0,
   alertness: F32 = 0,
+  since_sneeze: F32 = 10,
 }
 
 table size_of(rank: Rank) -> F32 {
@@ -49,6 +50,11 @@ pub fn Dog.feel(edit self, state: State, belly: Size, heat: F32, seconds: F32) {
   @mood.heat = ease(@mood.heat, heat, 0.6, seconds)
   @mood.fatigue = saturate(@mood.fatigue + tiring * seconds)
 }
+
+// The place on the ground that's under its nose.
+pub fn Dog.nose(self) -> Vec2 { @body.at + vec2(@body.facing * @size * 0.8, 0) }
+
+pub fn Dog.nose_height(self) -> F32 { @size * (0.12 + @stance * 0.43 + @alertness * 0.35) }
 
 pub fn Dog.is_in_bed(self) -> Bool { @body.is_near(@bed, 0.3) }
 

@@ -1,12 +1,21 @@
 // What a dog weighs when it decides whether it wants to hunt.
 
-// Each is from 0.0 to 1.0. `zeal` is the dog's own character, and never changes.
-pub data Mood { hunger: F32 = 0, heat: F32 = 0, fatigue: F32 = 0, zeal: F32 = 0.5 }
+// Each is from 0.0 to 1.0. `excitement` is caught from a rally as its votes mount up. `zeal` is the
+// dog's own character, and never changes.
+pub data Mood {
+  hunger: F32 = 0,
+  heat: F32 = 0,
+  fatigue: F32 = 0,
+  excitement: F32 = 0,
+  zeal: F32 = 0.5,
+}
 
 // A dog that's at least this eager will support a rally.
 pub const willing: F32 = 0.4
 
-pub fn Mood.eagerness(self) -> F32 { @hunger + (@zeal - 0.5) * 0.4 - @heat * 0.9 - @fatigue * 0.6 }
+pub fn Mood.eagerness(self) -> F32 {
+  @hunger + @excitement * 0.12 + (@zeal - 0.5) * 0.4 - @heat * 0.9 - @fatigue * 0.6
+}
 
 pub type Objection = too_hot | too_tired | not_hungry
 

@@ -12,8 +12,17 @@ pub const thought_seconds: F32 = 0.25
 
 const seconds_per_mouthful: F32 = 12
 
-// The dogs are in the same order in `dogs`, `council` and `larder`.
-pub data Pack { den: Den, dogs: List<Dog>, council: Council, larder: Larder, until_thought: F32 }
+// The dogs are in the same order in `dogs`, `council` and `larder`. `countdown` is the seconds
+// that are left of a rally, or of the lull after one.
+pub data Pack {
+  den: Den,
+  dogs: List<Dog>,
+  council: Council,
+  larder: Larder,
+  meeting_place: Vec2,
+  countdown: F32 = 0,
+  until_thought: F32,
+}
 
 // Every pack has enough grown dogs to carry a yearling's rally.
 fn choose_ranks(edit dice: Dice) -> List<Rank> {
@@ -35,9 +44,12 @@ pub fn Pack.new(den: Den, sky: Sky, edit dice: Dice) -> Pack {
     dogs: List.filled_by(ranks.size, id => Dog(ranks[id], beds[id], edit dice)),
     council: Council(ranks),
     larder: Larder(ranks.map(_ => last_meal + dice.roll(0, 2))),
+    meeting_place: den.at,
     until_thought: dice.between(0, thought_seconds),
   }
 }
+
+pub fn Pack.ids(self) -> List<DogId> { List.filled_by(@dogs.size, id => id) }
 
 pub fn Pack.is_pup(self, id: DogId) -> Bool { @council.members[id].rank is :pup }
 

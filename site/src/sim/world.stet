@@ -3,13 +3,15 @@ import ./den { Den }
 import ./dice { Dice }
 import ./pack { Pack }
 import ./plain
-import ./rest
+import ./life
+import ./marks { Marks }
 import ./scenery { Landmark }
 import ./sky { Sky }
 
 pub type World {
   pub readonly packs: List<Pack>,
   pub readonly landmarks: List<Landmark>,
+  pub readonly marks: Marks = Marks {},
   pub readonly time: F64,
   dice: Dice,
 }
@@ -28,12 +30,6 @@ pub fn World.sky(self) -> Sky { Sky.at(@time) }
 pub fn World.step(edit self, seconds: F32) {
   @time += seconds
   sky = @sky()
-  for edit pack in @packs {
-    if pack.tick(seconds) {
-      pack.feel(sky, edit @dice)
-      for id in 0..pack.dogs.size { rest.think(edit pack, id, sky, edit @dice) }
-    }
-
-    for id in 0..pack.dogs.size { rest.move(edit pack, id, seconds) }
-  }
+  @marks.fade(seconds)
+  for edit pack in @packs { life.step(edit pack, sky, edit @marks, edit @dice, seconds) }
 }
