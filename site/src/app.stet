@@ -14,6 +14,7 @@ const step_seconds = 1.0 / 60.0
 var screen: HTMLCanvasElement? = none
 var has_gpu: Bool? = none
 var camera = Camera(plain.lookout)
+var is_paused = false
 var pointers = gestures.Pointers()
 
 // A browser may take its GPU away, as after a long sleep, and then have none for a while.
@@ -44,7 +45,7 @@ task play {
     if @has_gpu != true { continue }
 
     while unspent >= step_seconds {
-      world.step(F32(step_seconds))
+      if not @is_paused { world.step(F32(step_seconds)) }
       unspent -= step_seconds
     }
 
@@ -66,6 +67,9 @@ view Page() {
       on.pointercancel={@pointers.cancel(event)}
       on.wheel.prevent={@camera.follow(gestures.wheel(event, always_zooms: true))}
     ></canvas>
+    <button class="pause" aria-pressed={@is_paused} on.click={@is_paused = not @is_paused}>
+      "Pause"
+    </button>
     <buttons.Buttons
       can_zoom_in={@camera.zoom.scale < closest}
       can_zoom_out={@camera.zoom.scale > 1.0}

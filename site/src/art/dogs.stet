@@ -21,6 +21,8 @@ pub data DogFigure {
   gait: Gait,
   stance: F32,
   alertness: F32,
+  since_sneeze: F32,
+  excitement: F32,
   is_pup: Bool,
 }
 
@@ -34,6 +36,8 @@ pub fn DogFigure.of(pack: Pack, id: DogId) -> DogFigure {
     gait: Gait.of(dog.body),
     stance: dog.stance,
     alertness: dog.alertness,
+    since_sneeze: dog.since_sneeze,
+    excitement: dog.mood.excitement * dog.stance,
     is_pup: pack.is_pup(id),
   }
 }
@@ -81,6 +85,7 @@ fn DogFigure.coat(self, from_hip: Vec2, pixel: F32) -> Rgb {
 // Every wild dog's tail ends in white, which the others follow through the grass.
 fn DogFigure.with_tail(self, below: Rgba, from_hip: Vec2, seconds: F32, pixel: F32) -> Rgba {
   wag = sin(seconds * 3 + @seed * 50) * 0.1 * @alertness
+    + (sin(seconds * 16 + @seed * 50) * 0.4 + 0.7) * @excitement
   lift = mix(-0.65, mix(-0.9, 0.35, @gait.swing), @stance) + wag
   root = vec2(-0.16, 0.04)
   middle = root + direction(lift) * vec2(-0.26, 0.26)
@@ -90,7 +95,11 @@ fn DogFigure.with_tail(self, below: Rgba, from_hip: Vec2, seconds: F32, pixel: F
 }
 
 fn DogFigure.with_head(self, below: Rgba, from_head: Vec2, pixel: F32) -> Rgba {
-  point = from_head.rotate(direction(mix(0.22, 0.05, @alertness))) / (if @is_pup { 1.3 } else { 1 })
+  // A sneeze snaps the head down, and shuts the eyes.
+  jolt = smoothstep(0, 0.06, @since_sneeze) * smoothstep(0.5, 0.15, @since_sneeze)
+  point = (from_head - vec2(0.06, -0.1) * jolt).rotate(
+    direction(mix(0.22, 0.05, @alertness) + jolt * 0.6)
+  ) / (if @is_pup { 1.3 } else { 1 })
   ear = vec2(-0.13, mix(0.2, 0.25, @alertness))
   ears =
     min(oval(point, ear, vec2(0.125, 0.155)), oval(point, ear + vec2(0.19, 0.02), vec2(0.1, 0.15)))
@@ -103,7 +112,11 @@ fn DogFigure.with_head(self, below: Rgba, from_head: Vec2, pixel: F32) -> Rgba {
     soot,
     max(smoothstep(0.09, 0.15, point.x - point.y * 0.5), smoothstep(-0.07, -0.12, point.y)),
   )
-  eye = oval(point, vec2(0.06, 0.04), vec2(0.04, 0.008).mix(vec2(0.028, 0.03), @alertness))
+  eye = oval(
+    point,
+    vec2(0.06, 0.04),
+    vec2(0.04, 0.008).mix(vec2(0.028, 0.03), @alertness * (1 - jolt)),
+  )
 
   var color = paint(below, soot, coverage(ears, pixel))
   color = paint(color, inner_ear, coverage(oval(point, ear, vec2(0.06, 0.09)), pixel))

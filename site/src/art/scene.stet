@@ -9,15 +9,25 @@ import ./ground
 import ./figures
 import ./light
 import ./shapes { Window, slant }
+import ./dandelions { Seed }
+import ./rings
 
 pub fn draw(world: World, camera: Camera2d, canvas: HTMLCanvasElement) {
   frame = Frame(canvas)
   window = Window { camera, pixel: camera.size.y / F32(frame.height) }
+  seeds = dandelions.seeds(
+    world.marks.sneezes.filter(sneeze => window.shows(sneeze.at, 14)),
+    window.pixel,
+  )
   frame.render_to_screen(black, (edit pass) => {
     pass.camera = camera
     draw_ground(edit pass, world, window)
+    draw_rings(edit pass, world, window)
     draw_figures(edit pass, world, window)
     draw_light(edit pass, world)
+
+    // Votes come after the light, so that they shine at night.
+    draw_seeds(edit pass, seeds, window)
   })
 }
 
@@ -29,6 +39,22 @@ fn draw_ground(edit pass: RenderPass, world: World, window: Window) {
     :premultiplied,
     den => dens.quad(den),
     (pixel, den) => dens.color_at(den, pixel.position_2d(), window.pixel),
+  )
+}
+
+fn draw_rings(edit pass: RenderPass, world: World, window: Window) {
+  sky = world.sky()
+  pass.draw_quads(
+    gpu.Buffer.of(world.marks.rings),
+    :premultiplied,
+    ring => rings.quad(ring),
+    (pixel, ring) => rings.failed_color(ring, pixel.position_2d(), window.pixel),
+  )
+  pass.draw_quads(
+    gpu.Buffer.of(world.open_rings()),
+    :premultiplied,
+    ring => rings.quad(ring),
+    (pixel, ring) => rings.open_color(ring, pixel.position_2d(), sky.seconds, window.pixel),
   )
 }
 
@@ -54,5 +80,14 @@ fn draw_light(edit pass: RenderPass, world: World) {
   pass.fill_with_alpha(
     :multiply,
     pixel => light.color_at(pixel.position_2d() / slant, sky).opaque(),
+  )
+}
+
+fn draw_seeds(edit pass: RenderPass, seeds: gpu.Buffer<Seed>, window: Window) {
+  pass.draw_quads(
+    seeds,
+    :premultiplied,
+    seed => seed.quad(window.pixel),
+    (pixel, seed) => seed.color_at(pixel.position_2d(), window.pixel),
   )
 }

@@ -56,7 +56,7 @@ pub fn Dog.nose(self) -> Vec2 { @body.at + vec2(@body.facing * @size * 0.8, 0) }
 
 pub fn Dog.nose_height(self) -> F32 { @size * (0.12 + @stance * 0.43 + @alertness * 0.35) }
 
-pub fn Dog.is_in_bed(self) -> Bool { @body.is_near(@bed, 0.3) }
+pub fn Dog.is_in_bed(self) -> Bool { @body.is_near(@bed, 0.5) }
 
 // A dog has to get up before it can go anywhere.
 pub fn Dog.run_to(edit self, goal: Vec2, top_speed: F32, seconds: F32) {

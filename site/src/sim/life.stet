@@ -17,6 +17,8 @@ pub fn step(edit pack: Pack, sky: Sky, edit marks: Marks, edit dice: Dice, secon
       rest.move(edit pack, id, seconds)
     }
   }
+
+  if pack.council.stage is not :resting { pack.jostle(seconds) }
 }
 
 fn think(edit pack: Pack, sky: Sky, edit marks: Marks, edit dice: Dice) {

@@ -11,6 +11,7 @@ import ./sky { Sky }
 pub const thought_seconds: F32 = 0.25
 
 const seconds_per_mouthful: F32 = 12
+const elbow_room: F32 = 1.5
 
 // The dogs are in the same order in `dogs`, `council` and `larder`. `countdown` is the seconds
 // that are left of a rally, or of the lull after one.
@@ -54,6 +55,23 @@ pub fn Pack.ids(self) -> List<DogId> { List.filled_by(@dogs.size, id => id) }
 pub fn Pack.is_pup(self, id: DogId) -> Bool { @council.members[id].rank is :pup }
 
 pub fn Pack.is_asleep(self, id: DogId) -> Bool { @council.members[id].state is :asleep }
+
+// Dogs that are on their feet nudge each other apart, so that they don't merge into one heap.
+pub fn Pack.jostle(edit self, seconds: F32) {
+  for later in 0..@dogs.size {
+    if @dogs[later].stance < 0.5 { continue }
+    for earlier in 0..later {
+      apart = @dogs[later].body.at - @dogs[earlier].body.at
+      if @dogs[earlier].stance < 0.5 or apart.length_squared() > elbow_room * elbow_room {
+        continue
+      }
+
+      nudge = apart.normalize_or_zero() * ((elbow_room - apart.length()) * min(seconds * 4, 0.5))
+      @dogs[later].body.at += nudge
+      @dogs[earlier].body.at -= nudge
+    }
+  }
+}
 
 // Whether it's time for the dogs to think again.
 pub fn Pack.tick(edit self, seconds: F32) -> Bool {

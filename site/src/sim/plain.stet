@@ -1,15 +1,11 @@
 // The lie of the land. A place on the plain is measured in meters, east and south from its corner.
-import shading { Vec2, cos, sin, sqrt, vec2 }
+import shading { Vec2, cos, noise, sin, smoothstep, sqrt, vec2 }
 import ./dice { Dice }
 
-const columns = 18
-const rows = 16
-const territory: F32 = 26
-
-pub const size = vec2(F32(columns + 1) * territory, F32(rows + 1) * territory)
+pub const size = vec2(494, 442)
 
 // Where the viewer starts, on the south bank of the river.
-pub const lookout = vec2(365, 212)
+pub const lookout = vec2(368, 214)
 
 // Roughly how far a place is from the middle of the sand river that winds across the plain.
 pub fn from_river(at: Vec2) -> F32 {
@@ -18,14 +14,14 @@ pub fn from_river(at: Vec2) -> F32 {
   (at.y - course).abs() / sqrt(1 + slope * slope)
 }
 
-// The dens are spread out like a rough honeycomb, and none is in the river.
+// The first den is at the lookout. The rest crowd together in some parts, and leave others open.
 pub fn den_sites(edit dice: Dice) -> List<Vec2> {
-  var sites = List<Vec2>()
-  for row in 0..rows {
-    for column in 0..columns {
-      cell = vec2(F32(column) + 0.75 + F32(row % 2) * 0.5, F32(row) + 1.2)
-      site = cell * territory + dice.within(4.5)
-      if from_river(site) > 13 { sites.push(site) }
+  var sites = List.filled(1, lookout)
+  for _ in 0..5000 {
+    site = vec2(dice.between(12, size.x - 12), dice.between(20, size.y - 12))
+    room = 18.5 + smoothstep(0.45, 0.85, noise(site * 0.016)) * 20
+    if from_river(site) > 14 and sites.all(other => (other - site).length_squared() > room * room) {
+      sites.push(site)
     }
   }
 

@@ -80,8 +80,8 @@ pub fn move(edit pack: Pack, id: DogId, time: F32, seconds: F32) {
   if id == rally.proposer {
     pack.dogs[id].run_to(pack.meeting_place, 4, seconds)
   } else if is_supporter {
-    turn = F32(id) * tau * 0.382 + time * (if id % 3 == 0 { -1 } else { 0.8 })
-    reach = radius(rally) * (if id % 3 == 0 { 0.6 } else { 0.85 })
+    turn = F32(id) * tau * 0.382 + time * 0.7
+    reach = radius(rally) * (if id % 3 == 0 { 0.65 } else { 0.9 })
     pack.dogs[id].run_to(pack.meeting_place + direction(turn) * reach, 4, seconds)
   } else {
     rest.move(edit pack, id, seconds)

@@ -6,7 +6,7 @@ import ./sky { Sky }
 const dawn = Sky.at(10.0)
 
 // Dog `proposer` calls a rally in a pack that's awake, and this runs it to its end.
-fn after_rally(proposer: DogId, belly: Size, seed: Int) -> (Pack, Marks) {
+fn after_rally(proposer: DogId, belly: Size, seed: u32) -> (Pack, Marks) {
   var dice = Dice(seed), marks = Marks {}
   var pack = Pack(Den(vec2(250, 200), edit dice), dawn, edit dice)
   pack.larder = Larder(pack.dogs.map(_ => belly))
@@ -35,7 +35,7 @@ test "a full pack withholds its votes, and the rally leaves a ring" {
 }
 
 fn wins(proposer: DogId) -> Int {
-  results = List.filled_by(40, seed => after_rally(proposer, belly: 6, seed: seed).0)
+  results = List.filled_by(40, seed => after_rally(proposer, belly: 6, seed: u32(seed)).0)
   results.count(pack => pack.council.stage is :away(_, _))
 }
 

@@ -4,9 +4,14 @@ import ./dice { Dice }
 import ./pack { Pack }
 import ./plain
 import ./life
-import ./marks { Marks }
+import ./marks { Marks, Ring }
+import ./rally
 import ./scenery { Landmark }
 import ./sky { Sky }
+
+// The viewer arrives just after sunrise, when the packs have been up for a while.
+const opening_time = 8.0
+const prelude_steps = 180
 
 pub type World {
   pub readonly packs: List<Pack>,
@@ -16,16 +21,27 @@ pub type World {
   dice: Dice,
 }
 
-pub fn World.new(seed: Int) -> World {
+pub fn World.new(seed: u32) -> World {
   var dice = Dice(seed)
-  time = 12.0
+  time = opening_time - F64(prelude_steps) * 0.2
   sites = plain.den_sites(edit dice)
   packs = sites.map(site => Pack(Den(site, edit dice), Sky.at(time), edit dice))
   landmarks = scenery.scatter(sites, edit dice) + packs.map(pack => pack.den.tree)
-  World { packs, landmarks, time, dice }
+  var world = World { packs, landmarks, time, dice }
+  for _ in 0..prelude_steps { world.step(0.2) }
+  world
 }
 
 pub fn World.sky(self) -> Sky { Sky.at(@time) }
+
+// The rings of the rallies that are going on now.
+pub fn World.open_rings(self) -> List<Ring> {
+  @packs.filter_map(pack => if pack.council.stage is :rallying(open) {
+    rally.ring(open, pack.meeting_place)
+  } else {
+    none
+  })
+}
 
 pub fn World.step(edit self, seconds: F32) {
   @time += seconds

@@ -1,0 +1,60 @@
+// A rally's ring has an arc for each vote that it needs. The arcs light up as the votes come in,
+// and a failed rally's ring stays in the dust with its gaps, to show how far short it fell.
+import math { tau }
+import shading { Quad, Rgba, Vec2, floor, fract, noise, sin, smoothstep, srgb, transparent, vec2 }
+import ../sim/marks { Ring, ring_seconds }
+import ./shapes { coverage, flat, paint, slant }
+
+const waiting = srgb(0x5a2f20)
+const counted = srgb(0xfffbea)
+const carried = srgb(0xffd84a)
+const groove = srgb(0x8c4d2e)
+const dust = srgb(0xf7dfc0)
+
+pub fn quad(ring: Ring) -> Quad { flat(ring.at, ring.radius + 1.6) }
+
+// `distance` is from the middle line of the nearest arc.
+data Arc { distance: F32, has_vote: Bool }
+
+// The arcs go clockwise from the top.
+fn nearest_arc(ring: Ring, point: Vec2) -> Arc {
+  offset = point / slant - ring.at
+  around = fract((offset.x + 0.00001).atan2(-offset.y) / tau) * ring.threshold
+  length = ring.radius * tau / ring.threshold
+  past_end = max((fract(around) - 0.5).abs() * length - length / 2 + 0.45, 0)
+  Arc {
+    distance: vec2(offset.length() - ring.radius, past_end).length(),
+    has_vote: floor(around) < ring.votes,
+  }
+}
+
+pub fn open_color(ring: Ring, point: Vec2, seconds: F32, pixel: F32) -> Rgba {
+  arc = nearest_arc(ring, point)
+  width = max(0.17, pixel * 0.9)
+  line = coverage(arc.distance - width, pixel * 1.3)
+  if not arc.has_vote { return paint(transparent, waiting, line * 0.5) }
+
+  is_carried = ring.votes >= ring.threshold
+  color = if is_carried { carried } else { counted }
+  glow = smoothstep(1.1, 0, arc.distance).powi(2)
+    * (if is_carried { 0.45 + sin(seconds * 9) * 0.15 } else { 0.15 })
+  paint(paint(transparent, color, glow), color, line)
+}
+
+// The wind wears it away in patches.
+pub fn failed_color(ring: Ring, point: Vec2, pixel: F32) -> Rgba {
+  arc = nearest_arc(ring, point)
+  grain = noise(point * 3.1) * 0.6 + noise(point * 9) * 0.4
+  left = smoothstep(-0.2, 0.5, 1 - ring.age / ring_seconds * 1.2 - grain * 0.4)
+  trodden = ((point / slant - ring.at).length() - ring.radius).abs() + (grain - 0.5) * 0.16
+  width = max(0.1, pixel * 0.5)
+
+  var color = paint(transparent, dust, smoothstep(width + 0.32, width, trodden) * 0.4)
+  color = paint(color, groove, coverage(trodden - width * 0.7, pixel * 1.3) * 0.6)
+  if arc.has_vote {
+    color =
+      paint(color, dust, coverage(arc.distance + (grain - 0.5) * 0.25 - width * 1.5, pixel * 1.3))
+  }
+
+  color * left
+}

@@ -1,0 +1,90 @@
+// Helps a test to find things in the page's picture.
+import shading { Vec2, vec2 }
+import test_tabs { BrowserTab, TestColor, css, open_blank_tab, wait }
+import extra/gestures { Motion }
+import ./art/shapes { slant }
+import ./camera { Camera }
+import ./sim/plain
+import ./sim/world { World }
+
+const width = 800.0
+const height = 500.0
+
+// The page is paused on its first frame. `world` and `camera` are twins of the page's own, and say
+// where things should be.
+pub data Viewer { tab: BrowserTab, world: World, camera: Camera }
+
+pub fn Viewer.new() -> Viewer {
+  tab = open_blank_tab()
+  tab.add_gpu()
+  tab.resize(800, 500)
+  tab.set_frame_rate(15)
+  tab.set_gpu_drawing(false)
+  tab.visit("/")
+  tab.click("Pause")
+  wait(200ms)
+
+  var camera = Camera(plain.lookout)
+  camera.resize(width, height)
+  Viewer { tab, world: World(1), camera }
+}
+
+// The pixel that's `up` meters above a place on the plain.
+pub fn Viewer.pixel_of(self, at: Vec2, up: F32 = 0) -> Vec2 {
+  view = @camera.view()
+  (at * slant - vec2(0, up) - view.top_left) * (F32(height) / view.size.y)
+}
+
+pub fn Viewer.color_over(self, at: Vec2, up: F32 = 0) -> TestColor {
+  pixel = @pixel_of(at, up: up)
+  @tab.color_at(css("canvas"), pixel.x, pixel.y)
+}
+
+// Drags a place to the middle of the window, and zooms all the way in on it.
+pub fn Viewer.look_at(edit self, at: Vec2) {
+  @zoom("Zoom out", 0.5)
+  @zoom("Zoom out", 0.5)
+  while not @tab.is_disabled("Zoom in") {
+    for _ in 0..2 { @drag(@pixel_of(at), vec2(400, 250)) }
+    @zoom("Zoom in", 2.0)
+  }
+
+  @draw()
+}
+
+// Drawing is slow in a test, so it's only turned on for a frame at a time.
+pub fn Viewer.draw(self) {
+  @tab.set_gpu_drawing(true)
+  wait(70ms)
+  @tab.set_gpu_drawing(false)
+}
+
+fn Viewer.zoom(edit self, button: Str, scale: F64) {
+  @tab.click(button)
+  @camera.zoom_by(scale)
+}
+
+// It goes as far as it can without leaving the middle of the window.
+fn Viewer.drag(edit self, from: Vec2, to: Vec2) {
+  way = (to - from).max(vec2(-380, -230)).min(vec2(380, 230)).map(part => part.round()).to_f64()
+  if way.length() < 20.0 { return }
+  (x, y) = (width / 2.0 + way.x, height / 2.0 + way.y)
+  @tab.point_at(css("canvas"), width / 2.0, height / 2.0)
+  @tab.pointer_down()
+  @tab.point_at(css("canvas"), x, y)
+  @tab.pointer_up()
+  @camera.follow(Motion { x, y, dx: way.x, dy: way.y })
+}
+
+// Whether a place has no dandelions or treetops in front of it, and no more than `dogs` dogs on it.
+pub fn Viewer.can_see(self, at: Vec2, dogs: Size = 0) -> Bool {
+  near = @world.packs.sum(pack => pack.dogs.count(dog => dog.body.is_near(at, 2.2)))
+  near <= dogs
+    and @world.marks.sneezes.all(sneeze => (sneeze.at - at).length() > 11)
+    and @world.landmarks.all(landmark => (landmark.at - vec2(0, 7) - at).length() > 6)
+}
+
+pub fn is_dark(color: TestColor) -> Bool { max(color.r, max(color.g, color.b)) < 90 }
+
+// The earth and the grass have far less blue in them than this.
+pub fn is_pale(color: TestColor) -> Bool { min(color.r, min(color.g, color.b)) > 165 }
