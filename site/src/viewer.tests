@@ -3,7 +3,7 @@ import shading { Vec2, vec2 }
 import test_tabs { BrowserTab, TestColor, css, open_blank_tab, wait }
 import extra/gestures { Motion }
 import ./art/shapes { slant }
-import ./camera { Camera }
+import ./camera { Camera, closest }
 import ./sim/plain
 import ./sim/world { World }
 
@@ -42,11 +42,10 @@ pub fn Viewer.color_over(self, at: Vec2, up: F32 = 0) -> TestColor {
 
 // Drags a place to the middle of the window, and zooms all the way in on it.
 pub fn Viewer.look_at(edit self, at: Vec2) {
-  @zoom("Zoom out", 0.5)
-  @zoom("Zoom out", 0.5)
-  while not @tab.is_disabled("Zoom in") {
-    for _ in 0..2 { @drag(@pixel_of(at), vec2(400, 250)) }
+  @zoom("Show all", 0.0)
+  while @camera.zoom.scale < closest {
     @zoom("Zoom in", 2.0)
+    for _ in 0..2 { @drag(@pixel_of(at), vec2(400, 250)) }
   }
 
   @draw()
@@ -76,15 +75,21 @@ fn Viewer.drag(edit self, from: Vec2, to: Vec2) {
   @camera.follow(Motion { x, y, dx: way.x, dy: way.y })
 }
 
-// Whether a place has no dandelions or treetops in front of it, and no more than `dogs` dogs on it.
-pub fn Viewer.can_see(self, at: Vec2, dogs: Size = 0) -> Bool {
-  near = @world.packs.sum(pack => pack.dogs.count(dog => dog.body.is_near(at, 2.2)))
-  near <= dogs
-    and @world.marks.sneezes.all(sneeze => (sneeze.at - at).length() > 11)
-    and @world.landmarks.all(landmark => (landmark.at - vec2(0, 7) - at).length() > 6)
+// Whether a place has no dandelions, treetops or shadows over it, and no more than so many animals.
+pub fn Viewer.can_see(self, at: Vec2, animals: Size = 0) -> Bool {
+  near = @world.packs.sum(pack => pack.dogs.count(dog => dog.body.is_near(at + vec2(0, 0.8), 1.7)))
+    + @world.herds.sum(herd => herd.antelope.count(one => one.body.is_near(at + vec2(0, 2), 3)))
+  near <= animals
+    and @world.marks.sneezes.all(sneeze => (sneeze.at + vec2(1, -4) - at).length() > 5.5)
+    and @world.landmarks.all(
+      landmark => (landmark.at - vec2(0, 7) - at).length() > 6
+        and landmark.shade(at, @world.sky()) == 0
+    )
 }
 
 pub fn is_dark(color: TestColor) -> Bool { max(color.r, max(color.g, color.b)) < 90 }
 
 // The earth and the grass have far less blue in them than this.
 pub fn is_pale(color: TestColor) -> Bool { min(color.r, min(color.g, color.b)) > 165 }
+
+pub fn is_red(color: TestColor) -> Bool { color.r > 180 and color.g < 70 }

@@ -6,12 +6,15 @@ import ../rules/council { DogId }
 import ../sim/pack { Pack }
 import ./legs { Gait, to_local }
 import ./shapes { above, coverage, disk, ink, limb, melt, oval, paint, upright }
+import ./meat
 
 const soot = srgb(0x221815)
 const brown = srgb(0x573420)
 const ochre = srgb(0xe8a93f)
 const cream = srgb(0xfff6e4)
 const inner_ear = srgb(0x7d5548)
+
+const leg_length: F32 = 0.66
 
 pub data DogFigure {
   at: Vec2,
@@ -23,6 +26,7 @@ pub data DogFigure {
   alertness: F32,
   since_sneeze: F32,
   excitement: F32,
+  load: F32,
   is_pup: Bool,
 }
 
@@ -38,6 +42,7 @@ pub fn DogFigure.of(pack: Pack, id: DogId) -> DogFigure {
     alertness: dog.alertness,
     since_sneeze: dog.since_sneeze,
     excitement: dog.mood.excitement * dog.stance,
+    load: F32(pack.larder.portions[id].load),
     is_pup: pack.is_pup(id),
   }
 }
@@ -48,17 +53,13 @@ pub fn DogFigure.color_at(self, picture_point: Vec2, seconds: F32, picture_pixel
   point = to_local(picture_point, @at, @facing, @size)
   pixel = picture_pixel / @size
   breath = sin(seconds * 2 + @seed * 40) * 0.012
-  height = mix(0.23, 0.66, @stance) + @gait.bounce()
+  height = mix(0.23, leg_length, @stance) + @gait.bounce()
   (hip, shoulder) = (vec2(mix(-0.25, -0.4, @stance), height), vec2(0.22, height))
   head =
     shoulder + vec2(0.3, -0.08).mix(vec2(0.27, 0.36).mix(vec2(0.4, 0.2), @gait.swing), @alertness)
 
-  far_gait = @gait.far_side()
-  far_legs = min(
-    far_gait.leg(point - vec2(0.09, 0.02), hip, 0.66, true),
-    far_gait.leg(point - vec2(0.09, 0.02), shoulder, 0.66, false),
-  )
-  near_legs = min(@gait.leg(point, hip, 0.66, true), @gait.leg(point, shoulder, 0.66, false))
+  far_legs = @gait.far_side().pair(point - vec2(0.09, 0.02), hip, shoulder, leg_length)
+  near_legs = @gait.pair(point, hip, shoulder, leg_length)
   trunk = melt(
     limb(point, hip, shoulder, mix(0.26, 0.175, @stance) + breath, 0.21 + breath),
     limb(point, shoulder, head, 0.16, 0.12),
@@ -68,6 +69,11 @@ pub fn DogFigure.color_at(self, picture_point: Vec2, seconds: F32, picture_pixel
   var color = paint(transparent, soot, coverage(far_legs, pixel))
   color = @with_tail(color, point - hip, seconds, pixel)
   color = ink(color, @coat(point - hip, pixel), melt(trunk, near_legs, 0.05), pixel)
+  if @load > 0 {
+    color =
+      meat.joint(color, point - head - vec2(0.26, -0.25), min(0.09 + @load * 0.007, 0.2), pixel)
+  }
+
   color = @with_head(color, point - head, pixel)
   @with_snore(color, above(@at, picture_point) / @size, seconds, pixel)
 }

@@ -1,6 +1,6 @@
 // Whatever stands up from the plain. They share one list, so that nearer ones can be drawn in
 // front.
-import shading { Quad, Rgba, Vec2 }
+import shading { Quad, Rgba, Vec2, smoothstep }
 import ../sim/scenery { Landmark }
 import ../sim/sky { Sky }
 import ../sim/world { World }
@@ -8,8 +8,10 @@ import ./dogs { DogFigure }
 import ./landmarks
 import ./shadows { Shadow }
 import ./shapes { Window }
+import ./antelope { AntelopeFigure }
+import ../sim/hunt { kill_seconds }
 
-pub type Figure = landmark(Landmark) | dog(DogFigure)
+pub type Figure = landmark(Landmark) | dog(DogFigure) | antelope(AntelopeFigure)
 
 // The ones that may be on the screen, from north to south.
 pub fn in_window(world: World, window: Window) -> List<Figure> {
@@ -22,6 +24,18 @@ pub fn in_window(world: World, window: Window) -> List<Figure> {
     for id, dog in pack.dogs {
       if window.shows(dog.body.at, 2.5) { figures.push(:dog(DogFigure.of(pack, id))) }
     }
+
+    if pack.hunt is some(hunt) and hunt.phase is :killing(prey) {
+      figures.push(
+        :antelope(AntelopeFigure.of(prey, stance: smoothstep(kill_seconds, 0.5, hunt.age)))
+      )
+    }
+  }
+
+  for herd in world.herds {
+    for one in herd.antelope {
+      if window.shows(one.body.at, 3.5) { figures.push(:antelope(AntelopeFigure.of(one))) }
+    }
   }
 
   figures.sort_by(figure => figure.at().y)
@@ -32,6 +46,7 @@ fn Figure.at(self) -> Vec2 {
   match self {
     :landmark(landmark) => landmark.at
     :dog(dog) => dog.at
+    :antelope(antelope) => antelope.at
   }
 }
 
@@ -39,6 +54,7 @@ pub fn Figure.shadow(self, sky: Sky) -> Shadow {
   match self {
     :landmark(landmark) => Shadow { at: landmark.shadow_at(sky), radius: landmark.shadow_radius() }
     :dog(dog) => Shadow.under(dog.at, dog.size * 0.75)
+    :antelope(antelope) => Shadow.under(antelope.at, antelope.size * 0.8)
   }
 }
 
@@ -46,6 +62,7 @@ pub fn Figure.quad(self) -> Quad {
   match self {
     :landmark(landmark) => landmarks.quad(landmark)
     :dog(dog) => dog.quad()
+    :antelope(antelope) => antelope.quad()
   }
 }
 
@@ -53,5 +70,6 @@ pub fn Figure.color_at(self, point: Vec2, sky: Sky, pixel: F32) -> Rgba {
   match self {
     :landmark(landmark) => landmarks.color_at(landmark, point, sky, pixel)
     :dog(dog) => dog.color_at(point, sky.seconds, pixel)
+    :antelope(antelope) => antelope.color_at(point, pixel)
   }
 }

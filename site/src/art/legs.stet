@@ -22,8 +22,13 @@ pub fn Gait.far_side(self) -> Gait {
   Gait { stride: @stride + 3.1 - @swing * @swing * 2.3, swing: @swing }
 }
 
+// The hind leg and the foreleg of one side.
+pub fn Gait.pair(self, point: Vec2, hip: Vec2, shoulder: Vec2, height: F32) -> F32 {
+  min(@leg(point, hip, height, true), @leg(point, shoulder, height, false))
+}
+
 // The leg is `height` long when it's straight, and folds forward as `top` comes down.
-pub fn Gait.leg(self, point: Vec2, top: Vec2, height: F32, is_hind: Bool) -> F32 {
+fn Gait.leg(self, point: Vec2, top: Vec2, height: F32, is_hind: Bool) -> F32 {
   turn = @stride + (if is_hind { 2.8 } else { 0 })
   folded = saturate(1 - top.y / height)
   foot = vec2(

@@ -8,8 +8,8 @@ import ./shapes { coverage, flat, paint, slant }
 const waiting = srgb(0x5a2f20)
 const counted = srgb(0xfffbea)
 const carried = srgb(0xffd84a)
-const groove = srgb(0x8c4d2e)
-const dust = srgb(0xf7dfc0)
+const groove = srgb(0x7c4026)
+const dust = srgb(0xefcc9f)
 
 pub fn quad(ring: Ring) -> Quad { flat(ring.at, ring.radius + 1.6) }
 
@@ -46,15 +46,10 @@ pub fn failed_color(ring: Ring, point: Vec2, pixel: F32) -> Rgba {
   arc = nearest_arc(ring, point)
   grain = noise(point * 3.1) * 0.6 + noise(point * 9) * 0.4
   left = smoothstep(-0.2, 0.5, 1 - ring.age / ring_seconds * 1.2 - grain * 0.4)
-  trodden = ((point / slant - ring.at).length() - ring.radius).abs() + (grain - 0.5) * 0.16
-  width = max(0.1, pixel * 0.5)
+  trodden = ((point / slant - ring.at).length() - ring.radius).abs() + (grain - 0.5) * 0.3
+  width = max(0.11, pixel * 0.5)
 
-  var color = paint(transparent, dust, smoothstep(width + 0.32, width, trodden) * 0.4)
-  color = paint(color, groove, coverage(trodden - width * 0.7, pixel * 1.3) * 0.6)
-  if arc.has_vote {
-    color =
-      paint(color, dust, coverage(arc.distance + (grain - 0.5) * 0.25 - width * 1.5, pixel * 1.3))
-  }
-
-  color * left
+  rim = paint(transparent, dust, smoothstep(width + 0.4, width + 0.15, trodden) * 0.5)
+  furrow = coverage(arc.distance + (grain - 0.5) * 0.14 - width, pixel * 1.3)
+  paint(rim, groove, if arc.has_vote { furrow } else { 0 }) * left
 }

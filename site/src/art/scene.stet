@@ -11,6 +11,8 @@ import ./light
 import ./shapes { Window, slant }
 import ./dandelions { Seed }
 import ./rings
+import ./dust
+import ./meat
 
 pub fn draw(world: World, camera: Camera2d, canvas: HTMLCanvasElement) {
   frame = Frame(canvas)
@@ -23,7 +25,9 @@ pub fn draw(world: World, camera: Camera2d, canvas: HTMLCanvasElement) {
     pass.camera = camera
     draw_ground(edit pass, world, window)
     draw_rings(edit pass, world, window)
+    draw_dust(edit pass, world, window)
     draw_figures(edit pass, world, window)
+    draw_morsels(edit pass, world, window)
     draw_light(edit pass, world)
 
     // Votes come after the light, so that they shine at night.
@@ -58,6 +62,15 @@ fn draw_rings(edit pass: RenderPass, world: World, window: Window) {
   )
 }
 
+fn draw_dust(edit pass: RenderPass, world: World, window: Window) {
+  pass.draw_quads(
+    gpu.Buffer.of(world.marks.dust.filter(puff => window.shows(puff.at, 5))),
+    :premultiplied,
+    puff => dust.quad(puff),
+    (pixel, puff) => dust.color_at(puff, pixel.position_2d()),
+  )
+}
+
 fn draw_figures(edit pass: RenderPass, world: World, window: Window) {
   sky = world.sky()
   standing = gpu.Buffer.of(figures.in_window(world, window))
@@ -72,6 +85,15 @@ fn draw_figures(edit pass: RenderPass, world: World, window: Window) {
     :premultiplied,
     figure => figure.quad(),
     (pixel, figure) => figure.color_at(pixel.position_2d(), sky, window.pixel),
+  )
+}
+
+fn draw_morsels(edit pass: RenderPass, world: World, window: Window) {
+  pass.draw_quads(
+    gpu.Buffer.of(world.marks.morsels),
+    :premultiplied,
+    morsel => meat.morsel_quad(morsel, window.pixel),
+    (pixel, morsel) => meat.morsel_color(morsel, pixel.position_2d(), window.pixel),
   )
 }
 

@@ -1,19 +1,24 @@
 import math { tau }
-import shading { direction, vec2 }
-import test_tabs
+import shading { Vec2, direction, vec2 }
+import test_tabs { TestColor }
 import ../sim/marks { Ring }
-import ../viewer { Viewer, is_dark, is_pale }
+import ../viewer { Viewer, is_dark, is_pale, is_red }
 
 with test_tabs
 
 test "a den has red earth, a dark burrow and a green tree" {
   set_time_limit(2m)
   var viewer = Viewer()
+  rings = viewer.world.open_rings() + viewer.world.marks.rings
   den = viewer.world.packs
       .map(pack => pack.den)
-      .first_where(den => viewer.can_see(den.burrow + vec2(0, 0.8)))
+      .first_where(
+        den => viewer.can_see(den.burrow)
+          and viewer.can_see(den.burrow + vec2(0, 1.5))
+          and rings.all(ring => (ring.at - den.at).length() > 5)
+      )
     else panic("every burrow is hidden")
-  viewer.look_at(den.burrow)
+  viewer.look_at(den.tree.at - vec2(0, 2))
   earth = viewer.color_over(den.burrow + vec2(0, 1.5))
   expect earth.r > earth.g + 30 and earth.g > earth.b
   expect is_dark(viewer.color_over(den.burrow))
@@ -26,7 +31,7 @@ test "a sleeping dog has a dark ear at the front, and a white tip to its tail" {
   var viewer = Viewer()
   dogs = viewer.world.packs.flat_map(pack => pack.dogs)
   dog = dogs.first_where(
-    dog => dog.alertness < 0.01 and dog.size > 1 and viewer.can_see(dog.body.at, dogs: 1)
+    dog => dog.alertness < 0.01 and dog.size > 1 and viewer.can_see(dog.body.at, animals: 1)
   ) else panic("no dog is asleep by itself")
   viewer.look_at(dog.body.at)
   forward = vec2(dog.body.facing * dog.size, 0)
@@ -46,31 +51,85 @@ test "a vote is a white dandelion over the nose" {
   )
 }
 
-// Which of a ring's arcs are pale. A dog may be standing on one, so it looks at several places.
-fn pale_arcs(viewer: Viewer, ring: Ring) -> List<Bool> {
+// `arcs` is how far around the ring to go, clockwise from the top.
+fn place_on(ring: Ring, arcs: F32) -> Vec2 {
+  ring.at + direction((arcs / ring.threshold - 0.25) * tau) * ring.radius
+}
+
+// Which of a ring's arcs have a color. A dog may be standing on one, so it looks at several places.
+fn arcs_where(viewer: Viewer, ring: Ring, is_match: fn(TestColor) -> Bool) -> List<Bool> {
   List.filled_by(ring.threshold.to_int_clamped(), arc => {
-    turns = [F32(0.3), 0.4, 0.5, 0.6, 0.7].map(part => (F32(arc) + part) / ring.threshold - 0.25)
-    turns.count(turn => is_pale(viewer.color_over(ring.at + direction(turn * tau) * ring.radius)))
-      >= 3
+    places = [F32(0.3), 0.4, 0.5, 0.6, 0.7].map(part => place_on(ring, F32(arc) + part))
+    places.count(place => is_match(viewer.color_over(place))) >= 3
   })
 }
 
 test "a rally's ring has a lit arc for each vote, and a dark one for each that's missing" {
   set_time_limit(2m)
   var viewer = Viewer()
-  ring = viewer.world.open_rings().first_where(ring => ring.votes == 2 and ring.threshold == 4)
+  ring = viewer.world.open_rings()
+      .first_where(ring => 2 <= ring.votes < ring.threshold and ring.threshold <= 4)
     else panic("no such rally")
   viewer.look_at(ring.at)
-  expect pale_arcs(viewer, ring) == [true, true, false, false]
+  lit = arcs_where(viewer, ring, color => color.b > 125)
+  expect lit == List.filled_by(lit.size, arc => F32(arc) < ring.votes)
 }
 
-test "a failed rally leaves its ring in the dust" {
+test "a failed rally leaves a ring in the dust, with its first arc and without its last" {
   set_time_limit(2m)
   var viewer = Viewer()
   ring = viewer.world.marks.rings.last_where(
-    ring => ring.age < 25 and viewer.can_see(ring.at, dogs: 3)
+    ring => viewer.can_see(place_on(ring, 0.5)) and viewer.can_see(place_on(ring, -0.5))
   ) else panic("no such ring")
   viewer.look_at(ring.at)
-  arcs = pale_arcs(viewer, ring)
-  expect arcs == List.filled_by(arcs.size, arc => F32(arc) < ring.votes)
+  arcs = arcs_where(viewer, ring, color => color.r < 150)
+  expect arcs.first() == true and arcs.last() == false
+}
+
+test "an antelope has a russet back and a white belly" {
+  set_time_limit(2m)
+  var viewer = Viewer()
+  one = viewer.world.herds
+      .flat_map(herd => herd.antelope)
+      .first_where(
+        one => one.size == 1 and one.body.speed() < 0.1 and viewer.can_see(one.body.at, animals: 1)
+      )
+    else panic("no antelope is standing by itself")
+  viewer.look_at(one.body.at)
+  back = viewer.color_over(one.body.at, up: 1.2)
+  expect back.r > 2 * back.g > 3 * back.b
+  expect is_pale(viewer.color_over(one.body.at, up: 0.86))
+}
+
+test "a hunter carries red meat home, with pale dust behind the file" {
+  set_time_limit(2m)
+  var viewer = Viewer()
+  pack = viewer.world.packs.first_where(pack => {
+    leader = pack.dogs[pack.hunt?.hunters.first() else return false].body
+    pack.larder.carried() > 70
+      and leader.speed() > 5
+      and leader.facing.abs() == 1
+      and viewer.can_see(leader.at + vec2(leader.facing, 0), animals: 2)
+  }) else panic("nobody is running home")
+
+  leader = pack.dogs[pack.hunt?.hunters.first() else 0]
+  viewer.look_at(leader.body.at)
+  jaws = leader.body.at + vec2(leader.body.facing * leader.size * 0.85, 0)
+  expect is_red(viewer.color_over(jaws, up: 0.62 * leader.size))
+
+  puff = viewer.world.marks.dust.last_where(
+    puff => 0.9 < puff.age < 1.2 and viewer.can_see(puff.at)
+  ) else panic("there's no dust")
+  viewer.look_at(puff.at)
+  expect viewer.color_over(puff.at + vec2(0.3, 0), up: 0.6).b > 125
+}
+
+test "a morsel flies between a hunter and the dog that it feeds" {
+  set_time_limit(2m)
+  var viewer = Viewer()
+  morsel = viewer.world.marks.morsels.first_where(morsel => morsel.age.is_near(0.2, 0.01))
+    else panic("nobody is being fed")
+  place = morsel.from.mix(morsel.to, 1.0 / 3.0)
+  viewer.look_at(place)
+  expect is_red(viewer.color_over(place, up: 1.9))
 }

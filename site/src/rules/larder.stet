@@ -1,5 +1,5 @@
-// A pack's food, counted in whole mouthfuls. Wild dogs carry meat home in their stomachs, and bring
-// it up again for the dogs that stayed behind.
+// A pack's food, counted in whole mouthfuls. Hunters carry meat home for the dogs that stayed
+// behind.
 import ./council { DogId, Member }
 
 // A dog with this much in its belly isn't hungry. Only a hunter ever eats more.

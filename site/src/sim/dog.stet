@@ -65,6 +65,11 @@ pub fn Dog.run_to(edit self, goal: Vec2, top_speed: F32, seconds: F32) {
   @body.head_for(goal, top_speed * @stance, seconds)
 }
 
+// It only turns to look once it has stopped running.
+pub fn Dog.face(edit self, place: Vec2, seconds: F32) {
+  if @body.speed() < 0.4 { @body.turn_to(place, seconds) }
+}
+
 pub fn Dog.lie_down(edit self, is_awake: Bool, seconds: F32) {
   @body.velocity = Vec2.zero()
   @stance = ease(@stance, 0, 3, seconds)

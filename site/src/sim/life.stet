@@ -1,37 +1,70 @@
 // A pack's round of resting, rallying and hunting. Its council says which it's doing.
 import ./dice { Dice }
+import ./herd { Herd }
+import ./hunt { Hunt }
 import ./marks { Marks }
+import ./meal
 import ./pack { Pack }
 import ./rally
 import ./rest
 import ./sky { Sky }
 
-pub fn step(edit pack: Pack, sky: Sky, edit marks: Marks, edit dice: Dice, seconds: F32) {
+pub fn step(
+  edit pack: Pack,
+  sky: Sky,
+  edit herds: [Herd],
+  edit marks: Marks,
+  edit dice: Dice,
+  seconds: F32,
+) {
   pack.countdown -= seconds
-  if pack.tick(seconds) { think(edit pack, sky, edit marks, edit dice) }
+  if pack.tick(seconds) { think(edit pack, sky, edit herds, edit marks, edit dice) }
+  move(edit pack, sky, herds, seconds)
+}
+
+fn think(edit pack: Pack, sky: Sky, edit herds: [Herd], edit marks: Marks, edit dice: Dice) {
+  pack.feel(sky, edit dice)
+  pack.watch_for_prey(herds)
+  for id in 0..pack.dogs.size {
+    if pack.council.stage is :rallying(_) {
+      rally.think(edit pack, id, edit marks, edit dice)
+    } else if not pack.is_hunting(id) {
+      rest.think(edit pack, id, sky, edit dice)
+      rally.consider_proposing(edit pack, id, edit marks, edit dice)
+    }
+  }
+
+  if pack.countdown <= 0
+      and rally.close(edit pack, edit marks)
+      and pack.council.stage is :away(carried, _) {
+    pack.hunt = Hunt(pack, carried.proposer, herds)
+  }
+
+  var outing = pack.hunt.take() else return
+  if outing.think(edit pack, edit herds, edit marks, edit dice) {
+    pack.council.come_home()
+    pack.countdown = rally.lull_seconds
+  } else {
+    pack.hunt = outing
+  }
+}
+
+fn move(edit pack: Pack, sky: Sky, herds: [Herd], seconds: F32) {
+  is_mealtime = pack.is_sharing() and pack.larder.carried() > 0
   for id in 0..pack.dogs.size {
     pack.dogs[id].since_sneeze += seconds
+    if pack.is_hunting(id) { continue }
     if pack.council.stage is :rallying(_) {
       rally.move(edit pack, id, sky.seconds, seconds)
+    } else if is_mealtime and not pack.is_asleep(id) {
+      meal.beg(edit pack, id, sky.seconds, seconds)
     } else {
       rest.move(edit pack, id, seconds)
     }
   }
 
   if pack.council.stage is not :resting { pack.jostle(seconds) }
-}
-
-fn think(edit pack: Pack, sky: Sky, edit marks: Marks, edit dice: Dice) {
-  pack.feel(sky, edit dice)
-  match pack.council.stage {
-    :resting => for id in 0..pack.dogs.size {
-      rest.think(edit pack, id, sky, edit dice)
-      rally.consider_proposing(edit pack, id, edit marks, edit dice)
-    }
-    :rallying(_) => {
-      for id in 0..pack.dogs.size { rally.think(edit pack, id, edit marks, edit dice) }
-      if pack.countdown <= 0 { _ = rally.close(edit pack, edit marks) }
-    }
-    :away(_, _) => pack.council.come_home()
-  }
+  var outing = pack.hunt.take() else return
+  outing.move(edit pack, herds, seconds)
+  pack.hunt = outing
 }

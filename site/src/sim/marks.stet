@@ -3,6 +3,8 @@ import shading { Vec2 }
 
 pub const sneeze_seconds: F32 = 5.5
 pub const ring_seconds: F32 = 100
+pub const dust_seconds: F32 = 4
+pub const morsel_seconds: F32 = 0.6
 
 // `height` is how far off the ground the nose was.
 pub data Sneeze { at: Vec2, height: F32, facing: F32, is_vote: Bool, age: F32 = 0 }
@@ -10,11 +12,26 @@ pub data Sneeze { at: Vec2, height: F32, facing: F32, is_vote: Bool, age: F32 = 
 // The circle that a rally treads in the dust.
 pub data Ring { at: Vec2, radius: F32, votes: F32, threshold: F32, age: F32 = 0 }
 
-pub data Marks { sneezes: List<Sneeze> = [], rings: List<Ring> = [] }
+pub data Dust { at: Vec2, size: F32, age: F32 = 0 }
+
+// A mouthful on its way from a hunter to a dog that stayed home.
+pub data Morsel { from: Vec2, to: Vec2, age: F32 = 0 }
+
+pub data Marks {
+  sneezes: List<Sneeze> = [],
+  rings: List<Ring> = [],
+  dust: List<Dust> = [],
+  morsels: List<Morsel> = [],
+}
 
 pub fn Marks.fade(edit self, seconds: F32) {
   for edit sneeze in @sneezes { sneeze.age += seconds }
   for edit ring in @rings { ring.age += seconds }
+  for edit puff in @dust { puff.age += seconds }
+  for edit morsel in @morsels { morsel.age += seconds }
+
   @sneezes.retain(sneeze => sneeze.age < sneeze_seconds)
   @rings.retain(ring => ring.age < ring_seconds)
+  @dust.retain(puff => puff.age < dust_seconds)
+  @morsels.retain(morsel => morsel.age < morsel_seconds)
 }

@@ -9,3 +9,7 @@ test "two dogs that feel the same may still disagree" {
   expect Mood { hunger: 0.4, zeal: 0.9 }.objection() is none
   expect Mood { hunger: 0.4, zeal: 0.1 }.objection() is not none
 }
+
+test "the sight of antelope tempts a dog that's nearly full" {
+  expect Mood { hunger: 0.1, temptation: 1 }.objection() is none
+}

@@ -1,11 +1,13 @@
 // A family of dogs that share a den.
-import shading { Vec2 }
+import shading { Vec2, smoothstep }
 import ../rules/council { Council, DogId, Rank }
 import ../rules/larder { Larder }
 import ./den { Den }
 import ./dice { Dice }
 import ./dog { Dog }
 import ./sky { Sky }
+import ./herd { Herd }
+import ./hunt { Hunt }
 
 // Dogs move at every step, but only make up their minds this often.
 pub const thought_seconds: F32 = 0.25
@@ -21,6 +23,7 @@ pub data Pack {
   council: Council,
   larder: Larder,
   meeting_place: Vec2,
+  hunt: Hunt? = none,
   countdown: F32 = 0,
   until_thought: F32,
 }
@@ -39,7 +42,7 @@ pub fn Pack.new(den: Den, sky: Sky, edit dice: Dice) -> Pack {
   var beds = List<Vec2>()
   for _ in ranks { beds.push(den.choose_bed(sky, beds, edit dice)) }
 
-  last_meal = dice.roll(3, 9)
+  last_meal = dice.roll(3, 12)
   Pack {
     den,
     dogs: List.filled_by(ranks.size, id => Dog(ranks[id], beds[id], edit dice)),
@@ -53,6 +56,10 @@ pub fn Pack.new(den: Den, sky: Sky, edit dice: Dice) -> Pack {
 pub fn Pack.ids(self) -> List<DogId> { List.filled_by(@dogs.size, id => id) }
 
 pub fn Pack.is_pup(self, id: DogId) -> Bool { @council.members[id].rank is :pup }
+
+pub fn Pack.is_hunting(self, id: DogId) -> Bool { @council.members[id].state is :hunting }
+
+pub fn Pack.is_sharing(self) -> Bool { @hunt is some(outing) and outing.phase is :sharing }
 
 pub fn Pack.is_asleep(self, id: DogId) -> Bool { @council.members[id].state is :asleep }
 
@@ -94,5 +101,14 @@ pub fn Pack.feel(edit self, sky: Sky, edit dice: Dice) {
     }
 
     dog.feel(@council.members[id].state, @larder.portions[id].belly, heat, thought_seconds)
+  }
+}
+
+// Antelope that pass close to the den are a temptation, which lingers after they've gone.
+pub fn Pack.watch_for_prey(edit self, herds: [Herd]) {
+  nearest = herd.nearest(herds, @den.at, herd => herd.fright == 0)
+  nearness = nearest.map(k => smoothstep(14, 9, (herds[k].at - @den.at).length())) else 0
+  for edit dog in @dogs {
+    dog.mood.temptation = max(nearness, dog.mood.temptation - thought_seconds * 0.08)
   }
 }

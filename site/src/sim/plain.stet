@@ -28,5 +28,7 @@ pub fn den_sites(edit dice: Dice) -> List<Vec2> {
   sites
 }
 
+pub fn anywhere(edit dice: Dice) -> Vec2 { vec2(dice.between(0, 1), dice.between(0, 1)) * size }
+
 // The nearest place that's a little way in from the edge.
 pub fn inside(at: Vec2) -> Vec2 { at.max(vec2(6, 10)).min(size - 6) }

@@ -17,11 +17,11 @@ const cheer_seconds: F32 = 1.6
 // Nobody proposes again for this long after a rally or a hunt.
 pub const lull_seconds: F32 = 6
 
-// The more a dog wants to hunt, the sooner it asks. Juniors know that their odds are long.
+// The more a dog wants to hunt, the sooner it asks.
 pub fn consider_proposing(edit pack: Pack, id: DogId, edit marks: Marks, edit dice: Dice) {
   urge = pack.dogs[id].mood.eagerness() - willing
   if pack.countdown > 0 or urge < 0 { return }
-  if dice.chance((0.02 + urge * 0.2) * thought_seconds) {
+  if dice.chance((0.07 + urge * 0.15) * thought_seconds) {
     _ = propose(edit pack, id, edit marks, edit dice)
   }
 }
@@ -63,7 +63,7 @@ pub fn think(edit pack: Pack, id: DogId, edit marks: Marks, edit dice: Dice) {
 
   mood = pack.dogs[id].mood
   if pack.is_asleep(id) {
-    waking = 0.08 + saturate(mood.eagerness()) * 0.35 + mood.excitement.powi(4)
+    waking = 0.05 + saturate(mood.eagerness()) * 0.2 + mood.excitement.powi(4)
     if dice.chance(waking * thought_seconds) { pack.council.wake(id) }
   } else if mood.objection() is none and not pack.is_pup(id) and pack.dogs[id].stance > 0.9 {
     // A dog that has already voted is sometimes too excited to stop.

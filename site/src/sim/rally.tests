@@ -2,18 +2,19 @@ import ../rules/larder { Larder }
 import ./den { Den }
 import ./life
 import ./sky { Sky }
+import ./herd { Herd }
 
 const dawn = Sky.at(10.0)
 
 // Dog `proposer` calls a rally in a pack that's awake, and this runs it to its end.
 fn after_rally(proposer: DogId, belly: Size, seed: u32) -> (Pack, Marks) {
-  var dice = Dice(seed), marks = Marks {}
+  var dice = Dice(seed), marks = Marks {}, herds = List<Herd>()
   var pack = Pack(Den(vec2(250, 200), edit dice), dawn, edit dice)
   pack.larder = Larder(pack.dogs.map(_ => belly))
   for id in pack.ids() { pack.council.wake(id) }
   expect propose(edit pack, proposer, edit marks, edit dice)
   while pack.council.stage is :rallying(_) {
-    life.step(edit pack, dawn, edit marks, edit dice, 0.05)
+    life.step(edit pack, dawn, edit herds, edit marks, edit dice, 0.05)
   }
 
   (pack, marks)

@@ -7,7 +7,7 @@ import ./sky { Sky }
 
 // The chances here are for each second.
 pub fn think(edit pack: Pack, id: DogId, sky: Sky, edit dice: Dice) {
-  energy = energy_of(pack, id) - sky.darkness(pack.den.at) * 0.15
+  energy = energy_of(pack, id) - sky.darkness(pack.den.at) * 0.3
   if pack.is_asleep(id) {
     if dice.chance((0.01 + saturate(energy - 0.2) * 0.2) * thought_seconds) {
       pack.council.wake(id)

@@ -1,5 +1,5 @@
 // The things on the plain that stay where they are.
-import shading { Vec2, smoothstep, vec2 }
+import shading { Vec2, smoothstep }
 import ./dice { Dice }
 import ./plain
 import ./sky { Sky }
@@ -33,7 +33,7 @@ pub fn Landmark.shade(self, at: Vec2, sky: Sky) -> F32 {
 pub fn scatter(dens: [Vec2], edit dice: Dice) -> List<Landmark> {
   var landmarks = List<Landmark>()
   for _ in 0..3600 {
-    at = vec2(dice.between(0, 1), dice.between(0, 1)) * plain.size
+    at = plain.anywhere(edit dice)
     is_on_bank = plain.from_river(at) < 15
     if plain.from_river(at) < 8 or not (is_on_bank or dice.chance(0.3)) { continue }
     if dens.any(den => (den - at).length_squared() < 110) { continue }

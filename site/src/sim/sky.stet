@@ -36,7 +36,7 @@ pub fn Sky.sun_height(self, at: Vec2) -> F32 {
 pub fn Sky.darkness(self, at: Vec2) -> F32 { smoothstep(0.08, -0.22, @sun_height(at)) }
 
 // How hot it is out of the shade, from 0.0 to 1.0.
-pub fn Sky.heat(self, at: Vec2) -> F32 { smoothstep(0.5, 0.98, @sun_height(at)) }
+pub fn Sky.heat(self, at: Vec2) -> F32 { smoothstep(0.55, 1.02, @sun_height(at)) }
 
 // Where the top of something that's a meter tall casts its shadow. By night the moon takes over,
 // and swings the shadows back for the morning.

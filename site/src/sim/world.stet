@@ -1,4 +1,5 @@
 // Everything that lives on the plain. It knows nothing of the page or the GPU.
+import shading { Vec2 }
 import ./den { Den }
 import ./dice { Dice }
 import ./pack { Pack }
@@ -8,16 +9,21 @@ import ./marks { Marks, Ring }
 import ./rally
 import ./scenery { Landmark }
 import ./sky { Sky }
+import ./herd { Herd }
 
 // The viewer arrives just after sunrise, when the packs have been up for a while.
 const opening_time = 8.0
 const prelude_steps = 180
 
+const herd_count = 110
+
 pub type World {
   pub readonly packs: List<Pack>,
+  pub readonly herds: List<Herd>,
   pub readonly landmarks: List<Landmark>,
   pub readonly marks: Marks = Marks {},
   pub readonly time: F64,
+  den_sites: List<Vec2>,
   dice: Dice,
 }
 
@@ -27,7 +33,8 @@ pub fn World.new(seed: u32) -> World {
   sites = plain.den_sites(edit dice)
   packs = sites.map(site => Pack(Den(site, edit dice), Sky.at(time), edit dice))
   landmarks = scenery.scatter(sites, edit dice) + packs.map(pack => pack.den.tree)
-  var world = World { packs, landmarks, time, dice }
+  herds = List.filled_by(herd_count, _ => Herd(plain.anywhere(edit dice), edit dice))
+  var world = World { packs, herds, landmarks, time, den_sites: sites, dice }
   for _ in 0..prelude_steps { world.step(0.2) }
   world
 }
@@ -47,5 +54,8 @@ pub fn World.step(edit self, seconds: F32) {
   @time += seconds
   sky = @sky()
   @marks.fade(seconds)
-  for edit pack in @packs { life.step(edit pack, sky, edit @marks, edit @dice, seconds) }
+  for edit herd in @herds { herd.step(@den_sites, edit @dice, seconds) }
+  for edit pack in @packs {
+    life.step(edit pack, sky, edit @herds, edit @marks, edit @dice, seconds)
+  }
 }

@@ -1,0 +1,33 @@
+const middle = vec2(250, 300)
+
+fn run(edit herd: Herd, dens: [Vec2], seconds: Int) {
+  var dice = Dice(2)
+  for _ in 0..seconds * 10 { herd.step(dens, edit dice, 0.1) }
+}
+
+fn new_herd() -> Herd {
+  var dice = Dice(1)
+  Herd(middle, edit dice)
+}
+
+test "a herd bolts away from a hunter, and keeps together" {
+  var herd = new_herd()
+  for _ in 0..4 { herd.scare(middle - vec2(5, 0)) }
+  run(edit herd, [], 2)
+  expect herd.at.x > middle.x + 8
+  expect herd.antelope.all(one => one.body.is_near(herd.at, 8))
+}
+
+test "a herd moves off a den" {
+  var herd = new_herd()
+  run(edit herd, [middle + vec2(1, 1)], 15)
+  expect (herd.at - middle).length() > 9
+}
+
+test "hunters can't take the last three, and calves make up the loss" {
+  var herd = new_herd()
+  for _ in 0..20 { _ = herd.lose_one(middle) }
+  expect herd.antelope.size == 3
+  run(edit herd, [], 400)
+  expect herd.antelope.size == 8 and plain.inside(herd.at) == herd.at
+}

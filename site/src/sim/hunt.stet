@@ -1,0 +1,139 @@
+// A pack that has voted to leave streams away after a herd, and comes back with what it catches.
+import math { tau }
+import shading { Vec2, direction, sin }
+import ../rules/council { DogId }
+import ./dice { Dice }
+import ./herd { Antelope, Herd }
+import ./marks { Dust, Marks }
+import ./meal
+import ./pack { Pack, thought_seconds }
+import ./plain
+
+const chasing_speed: F32 = 8
+const homeward_speed: F32 = 6.5
+const longest_chase_seconds: F32 = 25
+pub const kill_seconds: F32 = 3.5
+
+// A grown antelope is about this many mouthfuls.
+const carcass: F32 = 135
+
+// `pressure` is the seconds that the herd has been running for.
+pub type Phase = chasing(herd: Size, pressure: F32) | killing(Antelope) | returning | sharing
+
+// The hunters run in file behind `front`. `age` is the seconds since this phase began.
+pub data Hunt { phase: Phase, front: Vec2, hunters: List<DogId>, age: F32 = 0 }
+
+// The proposer leads the way.
+pub fn Hunt.new(pack: Pack, proposer: DogId, herds: [Herd]) -> Hunt {
+  hunters = pack.ids().filter(id => pack.is_hunting(id)).sorted_by(id => id != proposer)
+  quarry = herd.nearest(herds, pack.den.at, herd => herd.can_spare_one())
+  phase = quarry.map(k => Phase.chasing(k, 0)) else :returning
+  Hunt { phase, front: pack.meeting_place, hunters }
+}
+
+fn Hunt.begin(edit self, take phase: Phase) {
+  @phase = phase
+  @age = 0
+}
+
+// Returns whether the hunt is over.
+pub fn Hunt.think(
+  edit self,
+  edit pack: Pack,
+  edit herds: [Herd],
+  edit marks: Marks,
+  edit dice: Dice,
+) -> Bool {
+  @raise_dust(pack, edit marks, edit dice)
+  match copy @phase {
+    :chasing(k, pressure) => @chase(edit herds[k], k, pressure, edit dice)
+    :killing(prey) => if @age > kill_seconds {
+      pack.larder.load(
+        (carcass * prey.size * dice.between(0.8, 1.2)).to_int_clamped(0, 999),
+        @hunters,
+      )
+      @begin(:returning)
+    }
+    :returning => if @hunters.all(id => pack.dogs[id].body.is_near(pack.den.at, 9)) {
+      @begin(:sharing)
+    }
+    :sharing => {
+      meal.think(edit pack, @hunters, edit marks, edit dice)
+      return @age > 2 and pack.larder.carried() == 0
+    }
+  }
+
+  false
+}
+
+// Wild dogs run their prey down, and a larger party is likelier to.
+fn Hunt.chase(edit self, edit herd: Herd, k: Size, pressure: F32, edit dice: Dice) {
+  distance = (herd.at - @front).length()
+  if distance < 12 {
+    herd.scare(@front)
+    @phase = :chasing(k, pressure + thought_seconds)
+  }
+
+  if pressure > 3.5 and distance < 5 {
+    caught = if dice.chance(0.3 + F32(@hunters.size) * 0.05) { herd.lose_one(@front) } else { none }
+    @begin(caught.map(prey => Phase.killing(prey)) else :returning)
+  } else if @age > longest_chase_seconds {
+    @begin(:returning)
+  }
+}
+
+fn Hunt.raise_dust(self, pack: Pack, edit marks: Marks, edit dice: Dice) {
+  if @phase is :killing(prey) {
+    for _ in 0..2 {
+      marks.dust.push(Dust { at: prey.body.at + dice.within(1.6), size: 1.5 })
+    }
+
+    return
+  }
+
+  for position in [@hunters.size / 2, @hunters.size - 1] {
+    runner = pack.dogs[@hunters[position]].body
+    if runner.speed() > 3 {
+      marks.dust.push(Dust { at: runner.at + dice.within(0.5), size: dice.between(0.8, 1.2) })
+    }
+  }
+}
+
+pub fn Hunt.move(edit self, edit pack: Pack, herds: [Herd], seconds: F32) {
+  @age += seconds
+  match edit @phase {
+    :chasing(k, _) => @front = advance(@front, herds[k].at, chasing_speed, @age, seconds)
+    :killing(prey) => {
+      prey.body.head_for(prey.body.at + prey.body.velocity * 0.25, herd.bolting_speed, seconds)
+      @front = prey.body.at
+    }
+    :returning => @front = advance(@front, pack.den.at, homeward_speed, @age, seconds)
+    :sharing => {}
+  }
+
+  for position, id in @hunters {
+    pack.dogs[id].run_to(@goal(position, pack), chasing_speed + 2, seconds)
+    if @phase is :killing(_) | :sharing { pack.dogs[id].face(@front, seconds) }
+  }
+}
+
+// The file winds from side to side as it goes.
+fn advance(from: Vec2, to: Vec2, speed: F32, age: F32, seconds: F32) -> Vec2 {
+  way = to - from
+  heading = way.normalize_or_zero().rotate(direction(sin(age * 1.1) * 0.5))
+  plain.inside(from + heading * min(speed * seconds, way.length()))
+}
+
+// On the run, each dog follows the one in front. When they stop, they gather in a circle.
+fn Hunt.goal(self, position: Size, pack: Pack) -> Vec2 {
+  around = direction(F32(position) / F32(@hunters.size) * tau)
+  if @phase is :killing(_) { return @front + around * 2.2 }
+  if @phase is :sharing or (@phase is :returning and (@front - pack.den.at).length() < 1) {
+    return pack.den.at + around * meal.circle_radius
+  }
+
+  if position == 0 { return @front }
+  ahead = pack.dogs[@hunters[position - 1]].body
+  side: F32 = if position % 2 == 0 { 0.08 } else { -0.08 }
+  ahead.at + ahead.velocity * 0.14 + ahead.velocity.perpendicular() * side
+}
