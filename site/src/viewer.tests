@@ -51,6 +51,11 @@ pub fn Viewer.look_at(edit self, at: Vec2) {
   @draw()
 }
 
+pub fn Viewer.show_all(edit self) {
+  @zoom("Show all", 0.0)
+  @draw()
+}
+
 // Drawing is slow in a test, so it's only turned on for a frame at a time.
 pub fn Viewer.draw(self) {
   @tab.set_gpu_drawing(true)
@@ -80,6 +85,7 @@ pub fn Viewer.can_see(self, at: Vec2, animals: Size = 0) -> Bool {
   near = @world.packs.sum(pack => pack.dogs.count(dog => dog.body.is_near(at + vec2(0, 0.8), 1.7)))
     + @world.herds.sum(herd => herd.antelope.count(one => one.body.is_near(at + vec2(0, 2), 3)))
   near <= animals
+    and @world.clouds.all(cloud => (cloud.at - at).length() > cloud.radius * 1.3 + 2)
     and @world.marks.sneezes.all(sneeze => (sneeze.at + vec2(1, -4) - at).length() > 5.5)
     and @world.landmarks.all(
       landmark => (landmark.at - vec2(0, 7) - at).length() > 6

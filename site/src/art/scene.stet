@@ -13,6 +13,7 @@ import ./dandelions { Seed }
 import ./rings
 import ./dust
 import ./meat
+import ./clouds
 
 pub fn draw(world: World, camera: Camera2d, canvas: HTMLCanvasElement) {
   frame = Frame(canvas)
@@ -32,6 +33,7 @@ pub fn draw(world: World, camera: Camera2d, canvas: HTMLCanvasElement) {
 
     // Votes come after the light, so that they shine at night.
     draw_seeds(edit pass, seeds, window)
+    draw_clouds(edit pass, world, window)
   })
 }
 
@@ -103,6 +105,12 @@ fn draw_light(edit pass: RenderPass, world: World) {
     :multiply,
     pixel => light.color_at(pixel.position_2d() / slant, sky).opaque(),
   )
+  pass.draw_quads(
+    gpu.Buffer.of(world.clouds),
+    :multiply,
+    cloud => clouds.shadow_quad(cloud),
+    (pixel, cloud) => clouds.shadow_color(cloud, pixel.position_2d(), sky),
+  )
 }
 
 fn draw_seeds(edit pass: RenderPass, seeds: gpu.Buffer<Seed>, window: Window) {
@@ -111,5 +119,15 @@ fn draw_seeds(edit pass: RenderPass, seeds: gpu.Buffer<Seed>, window: Window) {
     :premultiplied,
     seed => seed.quad(window.pixel),
     (pixel, seed) => seed.color_at(pixel.position_2d(), window.pixel),
+  )
+}
+
+fn draw_clouds(edit pass: RenderPass, world: World, window: Window) {
+  sky = world.sky()
+  pass.draw_quads(
+    gpu.Buffer.of(world.clouds),
+    :premultiplied,
+    cloud => clouds.quad(cloud),
+    (pixel, cloud) => clouds.color_at(cloud, pixel.position_2d(), sky, window),
   )
 }

@@ -67,8 +67,10 @@ fn arcs_where(viewer: Viewer, ring: Ring, is_match: fn(TestColor) -> Bool) -> Li
 test "a rally's ring has a lit arc for each vote, and a dark one for each that's missing" {
   set_time_limit(2m)
   var viewer = Viewer()
+  sneezes = viewer.world.marks.sneezes
   ring = viewer.world.open_rings()
-      .first_where(ring => 2 <= ring.votes < ring.threshold and ring.threshold <= 4)
+      .filter(ring => 2 <= ring.votes < ring.threshold)
+      .min_by(ring => sneezes.count(sneeze => (sneeze.at - ring.at).length() < 12))
     else panic("no such rally")
   viewer.look_at(ring.at)
   lit = arcs_where(viewer, ring, color => color.b > 125)
@@ -114,8 +116,8 @@ test "a hunter carries red meat home, with pale dust behind the file" {
 
   leader = pack.dogs[pack.hunt?.hunters.first() else 0]
   viewer.look_at(leader.body.at)
-  jaws = leader.body.at + vec2(leader.body.facing * leader.size * 0.85, 0)
-  expect is_red(viewer.color_over(jaws, up: 0.62 * leader.size))
+  jaws = leader.body.at + vec2(leader.body.facing * leader.size * 0.92, 0)
+  expect is_red(viewer.color_over(jaws, up: 0.66 * leader.size))
 
   puff = viewer.world.marks.dust.last_where(
     puff => 0.9 < puff.age < 1.2 and viewer.can_see(puff.at)
@@ -132,4 +134,16 @@ test "a morsel flies between a hunter and the dog that it feeds" {
   place = morsel.from.mix(morsel.to, 1.0 / 3.0)
   viewer.look_at(place)
   expect is_red(viewer.color_over(place, up: 1.9))
+}
+
+test "from far away, a cloud is pale and the ground under it is darker than the ground nearby" {
+  set_time_limit(2m)
+  var viewer = Viewer()
+  viewer.show_all()
+  inland = viewer.world.clouds.filter(cloud => (cloud.at - vec2(250, 220)).length() < 180)
+  expect inland.all(cloud => is_pale(viewer.color_over(cloud.at, up: 14)))
+
+  under = inland.sum(cloud => viewer.color_over(cloud.at).r) / inland.size
+  beside = inland.sum(cloud => viewer.color_over(cloud.at + vec2(20, 0)).r) / inland.size
+  expect under < beside - 15
 }

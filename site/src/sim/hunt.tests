@@ -4,6 +4,7 @@ import ./den { Den }
 import ./life
 import ./rally
 import ./sky { Sky }
+import ./weather { Weather }
 
 const dawn = Sky.at(10.0)
 
@@ -24,7 +25,7 @@ fn one_hunt(seed: u32) -> Story {
     if pack.council.stage is :resting { break }
     herds[0].step([], edit dice, 0.05)
     before = herds[0].antelope.size
-    life.step(edit pack, dawn, edit herds, edit marks, edit dice, 0.05)
+    life.step(edit pack, Weather { sky: dawn, clouds: [] }, edit herds, edit marks, edit dice, 0.05)
     lost += before - herds[0].antelope.size
     farthest = max(farthest, (pack.dogs[0].body.at - pack.den.at).length())
     if pack.hunt is not none { at_home = pack.ids().filter(id => not pack.is_hunting(id)) }

@@ -7,29 +7,35 @@ import ./meal
 import ./pack { Pack }
 import ./rally
 import ./rest
-import ./sky { Sky }
+import ./weather { Weather }
 
 pub fn step(
   edit pack: Pack,
-  sky: Sky,
+  weather: Weather,
   edit herds: [Herd],
   edit marks: Marks,
   edit dice: Dice,
   seconds: F32,
 ) {
   pack.countdown -= seconds
-  if pack.tick(seconds) { think(edit pack, sky, edit herds, edit marks, edit dice) }
-  move(edit pack, sky, herds, seconds)
+  if pack.tick(seconds) { think(edit pack, weather, edit herds, edit marks, edit dice) }
+  move(edit pack, weather, herds, seconds)
 }
 
-fn think(edit pack: Pack, sky: Sky, edit herds: [Herd], edit marks: Marks, edit dice: Dice) {
-  pack.feel(sky, edit dice)
+fn think(
+  edit pack: Pack,
+  weather: Weather,
+  edit herds: [Herd],
+  edit marks: Marks,
+  edit dice: Dice,
+) {
+  pack.feel(weather, edit dice)
   pack.watch_for_prey(herds)
   for id in 0..pack.dogs.size {
     if pack.council.stage is :rallying(_) {
       rally.think(edit pack, id, edit marks, edit dice)
     } else if not pack.is_hunting(id) {
-      rest.think(edit pack, id, sky, edit dice)
+      rest.think(edit pack, id, weather.sky, edit dice)
       rally.consider_proposing(edit pack, id, edit marks, edit dice)
     }
   }
@@ -49,15 +55,15 @@ fn think(edit pack: Pack, sky: Sky, edit herds: [Herd], edit marks: Marks, edit 
   }
 }
 
-fn move(edit pack: Pack, sky: Sky, herds: [Herd], seconds: F32) {
+fn move(edit pack: Pack, weather: Weather, herds: [Herd], seconds: F32) {
   is_mealtime = pack.is_sharing() and pack.larder.carried() > 0
   for id in 0..pack.dogs.size {
     pack.dogs[id].since_sneeze += seconds
     if pack.is_hunting(id) { continue }
     if pack.council.stage is :rallying(_) {
-      rally.move(edit pack, id, sky.seconds, seconds)
+      rally.move(edit pack, id, weather.sky.seconds, seconds)
     } else if is_mealtime and not pack.is_asleep(id) {
-      meal.beg(edit pack, id, sky.seconds, seconds)
+      meal.beg(edit pack, id, weather.sky.seconds, seconds)
     } else {
       rest.move(edit pack, id, seconds)
     }

@@ -8,6 +8,7 @@ import ./dog { Dog }
 import ./sky { Sky }
 import ./herd { Herd }
 import ./hunt { Hunt }
+import ./weather { Weather }
 
 // Dogs move at every step, but only make up their minds this often.
 pub const thought_seconds: F32 = 0.25
@@ -88,19 +89,19 @@ pub fn Pack.tick(edit self, seconds: F32) -> Bool {
   true
 }
 
-pub fn Pack.feel(edit self, sky: Sky, edit dice: Dice) {
-  open_heat = sky.heat(@den.at)
+pub fn Pack.feel(edit self, weather: Weather, edit dice: Dice) {
+  open_heat = weather.heat(@den.at)
   for id, edit dog in @dogs {
     if dice.chance(thought_seconds / seconds_per_mouthful) { @larder.digest(id) }
 
     // An acacia's leaves are thin, and only take the edge off the heat.
-    heat = if open_heat > 0 {
-      open_heat * (1 - @den.tree.shade(dog.body.at, sky) * 0.25)
-    } else {
-      0
-    }
-
-    dog.feel(@council.members[id].state, @larder.portions[id].belly, heat, thought_seconds)
+    shade = if open_heat > 0 { @den.tree.shade(dog.body.at, weather.sky) * 0.25 } else { 0 }
+    dog.feel(
+      @council.members[id].state,
+      @larder.portions[id].belly,
+      open_heat * (1 - shade),
+      thought_seconds,
+    )
   }
 }
 

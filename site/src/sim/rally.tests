@@ -3,6 +3,7 @@ import ./den { Den }
 import ./life
 import ./sky { Sky }
 import ./herd { Herd }
+import ./weather { Weather }
 
 const dawn = Sky.at(10.0)
 
@@ -14,7 +15,7 @@ fn after_rally(proposer: DogId, belly: Size, seed: u32) -> (Pack, Marks) {
   for id in pack.ids() { pack.council.wake(id) }
   expect propose(edit pack, proposer, edit marks, edit dice)
   while pack.council.stage is :rallying(_) {
-    life.step(edit pack, dawn, edit herds, edit marks, edit dice, 0.05)
+    life.step(edit pack, Weather { sky: dawn, clouds: [] }, edit herds, edit marks, edit dice, 0.05)
   }
 
   (pack, marks)

@@ -1,15 +1,16 @@
 import shading { vec2 }
 import ../rules/larder { Larder }
 import ./den { Den }
+import ./weather { Cloud, Weather }
 
 // How many of the ten or so grown dogs are awake, on average, over a minute at this time of day.
-fn awake_at(time: F64, belly: Size) -> Int {
+fn awake_at(time: F64, belly: Size, clouds: [Cloud] = []) -> Int {
   sky = Sky.at(time)
   var dice = Dice(1), awake = 0
   var pack = Pack(Den(vec2(250, 200), edit dice), sky, edit dice)
   for _ in 0..240 {
     pack.larder = Larder(pack.dogs.map(_ => belly))
-    pack.feel(sky, edit dice)
+    pack.feel(Weather { sky, clouds }, edit dice)
     for id in 0..pack.dogs.size {
       think(edit pack, id, sky, edit dice)
       move(edit pack, id, thought_seconds)
@@ -25,4 +26,8 @@ test "hungry dogs stir at dawn, while fed or hot ones doze" {
   expect awake_at(10.0, belly: 1) >= 4
   expect awake_at(10.0, belly: 10) <= 1
   expect awake_at(70.0, belly: 1) <= 2
+}
+
+test "under a cloud, hungry dogs stir even at noon" {
+  expect awake_at(70.0, belly: 1, clouds: [Cloud { at: vec2(250, 200), radius: 10, seed: 0 }]) >= 4
 }

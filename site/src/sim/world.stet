@@ -10,16 +10,19 @@ import ./rally
 import ./scenery { Landmark }
 import ./sky { Sky }
 import ./herd { Herd }
+import ./weather { Cloud, Weather }
 
 // The viewer arrives just after sunrise, when the packs have been up for a while.
 const opening_time = 8.0
-const prelude_steps = 180
+const prelude_steps = 280
 
 const herd_count = 110
+const cloud_count = 36
 
 pub type World {
   pub readonly packs: List<Pack>,
   pub readonly herds: List<Herd>,
+  pub readonly clouds: List<Cloud>,
   pub readonly landmarks: List<Landmark>,
   pub readonly marks: Marks = Marks {},
   pub readonly time: F64,
@@ -34,7 +37,8 @@ pub fn World.new(seed: u32) -> World {
   packs = sites.map(site => Pack(Den(site, edit dice), Sky.at(time), edit dice))
   landmarks = scenery.scatter(sites, edit dice) + packs.map(pack => pack.den.tree)
   herds = List.filled_by(herd_count, _ => Herd(plain.anywhere(edit dice), edit dice))
-  var world = World { packs, herds, landmarks, time, den_sites: sites, dice }
+  clouds = List.filled_by(cloud_count, _ => Cloud(edit dice))
+  var world = World { packs, herds, clouds, landmarks, time, den_sites: sites, dice }
   for _ in 0..prelude_steps { world.step(0.2) }
   world
 }
@@ -52,10 +56,12 @@ pub fn World.open_rings(self) -> List<Ring> {
 
 pub fn World.step(edit self, seconds: F32) {
   @time += seconds
-  sky = @sky()
   @marks.fade(seconds)
+  for edit cloud in @clouds { cloud.step(seconds) }
   for edit herd in @herds { herd.step(@den_sites, edit @dice, seconds) }
+
+  weather = Weather { sky: @sky(), clouds: @clouds }
   for edit pack in @packs {
-    life.step(edit pack, sky, edit @herds, edit @marks, edit @dice, seconds)
+    life.step(edit pack, weather, edit @herds, edit @marks, edit @dice, seconds)
   }
 }
