@@ -2,8 +2,7 @@
 import shading { Camera2d, Vec2, vec2 }
 import extra/gestures { Motion }
 import extra/zoomable/zoom { Extent, Zoom }
-import ./art/shapes { slant }
-import ./sim/plain
+import ./sim/plain { slant }
 
 pub const closest = 24.0
 const opening_scale = 8.0

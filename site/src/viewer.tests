@@ -2,9 +2,8 @@
 import shading { Vec2, vec2 }
 import test_tabs { BrowserTab, TestColor, css, open_blank_tab, wait }
 import extra/gestures { Motion }
-import ./art/shapes { slant }
 import ./camera { Camera, closest }
-import ./sim/plain
+import ./sim/plain { slant }
 import ./sim/world { World }
 
 const width = 800.0

@@ -3,7 +3,8 @@ import shading { Quad, Rgba, Vec2, noise, rgb, smoothstep, srgb, vec2, white }
 import ../sim/sky { Sky }
 import ../sim/weather { Cloud }
 import ./light
-import ./shapes { Window, above, coverage, disk, flat, hash, melt, slant }
+import ./shapes { Window, above, coverage, disk, flat, hash, melt }
+import ../sim/plain { slant }
 
 const shadow_tint = rgb(0.52, 0.63, 1)
 const underside = srgb(0xcdd5ec)

@@ -6,7 +6,8 @@ import shading {
 }
 import ../sim/marks { Sneeze, sneeze_seconds }
 import ../sim/sky { wind }
-import ./shapes { coverage, disk, hash, limb, paint, slant }
+import ./shapes { coverage, disk, hash, limb, paint }
+import ../sim/plain { slant }
 
 const seed_count = 44
 

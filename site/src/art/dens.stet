@@ -1,7 +1,8 @@
 // The bare earth around a den, and its burrow.
 import shading { Quad, Rgba, Vec2, noise, smoothstep, srgb, transparent, vec2 }
 import ../sim/den { Den, radius }
-import ./shapes { coverage, flat, oval, paint, slant }
+import ./shapes { coverage, flat, oval, paint }
+import ../sim/plain { slant }
 
 const earth = srgb(0xc98f5f)
 const scuffed_earth = srgb(0xbb7d50)

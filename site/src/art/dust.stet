@@ -2,7 +2,7 @@
 import shading { Quad, Rgba, Vec2, noise, smoothstep, sqrt, srgb, vec2 }
 import ../sim/marks { Dust, dust_seconds }
 import ../sim/sky { wind }
-import ./shapes { slant }
+import ../sim/plain { slant }
 
 const color = srgb(0xfbead0)
 

@@ -1,8 +1,8 @@
 // The grass, the bare earth and the river, which are painted under everything else.
 import shading { Rgb, Vec2, floor, noise, sin, smoothstep, srgb, vec2 }
-import ../sim/plain
+import ../sim/plain { slant }
 import ../sim/sky { Sky }
-import ./shapes { coverage, hash, limb, slant }
+import ./shapes { coverage, hash, limb }
 
 const straw = srgb(0xd0ae62)
 const olive = srgb(0x9da05a)

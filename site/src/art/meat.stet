@@ -1,7 +1,8 @@
 // The meat that hunters carry home and toss to the others.
 import shading { Quad, Rgba, Vec2, srgb, transparent, vec2 }
 import ../sim/marks { Morsel, morsel_seconds }
-import ./shapes { coverage, disk, ink, limb, paint, slant }
+import ./shapes { coverage, disk, ink, limb, paint }
+import ../sim/plain { slant }
 
 const red = srgb(0xe0303c)
 const fat = srgb(0xffb0a0)

@@ -3,7 +3,8 @@
 import math { tau }
 import shading { Quad, Rgba, Vec2, floor, fract, noise, sin, smoothstep, srgb, transparent, vec2 }
 import ../sim/marks { Ring, ring_seconds }
-import ./shapes { coverage, flat, paint, slant }
+import ./shapes { coverage, flat, paint }
+import ../sim/plain { slant }
 
 const waiting = srgb(0x5a2f20)
 const counted = srgb(0xfffbea)

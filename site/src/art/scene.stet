@@ -8,12 +8,13 @@ import ./dens
 import ./ground
 import ./figures
 import ./light
-import ./shapes { Window, slant }
+import ./shapes { Window }
 import ./dandelions { Seed }
 import ./rings
 import ./dust
 import ./meat
 import ./clouds
+import ../sim/plain { slant }
 
 pub fn draw(world: World, camera: Camera2d, canvas: HTMLCanvasElement) {
   frame = Frame(canvas)

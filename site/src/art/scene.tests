@@ -80,11 +80,10 @@ test "a rally's ring has a lit arc for each vote, and a dark one for each that's
 test "a failed rally leaves a ring in the dust, with its first arc and without its last" {
   set_time_limit(2m)
   var viewer = Viewer()
-  ring = viewer.world.marks.rings.last_where(
-    ring => viewer.can_see(place_on(ring, 0.5)) and viewer.can_see(place_on(ring, -0.5))
-  ) else panic("no such ring")
+  ring = viewer.world.marks.rings.last_where(ring => viewer.can_see(place_on(ring, 0.5)))
+    else panic("no such ring")
   viewer.look_at(ring.at)
-  arcs = arcs_where(viewer, ring, color => color.r < 150)
+  arcs = arcs_where(viewer, ring, color => 105 < color.r < 150 and color.g < 80)
   expect arcs.first() == true and arcs.last() == false
 }
 

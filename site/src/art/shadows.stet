@@ -1,6 +1,7 @@
 // The patches of shadow that things cast on the ground.
 import shading { Quad, Rgba, Vec2, noise, rgb, smoothstep, vec2, white }
-import ./shapes { flat, slant }
+import ./shapes { flat }
+import ../sim/plain { slant }
 
 const tint = rgb(0.55, 0.56, 0.76)
 

@@ -1,10 +1,7 @@
 // What the shaders draw with. A shape is given by a point's distance from its edge, which is
 // negative inside it.
 import shading { Camera2d, Quad, Rgb, Rgba, Vec2, fract, saturate, vec2, vec3 }
-
-// The plain is seen at a slant, so a meter southward takes up less of the picture than a meter
-// eastward or upward.
-pub const slant = vec2(1, 0.62)
+import ../sim/plain { slant }
 
 // The part of the picture that's on the screen. `pixel` is the width of one of its pixels.
 pub data Window { camera: Camera2d, pixel: F32 }

@@ -51,6 +51,9 @@ pub fn Dog.feel(edit self, state: State, belly: Size, heat: F32, seconds: F32) {
   @mood.fatigue = saturate(@mood.fatigue + tiring * seconds)
 }
 
+// The place on the ground that the middle of its body hides from the viewer.
+pub fn Dog.chest(self) -> Vec2 { @body.at - vec2(0, @size * (0.4 + @stance * 0.7)) }
+
 // The place on the ground that's under its nose.
 pub fn Dog.nose(self) -> Vec2 { @body.at + vec2(@body.facing * @size * 0.8, 0) }
 

@@ -11,19 +11,22 @@ pub const most = 8
 
 pub const bolting_speed: F32 = 6
 const seconds_per_calf: F32 = 16
+const lure_seconds: F32 = 15
 const calf_size: F32 = 0.55
 
 // `slot` is its place in the herd, and `grazing` lowers its head.
 pub data Antelope { body: Body, slot: Vec2, size: F32, seed: F32, grazing: F32 = 0 }
 
 // The antelope keep to their slots around `at`, which moves along `heading`. `fright` is the
-// seconds that it will go on bolting.
+// seconds that it will go on bolting, and `lured` those that it will go on heading for `lure`.
 pub type Herd {
   pub readonly at: Vec2,
   pub readonly antelope: List<Antelope>,
   heading: Vec2,
   pace: F32 = 0,
   pub readonly fright: F32 = 0,
+  pub readonly lure: Vec2 = Vec2.zero(),
+  pub readonly lured: F32 = 0,
   until_thought: F32,
 } where fewest <= antelope.size <= most
 
@@ -43,15 +46,27 @@ pub fn Herd.new(at: Vec2, edit dice: Dice) -> Herd {
 
 pub fn Herd.step(edit self, dens: [Vec2], edit dice: Dice, seconds: F32) {
   @fright = max(@fright - seconds, 0)
+  @lured = max(@lured - seconds, 0)
   @until_thought -= seconds
   if @until_thought <= 0 {
     @until_thought += 1
     @think(dens, edit dice)
   }
 
-  speed = if @fright > 0 { bolting_speed } else { @pace }
-  @at = plain.inside(@at + @heading * (speed * seconds))
+  @at = plain.inside(@at + @velocity() * seconds)
   for edit one in @antelope { one.keep_up(@at, seconds) }
+}
+
+fn Herd.velocity(self) -> Vec2 {
+  if @fright > 0 { return @heading * bolting_speed }
+  if @lured == 0 { return @heading * @pace }
+  way = @lure - @at
+  way * min(1.2, 13 / max(way.length(), 0.001))
+}
+
+pub fn Herd.lead_to(edit self, place: Vec2) {
+  @lure = place
+  @lured = lure_seconds
 }
 
 // It happens once a second.
@@ -87,6 +102,7 @@ fn Antelope.keep_up(edit self, herd_at: Vec2, seconds: F32) {
 
 pub fn Herd.scare(edit self, hunter_at: Vec2) {
   @fright = 2
+  @lured = 0
   @heading = (@heading + (@at - hunter_at).normalize_or_zero()).normalize() else @heading
 }
 

@@ -4,6 +4,10 @@ import ./dice { Dice }
 
 pub const size = vec2(494, 442)
 
+// The plain is seen at a slant, so a meter southward takes up less of the picture than a meter
+// eastward or upward.
+pub const slant = vec2(1, 0.62)
+
 // Where the viewer starts, on the south bank of the river.
 pub const lookout = vec2(368, 214)
 

@@ -17,10 +17,11 @@ pub fn think(edit pack: Pack, id: DogId, sky: Sky, edit dice: Dice) {
   }
 
   if not pack.dogs[id].is_in_bed() { return }
+  is_settled = pack.dogs[id].since_sneeze > 8
   fidgeting: F32 = if pack.is_pup(id) { 0.7 } else { 0.08 }
   if dice.chance(fidgeting * thought_seconds) {
     find_bed(edit pack, id, sky, edit dice)
-  } else if dice.chance((0.06 + saturate(0.45 - energy) * 0.5) * thought_seconds) {
+  } else if is_settled and dice.chance((0.06 + saturate(0.45 - energy) * 0.5) * thought_seconds) {
     pack.council.doze(id)
   }
 }

@@ -33,6 +33,12 @@ pub fn Cloud.step(edit self, seconds: F32) {
   @at = vec2(modulo(drifted.x, span.x), modulo(drifted.y, span.y)) - margin
 }
 
+// The position in the list of the cloud whose shadow is nearest.
+pub fn nearest(clouds: [Cloud], to: Vec2) -> Size? {
+  least = try clouds.map(cloud => (cloud.at - to).length()).min()
+  clouds.find_where(cloud => (cloud.at - to).length() == least)
+}
+
 pub data Weather { sky: Sky, clouds: [Cloud] }
 
 // How hot it is at a place, away from any tree.

@@ -11,6 +11,8 @@ import ./scenery { Landmark }
 import ./sky { Sky }
 import ./herd { Herd }
 import ./weather { Cloud, Weather }
+import ../rules/council { DogId }
+import ./tickle { Outcome }
 
 // The viewer arrives just after sunrise, when the packs have been up for a while.
 const opening_time = 8.0
@@ -19,6 +21,9 @@ const prelude_steps = 280
 const herd_count = 110
 const cloud_count = 36
 
+pub data DogAddress { pack: Size, dog: DogId }
+
+// `held_cloud` and `held_herd` are the ones that the viewer is dragging.
 pub type World {
   pub readonly packs: List<Pack>,
   pub readonly herds: List<Herd>,
@@ -26,6 +31,8 @@ pub type World {
   pub readonly landmarks: List<Landmark>,
   pub readonly marks: Marks = Marks {},
   pub readonly time: F64,
+  held_cloud: Size? = none,
+  held_herd: Size? = none,
   den_sites: List<Vec2>,
   dice: Dice,
 }
@@ -65,3 +72,38 @@ pub fn World.step(edit self, seconds: F32) {
     life.step(edit pack, weather, edit @herds, edit @marks, edit @dice, seconds)
   }
 }
+
+// ## What the viewer can do
+
+// The dog that looks nearest to a place, if any is within reach.
+pub fn World.dog_near(self, at: Vec2, reach: F32) -> DogAddress? {
+  var found: DogAddress? = none, least = reach
+  for k, pack in @packs {
+    for id, dog in pack.dogs {
+      distance = ((dog.chest() - at) * plain.slant).length()
+      if distance < least { (found, least) = (DogAddress { pack: k, dog: id }, distance) }
+    }
+  }
+
+  found
+}
+
+pub fn World.tickle(edit self, address: DogAddress) -> Outcome {
+  tickle.tickle(edit @packs[address.pack], address.dog, edit @marks, edit @dice)
+}
+
+// The nearest cloud comes to this place, and follows later calls until it's let go.
+pub fn World.pull_cloud(edit self, to: Vec2) {
+  k = @held_cloud else weather.nearest(@clouds, to) else return
+  @held_cloud = k
+  @clouds[k].pull_to(plain.inside(to))
+}
+
+// The same goes for the nearest herd that isn't running for its life.
+pub fn World.lead_herd(edit self, to: Vec2) {
+  k = @held_herd else herd.nearest(@herds, to, herd => herd.fright == 0) else return
+  @held_herd = k
+  @herds[k].lead_to(plain.inside(to))
+}
+
+pub fn World.let_go(edit self) { (@held_cloud, @held_herd) = (none, none) }

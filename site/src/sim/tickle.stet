@@ -1,0 +1,26 @@
+// A tickled dog always sneezes, whatever it thinks of hunting. The council still has the last word.
+import ../rules/council { DogId, Ruling }
+import ./dice { Dice }
+import ./marks { Marks }
+import ./pack { Pack }
+import ./rally
+
+// A rally that's short of votes waits this long for the viewer to tickle another nose.
+const grace_seconds: F32 = 4
+
+pub type Outcome = proposed | sneezed(Ruling)
+
+pub fn tickle(edit pack: Pack, id: DogId, edit marks: Marks, edit dice: Dice) -> Outcome {
+  if rally.propose(edit pack, id, edit marks, edit dice) { return :proposed }
+
+  // A sleeper is woken by its own sneeze, too late for that one to count.
+  ruling = rally.sneeze(edit pack, id, edit marks)
+  pack.council.wake(id)
+  if ruling is :counted | :asleep
+      and pack.council.stage is :rallying(open)
+      and open.voters.size < open.threshold {
+    pack.countdown = max(pack.countdown, grace_seconds)
+  }
+
+  :sneezed(ruling)
+}
