@@ -1,21 +1,21 @@
-// The page: it steps the world 60 times a second, and draws it on each frame.
+// The page: it passes touches to the world, steps it 60 times a second, and draws it on each frame.
 import browser
 import gpu
 import graphics
 import extra/gestures
 import extra/zoomable/buttons
+import widgets/tooltips
 import ./art/scene
-import ./camera { Camera, closest }
-import ./sim/plain
-import ./sim/world { World }
+import ./camera { closest }
+import ./controls
+import ./session { Session }
+import ./toolbar { Toolbar }
 
 const step_seconds = 1.0 / 60.0
 
 var screen: HTMLCanvasElement? = none
 var has_gpu: Bool? = none
-var camera = Camera(plain.lookout)
-var is_paused = false
-var pointers = gestures.Pointers()
+var remark = ""
 
 // A browser may take its GPU away, as after a long sleep, and then have none for a while.
 task find_gpu {
@@ -34,47 +34,65 @@ task find_gpu {
 task play {
   run while @screen is some(canvas)
 
-  var world = World(1)
+  var session = Session()
   var last_frame = await Window.next_frame(), unspent = step_seconds / 4.0
   loop {
     now = await Window.next_frame()
 
-    // Steps are all the same length. A hidden tab gets no frames, so the gap is limited.
+    // A hidden tab gets no frames, so the gap is limited.
     unspent = min(unspent + (now - last_frame) / 1000.0, 4.25 * step_seconds)
     last_frame = now
+    for touch in controls.take_touches() {
+      if session.apply(touch) is some(said) { show_remark(said) }
+    }
+
     if @has_gpu != true { continue }
 
+    // To hurry, the world takes longer steps and not more of them, which costs no more.
     while unspent >= step_seconds {
-      if not @is_paused { world.step(F32(step_seconds)) }
+      if controls.pace is not :paused {
+        session.world.step(F32(step_seconds) * controls.pace.speed)
+      }
+
       unspent -= step_seconds
     }
 
     graphics.resize_to_display(canvas)
-    @camera.resize(F64(canvas.client_width), F64(canvas.client_height))
-    scene.draw(world, @camera.view(), canvas)
+    controls.fit(F64(canvas.client_width), F64(canvas.client_height))
+    scene.draw(session.world, controls.camera.view(), canvas)
   }
+}
+
+action show_remark(said: Text) {
+  restart if running
+
+  @remark = said
+  await sleep(5s)
+  @remark = ""
 }
 
 view Page() {
   <main class="dark">
     <canvas
+      class={controls.tool.name}
       role="img"
       aria-label="A plain where packs of wild dogs doze, sneeze and hunt."
+      tabindex="0"
       on.mount={@screen = element}
-      on.pointerdown={@pointers.press(event)}
-      on.pointermove={if @pointers.move(event) is some(motion) { @camera.follow(motion) }}
-      on.pointerup={@pointers.lift(event)}
-      on.pointercancel={@pointers.cancel(event)}
-      on.wheel.prevent={@camera.follow(gestures.wheel(event, always_zooms: true))}
+      on.pointerdown={controls.press(event)}
+      on.pointermove={controls.drag(event)}
+      on.pointerup={controls.lift(event)}
+      on.pointercancel={controls.cancel(event)}
+      on.keydown={controls.press_key(event)}
+      on.wheel.prevent={controls.roam(gestures.wheel(event, always_zooms: true))}
     ></canvas>
-    <button class="pause" aria-pressed={@is_paused} on.click={@is_paused = not @is_paused}>
-      "Pause"
-    </button>
+    <Toolbar remark={@remark}/>
     <buttons.Buttons
-      can_zoom_in={@camera.zoom.scale < closest}
-      can_zoom_out={@camera.zoom.scale > 1.0}
-      on.zoom={@camera.zoom_by(value)}
+      can_zoom_in={controls.camera.zoom.scale < closest}
+      can_zoom_out={controls.camera.zoom.scale > 1.0}
+      on.zoom={controls.zoom_by(value)}
     />
-    if @has_gpu == false { <p class="notice">"This page needs WebGPU."</p> }
+    <tooltips.Tooltips/>
+    if @has_gpu == false { <p class="notice glass">"This page needs WebGPU."</p> }
   </main>
 }

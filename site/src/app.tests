@@ -1,6 +1,69 @@
-import test_tabs { open_tab }
+import shading { vec2 }
+import test_tabs { open_tab, role, wait }
+import ./viewer { Viewer, is_pale }
 
 with test_tabs
+
+test "tickling a sleeping alpha wakes it, and then has it call a rally" {
+  set_time_limit(8m)
+  var viewer = Viewer()
+  pack = viewer.world.packs.first_where(pack => {
+    pack.council.stage is :resting
+      and pack.is_asleep(0)
+      and viewer.can_see(pack.dogs[0].body.at, animals: 1)
+  }) else panic("no alpha is asleep by itself")
+
+  alpha = pack.dogs[0]
+  viewer.look_at(alpha.body.at)
+
+  viewer.tap(alpha.chest())
+  expect viewer.tab.has_text(role(:status), "A sneeze in your sleep isn't a vote.")
+  viewer.tap(alpha.chest())
+  expect viewer.tab.has_text(role(:status), "the alpha calls a rally, and needs 3 votes.")
+  viewer.tap(alpha.chest())
+  expect viewer.tab.has_text(role(:status), "has already been counted.")
+
+  viewer.play(600ms)
+  expect is_pale(viewer.color_over(alpha.nose() + vec2(alpha.body.facing * 0.8, 0), up: 1.8))
+  wait(5s)
+  expect viewer.tab.has_text(role(:status), "Tap a dog to make it sneeze.")
+}
+
+test "the shade tool brings a cloud, whose shadow darkens the ground" {
+  set_time_limit(8m)
+  var viewer = Viewer()
+  place = viewer.open_ground()
+  viewer.draw()
+  before = viewer.color_over(place)
+  viewer.tab.click("Shade")
+  viewer.tap(place)
+  viewer.play(2s)
+  expect viewer.color_over(place).r < before.r - 12
+  expect is_pale(viewer.color_over(place, up: 14))
+}
+
+test "the antelope tool plants sweet grass for a herd to come to" {
+  set_time_limit(8m)
+  var viewer = Viewer()
+  place = viewer.open_ground()
+  viewer.tab.click("Antelope")
+  viewer.tap(place)
+  viewer.draw()
+  grass = viewer.color_over(place, up: 0.8)
+  expect grass.g > grass.r + 20
+}
+
+test "the plain is drawn again after the GPU is lost" {
+  set_time_limit(8m)
+  var viewer = Viewer()
+  place = viewer.open_ground()
+  viewer.draw()
+  before = viewer.color_over(place)
+  viewer.tab.lose_gpu()
+  wait(8s)
+  viewer.draw()
+  expect viewer.color_over(place) == before and before.r > 100
+}
 
 test "a browser with no GPU is told so" {
   expect open_tab("/").is_visible("This page needs WebGPU.")

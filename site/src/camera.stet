@@ -7,7 +7,7 @@ import ./sim/plain { slant }
 pub const closest = 24.0
 const opening_scale = 8.0
 
-pub type Camera { pub readonly zoom: Zoom, screen: Vec2 = vec2(1280, 800) }
+pub type Camera { pub readonly zoom: Zoom, pub readonly screen: Vec2 = vec2(1280, 800) }
 
 pub fn Camera.new(at: Vec2) -> Camera {
   Camera { zoom: Zoom(opening_scale, at.x / plain.size.x, at.y / plain.size.y) }

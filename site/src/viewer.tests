@@ -50,6 +50,22 @@ pub fn Viewer.look_at(edit self, at: Vec2) {
   @draw()
 }
 
+pub fn Viewer.tap(self, at: Vec2) {
+  pixel = @pixel_of(at).to_f64()
+  @tab.point_at(css("canvas"), pixel.x, pixel.y)
+  @tab.pointer_down()
+  @tab.pointer_up()
+  wait(70ms)
+}
+
+// Lets the page's world run on, and pauses it again. The twin world stays as it was.
+pub fn Viewer.play(self, time: Duration) {
+  @tab.click("Pause")
+  wait(time)
+  @tab.click("Pause")
+  @draw()
+}
+
 pub fn Viewer.show_all(edit self) {
   @zoom("Show all", 0.0)
   @draw()
@@ -90,6 +106,12 @@ pub fn Viewer.can_see(self, at: Vec2, animals: Size = 0) -> Bool {
       landmark => (landmark.at - vec2(0, 7) - at).length() > 6
         and landmark.shade(at, @world.sky()) == 0
     )
+}
+
+// An empty place in the lower half of the opening view.
+pub fn Viewer.open_ground(self) -> Vec2 {
+  places = List.filled_by(20, k => plain.lookout + vec2(F32(k) - 16, 12))
+  places.first_where(place => @can_see(place)) else panic("the view is crowded")
 }
 
 pub fn is_dark(color: TestColor) -> Bool { max(color.r, max(color.g, color.b)) < 90 }

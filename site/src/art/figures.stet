@@ -36,6 +36,11 @@ pub fn in_window(world: World, window: Window) -> List<Figure> {
     for one in herd.antelope {
       if window.shows(one.body.at, 3.5) { figures.push(:antelope(AntelopeFigure.of(one))) }
     }
+
+    if herd.lured > 0 {
+      scale = min(herd.lured, 1)
+      figures.push(:landmark(Landmark { kind: :sweet_grass, at: herd.lure, scale, seed: 0 }))
+    }
   }
 
   figures.sort_by(figure => figure.at().y)

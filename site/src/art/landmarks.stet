@@ -1,13 +1,14 @@
-// Acacias, bushes and termite mounds.
+// Acacias, bushes, termite mounds and the sweet grass that the viewer leads a herd with.
 import shading { Quad, Rgba, Vec2, noise, sin, smoothstep, srgb, transparent, vec2 }
 import ../sim/scenery { Landmark }
 import ../sim/sky { Sky }
-import ./shapes { above, coverage, hash, limb, melt, oval, paint, upright }
+import ./shapes { above, coverage, hash, ink, limb, melt, oval, paint, upright }
 
 const bark = srgb(0x4d3528)
 const shaded_leaves = srgb(0x2f5540)
 const leaves = srgb(0x54803f)
 const sunlit_leaves = srgb(0x93ad4e)
+const fresh_green = srgb(0x9be05a)
 const shaded_clay = srgb(0x94502f)
 const clay = srgb(0xcf8650)
 
@@ -22,6 +23,7 @@ pub fn color_at(landmark: Landmark, point: Vec2, sky: Sky, pixel: F32) -> Rgba {
     :acacia => acacia(local, landmark.seed, sky, pixel)
     :bush => foliage(transparent, local, vec2(0, 0.3), vec2(1.15, 0.85), landmark.seed, pixel)
     :termite_mound => termite_mound(local, landmark.seed, pixel)
+    :sweet_grass => sweet_grass(local, sky, pixel)
   }
 }
 
@@ -64,4 +66,15 @@ fn termite_mound(point: Vec2, seed: F32, pixel: F32) -> Rgba {
   mound = max(melt(spire, turret, 0.15) + furrows * 0.08, -0.12 - point.y + point.x * point.x * 0.2)
   color = shaded_clay.mix(clay, smoothstep(-0.1, 0, point.x + furrows * 0.5))
   paint(transparent, color, coverage(mound, pixel))
+}
+
+fn sweet_grass(point: Vec2, sky: Sky, pixel: F32) -> Rgba {
+  var color = transparent
+  for k in 0..7 {
+    spread = F32(k * 3 % 7) / 3 - 1
+    tip = vec2(spread + sin(sky.seconds * 3 + F32(k)) * 0.08, 1.9 - spread * spread * 0.8)
+    color = ink(color, fresh_green, limb(point, vec2(spread * 0.25, 0), tip, 0.11, 0.02), pixel)
+  }
+
+  color
 }

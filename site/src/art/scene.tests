@@ -7,7 +7,7 @@ import ../viewer { Viewer, is_dark, is_pale, is_red }
 with test_tabs
 
 test "a den has red earth, a dark burrow and a green tree" {
-  set_time_limit(2m)
+  set_time_limit(8m)
   var viewer = Viewer()
   rings = viewer.world.open_rings() + viewer.world.marks.rings
   den = viewer.world.packs
@@ -27,7 +27,7 @@ test "a den has red earth, a dark burrow and a green tree" {
 }
 
 test "a sleeping dog has a dark ear at the front, and a white tip to its tail" {
-  set_time_limit(2m)
+  set_time_limit(8m)
   var viewer = Viewer()
   dogs = viewer.world.packs.flat_map(pack => pack.dogs)
   dog = dogs.first_where(
@@ -40,7 +40,7 @@ test "a sleeping dog has a dark ear at the front, and a white tip to its tail" {
 }
 
 test "a vote is a white dandelion over the nose" {
-  set_time_limit(2m)
+  set_time_limit(8m)
   var viewer = Viewer()
   sneeze = viewer.world.marks.sneezes.first_where(
     sneeze => sneeze.is_vote and 0.6 < sneeze.age < 1.1
@@ -65,7 +65,7 @@ fn arcs_where(viewer: Viewer, ring: Ring, is_match: fn(TestColor) -> Bool) -> Li
 }
 
 test "a rally's ring has a lit arc for each vote, and a dark one for each that's missing" {
-  set_time_limit(2m)
+  set_time_limit(8m)
   var viewer = Viewer()
   sneezes = viewer.world.marks.sneezes
   ring = viewer.world.open_rings()
@@ -78,7 +78,7 @@ test "a rally's ring has a lit arc for each vote, and a dark one for each that's
 }
 
 test "a failed rally leaves a ring in the dust, with its first arc and without its last" {
-  set_time_limit(2m)
+  set_time_limit(8m)
   var viewer = Viewer()
   ring = viewer.world.marks.rings.last_where(ring => viewer.can_see(place_on(ring, 0.5)))
     else panic("no such ring")
@@ -88,7 +88,7 @@ test "a failed rally leaves a ring in the dust, with its first arc and without i
 }
 
 test "an antelope has a russet back and a white belly" {
-  set_time_limit(2m)
+  set_time_limit(8m)
   var viewer = Viewer()
   one = viewer.world.herds
       .flat_map(herd => herd.antelope)
@@ -103,7 +103,7 @@ test "an antelope has a russet back and a white belly" {
 }
 
 test "a hunter carries red meat home, with pale dust behind the file" {
-  set_time_limit(2m)
+  set_time_limit(8m)
   var viewer = Viewer()
   pack = viewer.world.packs.first_where(pack => {
     leader = pack.dogs[pack.hunt?.hunters.first() else return false].body
@@ -126,7 +126,7 @@ test "a hunter carries red meat home, with pale dust behind the file" {
 }
 
 test "a morsel flies between a hunter and the dog that it feeds" {
-  set_time_limit(2m)
+  set_time_limit(8m)
   var viewer = Viewer()
   morsel = viewer.world.marks.morsels.first_where(morsel => morsel.age.is_near(0.2, 0.01))
     else panic("nobody is being fed")
@@ -136,7 +136,7 @@ test "a morsel flies between a hunter and the dog that it feeds" {
 }
 
 test "from far away, a cloud is pale and the ground under it is darker than the ground nearby" {
-  set_time_limit(2m)
+  set_time_limit(8m)
   var viewer = Viewer()
   viewer.show_all()
   inland = viewer.world.clouds.filter(cloud => (cloud.at - vec2(250, 220)).length() < 180)

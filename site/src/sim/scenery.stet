@@ -9,6 +9,7 @@ pub table Kind  | spread: F32 | height: F32 {
   acacia        | 3.4         | 4.2
   bush          | 1.1         | 0.3
   termite_mound | 0.7         | 0.7
+  sweet_grass   | 0.7         | 0.2
 }
 
 // `seed` is from 0.0 to 1.0, and gives each one its own shape.

@@ -1,0 +1,86 @@
+// The viewer's hands: the tool that they hold, the camera, and the touches that the world hasn't
+// felt yet.
+import extra/gestures { Motion }
+import ./camera { Camera }
+import ./session { Touch }
+import ./sim/plain
+
+pub table Tool | label: Str | hint: Str {
+  feather      | "Tickle"   | "Tap a dog to make it sneeze. Drag to roam, and scroll or pinch to zoom."
+  cloud        | "Shade"    | "Tap or drag to move a cloud. Shade matters most in the heat of noon."
+  grass        | "Antelope" | "Tap or drag to lead a herd past a den, and watch the dogs wake."
+}
+
+// `speed` is the seconds that pass on the plain for each of the viewer's.
+pub table Pace | speed: F32 {
+  paused       | 0
+  usual        | 1
+  fast         | 4
+}
+
+// A finger is wider than a dog that's far away.
+const reach_pixels = 26.0
+
+pub var tool = Tool.feather
+pub var pace = Pace.usual
+pub var camera = Camera(plain.lookout)
+
+var pointers = gestures.Pointers()
+var touches: List<Touch> = []
+
+pub fn choose(chosen: Tool) { @tool = chosen }
+
+// Choosing the same pace again goes back to the usual one.
+pub fn toggle(chosen: Pace) {
+  @pace = if @pace == chosen { :usual } else { chosen }
+}
+
+pub fn take_touches() -> List<Touch> { replace(edit @touches, []) }
+
+pub fn fit(width: F64, height: F64) { @camera.resize(width, height) }
+
+pub fn zoom_by(scale: F64) { @camera.zoom_by(scale) }
+
+pub fn roam(motion: Motion) { @camera.follow(motion) }
+
+pub fn press(event: PointerEvent) { @pointers.press(event) }
+
+// Two fingers always move the camera, and so does one with the feather.
+pub fn drag(event: PointerEvent) {
+  motion = @pointers.move(event) else return
+  if @tool is :feather or motion.pointer_count > 1 {
+    roam(motion)
+  } else {
+    use_tool(motion.x, motion.y)
+  }
+}
+
+pub fn lift(event: PointerEvent) {
+  if @pointers.lift(event) { use_tool(event.x, event.y) }
+  @touches.push(:let_go)
+}
+
+pub fn cancel(event: PointerEvent) {
+  @pointers.cancel(event)
+  @touches.push(:let_go)
+}
+
+// The arrows roam, and Enter uses the tool in the middle of the screen.
+pub fn press_key(event: KeyEvent) {
+  screen = @camera.screen.to_f64()
+  if gestures.key(event, screen.x, screen.y) is some(motion) { roam(motion) }
+  if event.key == "Enter" {
+    use_tool(screen.x / 2.0, screen.y / 2.0)
+    @touches.push(:let_go)
+  }
+}
+
+fn use_tool(x: F64, y: F64) {
+  at = @camera.place_under(x, y)
+  reach = max(@camera.place_under(x + reach_pixels, y).x - at.x, 1.3)
+  @touches.push(match @tool {
+    :feather => :tickle_near(at, reach)
+    :cloud => :pull_cloud(at)
+    :grass => :lead_herd(at)
+  })
+}

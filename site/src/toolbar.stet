@@ -1,0 +1,43 @@
+// The tools and the pace, along the bottom of the window.
+import icons { Icon }
+import ./controls { Tool }
+
+// A remark stands in for the tool's hint while there is one.
+pub view Toolbar(remark: Str) {
+  <footer class="toolbar">
+    <p role="status" class.remark={not remark.is_empty()}>
+      if remark.is_empty() { {controls.tool.hint} } else { {remark} }
+    </p>
+    <div class="glass" role="group" aria-label="Controls">
+      for tool in Tool.all {
+        <button class="ghost" aria-pressed={controls.tool == tool} on.click={controls.choose(tool)}>
+          match tool {
+            :feather => <Icon name={icons.feather}/>
+            :cloud => <Icon name={icons.cloud}/>
+            :grass => <Icon name={icons.sprout}/>
+          }
+          {tool.label}
+        </button>
+      }
+      <hr/>
+      <button
+        class="ghost icon"
+        aria-label="Pause"
+        data-tip="Pause"
+        aria-pressed={controls.pace is :paused}
+        on.click={controls.toggle(:paused)}
+      >
+        <Icon name={icons.pause}/>
+      </button>
+      <button
+        class="ghost icon"
+        aria-label="Hurry"
+        data-tip="Hurry"
+        aria-pressed={controls.pace is :fast}
+        on.click={controls.toggle(:fast)}
+      >
+        <Icon name={icons.fast_forward}/>
+      </button>
+    </div>
+  </footer>
+}

@@ -1,0 +1,28 @@
+// What the page calls the dogs, and what it says about them.
+import ./sim/pack { Pack }
+import ./sim/tickle { Outcome }
+import ./sim/world { DogAddress }
+
+// There are more of these than there are dogs in any pack.
+const dog_names: List<Text> = [
+  "Amara", "Baraka", "Chipo", "Duma", "Enzi", "Farai", "Gugu", "Hasani", "Imani", "Jabu", "Kagiso",
+  "Lulu", "Moyo", "Naledi", "Odi", "Pili", "Rudo", "Sefu", "Thabo", "Umi", "Vusi", "Winda", "Zuri",
+]
+
+pub fn dog_name(address: DogAddress) -> Str {
+  // The number of names is prime, so stepping by five repeats none within a pack.
+  dog_names[(address.pack * 7 + address.dog * 5) % dog_names.size]
+}
+
+pub fn remark(pack: Pack, address: DogAddress, outcome: Outcome) -> Text {
+  name = dog_name(address)
+  rank = pack.council.members[address.dog].rank
+  match outcome {
+    :proposed => "{name} the {rank.name} calls a rally, and needs {rank.threshold else 0} votes."
+    :sneezed(:counted) => "{name} sneezes, and that's a vote."
+    :sneezed(:asleep) => "A sneeze in your sleep isn't a vote. But {name} is awake now."
+    :sneezed(:too_young) => "{name} is a pup, and too young to vote."
+    :sneezed(:already_counted) => "{name} has already been counted."
+    :sneezed(:no_rally) => "Bless you, {name}. The pack has already left."
+  }
+}
