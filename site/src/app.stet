@@ -10,12 +10,16 @@ import ./camera { closest }
 import ./controls
 import ./session { Session }
 import ./toolbar { Toolbar }
+import ./card { Card, NameTag }
+import ./report { PackReport }
 
 const step_seconds = 1.0 / 60.0
+const steps_per_report = 10
 
 var screen: HTMLCanvasElement? = none
 var has_gpu: Bool? = none
 var remark = ""
+var watched: PackReport? = none
 
 // A browser may take its GPU away, as after a long sleep, and then have none for a while.
 task find_gpu {
@@ -34,7 +38,7 @@ task find_gpu {
 task play {
   run while @screen is some(canvas)
 
-  var session = Session()
+  var session = Session(), steps = 0
   var last_frame = await Window.next_frame(), unspent = step_seconds / 4.0
   loop {
     now = await Window.next_frame()
@@ -42,25 +46,42 @@ task play {
     // A hidden tab gets no frames, so the gap is limited.
     unspent = min(unspent + (now - last_frame) / 1000.0, 4.25 * step_seconds)
     last_frame = now
-    for touch in controls.take_touches() {
-      if session.apply(touch) is some(said) { show_remark(said) }
-    }
-
+    pass_on_touches(edit session)
     if @has_gpu != true { continue }
-
-    // To hurry, the world takes longer steps and not more of them, which costs no more.
-    while unspent >= step_seconds {
-      if controls.pace is not :paused {
-        session.world.step(F32(step_seconds) * controls.pace.speed)
-      }
-
-      unspent -= step_seconds
-    }
 
     graphics.resize_to_display(canvas)
     controls.fit(F64(canvas.client_width), F64(canvas.client_height))
+    while unspent >= step_seconds {
+      step(edit session)
+      if steps == 0 { refresh_page(edit session) }
+      steps = (steps + 1) % steps_per_report
+      unspent -= step_seconds
+    }
+
     scene.draw(session.world, controls.camera.view(), canvas)
   }
+}
+
+fn pass_on_touches(edit session: Session) {
+  for touch in controls.take_touches() {
+    said = session.apply(touch) else continue
+    show_remark(said)
+    refresh_page(edit session)
+  }
+}
+
+// To hurry, the world takes longer steps and not more of them, which costs no more.
+fn step(edit session: Session) {
+  seconds = F32(step_seconds)
+  if controls.pace is not :paused { session.world.step(seconds * controls.pace.speed) }
+  if controls.is_following {
+    controls.glide_to(session.focus(), seconds * max(controls.pace.speed, 1))
+  }
+}
+
+fn refresh_page(edit session: Session) {
+  if not controls.is_following { session.look_through(controls.camera) }
+  @watched = session.report()
 }
 
 action show_remark(said: Text) {
@@ -86,6 +107,10 @@ view Page() {
       on.keydown={controls.press_key(event)}
       on.wheel.prevent={controls.roam(gestures.wheel(event, always_zooms: true))}
     ></canvas>
+    if @watched is some(pack) {
+      <NameTag pack={pack}/>
+      <Card pack={pack}/>
+    }
     <Toolbar remark={@remark}/>
     <buttons.Buttons
       can_zoom_in={controls.camera.zoom.scale < closest}

@@ -41,6 +41,23 @@ pub fn Camera.place_under(self, x: F64, y: F64) -> Vec2 {
   vec2(F32(east), F32(south)) * plain.size
 }
 
+pub fn Camera.pixel_of(self, at: Vec2) -> Vec2 {
+  view = @view()
+  (at * slant - view.top_left) / view.size * @screen
+}
+
+pub fn Camera.shows(self, at: Vec2) -> Bool {
+  pixel = @pixel_of(at)
+  0 <= pixel.x <= @screen.x and 0 <= pixel.y <= @screen.y
+}
+
+// Moves part of the way toward having a place in the middle.
+pub fn Camera.glide_to(edit self, at: Vec2, seconds: F32) {
+  middle = @screen / 2
+  way = (middle - @pixel_of(at)) * min(seconds * 2.5, 1)
+  @follow(Motion { x: middle.x + way.x, y: middle.y + way.y, dx: way.x, dy: way.y })
+}
+
 pub fn Camera.middle(self) -> Vec2 { @place_under(@screen.x / 2, @screen.y / 2) }
 
 // The part of the picture to draw.

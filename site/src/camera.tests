@@ -22,3 +22,11 @@ test "the picture isn't stretched, and stays on the plain" (
   beyond = view.top_left + view.size - plain.size * slant
   expect beyond.x < 0.01 and beyond.y < 0.01
 }
+
+test "gliding brings a place to the middle of the screen" {
+  var camera = Camera(plain.lookout)
+  place = vec2(120, 300)
+  expect not camera.shows(place)
+  for _ in 0..300 { camera.glide_to(place, 1.0 / 60.0) }
+  expect (camera.pixel_of(place) - vec2(640, 400)).length() < 1
+}

@@ -1,9 +1,11 @@
 // The viewer's hands: the tool that they hold, the camera, and the touches that the world hasn't
 // felt yet.
+import shading { Vec2 }
 import extra/gestures { Motion }
 import ./camera { Camera }
 import ./session { Touch }
 import ./sim/plain
+import ./rules/council { DogId }
 
 pub table Tool | label: Str | hint: Str {
   feather      | "Tickle"   | "Tap a dog to make it sneeze. Drag to roam, and scroll or pinch to zoom."
@@ -24,6 +26,7 @@ const reach_pixels = 26.0
 pub var tool = Tool.feather
 pub var pace = Pace.usual
 pub var camera = Camera(plain.lookout)
+pub var is_following = false
 
 var pointers = gestures.Pointers()
 var touches: List<Touch> = []
@@ -41,7 +44,17 @@ pub fn fit(width: F64, height: F64) { @camera.resize(width, height) }
 
 pub fn zoom_by(scale: F64) { @camera.zoom_by(scale) }
 
-pub fn roam(motion: Motion) { @camera.follow(motion) }
+// Dragging the plain stops the camera from following a pack, but zooming doesn't.
+pub fn roam(motion: Motion) {
+  if motion.scale == 1.0 { @is_following = false }
+  @camera.follow(motion)
+}
+
+pub fn toggle_following() { @is_following = not @is_following }
+
+pub fn glide_to(at: Vec2, seconds: F32) { @camera.glide_to(at, seconds) }
+
+pub fn tickle(dog: DogId) { @touches.push(:tickle(dog)) }
 
 pub fn press(event: PointerEvent) { @pointers.press(event) }
 

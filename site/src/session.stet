@@ -1,12 +1,21 @@
-// One viewer's visit: the world, and what they're doing to it. It has no page in it.
+// One viewer's visit: the world, the pack that they're watching, and what they do to it.
 import shading { Vec2 }
+import ./camera { Camera }
+import ./report { PackReport }
+import ./rules/council { DogId }
 import ./sim/world { DogAddress, World }
 import ./words
 
-// `reach` is how near to `at` a dog has to be, in meters.
-pub type Touch = tickle_near(at: Vec2, reach: F32) | pull_cloud(Vec2) | lead_herd(Vec2) | let_go
+// `reach` is how near to `at` a dog has to be, in meters. `tickle` is for a dog of the watched
+// pack.
+pub type Touch =
+  | tickle_near(at: Vec2, reach: F32)
+  | tickle(DogId)
+  | pull_cloud(Vec2)
+  | lead_herd(Vec2)
+  | let_go
 
-pub type Session { pub world: World }
+pub type Session { pub world: World, pub readonly watched: Size = 0 }
 
 pub fn Session.new() -> Session { Session { world: World(1) } }
 
@@ -14,6 +23,11 @@ pub fn Session.new() -> Session { Session { world: World(1) } }
 pub fn Session.apply(edit self, touch: Touch) -> Text? {
   match touch {
     :tickle_near(at, reach) => return @tickle(try @world.dog_near(at, reach))
+
+    // The card may be a moment behind, and show a dog that this pack doesn't have.
+    :tickle(dog) => if dog < @world.packs[@watched].dogs.size {
+      return @tickle(DogAddress { pack: @watched, dog })
+    }
     :pull_cloud(to) => @world.pull_cloud(to)
     :lead_herd(to) => @world.lead_herd(to)
     :let_go => @world.let_go()
@@ -23,6 +37,24 @@ pub fn Session.apply(edit self, touch: Touch) -> Text? {
 }
 
 fn Session.tickle(edit self, address: DogAddress) -> Text {
+  @watched = address.pack
   outcome = @world.tickle(address)
   words.remark(@world.packs[address.pack], address, outcome)
 }
+
+// Once the watched pack is out of sight, the viewer's attention goes to the den in the middle.
+pub fn Session.look_through(edit self, camera: Camera) {
+  if camera.shows(@world.packs[@watched].den.at) or camera.shows(@focus()) { return }
+  middle = camera.middle()
+  @watched = @pack_numbers().min_by(k => (@world.packs[k].den.at - middle).length()) else @watched
+}
+
+fn Session.pack_numbers(self) -> List<Size> { List.filled_by(@world.packs.size, k => k) }
+
+// Where a camera should look to follow the watched pack.
+pub fn Session.focus(self) -> Vec2 {
+  pack = @world.packs[@watched]
+  pack.hunt?.front else pack.den.at
+}
+
+pub fn Session.report(self) -> PackReport { PackReport.of(@world.packs[@watched], @watched) }

@@ -5,6 +5,7 @@ import extra/gestures { Motion }
 import ./camera { Camera, closest }
 import ./sim/plain { slant }
 import ./sim/world { World }
+import ./session { Session }
 
 const width = 800.0
 const height = 500.0
@@ -14,18 +15,22 @@ const height = 500.0
 pub data Viewer { tab: BrowserTab, world: World, camera: Camera }
 
 pub fn Viewer.new() -> Viewer {
+  var camera = Camera(plain.lookout)
+  camera.resize(width, height)
+  Viewer { tab: open_paused(800, 500), world: Session().world, camera }
+}
+
+// Opens the page in a tab with a GPU that isn't drawing yet.
+pub fn open_paused(across: Int, down: Int) -> BrowserTab {
   tab = open_blank_tab()
   tab.add_gpu()
-  tab.resize(800, 500)
+  tab.resize(across, down)
   tab.set_frame_rate(15)
   tab.set_gpu_drawing(false)
   tab.visit("/")
   tab.click("Pause")
   wait(200ms)
-
-  var camera = Camera(plain.lookout)
-  camera.resize(width, height)
-  Viewer { tab, world: World(1), camera }
+  tab
 }
 
 // The pixel that's `up` meters above a place on the plain.

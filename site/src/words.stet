@@ -9,6 +9,21 @@ const dog_names: List<Text> = [
   "Lulu", "Moyo", "Naledi", "Odi", "Pili", "Rudo", "Sefu", "Thabo", "Umi", "Vusi", "Winda", "Zuri",
 ]
 
+const trees: List<Text> = [
+  "Marula", "Mopane", "Baobab", "Jackalberry", "Fever Tree", "Leadwood", "Tamboti", "Wild Fig",
+  "Camelthorn", "Sausage Tree", "Ebony", "Aloe", "Mahogany", "Sycamore", "Palm", "Tamarind", "Sage",
+]
+
+const places: List<Text> = [
+  "Bend", "Flats", "Hollow", "Rise", "Pan", "Ridge", "Crossing", "Bank", "Grove", "Sands", "Gap",
+  "Spring", "Corner", "Reach", "Knoll", "Wallow", "Trail", "Shade", "End",
+]
+
+// The two lists' sizes have no common factor, so every pair comes up before any is repeated.
+pub fn pack_name(number: Size) -> Text {
+  "{trees[number % trees.size]} {places[number % places.size]}"
+}
+
 pub fn dog_name(address: DogAddress) -> Str {
   // The number of names is prime, so stepping by five repeats none within a pack.
   dog_names[(address.pack * 7 + address.dog * 5) % dog_names.size]

@@ -109,6 +109,30 @@ fn Larder.hungriest(self, members: [Member], is_in_question: pure fn(Member) -> 
   found
 }
 
+// Where the latest haul has gone.
+pub data Shares { haul: Size, pups: Size, babysitters: Size, hunters: Size, carried: Size }
+
+pub fn Larder.shares(self, members: [Member], hunters: [DogId]) -> Shares {
+  require members.size == @portions.size
+  claim result.haul == @haul == result.pups + result.babysitters + result.hunters + result.carried
+
+  var shares = Shares { haul: @haul, pups: 0, babysitters: 0, hunters: 0, carried: @carried() }
+  for dog, portion in @portions {
+    invariant shares.pups + shares.babysitters + shares.hunters
+      == @portions[..dog].sum(each => each.served)
+
+    if members[dog].rank is :pup {
+      shares.pups += portion.served
+    } else if hunters.has(dog) {
+      shares.hunters += portion.served
+    } else {
+      shares.babysitters += portion.served
+    }
+  }
+
+  shares
+}
+
 // Uses up a mouthful, if the dog has one. This is the only way out for food.
 pub fn Larder.digest(edit self, dog: DogId) {
   require dog < @portions.size

@@ -34,3 +34,14 @@ test "an empty belly has nothing to digest" {
   for _ in 0..3 { larder.digest(0) }
   expect larder.portions[0].belly == 0 and larder.burned == 1
 }
+
+test "a haul's shares are added up by who got them" {
+  var larder = Larder([0, 0, 6, 2, 5])
+  larder.load(24, hunters: [0, 1])
+  for _ in 0..9 {
+    for hunter in 0..2 { _ = larder.serve(hunter, members) }
+  }
+
+  expect larder.shares(members, [0, 1])
+    == Shares { haul: 24, pups: 13, babysitters: 4, hunters: 1, carried: 6 }
+}

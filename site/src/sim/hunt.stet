@@ -52,6 +52,7 @@ pub fn Hunt.think(
         (carcass * prey.size * dice.between(0.8, 1.2)).to_int_clamped(0, 999),
         @hunters,
       )
+      pack.carriers = @hunters
       @begin(:returning)
     }
     :returning => if @hunters.all(id => pack.dogs[id].body.is_near(pack.den.at, 9)) {

@@ -17,7 +17,8 @@ const seconds_per_mouthful: F32 = 12
 const elbow_room: F32 = 1.5
 
 // The dogs are in the same order in `dogs`, `council` and `larder`. `countdown` is the seconds
-// that are left of a rally, or of the lull after one.
+// that are left of a rally, or of the lull after one. `carriers` are the hunters who brought the
+// latest haul.
 pub data Pack {
   den: Den,
   dogs: List<Dog>,
@@ -25,6 +26,8 @@ pub data Pack {
   larder: Larder,
   meeting_place: Vec2,
   hunt: Hunt? = none,
+  carriers: List<DogId> = [],
+  last_rally_failed: Bool = false,
   countdown: F32 = 0,
   until_thought: F32,
 }

@@ -103,10 +103,10 @@ pub fn close(edit pack: Pack, edit marks: Marks) -> Bool {
   :rallying(rally) = copy pack.council.stage else return false
   for edit dog in pack.dogs { dog.mood.excitement = 0 }
   pack.countdown = lull_seconds
-  if pack.council.close(choose_babysitter(pack, rally)) { return true }
-
-  marks.rings.push(ring(rally, pack.meeting_place))
-  false
+  is_carried = pack.council.close(choose_babysitter(pack, rally))
+  pack.last_rally_failed = not is_carried
+  if not is_carried { marks.rings.push(ring(rally, pack.meeting_place)) }
+  is_carried
 }
 
 // The job goes to whichever grown dog least wants to hunt, and to a voter only if they all voted.

@@ -1,0 +1,39 @@
+.pack { position: absolute; top: 0.75rem; right: 0.75rem; width: 18.5rem; max-height: calc(100% - 7.5rem); overflow-y: auto; padding: 0.7rem 0.8rem; }
+.pack p { margin: 0; }
+header { display: flex; justify-content: space-between; align-items: center; }
+h2 { margin: 0; font: 600 1.25rem var(--font-heading); }
+
+.figure { min-height: 2.9rem; padding-top: 0.35rem; font-size: 0.75rem; color: var(--faded); }
+.pips { display: flex; gap: 0.3rem; margin-bottom: 0.15rem; }
+.pips i { width: 1.05rem; height: 1.05rem; border-radius: 50%; border: 1.5px dotted var(--faded); }
+.pips .cast { border-color: white; background: radial-gradient(var(--gold) 18%, white 30%, rgb(255 255 255 / 0.5)); }
+.bar { display: flex; height: 0.5rem; margin: 0.2rem 0 0.3rem; border-radius: 1rem; overflow: hidden; }
+.bar i, .feelings i { background: currentColor; }
+.pups { color: var(--gold); }
+.babysitters { color: #9fd8c4; }
+.hunters { color: #e0b48c; }
+.carried, .hunger { color: #ff8078; }
+.heat { color: #ffc145; }
+.fatigue { color: #9db4ff; }
+
+.dogs { display: grid; grid-template-columns: 1fr 1fr; gap: 3px; margin: 0; padding: 0; list-style: none; }
+.dogs li { margin: 0; }
+.dog { display: grid; grid-template-columns: 1fr auto; gap: 0; width: 100%; padding: 0.2rem 0.45rem; border-radius: 7px; font-size: 0.78rem; line-height: 1.25; text-align: start; background: rgb(255 244 222 / 0.1); }
+.dog:hover { outline: 1px solid var(--faded); }
+.dog small, .doing { font-size: 0.7rem; color: var(--faded); }
+.dog.asleep { background: transparent; color: var(--faded); }
+.dog.keen .doing, .dog.hunting .doing { color: var(--gold); }
+.dog.voted { background: var(--cream); color: var(--earth); --faded: #6b5138; }
+.feelings { grid-area: 1 / 2 / 3; display: flex; align-items: end; gap: 2px; height: 1.6rem; align-self: center; }
+.feelings i { width: 4px; min-height: 2px; border-radius: 2px; }
+.key { display: flex; justify-content: end; gap: 0.7rem; padding-top: 0.3rem; font-size: 0.7rem; }
+
+.name-tag { position: absolute; top: 0; left: 0; margin: 0; padding: 0 0.6rem; border-radius: 1rem; white-space: nowrap; font: italic 0.9rem/1.5 var(--font-heading); background: rgb(43 27 19 / 0.6); pointer-events: none; }
+
+@media (max-width: 700px), (max-height: 520px) {
+  .dogs, .key { display: none; }
+}
+
+@media (max-width: 700px) {
+  .pack { top: 4.4rem; left: 0.5rem; right: 0.5rem; width: auto; padding-block: 0.4rem; }
+}

@@ -1,0 +1,90 @@
+// The card that tells the story of one pack.
+import icons { Icon }
+import shading { vec2 }
+import ./controls
+import ./report { DogReport, PackReport, Tally }
+import ./rules/larder { Shares }
+import ./sim/den
+
+pub view Card(pack: PackReport) {
+  <section class="pack glass" aria-label="The pack you're watching">
+    <header>
+      <h2>{pack.name}</h2>
+      <button
+        class="ghost small"
+        aria-pressed={controls.is_following}
+        on.click={controls.toggle_following()}
+      >
+        <Icon name={icons.binoculars}/>"Follow"
+      </button>
+    </header>
+    <p class="news">{pack.news}</p>
+    if pack.tally is some(tally) {
+      <Votes tally={tally}/>
+    } else if pack.shares is some(shares) {
+      <Haul shares={shares}/>
+    } else {
+      <div class="figure"></div>
+    }
+    <ul class="dogs">
+      for dog in pack.dogs { <li><DogTile dog={dog}/></li> }
+    </ul>
+    <p class="key" aria-hidden="true">
+      <span class="hunger">"hunger"</span>
+      <span class="heat">"heat"</span>
+      <span class="fatigue">"fatigue"</span>
+    </p>
+  </section>
+}
+
+view Votes(tally: Tally) {
+  <div class="figure votes">
+    <div class="pips">
+      for vote in 0..max(tally.threshold, tally.votes) { <i class.cast={vote < tally.votes}></i> }
+    </div>
+    <p>"{tally.votes.with_noun("vote", "votes")} of the {tally.threshold} needed"</p>
+  </div>
+}
+
+view Haul(shares: Shares) {
+  <div class="figure haul">
+    <div class="bar">
+      <i class="pups" style.flex-grow={shares.pups}></i>
+      <i class="babysitters" style.flex-grow={shares.babysitters}></i>
+      <i class="hunters" style.flex-grow={shares.hunters}></i>
+      <i class="carried" style.flex-grow={shares.carried}></i>
+    </div>
+    <p>
+      "Of {shares.haul} mouthfuls: "
+      <span class="pups">"pups {shares.pups}"</span>", "
+      <span class="babysitters">"sitters {shares.babysitters}"</span>", "
+      <span class="hunters">"hunters {shares.hunters}"</span>
+      if shares.carried > 0 { ", " <span class="carried">"carried {shares.carried}"</span> }
+    </p>
+  </div>
+}
+
+view DogTile(dog: DogReport) {
+  <button
+    class="plain dog {dog.doing.name}"
+    aria-label="Tickle {dog.name}, {dog.rank.name}, {dog.doing.label}"
+    on.click={controls.tickle(dog.id)}
+  >
+    <span><b>{dog.name}</b>" " <small>{dog.rank.name}</small></span>
+    <span class="doing">{dog.doing.label}</span>
+    <span class="feelings">
+      <i class="hunger" style.height="{dog.hunger}%"></i>
+      <i class="heat" style.height="{dog.heat}%"></i>
+      <i class="fatigue" style.height="{dog.fatigue}%"></i>
+    </span>
+  </button>
+}
+
+// A label on the plain, which shows whose den the card is about.
+pub view NameTag(pack: PackReport) {
+  live place = controls.camera.pixel_of(pack.den + vec2(0, den.radius + 1.2))
+
+  <p class="name-tag" aria-hidden="true" style.translate="calc({@place.x}px - 50%) {@place.y}px">
+    {pack.name}
+  </p>
+}

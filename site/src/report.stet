@@ -1,0 +1,121 @@
+// What the page shows about the pack that the viewer is watching.
+import shading { Vec2 }
+import ./rules/council { DogId, Rank }
+import ./rules/larder { Shares }
+import ./sim/pack { Pack }
+import ./sim/world { DogAddress }
+import ./words
+
+pub table Doing | label: Str {
+  asleep        | "asleep"
+  voted         | "voted"
+  hunting       | "hunting"
+  babysitting   | "babysitting"
+  playing       | "playing"
+  keen          | "keen to go"
+  too_hot       | "too hot"
+  too_tired     | "too tired"
+  not_hungry    | "not hungry"
+}
+
+// The feelings are in percent.
+pub data DogReport {
+  key id: DogId,
+  name: Text,
+  rank: Rank,
+  doing: Doing,
+  hunger: Int,
+  heat: Int,
+  fatigue: Int,
+}
+
+pub data Tally { votes: Size, threshold: Int }
+
+// There's a `tally` during a rally, and `shares` once the pack has caught something.
+pub data PackReport {
+  name: Text,
+  den: Vec2,
+  news: Text,
+  tally: Tally?,
+  shares: Shares?,
+  dogs: List<DogReport>,
+}
+
+pub fn PackReport.of(pack: Pack, number: Size) -> PackReport {
+  PackReport {
+    name: words.pack_name(number),
+    den: pack.den.at,
+    news: news(pack, number),
+    tally: if pack.council.stage is :rallying(rally) {
+      Tally { votes: rally.voters.size, threshold: rally.threshold }
+    } else {
+      none
+    },
+    shares: if pack.larder.haul > 0 {
+      pack.larder.shares(pack.council.members, pack.carriers)
+    } else {
+      none
+    },
+    dogs: pack.ids().map(id => DogReport.of(pack, DogAddress { pack: number, dog: id })),
+  }
+}
+
+fn DogReport.of(pack: Pack, address: DogAddress) -> DogReport {
+  mood = pack.dogs[address.dog].mood
+  DogReport {
+    id: address.dog,
+    name: words.dog_name(address),
+    rank: pack.council.members[address.dog].rank,
+    doing: doing(pack, address.dog),
+    hunger: percent(mood.hunger),
+    heat: percent(mood.heat),
+    fatigue: percent(mood.fatigue),
+  }
+}
+
+fn percent(amount: F32) -> Int { (amount * 100).round().to_int_clamped(0, 100) }
+
+fn doing(pack: Pack, id: DogId) -> Doing {
+  if pack.is_asleep(id) { return :asleep }
+  if pack.is_pup(id) { return :playing }
+  if pack.is_hunting(id) { return :hunting }
+  if pack.council.stage is :away(_, _) { return :babysitting }
+  if pack.council.stage is :rallying(rally) and rally.voters.has(id) { return :voted }
+  match pack.dogs[id].mood.objection() {
+    none => :keen
+    some(:too_hot) => :too_hot
+    some(:too_tired) => :too_tired
+    some(:not_hungry) => :not_hungry
+  }
+}
+
+fn news(pack: Pack, number: Size) -> Text {
+  if pack.council.stage is :rallying(rally) {
+    proposer = words.dog_name(DogAddress { pack: number, dog: rally.proposer })
+    rank = pack.council.members[rally.proposer].rank
+    verb = if rally.voters.size < rally.threshold { "proposes a hunt" } else { "has the votes" }
+    return "{proposer} the {rank.name} {verb}."
+  }
+
+  hunt = pack.hunt else return resting_news(pack)
+  match hunt.phase {
+    :chasing(_, _) => "{hunt.hunters.size} hunters are after the antelope."
+    :killing(_) => "They've caught one."
+    :returning => if pack.larder.carried() > 0 {
+      "The hunters are bringing meat home."
+    } else {
+      "The antelope got away."
+    }
+    :sharing => if pack.larder.carried() > 0 {
+      "Pups eat first, and then babysitters."
+    } else {
+      "The hunters are home."
+    }
+  }
+}
+
+fn resting_news(pack: Pack) -> Text {
+  if pack.countdown > 0 and pack.last_rally_failed { return "Too few sneezed, so nobody goes." }
+  asleep = pack.ids().count(id => pack.is_asleep(id))
+  "Resting, with {asleep} of {pack.dogs.size} asleep."
+}

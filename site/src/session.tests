@@ -1,0 +1,19 @@
+import ./sim/plain
+
+test "tickling a dog turns the viewer's attention to its pack" {
+  var session = Session()
+  expect session.apply(:tickle_near(session.world.packs[9].dogs[0].chest(), 0.1)) is not none
+  expect session.watched == 9
+  expect session.apply(:tickle(99)) is none
+}
+
+test "attention stays on a pack until it's out of sight" {
+  var session = Session()
+  session.look_through(Camera(plain.lookout + 15))
+  expect session.watched == 0
+
+  far = session.world.packs.find_where(pack => (pack.den.at - plain.size / 3).length() < 30)
+    else panic("no den")
+  session.look_through(Camera(session.world.packs[far].den.at))
+  expect session.watched == far
+}
