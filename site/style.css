@@ -25,3 +25,26 @@ canvas.feather { cursor: url(/feather.svg) 2 2, pointer; }
 .toolbar hr { width: 1px; height: auto; margin: 0.3rem; border: 0; background: rgb(255 244 222 / 0.2); }
 .toolbar p { margin: 0; padding: 0.3rem 0.9rem; border-radius: 14px; text-align: center; background: rgb(43 27 19 / 0.72); }
 .toolbar p.remark { background: var(--cream); color: var(--earth); font-weight: 600; }
+
+.masthead { position: absolute; top: 0.75rem; left: 0.75rem; display: grid; grid-template-columns: auto auto; align-items: baseline; justify-content: space-between; column-gap: 1rem; padding: 0.5rem 0.9rem; pointer-events: none; }
+.masthead h1 { margin: 0; font: 600 1.35rem var(--font-heading); }
+.masthead p { margin: 0; font-size: 0.8rem; font-variant-numeric: tabular-nums; }
+.masthead .clock { min-width: 6.2rem; text-align: end; color: var(--gold); }
+.masthead .census { grid-column: 1 / 3; color: var(--faded); }
+
+.help { color: var(--cream); background: var(--earth); }
+.help h2 { font: 600 1.5rem var(--font-heading); }
+.thresholds { display: flex; justify-content: space-around; padding: 0; list-style: none; }
+.thresholds li { margin: 0; text-align: center; }
+.thresholds b { display: block; font: 2rem/1.1 var(--font-heading); color: var(--gold); }
+
+@media (max-width: 700px) {
+  .masthead { inset: 0.5rem 0.5rem auto; padding-block: 0.25rem; }
+  .toolbar .label { display: none; }
+  .toolbar [aria-pressed="true"] .label { display: inline; }
+}
+
+/* Where the toolbar is as wide as the window, the zoom buttons move up out of its way. */
+.zoom { position: absolute; inset: 0; pointer-events: none; }
+.zoom button { pointer-events: auto; }
+@media (max-width: 860px) { .zoom { bottom: 7.2rem; } }

@@ -12,6 +12,10 @@ import ./session { Session }
 import ./toolbar { Toolbar }
 import ./card { Card, NameTag }
 import ./report { PackReport }
+import ./census { Census }
+import ./commands
+import ./help { Help }
+import ./masthead { Masthead }
 
 const step_seconds = 1.0 / 60.0
 const steps_per_report = 10
@@ -20,6 +24,7 @@ var screen: HTMLCanvasElement? = none
 var has_gpu: Bool? = none
 var remark = ""
 var watched: PackReport? = none
+var census: Census? = none
 
 // A browser may take its GPU away, as after a long sleep, and then have none for a while.
 task find_gpu {
@@ -82,6 +87,7 @@ fn step(edit session: Session) {
 fn refresh_page(edit session: Session) {
   if not controls.is_following { session.look_through(controls.camera) }
   @watched = session.report()
+  @census = Census.of(session.world, controls.camera.middle())
 }
 
 action show_remark(said: Text) {
@@ -93,7 +99,7 @@ action show_remark(said: Text) {
 }
 
 view Page() {
-  <main class="dark">
+  <main class="dark" on.keydown={commands.press(event)}>
     <canvas
       class={controls.tool.name}
       role="img"
@@ -111,12 +117,16 @@ view Page() {
       <NameTag pack={pack}/>
       <Card pack={pack}/>
     }
+    if @census is some(census) { <Masthead census={census}/> }
     <Toolbar remark={@remark}/>
-    <buttons.Buttons
-      can_zoom_in={controls.camera.zoom.scale < closest}
-      can_zoom_out={controls.camera.zoom.scale > 1.0}
-      on.zoom={controls.zoom_by(value)}
-    />
+    <div class="zoom">
+      <buttons.Buttons
+        can_zoom_in={controls.camera.zoom.scale < closest}
+        can_zoom_out={controls.camera.zoom.scale > 1.0}
+        on.zoom={controls.zoom_by(value)}
+      />
+    </div>
+    if controls.is_help_open { <Help on.close={controls.show_help(false)}/> }
     <tooltips.Tooltips/>
     if @has_gpu == false { <p class="notice glass">"This page needs WebGPU."</p> }
   </main>

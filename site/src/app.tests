@@ -1,6 +1,6 @@
 import shading { vec2 }
-import test_tabs { open_tab, role, wait }
-import ./viewer { Viewer, is_pale }
+import test_tabs { css, open_tab, role, wait }
+import ./viewer { Viewer, is_pale, open_paused }
 
 with test_tabs
 
@@ -63,6 +63,55 @@ test "the plain is drawn again after the GPU is lost" {
   wait(8s)
   viewer.draw()
   expect viewer.color_over(place) == before and before.r > 100
+}
+
+test "the masthead counts the packs, and the day wears on" {
+  set_time_limit(8m)
+  tab = open_paused(800, 500)
+  packs = Session().world.packs
+  (rallying, away) = (
+    packs.count(pack => pack.council.stage is :rallying(_)),
+    packs.count(pack => pack.hunt is not none),
+  )
+  expect tab.texts(css(".census"))
+    == ["{packs.size - rallying - away} packs resting · {rallying} rallying · {away} hunting"]
+  expect tab.texts(css(".clock")) == ["dawn, 21°C"]
+
+  tab.press("h")
+  wait(15s)
+  expect tab.texts(css(".clock")) == ["noon, 38°C"]
+}
+
+test "finding a rally puts one on the card" {
+  set_time_limit(8m)
+  tab = open_paused(800, 500)
+  tab.click("Find a rally")
+  wait(3s)
+  expect tab.has_text(css(".news"), "proposes a hunt")
+    and not tab.has_text(css("h2"), "Marula Bend")
+  expect tab.bounding_box(css(".name-tag")).x.is_near(350.0, 40.0)
+}
+
+test "on a phone, the panels fit the screen and keep clear of each other" {
+  set_time_limit(8m)
+  tab = open_paused(360, 700)
+  panels = [".masthead", ".pack", ".zoom > *", ".toolbar > p", ".toolbar > div"].map(
+    name => tab.bounding_box(css(name))
+  )
+  for k, panel in panels {
+    expect panel.x >= 0.0 and panel.x + panel.width <= 360.0
+    expect not panels[..k].any(other => other.overlaps(panel))
+  }
+}
+
+test "the keys choose tools and open the rules" {
+  tab = open_tab("/")
+  tab.press("2")
+  expect tab.has_text(role(:status), "move a cloud")
+  tab.press("?")
+  expect tab.texts(css(".thresholds li")) == ["3 alpha", "4 elder", "6 adult", "8 yearling"]
+  tab.click("Back to the plain")
+  expect not tab.is_visible(role(:dialog))
 }
 
 test "a browser with no GPU is told so" {

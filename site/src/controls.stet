@@ -27,6 +27,7 @@ pub var tool = Tool.feather
 pub var pace = Pace.usual
 pub var camera = Camera(plain.lookout)
 pub var is_following = false
+pub var is_help_open = false
 
 var pointers = gestures.Pointers()
 var touches: List<Touch> = []
@@ -51,6 +52,13 @@ pub fn roam(motion: Motion) {
 }
 
 pub fn toggle_following() { @is_following = not @is_following }
+
+pub fn find_rally() {
+  @touches.push(:find_rally)
+  @is_following = true
+}
+
+pub fn show_help(is_open: Bool) { @is_help_open = is_open }
 
 pub fn glide_to(at: Vec2, seconds: F32) { @camera.glide_to(at, seconds) }
 

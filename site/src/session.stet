@@ -5,6 +5,7 @@ import ./report { PackReport }
 import ./rules/council { DogId }
 import ./sim/world { DogAddress, World }
 import ./words
+import ./sim/rally
 
 // `reach` is how near to `at` a dog has to be, in meters. `tickle` is for a dog of the watched
 // pack.
@@ -14,6 +15,7 @@ pub type Touch =
   | pull_cloud(Vec2)
   | lead_herd(Vec2)
   | let_go
+  | find_rally
 
 pub type Session { pub world: World, pub readonly watched: Size = 0 }
 
@@ -31,6 +33,7 @@ pub fn Session.apply(edit self, touch: Touch) -> Text? {
     :pull_cloud(to) => @world.pull_cloud(to)
     :lead_herd(to) => @world.lead_herd(to)
     :let_go => @world.let_go()
+    :find_rally => return @find_rally()
   }
 
   none
@@ -40,6 +43,15 @@ fn Session.tickle(edit self, address: DogAddress) -> Text {
   @watched = address.pack
   outcome = @world.tickle(address)
   words.remark(@world.packs[address.pack], address, outcome)
+}
+
+// Turns to the nearest other pack whose rally has most of its time still to run.
+fn Session.find_rally(edit self) -> Text? {
+  here = @world.packs[@watched].den.at
+  fresh = @pack_numbers().filter(k => k != @watched and rally.has_just_begun(@world.packs[k]))
+  @watched = fresh.min_by(k => (@world.packs[k].den.at - here).length())
+    else return "No rally is starting just now. A tickle might help."
+  none
 }
 
 // Once the watched pack is out of sight, the viewer's attention goes to the den in the middle.

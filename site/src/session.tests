@@ -17,3 +17,9 @@ test "attention stays on a pack until it's out of sight" {
   session.look_through(Camera(session.world.packs[far].den.at))
   expect session.watched == far
 }
+
+test "finding a rally turns to another pack that has one" {
+  var session = Session()
+  expect session.apply(:find_rally) is none
+  expect session.watched != 0 and session.report().tally is not none
+}

@@ -10,34 +10,24 @@ pub view Toolbar(remark: Str) {
     </p>
     <div class="glass" role="group" aria-label="Controls">
       for tool in Tool.all {
-        <button class="ghost" aria-pressed={controls.tool == tool} on.click={controls.choose(tool)}>
+        <button class="ghost" aria-label={tool.label} aria-pressed={controls.tool == tool} on.click={controls.choose(tool)}>
           match tool {
             :feather => <Icon name={icons.feather}/>
             :cloud => <Icon name={icons.cloud}/>
             :grass => <Icon name={icons.sprout}/>
           }
-          {tool.label}
+          <span class="label">{tool.label}</span>
         </button>
       }
       <hr/>
-      <button
-        class="ghost icon"
-        aria-label="Pause"
-        data-tip="Pause"
-        aria-pressed={controls.pace is :paused}
-        on.click={controls.toggle(:paused)}
-      >
-        <Icon name={icons.pause}/>
-      </button>
-      <button
-        class="ghost icon"
-        aria-label="Hurry"
-        data-tip="Hurry"
-        aria-pressed={controls.pace is :fast}
-        on.click={controls.toggle(:fast)}
-      >
-        <Icon name={icons.fast_forward}/>
-      </button>
+      <IconButton label="Find a rally" on.click={controls.find_rally()}><Icon name={icons.locate_fixed}/></IconButton>
+      <IconButton label="Pause" aria-pressed={controls.pace is :paused} on.click={controls.toggle(:paused)}><Icon name={icons.pause}/></IconButton>
+      <IconButton label="Hurry" aria-pressed={controls.pace is :fast} on.click={controls.toggle(:fast)}><Icon name={icons.fast_forward}/></IconButton>
+      <IconButton label="Show the rules" on.click={controls.show_help(true)}><Icon name={icons.info}/></IconButton>
     </div>
   </footer>
+}
+
+view IconButton(label: Str, children: view(), ...button) {
+  <button class="ghost icon" aria-label={label} data-tip={label} ...>children()</button>
 }

@@ -9,7 +9,7 @@ import ./mood { willing }
 import ./pack { Pack, thought_seconds }
 import ./rest
 
-pub const longest_seconds: F32 = 10
+const longest_seconds: F32 = 10
 
 // A rally goes on this long after the deciding vote, so that the viewer can see it land.
 const cheer_seconds: F32 = 1.6
@@ -33,6 +33,10 @@ pub fn propose(edit pack: Pack, id: DogId, edit marks: Marks, edit dice: Dice) -
   pack.countdown = longest_seconds
   _ = sneeze(edit pack, id, edit marks)
   true
+}
+
+pub fn has_just_begun(pack: Pack) -> Bool {
+  pack.council.stage is :rallying(_) and pack.countdown > longest_seconds * 0.7
 }
 
 pub fn sneeze(edit pack: Pack, id: DogId, edit marks: Marks) -> Ruling {

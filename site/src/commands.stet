@@ -1,0 +1,29 @@
+// What the keys do.
+import widgets/shortcuts { Command }
+import ./controls { Pace, Tool }
+
+pub type Action = choose(Tool) | toggle(Pace) | find_rally | follow | help
+
+pub const all: List<Command<Action>> = [
+  Command { id: :choose(:feather), label: "Tickle a nose", keys: "1" },
+  Command { id: :choose(:cloud), label: "Move the shade", keys: "2" },
+  Command { id: :choose(:grass), label: "Lead antelope", keys: "3" },
+  Command { id: :find_rally, label: "Find a rally", keys: "r" },
+  Command { id: :follow, label: "Follow this pack", keys: "f" },
+  Command { id: :toggle(:paused), label: "Pause", keys: "p" },
+  Command { id: :toggle(:fast), label: "Hurry", keys: "h" },
+  Command { id: :help, label: "Show the rules", keys: "?" },
+]
+
+var listener = shortcuts.Listener()
+
+pub fn press(event: KeyEvent) {
+  chosen = @listener.press(event, all) else return
+  match chosen {
+    :choose(tool) => controls.choose(tool)
+    :toggle(pace) => controls.toggle(pace)
+    :find_rally => controls.find_rally()
+    :follow => controls.toggle_following()
+    :help => controls.show_help(true)
+  }
+}

@@ -1,0 +1,27 @@
+// The rules, for anyone who asks.
+import widgets/dialog
+import widgets/shortcuts
+import ./commands
+import ./rules/council { Rank }
+
+pub view Help(on.close) {
+  <dialog.Dialog class="help" aria-label="How wild dogs vote" on.close={on.close()}>
+    <h2>"How wild dogs vote"</h2>
+    <p>
+      "Any grown dog may call a rally. Those that want to hunt join in and sneeze, and those that "
+      "are too hot, too tired or too full turn their backs. How many votes it takes depends on who asked."
+    </p>
+    <ul class="thresholds">
+      for rank in Rank.all {
+        if rank.threshold is some(votes) { <li><b>{votes}</b>" {rank.name}"</li> }
+      }
+    </ul>
+    <p>
+      "Each dog counts once, and sleepers and pups don't count at all. A vote bursts like a "
+      "dandelion, and lights an arc of the rally's ring. A ring that isn't closed stays in the dust. "
+      "When it is, the pack streams away, and what it catches goes first to the pups and their babysitters."
+    </p>
+    <shortcuts.Sheet commands={commands.all}/>
+    <footer><button class="primary" on.click={on.close()}>"Back to the plain"</button></footer>
+  </dialog.Dialog>
+}
