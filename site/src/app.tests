@@ -53,6 +53,16 @@ test "the antelope tool plants sweet grass for a herd to come to" {
   expect grass.g > grass.r + 20
 }
 
+test "night falls, and turns the ground blue" {
+  set_time_limit(8m)
+  viewer = Viewer()
+  viewer.tab.click("Hurry")
+  wait(37s)
+  viewer.draw()
+  ground = viewer.color_over(viewer.open_ground())
+  expect ground.b > ground.r + 20 and viewer.tab.has_text(css(".clock"), "night")
+}
+
 test "the plain is drawn again after the GPU is lost" {
   set_time_limit(8m)
   var viewer = Viewer()

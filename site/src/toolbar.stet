@@ -10,7 +10,12 @@ pub view Toolbar(remark: Str) {
     </p>
     <div class="glass" role="group" aria-label="Controls">
       for tool in Tool.all {
-        <button class="ghost" aria-label={tool.label} aria-pressed={controls.tool == tool} on.click={controls.choose(tool)}>
+        <button
+          class="ghost"
+          aria-label={tool.label}
+          aria-pressed={controls.tool == tool}
+          on.click={controls.choose(tool)}
+        >
           match tool {
             :feather => <Icon name={icons.feather}/>
             :cloud => <Icon name={icons.cloud}/>
@@ -20,10 +25,26 @@ pub view Toolbar(remark: Str) {
         </button>
       }
       <hr/>
-      <IconButton label="Find a rally" on.click={controls.find_rally()}><Icon name={icons.locate_fixed}/></IconButton>
-      <IconButton label="Pause" aria-pressed={controls.pace is :paused} on.click={controls.toggle(:paused)}><Icon name={icons.pause}/></IconButton>
-      <IconButton label="Hurry" aria-pressed={controls.pace is :fast} on.click={controls.toggle(:fast)}><Icon name={icons.fast_forward}/></IconButton>
-      <IconButton label="Show the rules" on.click={controls.show_help(true)}><Icon name={icons.info}/></IconButton>
+      <IconButton label="Find a rally" on.click={controls.find_rally()}>
+        <Icon name={icons.locate_fixed}/>
+      </IconButton>
+      <IconButton
+        label="Pause"
+        aria-pressed={controls.pace is :paused}
+        on.click={controls.toggle(:paused)}
+      >
+        <Icon name={icons.pause}/>
+      </IconButton>
+      <IconButton
+        label="Hurry"
+        aria-pressed={controls.pace is :fast}
+        on.click={controls.toggle(:fast)}
+      >
+        <Icon name={icons.fast_forward}/>
+      </IconButton>
+      <IconButton label="Show the rules" on.click={controls.show_help(true)}>
+        <Icon name={icons.info}/>
+      </IconButton>
     </div>
   </footer>
 }

@@ -6,19 +6,19 @@ import ./light
 import ./shapes { Window, above, coverage, disk, flat, hash, melt }
 import ../sim/plain { slant }
 
-const shadow_tint = rgb(0.52, 0.63, 1)
+const shadow_tint = rgb(0.04, 0.13, 0.3)
 const underside = srgb(0xcdd5ec)
 
 const altitude: F32 = 12
 
 pub fn shadow_quad(cloud: Cloud) -> Quad { flat(cloud.at, cloud.radius * 1.3) }
 
-// The color is for multiplying. The shadow is deepest when the sun is high.
+// The shadow is deepest when the sun is high.
 pub fn shadow_color(cloud: Cloud, point: Vec2, sky: Sky) -> Rgba {
   offset = (point / slant - cloud.at) / cloud.radius
   lumps = noise(offset * 2.6 + cloud.seed * 90) * 0.4 + noise(offset * 6 + sky.seconds * 0.1) * 0.08
   depth = 0.45 + smoothstep(-0.1, 0.7, sky.sun_height(cloud.at)) * 0.55
-  white.mix(shadow_tint, smoothstep(1.29, 1.17, offset.length() + lumps) * depth).opaque()
+  shadow_tint.opaque() * (smoothstep(1.29, 1.17, offset.length() + lumps) * depth * 0.42)
 }
 
 pub fn quad(cloud: Cloud) -> Quad {
@@ -42,8 +42,7 @@ pub fn color_at(cloud: Cloud, picture_point: Vec2, sky: Sky, window: Window) -> 
   }
 
   pixel = window.pixel / cloud.radius
-  color = underside.mix(white, coverage(lit, pixel + 0.02))
-    * light.color_at(cloud.at, sky).mix(white, 0.15)
+  color = light.shine(underside.mix(white, coverage(lit, pixel + 0.02)), cloud.at, sky)
   opacity = max(smoothstep(50, 90, window.camera.size.y), smoothstep(0, 3, cloud.moored)) * 0.93
   color.opaque() * (coverage(-melt(-puffs, point.y, 0.05), pixel) * opacity)
 }

@@ -2,10 +2,10 @@
 // other sneeze is a small gray one that drops to the ground.
 import gpu
 import shading {
-  Quad, Rgba, Vec2, direction, exp, mix, sin, smoothstep, sqrt, srgb, transparent, vec2,
+  Quad, Rgba, Vec2, direction, exp, mix, saturate, sin, smoothstep, sqrt, srgb, transparent, vec2,
 }
 import ../sim/marks { Sneeze, sneeze_seconds }
-import ../sim/sky { wind }
+import ../sim/sky { Sky, wind }
 import ./shapes { coverage, disk, hash, limb, paint }
 import ../sim/plain { slant }
 
@@ -16,39 +16,44 @@ const golden_angle: F32 = 2.39996
 
 const down = srgb(0xffffff)
 const husk = srgb(0xffe08a)
+const stem_green = srgb(0xd9f0a0)
 const dud = srgb(0x5d5866)
 
 // A seed's stalk runs from `root` to `tip`, where its parachute is. Both are in the picture.
 pub data Seed { root: Vec2, tip: Vec2, size: F32, opacity: F32, is_vote: Bool }
 
-// The seeds keep no state, since a sneeze's age says where each one is. From far away they're drawn
-// larger than life, so that votes can still be seen.
-pub fn seeds(sneezes: [Sneeze], pixel: F32) -> gpu.Buffer<Seed> {
-  all = gpu.Buffer.of(sneezes)
-  scale = max(1, sqrt(pixel * 14))
+// The seeds keep no state, since a sneeze's age says where each one is.
+pub fn seeds(sneezes: gpu.Buffer<Sneeze>, pixel: F32) -> gpu.Buffer<Seed> {
   gpu.Buffer.filled_by(
     sneezes.size * seed_count,
-    k => seed_of(all.items()[k / seed_count], F32(k % seed_count), scale),
+    k => seed_of(sneezes.items()[k / seed_count], F32(k % seed_count), pixel),
   )
 }
 
-fn seed_of(sneeze: Sneeze, number: F32, scale: F32) -> Seed {
+fn nose(sneeze: Sneeze) -> Vec2 { sneeze.at * slant - vec2(0, sneeze.height) }
+
+// From far away, sneezes are drawn larger than life so that they can still be seen.
+fn radius(sneeze: Sneeze, pixel: F32) -> F32 {
+  (1 - exp(sneeze.age * -7)) * max(1, sqrt(pixel * 14)) * (if sneeze.is_vote { 1 } else { 0.42 })
+}
+
+fn center(sneeze: Sneeze, pixel: F32) -> Vec2 {
+  nose(sneeze) + vec2(sneeze.facing * 0.8, -1.7 - sneeze.age * 0.15) * radius(sneeze, pixel)
+}
+
+fn seed_of(sneeze: Sneeze, number: F32, pixel: F32) -> Seed {
   luck = hash(sneeze.at * 10 + number * 7)
-  nose = sneeze.at * slant - vec2(0, sneeze.height)
-  swell = 1 - exp(sneeze.age * -7)
-  size = swell * scale * (if sneeze.is_vote { 1 } else { 0.42 })
+  (root, size) = (center(sneeze, pixel), radius(sneeze, pixel))
 
   // The seeds point every way, so those that point at the viewer look short.
   toward_viewer = (number + 0.5) / F32(seed_count)
   outward = direction(number * golden_angle) * sqrt(1 - toward_viewer * toward_viewer)
   if not sneeze.is_vote {
-    center =
-      nose + vec2(sneeze.facing * 0.6 * swell, sneeze.age * sneeze.age * 0.25 * luck - 0.3 * swell)
+    fallen = root + vec2(0, sneeze.age * sneeze.age * (0.15 + luck * 0.25))
     opacity = smoothstep(1.8, 0.8, sneeze.age)
-    return Seed { root: center, tip: center + outward * size, size, opacity, is_vote: false }
+    return Seed { root: fallen, tip: fallen + outward * size, size, opacity, is_vote: false }
   }
 
-  center = nose + vec2(sneeze.facing * 0.8, -1.5 - sneeze.age * 0.15) * (swell * scale)
   flight = max(sneeze.age - 1.1 - luck * 1.1, 0)
   flutter = sin(flight * 2.5 + luck * 40) * min(flight, 1)
   drift = outward * (1.3 * (1 - exp(flight * -1.6)))
@@ -57,7 +62,7 @@ fn seed_of(sneeze: Sneeze, number: F32, scale: F32) -> Seed {
 
   // Once it's loose, a seed hangs from its parachute.
   stalk = outward.mix(vec2(flutter * 0.15 + 0.1, -0.42), smoothstep(0, 0.8, flight))
-  tip = center + (outward + drift) * size
+  tip = root + (outward + drift) * size
   opacity = smoothstep(sneeze_seconds, sneeze_seconds - 2.2, sneeze.age + luck * 0.6)
   Seed { root: tip - stalk * size, tip, size, opacity, is_vote: true }
 }
@@ -84,4 +89,21 @@ pub fn Seed.color_at(self, point: Vec2, pixel: F32) -> Rgba {
     if @is_vote { husk } else { dud },
     coverage(disk(point, @root, @size * 0.035), pixel),
   ) * @opacity
+}
+
+pub fn stem_quad(sneeze: Sneeze, pixel: F32) -> Quad {
+  Quad.square(center(sneeze, pixel), if sneeze.is_vote { radius(sneeze, pixel) * 5 } else { 0 })
+}
+
+// The stem shows whose vote it was. After dark, it has a glow around it too.
+pub fn stem_color(sneeze: Sneeze, point: Vec2, sky: Sky, pixel: F32) -> Rgba {
+  (foot, head) = (nose(sneeze), center(sneeze, pixel))
+  along = saturate((point.y - foot.y) / min(head.y - foot.y, -0.001))
+  bowed = point - vec2(sneeze.facing * along * (1 - along) * 0.7, 0)
+  stem = coverage(limb(bowed, foot, head, 0.015, 0.04), pixel) * smoothstep(1.7, 1, sneeze.age)
+
+  nearness = smoothstep(5, 0, (point - head).length() / max(radius(sneeze, pixel), 0.001))
+  glow =
+    husk * (nearness.powi(3) * smoothstep(3.5, 0.5, sneeze.age) * sky.darkness(sneeze.at) * 0.25)
+  paint(glow.with_alpha(0), stem_green, stem)
 }

@@ -10,6 +10,7 @@ import ./shadows { Shadow }
 import ./shapes { Window }
 import ./antelope { AntelopeFigure }
 import ../sim/hunt { kill_seconds }
+import ./light
 
 pub type Figure = landmark(Landmark) | dog(DogFigure) | antelope(AntelopeFigure)
 
@@ -74,7 +75,7 @@ pub fn Figure.quad(self) -> Quad {
 pub fn Figure.color_at(self, point: Vec2, sky: Sky, pixel: F32) -> Rgba {
   match self {
     :landmark(landmark) => landmarks.color_at(landmark, point, sky, pixel)
-    :dog(dog) => dog.color_at(point, sky.seconds, pixel)
-    :antelope(antelope) => antelope.color_at(point, pixel)
+    :dog(dog) => light.picked_out(dog.color_at(point, sky.seconds, pixel), dog.at, sky)
+    :antelope(antelope) => light.picked_out(antelope.color_at(point, pixel), antelope.at, sky)
   }
 }

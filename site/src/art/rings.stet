@@ -5,6 +5,8 @@ import shading { Quad, Rgba, Vec2, floor, fract, noise, sin, smoothstep, srgb, t
 import ../sim/marks { Ring, ring_seconds }
 import ./shapes { coverage, flat, paint }
 import ../sim/plain { slant }
+import ../sim/sky { Sky }
+import ./light
 
 const waiting = srgb(0x5a2f20)
 const counted = srgb(0xfffbea)
@@ -29,7 +31,7 @@ fn nearest_arc(ring: Ring, point: Vec2) -> Arc {
   }
 }
 
-pub fn open_color(ring: Ring, point: Vec2, seconds: F32, pixel: F32) -> Rgba {
+pub fn open_color(ring: Ring, point: Vec2, sky: Sky, pixel: F32) -> Rgba {
   arc = nearest_arc(ring, point)
   width = max(0.17, pixel * 0.9)
   line = coverage(arc.distance - width, pixel * 1.3)
@@ -38,8 +40,8 @@ pub fn open_color(ring: Ring, point: Vec2, seconds: F32, pixel: F32) -> Rgba {
   is_carried = ring.votes >= ring.threshold
   color = if is_carried { carried } else { counted }
   glow = smoothstep(1.1, 0, arc.distance).powi(2)
-    * (if is_carried { 0.45 + sin(seconds * 9) * 0.15 } else { 0.15 })
-  paint(paint(transparent, color, glow), color, line)
+    * (if is_carried { 0.45 + sin(sky.seconds * 9) * 0.15 } else { 0.15 })
+  paint(paint(transparent, color, glow), light.glowing(color, ring.at, sky), line)
 }
 
 // The wind wears it away in patches.

@@ -2,7 +2,7 @@
 import browser
 import gpu
 import graphics { Frame, RenderPass }
-import shading { Camera2d, black }
+import shading { Camera2d, black, transparent }
 import ../sim/world { World }
 import ./dens
 import ./ground
@@ -15,25 +15,32 @@ import ./dust
 import ./meat
 import ./clouds
 import ../sim/plain { slant }
+import ../sim/marks { Sneeze }
+import ../sim/sky { Sky }
 
 pub fn draw(world: World, camera: Camera2d, canvas: HTMLCanvasElement) {
-  frame = Frame(canvas)
+  var frame = Frame(canvas)
   window = Window { camera, pixel: camera.size.y / F32(frame.height) }
-  seeds = dandelions.seeds(
-    world.marks.sneezes.filter(sneeze => window.shows(sneeze.at, 14)),
-    window.pixel,
-  )
-  frame.render_to_screen(black, (edit pass) => {
+  land = frame.render_to_texture(frame.width, frame.height, transparent, (edit pass) => {
     pass.camera = camera
     draw_ground(edit pass, world, window)
     draw_rings(edit pass, world, window)
     draw_dust(edit pass, world, window)
     draw_figures(edit pass, world, window)
     draw_morsels(edit pass, world, window)
-    draw_light(edit pass, world)
+    draw_shade(edit pass, world)
+  })
 
-    // Votes come after the light, so that they shine at night.
-    draw_seeds(edit pass, seeds, window)
+  // Votes are drawn after the land has been lit, so that they shine at night.
+  sky = world.sky()
+  sneezes = gpu.Buffer.of(world.marks.sneezes.filter(sneeze => window.shows(sneeze.at, 14)))
+  seeds = dandelions.seeds(sneezes, window.pixel)
+  frame.render_to_screen(black, (edit pass) => {
+    pass.camera = camera
+    pass.fill(
+      pixel => light.shine(pixel.sample(land, pixel.uv).rgb(), pixel.position_2d() / slant, sky)
+    )
+    draw_dandelions(edit pass, sneezes, seeds, sky, window)
     draw_clouds(edit pass, world, window)
   })
 }
@@ -61,7 +68,7 @@ fn draw_rings(edit pass: RenderPass, world: World, window: Window) {
     gpu.Buffer.of(world.open_rings()),
     :premultiplied,
     ring => rings.quad(ring),
-    (pixel, ring) => rings.open_color(ring, pixel.position_2d(), sky.seconds, window.pixel),
+    (pixel, ring) => rings.open_color(ring, pixel.position_2d(), sky, window.pixel),
   )
 }
 
@@ -79,7 +86,7 @@ fn draw_figures(edit pass: RenderPass, world: World, window: Window) {
   standing = gpu.Buffer.of(figures.in_window(world, window))
   pass.draw_quads(
     standing,
-    :multiply,
+    :premultiplied,
     figure => figure.shadow(sky).quad(),
     (pixel, figure) => figure.shadow(sky).color_at(pixel.position_2d()),
   )
@@ -100,21 +107,29 @@ fn draw_morsels(edit pass: RenderPass, world: World, window: Window) {
   )
 }
 
-fn draw_light(edit pass: RenderPass, world: World) {
+fn draw_shade(edit pass: RenderPass, world: World) {
   sky = world.sky()
-  pass.fill_with_alpha(
-    :multiply,
-    pixel => light.color_at(pixel.position_2d() / slant, sky).opaque(),
-  )
   pass.draw_quads(
     gpu.Buffer.of(world.clouds),
-    :multiply,
+    :premultiplied,
     cloud => clouds.shadow_quad(cloud),
     (pixel, cloud) => clouds.shadow_color(cloud, pixel.position_2d(), sky),
   )
 }
 
-fn draw_seeds(edit pass: RenderPass, seeds: gpu.Buffer<Seed>, window: Window) {
+fn draw_dandelions(
+  edit pass: RenderPass,
+  sneezes: gpu.Buffer<Sneeze>,
+  seeds: gpu.Buffer<Seed>,
+  sky: Sky,
+  window: Window,
+) {
+  pass.draw_quads(
+    sneezes,
+    :premultiplied,
+    sneeze => dandelions.stem_quad(sneeze, window.pixel),
+    (pixel, sneeze) => dandelions.stem_color(sneeze, pixel.position_2d(), sky, window.pixel),
+  )
   pass.draw_quads(
     seeds,
     :premultiplied,
