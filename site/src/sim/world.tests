@@ -42,3 +42,59 @@ test "a drag keeps hold of one cloud, even past the others" {
   world.pull_cloud(copy world.clouds[5].at)
   expect world.clouds.count(cloud => cloud.moored > 0) == 2
 }
+
+// Checks what the proofs can't: that the dogs on the plain do what their councils have decided.
+fn check_rules(world: World) {
+  for pack in world.packs {
+    expect (pack.hunt is not none) == (pack.council.stage is :away(_, _))
+    expect pack.hunt is not none or pack.larder.carried() == 0
+    for id, dog in pack.dogs {
+      expect dog.body.at.is_finite()
+      expect pack.is_hunting(id) or dog.body.is_near(pack.den.at, 12)
+    }
+  }
+}
+
+// The viewer tickles noses all over the plain, and drags clouds and herds to its very edges.
+fn meddle(edit world: World, edit dice: Dice) {
+  pack = dice.roll(0, world.packs.size - 1)
+  for _ in 0..6 {
+    _ = world.tickle(DogAddress { pack, dog: dice.roll(0, world.packs[pack].dogs.size - 1) })
+  }
+
+  place = plain.anywhere(edit dice) * 1.2 - 40
+  if dice.chance(0.5) { world.pull_cloud(place) } else { world.lead_herd(place) }
+  if dice.chance(0.2) { world.let_go() }
+}
+
+test "through a day of meddling, only hunters leave home, and every hunt ends" {
+  set_time_limit(5m)
+  var world = World(2), dice = Dice(3), hunts = 0
+  var away_for = List.filled(world.packs.size, 0)
+  for _ in 0..180 {
+    for _ in 0..15 { world.step(1.0 / 15.0) }
+    meddle(edit world, edit dice)
+    check_rules(world)
+    for k, pack in world.packs {
+      away_for[k] = if pack.hunt is none { 0 } else { away_for[k] + 1 }
+      if away_for[k] == 1 { hunts += 1 }
+      expect away_for[k] < 90
+    }
+  }
+
+  expect hunts > world.packs.size
+}
+
+fn share_away(world: World) -> F32 {
+  F32(world.packs.count(pack => pack.hunt is not none)) / F32(world.packs.size)
+}
+
+test "left alone, the plain sleeps at noon and hunts at dusk, and some rallies fail" {
+  var world = at_noon()
+  run(edit world, 15)
+  expect share_away(world) < 0.1
+  run(edit world, 50)
+  expect share_away(world) > 0.35
+  expect world.marks.rings.count(ring => ring.age < 20) > 20
+  expect world.marks.rings.all(ring => 1 <= ring.votes < ring.threshold)
+}
