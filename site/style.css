@@ -33,6 +33,7 @@ canvas.feather { cursor: url(/feather.svg) 2 2, pointer; }
 .masthead .census { grid-column: 1 / 3; color: var(--faded); }
 
 .help { color: var(--cream); background: var(--earth); }
+.help p { color: inherit; }
 .help h2 { font: 600 1.5rem var(--font-heading); }
 .thresholds { display: flex; justify-content: space-around; padding: 0; list-style: none; }
 .thresholds li { margin: 0; text-align: center; }

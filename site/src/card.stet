@@ -42,7 +42,7 @@ view Votes(tally: Tally) {
     <div class="pips">
       for vote in 0..max(tally.threshold, tally.votes) { <i class.cast={vote < tally.votes}></i> }
     </div>
-    <p>"{tally.votes.with_noun("vote", "votes")} of the {tally.threshold} needed"</p>
+    <p>"{tally.votes.with_noun("vote", "votes")}, and {tally.threshold} needed"</p>
   </div>
 }
 
@@ -55,7 +55,7 @@ view Haul(shares: Shares) {
       <i class="carried" style.flex-grow={shares.carried}></i>
     </div>
     <p>
-      "Of {shares.haul} mouthfuls: "
+      "{shares.haul} bites: "
       <span class="pups">"pups {shares.pups}"</span>", "
       <span class="babysitters">"sitters {shares.babysitters}"</span>", "
       <span class="hunters">"hunters {shares.hunters}"</span>

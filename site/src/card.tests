@@ -23,7 +23,7 @@ test "three tickled votes send an alpha's pack off, and the card accounts for wh
 
   for position in 1..=2 { tickle_awake(tab, position) }
   expect tab.texts(css(".news")) == ["Amara the alpha proposes a hunt."]
-  expect tab.texts(css(".votes")) == ["2 votes of the 3 needed"]
+  expect tab.texts(css(".votes")) == ["2 votes, and 3 needed"]
   expect tab.count(css(".pips i")) == 3 and tab.count(css(".pips .cast")) == 2
   expect tab.texts(css(".dog.voted")) == ["Amara alpha voted", "Farai alpha voted"]
 

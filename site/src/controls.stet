@@ -64,7 +64,9 @@ pub fn glide_to(at: Vec2, seconds: F32) { @camera.glide_to(at, seconds) }
 
 pub fn tickle(dog: DogId) { @touches.push(:tickle(dog)) }
 
-pub fn press(event: PointerEvent) { @pointers.press(event) }
+pub fn press(event: PointerEvent) {
+  if event.button == 0 { @pointers.press(event) }
+}
 
 // Two fingers always move the camera, and so does one with the feather.
 pub fn drag(event: PointerEvent) {

@@ -18,8 +18,9 @@ pub view Help(on.close) {
     </ul>
     <p>
       "Each dog counts once, and sleepers and pups don't count at all. A vote bursts like a "
-      "dandelion, and lights an arc of the rally's ring. A ring that isn't closed stays in the dust. "
-      "When it is, the pack streams away, and what it catches goes first to the pups and their babysitters."
+      "dandelion, and lights an arc of the rally's ring. If the ring isn't closed in time, it "
+      "stays behind in the dust. If it is, the pack streams away, and what it catches goes first "
+      "to the pups and their babysitters."
     </p>
     <shortcuts.Sheet commands={commands.all}/>
     <footer><button class="primary" on.click={on.close()}>"Back to the plain"</button></footer>

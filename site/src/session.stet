@@ -17,14 +17,18 @@ pub type Touch =
   | let_go
   | find_rally
 
+// With this seed, the first pack calls a rally moments after the viewer arrives.
+const seed = 90
+
 pub type Session { pub world: World, pub readonly watched: Size = 0 }
 
-pub fn Session.new() -> Session { Session { world: World(1) } }
+pub fn Session.new() -> Session { Session { world: World(seed) } }
 
 // Returns what there is to say about it, if anything.
 pub fn Session.apply(edit self, touch: Touch) -> Text? {
   match touch {
-    :tickle_near(at, reach) => return @tickle(try @world.dog_near(at, reach))
+    :tickle_near(at, reach) =>
+      return @tickle(@world.dog_near(at, reach) else return "There's no nose there to tickle.")
 
     // The card may be a moment behind, and show a dog that this pack doesn't have.
     :tickle(dog) => if dog < @world.packs[@watched].dogs.size {

@@ -23,3 +23,15 @@ test "finding a rally turns to another pack that has one" {
   expect session.apply(:find_rally) is none
   expect session.watched != 0 and session.report().tally is not none
 }
+
+test "a tickle that misses says so" {
+  var session = Session()
+  expect session.apply(:tickle_near(plain.size * 2, 1)) == "There's no nose there to tickle."
+}
+
+test "the viewer's first ten seconds show a rally that sends a pack off" {
+  var session = Session()
+  expect session.world.packs[0].council.stage is :resting
+  for _ in 0..600 { session.world.step(F32(1.0 / 60.0)) }
+  expect session.world.packs[0].hunt is not none
+}

@@ -100,11 +100,13 @@ fn Viewer.drag(edit self, from: Vec2, to: Vec2) {
   @camera.follow(Motion { x, y, dx: way.x, dy: way.y })
 }
 
-// Whether a place has no dandelions, treetops or shadows over it, and no more than so many animals.
+// Whether a place is in full daylight, with no dandelions, treetops or shadows over it, and no more
+// than so many animals. In the west it's still twilight, which changes every color.
 pub fn Viewer.can_see(self, at: Vec2, animals: Size = 0) -> Bool {
   near = @world.packs.sum(pack => pack.dogs.count(dog => dog.body.is_near(at + vec2(0, 0.8), 1.7)))
     + @world.herds.sum(herd => herd.antelope.count(one => one.body.is_near(at + vec2(0, 2), 3)))
   near <= animals
+    and @world.sky().sun_height(at) > 0.16
     and @world.clouds.all(cloud => (cloud.at - at).length() > cloud.radius * 1.3 + 2)
     and @world.marks.sneezes.all(sneeze => (sneeze.at + vec2(1, -4) - at).length() > 5.5)
     and @world.landmarks.all(
@@ -115,7 +117,7 @@ pub fn Viewer.can_see(self, at: Vec2, animals: Size = 0) -> Bool {
 
 // An empty place in the lower half of the opening view.
 pub fn Viewer.open_ground(self) -> Vec2 {
-  places = List.filled_by(20, k => plain.lookout + vec2(F32(k) - 16, 12))
+  places = List.filled_by(60, k => plain.lookout + vec2(F32(k % 20) - 20, F32(12 - k / 20 * 4)))
   places.first_where(place => @can_see(place)) else panic("the view is crowded")
 }
 

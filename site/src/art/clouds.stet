@@ -6,7 +6,7 @@ import ./light
 import ./shapes { Window, above, coverage, disk, flat, hash, melt }
 import ../sim/plain { slant }
 
-const shadow_tint = rgb(0.04, 0.13, 0.3)
+const shadow_tint = rgb(0.005, 0.03, 0.1)
 const underside = srgb(0xcdd5ec)
 
 const altitude: F32 = 12
@@ -18,7 +18,7 @@ pub fn shadow_color(cloud: Cloud, point: Vec2, sky: Sky) -> Rgba {
   offset = (point / slant - cloud.at) / cloud.radius
   lumps = noise(offset * 2.6 + cloud.seed * 90) * 0.4 + noise(offset * 6 + sky.seconds * 0.1) * 0.08
   depth = 0.45 + smoothstep(-0.1, 0.7, sky.sun_height(cloud.at)) * 0.55
-  shadow_tint.opaque() * (smoothstep(1.29, 1.17, offset.length() + lumps) * depth * 0.42)
+  shadow_tint.opaque() * (smoothstep(1.29, 1.17, offset.length() + lumps) * depth * 0.52)
 }
 
 pub fn quad(cloud: Cloud) -> Quad {

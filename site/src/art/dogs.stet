@@ -12,6 +12,7 @@ const soot = srgb(0x221815)
 const brown = srgb(0x573420)
 const ochre = srgb(0xe8a93f)
 const cream = srgb(0xfff6e4)
+const pink = srgb(0xff7f96)
 const inner_ear = srgb(0x7d5548)
 
 const leg_length: F32 = 0.66
@@ -26,6 +27,7 @@ pub data DogFigure {
   alertness: F32,
   since_sneeze: F32,
   excitement: F32,
+  heat: F32,
   load: F32,
   is_pup: Bool,
 }
@@ -42,6 +44,7 @@ pub fn DogFigure.of(pack: Pack, id: DogId) -> DogFigure {
     alertness: dog.alertness,
     since_sneeze: dog.since_sneeze,
     excitement: dog.mood.excitement * dog.stance,
+    heat: dog.mood.heat,
     load: F32(pack.larder.portions[id].load),
     is_pup: pack.is_pup(id),
   }
@@ -74,6 +77,7 @@ pub fn DogFigure.color_at(self, picture_point: Vec2, seconds: F32, picture_pixel
       meat.joint(color, point - head - vec2(0.26, -0.25), min(0.09 + @load * 0.007, 0.2), pixel)
   }
 
+  color = @with_tongue(color, point - head, seconds, pixel)
   color = @with_head(color, point - head, pixel)
   @with_snore(color, above(@at, picture_point) / @size, seconds, pixel)
 }
@@ -128,6 +132,17 @@ fn DogFigure.with_head(self, below: Rgba, from_head: Vec2, pixel: F32) -> Rgba {
   color = paint(color, inner_ear, coverage(oval(point, ear, vec2(0.06, 0.09)), pixel))
   color = ink(color, face, skull, pixel)
   paint(color, soot, coverage(eye, pixel))
+}
+
+// A dog that's hot and awake pants.
+fn DogFigure.with_tongue(self, below: Rgba, from_head: Vec2, seconds: F32, pixel: F32) -> Rgba {
+  length = smoothstep(0.3, 0.6, @heat) * @alertness * (0.15 + sin(seconds * 18 + @seed * 9) * 0.025)
+  if length < 0.02 { return below }
+  paint(
+    below,
+    pink,
+    coverage(limb(from_head, vec2(0.2, -0.08), vec2(0.25, -0.1 - length), 0.035, 0.045), pixel),
+  )
 }
 
 // Now and then a Z floats up from a sleeper. It reads the same whichever way the dog faces.

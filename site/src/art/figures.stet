@@ -7,10 +7,11 @@ import ../sim/world { World }
 import ./dogs { DogFigure }
 import ./landmarks
 import ./shadows { Shadow }
-import ./shapes { Window }
+import ./shapes { Window, above }
 import ./antelope { AntelopeFigure }
 import ../sim/hunt { kill_seconds }
 import ./light
+import ./ground
 
 pub type Figure = landmark(Landmark) | dog(DogFigure) | antelope(AntelopeFigure)
 
@@ -75,7 +76,14 @@ pub fn Figure.quad(self) -> Quad {
 pub fn Figure.color_at(self, point: Vec2, sky: Sky, pixel: F32) -> Rgba {
   match self {
     :landmark(landmark) => landmarks.color_at(landmark, point, sky, pixel)
-    :dog(dog) => light.picked_out(dog.color_at(point, sky.seconds, pixel), dog.at, sky)
-    :antelope(antelope) => light.picked_out(antelope.color_at(point, pixel), antelope.at, sky)
+    :dog(dog) => finish(dog.color_at(point, sky.seconds, pixel), dog.at, point, sky)
+    :antelope(antelope) => finish(antelope.color_at(point, pixel), antelope.at, point, sky)
   }
+}
+
+// An animal that's fording the river is hidden up to the waterline.
+fn finish(color: Rgba, at: Vec2, point: Vec2, sky: Sky) -> Rgba {
+  depth = ground.water_depth(at)
+  showing = if depth > 0 { smoothstep(depth - 0.15, depth, above(at, point).y) } else { 1 }
+  light.picked_out(color, at, sky) * showing
 }

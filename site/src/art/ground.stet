@@ -17,7 +17,7 @@ const seed_head = srgb(0xf0d488)
 pub fn color_at(point: Vec2, sky: Sky, pixel: F32) -> Rgb {
   at = point / slant
   ragged = noise(at * 0.35) * 0.65 + noise(at * 1.3) * 0.35
-  from_river = plain.from_river(at) + (noise(at * 0.07) - 0.5) * 5 + (ragged - 0.5) * 1.2
+  from_river = from_channel(at) + (ragged - 0.5) * 1.2
   gust = noise(at * vec2(0.06, 0.1) - vec2(sky.seconds * 0.22, 0))
 
   var color = grassland(at, ragged, from_river) * (0.93 + gust * 0.14)
@@ -64,9 +64,18 @@ fn with_tuft(ground: Rgb, point: Vec2, sky: Sky, gust: F32, pixel: F32) -> Rgb {
 
 // It's the dry season, so the water has shrunk to a chain of pools in a bed of sand.
 fn with_river(ground: Rgb, at: Vec2, from_river: F32, sky: Sky, pixel: F32) -> Rgb {
-  shore = from_river - 4.2 * smoothstep(0.05, 0.8, noise(vec2(at.x * 0.04, 3.5))) - 0.3
+  shore = from_river - pool_width(at)
   glitter = smoothstep(0.78, 0.86, noise(at * vec2(0.7, 3) - vec2(sky.seconds * 0.5, 0)))
   water = shallows.mix(deeps, smoothstep(0, -3, shore)).mix(sand, glitter * 0.35)
   bed = sand * (0.78 + smoothstep(0, 0.9, shore) * 0.2 + sin(from_river * 5) * 0.02)
   ground.mix(bed, coverage(from_river - 6, pixel * 2)).mix(water, coverage(shore, pixel * 2))
 }
+
+fn from_channel(at: Vec2) -> F32 { plain.from_river(at) + (noise(at * 0.07) - 0.5) * 5 }
+
+fn pool_width(at: Vec2) -> F32 {
+  0.3 + 4.2 * smoothstep(0.05, 0.8, noise(vec2(at.x * 0.04, 3.5)))
+}
+
+// How deep the river is at a place, which is 0.0 on dry land.
+pub fn water_depth(at: Vec2) -> F32 { smoothstep(0, 2, pool_width(at) - from_channel(at)) * 0.55 }

@@ -1,5 +1,5 @@
 // The meat that hunters carry home and toss to the others.
-import shading { Quad, Rgba, Vec2, srgb, transparent, vec2 }
+import shading { Quad, Rgba, Vec2, direction, srgb, transparent, vec2 }
 import ../sim/marks { Morsel, morsel_seconds }
 import ./shapes { coverage, disk, ink, limb, paint }
 import ../sim/plain { slant }
@@ -30,5 +30,6 @@ pub fn morsel_quad(morsel: Morsel, pixel: F32) -> Quad {
 }
 
 pub fn morsel_color(morsel: Morsel, point: Vec2, pixel: F32) -> Rgba {
-  ink(transparent, red, disk(point, center(morsel), max(0.14, pixel)), pixel)
+  tumble = direction(morsel.age * 9 + morsel.from.x * 7) * 0.08
+  ink(transparent, red, limb(point - center(morsel), tumble, -tumble, max(0.1, pixel), 0.06), pixel)
 }

@@ -3,6 +3,7 @@ import shading { Vec2, direction, vec2 }
 import test_tabs { TestColor }
 import ../sim/marks { Ring }
 import ../viewer { Viewer, is_dark, is_pale, is_red }
+import ../sim/weather { Cloud }
 
 with test_tabs
 
@@ -135,14 +136,23 @@ test "a morsel flies between a hunter and the dog that it feeds" {
   expect is_red(viewer.color_over(place, up: 1.9))
 }
 
+// Trees and dens are specks from far away, so this averages over several places around each cloud.
+fn redness_around(viewer: Viewer, clouds: [Cloud], radii: F32) -> Int {
+  places = clouds.flat_map(
+    cloud => List.filled_by(5, k => cloud.at + direction(F32(k) * tau / 8) * (cloud.radius * radii))
+  )
+  places.sum(place => viewer.color_over(place).r) / places.size
+}
+
 test "from far away, a cloud is pale and the ground under it is darker than the ground nearby" {
   set_time_limit(8m)
   var viewer = Viewer()
   viewer.show_all()
-  inland = viewer.world.clouds.filter(cloud => (cloud.at - vec2(250, 220)).length() < 180)
+  clouds = viewer.world.clouds
+  inland = clouds.filter(cloud => (cloud.at - vec2(250, 220)).length() < 180)
   expect inland.all(cloud => is_pale(viewer.color_over(cloud.at, up: 14)))
 
-  under = inland.sum(cloud => viewer.color_over(cloud.at).r) / inland.size
-  beside = inland.sum(cloud => viewer.color_over(cloud.at + vec2(20, 0)).r) / inland.size
-  expect under < beside - 15
+  // One cloud may hide another's shadow, or shade the ground beside it.
+  lone = inland.filter(cloud => clouds.count(other => (other.at - cloud.at).length() < 45) == 1)
+  expect redness_around(viewer, lone, 0.5) < redness_around(viewer, lone, 1.6) - 15
 }

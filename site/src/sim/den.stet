@@ -26,9 +26,10 @@ pub fn Den.choose_bed(self, sky: Sky, taken: [Vec2], edit dice: Dice) -> Vec2 {
   }
 
   // It tries a few places, and puts up with the last if they're all crowded.
-  for _ in 0..5 {
+  obstacles = taken + [@burrow, @tree.at]
+  for _ in 0..8 {
     bed = middle + dice.within(reach)
-    if taken.all(other => (other - bed).length_squared() > 3) { return bed }
+    if obstacles.all(other => (other - bed).length_squared() > 3) { return bed }
   }
 
   middle + dice.within(reach)
