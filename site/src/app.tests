@@ -53,6 +53,21 @@ test "the antelope tool plants sweet grass for a herd to come to" {
   expect grass.g > grass.r + 20
 }
 
+test "dragging with a cloud moves the shade, and not the plain" {
+  set_time_limit(8m)
+  viewer = Viewer()
+  place = viewer.open_ground()
+  (tag, to) = (viewer.tab.bounding_box(css(".name-tag")), viewer.pixel_of(place).to_f64())
+  viewer.tab.click("Shade")
+  viewer.tab.point_at(css("canvas"), 400.0, 200.0)
+  viewer.tab.pointer_down()
+  viewer.tab.point_at(css("canvas"), to.x, to.y)
+  viewer.tab.pointer_up()
+  viewer.play(2s)
+  expect is_pale(viewer.color_over(place, up: 14))
+  expect viewer.tab.bounding_box(css(".name-tag")) == tag
+}
+
 test "night falls, and turns the ground blue" {
   set_time_limit(8m)
   viewer = Viewer()

@@ -32,9 +32,11 @@ pub fn seeds(sneezes: gpu.Buffer<Sneeze>, pixel: F32) -> gpu.Buffer<Seed> {
 
 fn nose(sneeze: Sneeze) -> Vec2 { sneeze.at * slant - vec2(0, sneeze.height) }
 
+// It starts out above zero, so that a tickle shows even while the world is paused.
 // From far away, sneezes are drawn larger than life so that they can still be seen.
 fn radius(sneeze: Sneeze, pixel: F32) -> F32 {
-  (1 - exp(sneeze.age * -7)) * max(1, sqrt(pixel * 14)) * (if sneeze.is_vote { 1 } else { 0.42 })
+  (1 - exp((sneeze.age + 0.03) * -7)) * max(1, sqrt(pixel * 14))
+    * (if sneeze.is_vote { 1 } else { 0.42 })
 }
 
 fn center(sneeze: Sneeze, pixel: F32) -> Vec2 {

@@ -24,11 +24,11 @@ pub fn draw(world: World, camera: Camera2d, canvas: HTMLCanvasElement) {
   land = frame.render_to_texture(frame.width, frame.height, transparent, (edit pass) => {
     pass.camera = camera
     draw_ground(edit pass, world, window)
+    draw_shade(edit pass, world)
     draw_rings(edit pass, world, window)
     draw_dust(edit pass, world, window)
     draw_figures(edit pass, world, window)
     draw_morsels(edit pass, world, window)
-    draw_shade(edit pass, world)
   })
 
   // Votes are drawn after the land has been lit, so that they shine at night.
@@ -107,6 +107,7 @@ fn draw_morsels(edit pass: RenderPass, world: World, window: Window) {
   )
 }
 
+// A cloud only darkens the ground, so that the dogs that it cools are still easy to see.
 fn draw_shade(edit pass: RenderPass, world: World) {
   sky = world.sky()
   pass.draw_quads(
