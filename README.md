@@ -29,8 +29,9 @@ viewer do.
 - Each dog counts once in a rally. A sneeze is counted exactly when a rally is open and the dog is
   awake, grown and not yet counted, so sleepers and pups don't vote.
 - While a pack is away, a grown dog is awake and not hunting, to mind the pups.
-- Each mouthful that's served comes out of a hunter's load, and what's been served and what's still
-  carried add up to the haul. All the food a pack has had is in a belly, in a load or digested.
+- Each mouthful that's served comes out of the load that a dog is carrying, and what's been served
+  and what's still carried add up to the haul. All the food that a pack has had is in a belly, in a
+  load or digested.
 - No grown dog is served while a pup is hungry, and no hunter while a dog at home is.
 
 ## What's only tested
@@ -38,8 +39,8 @@ viewer do.
 - The thresholds themselves, which are 3 for an alpha, 4 for an elder, 6 for an adult and 8 for a
   yearling.
 - That the dogs on the plain do what their council says: only hunters leave the den, a haul comes
-  only from a kill, and each hunt ends. One test runs the whole plain for a day while it tickles
-  dogs and drags clouds and herds at random.
+  only from a kill, the larder is told rightly who hunted and who is a pup, and each hunt ends. One
+  test runs the whole plain for a day while it tickles dogs and drags clouds and herds at random.
 - How moods, shade and antelope sway a pack, and that a herd keeps at least three antelope.
 - The picture and the page. Tests look in the canvas for dens, dogs, antelope, dandelions, both kinds
   of ring, dust, meat, clouds and night, and read the card and the masthead. They use a GPU that's
