@@ -42,8 +42,9 @@ pub type Stage = resting | rallying(Rally) | away(Rally, babysitter: DogId)
 pub type Ruling = counted | asleep | too_young | no_rally | already_counted
 
 pub type Council { pub readonly members: List<Member>, pub readonly stage: Stage = :resting }
-  // No dog hunts unless its pack is away.
+  // No dog hunts unless its pack is away, and a pup never does.
   claim @stage is :away(_, _) or every member in @members { member.state is not :hunting }
+  claim every member in @members { member.rank is not :pup or member.state is not :hunting }
   // Everyone who is counted in an open rally is awake and old enough.
   claim if @stage is :rallying(rally) {
     is_in_order(rally, @members) and every voter in rally.voters { @members[voter].can_vote() }
@@ -55,6 +56,17 @@ pub type Council { pub readonly members: List<Member>, pub readonly stage: Stage
       and babysitter < @members.size
       and @members[babysitter].can_vote()
   }
+  // No dog joins, leaves or changes its rank, so its threshold is always the same.
+  claim every method { has_same_ranks(@members, old @members) }
+  // A pack only leaves when a rally closes, and a count only goes up by a sneeze.
+  claim every method except [close] { @stage is not :away(_, _) or @stage == old @stage }
+  claim every method except [sneeze] {
+    if @stage is :rallying(rally) { rally.voters.is_empty() or @stage == old @stage }
+  }
+
+pub spec fn has_same_ranks(after: [Member], before: [Member]) -> Bool {
+  after.size == before.size and every dog, member in after { member.rank == before[dog].rank }
+}
 
 // The threshold is the one for the proposer's rank, and each voter is a different dog of the pack.
 spec fn is_in_order(rally: Rally, members: [Member]) -> Bool {
@@ -67,12 +79,21 @@ spec fn is_in_order(rally: Rally, members: [Member]) -> Bool {
 }
 
 pub fn Council.new(ranks: [Rank]) -> Council {
+  claim result.stage is :resting and result.members.size == ranks.size
+  claim every dog, member in result.members {
+    member.rank == ranks[dog] and member.state is :asleep
+  }
+
   Council { members: ranks.map(rank => Member { rank }) }
 }
 
 pub fn Council.wake(edit self, dog: DogId) {
   require dog < @members.size
   claim @stage == old @stage
+  claim every other, member in old @members {
+    @members[other].state
+      == if other == dog and member.state is :asleep { :awake } else { member.state }
+  }
 
   if @members[dog].state is :asleep { @members[dog].state = :awake }
 }
@@ -80,7 +101,13 @@ pub fn Council.wake(edit self, dog: DogId) {
 // A dog can't nod off while it's hunting or babysitting, or once it has voted in an open rally.
 pub fn Council.doze(edit self, dog: DogId) {
   require dog < @members.size
+  spec has_a_job = (old @members)[dog].state is :hunting
+    or (old @stage is :away(_, sitter) and sitter == dog)
+    or (old @stage is :rallying(open) and open.voters.has(dog))
   claim @stage == old @stage
+  claim every other, member in old @members {
+    @members[other].state == if other == dog and not has_a_job { :asleep } else { member.state }
+  }
 
   is_needed = match @stage {
     :resting => false
@@ -142,8 +169,15 @@ pub fn Council.close(edit self, babysitter: DogId) -> Bool {
 
   claim result or @members == old @members
   claim if result {
-    every dog in 0..@members.size {
-      (@members[dog].state is :hunting) == (dog != babysitter and (old @members)[dog].can_vote())
+    every dog, member in old @members {
+      @members[dog].state
+        == if dog == babysitter {
+          :awake
+        } else if member.can_vote() {
+          :hunting
+        } else {
+          member.state
+        }
     }
   }
 
@@ -166,6 +200,9 @@ pub fn Council.close(edit self, babysitter: DogId) -> Bool {
 
 pub fn Council.come_home(edit self) {
   claim if old @stage is :away(_, _) { @stage is :resting } else { identical(self, old self) }
+  claim every dog, member in old @members {
+    @members[dog].state == if member.state is :hunting { :awake } else { member.state }
+  }
 
   if @stage is not :away(_, _) { return }
   @members = @members.map(member => if member.state is :hunting {
