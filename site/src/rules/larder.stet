@@ -22,12 +22,29 @@ pub type Larder {
   // No food is ever created or lost.
   claim @supplied
     == @portions.sum(portion => portion.belly) + @portions.sum(portion => portion.load) + @burned
+  // Food only comes in as a load, only reaches a belly by being served, and only goes by digestion.
+  claim every method except [load] { @supplied == old @supplied and @haul == old @haul }
+  claim every method except [serve] { feeds_nobody(@portions, old @portions) }
+  claim every method except [digest] { @burned == old @burned }
+
+pub spec fn feeds_nobody(after: [Portion], before: [Portion]) -> Bool {
+  after.size == before.size and every dog, portion in after {
+    portion.belly <= before[dog].belly and portion.served <= before[dog].served
+  }
+}
 
 pub fn Larder.new(bellies: [Size]) -> Larder {
+  claim result.portions.size == bellies.size
+  claim every dog, portion in result.portions { portion == Portion { belly: bellies[dog] } }
+
   Larder { portions: bellies.map(belly => Portion { belly }), supplied: bellies.sum() }
 }
 
-pub fn Larder.carried(self) -> Size { @portions.sum(portion => portion.load) }
+pub fn Larder.carried(self) -> Size {
+  claim (result == 0) == every portion in @portions { portion.load == 0 }
+
+  @portions.sum(portion => portion.load)
+}
 
 // Starts a new haul, and deals the meat out among the hunters to carry. This is the only way in for
 // food. Anything that's left of the last haul becomes part of this one.
@@ -112,9 +129,19 @@ fn Larder.hungriest(self, members: [Member], is_in_question: pure fn(Member) -> 
 // Where the latest haul has gone.
 pub data Shares { haul: Size, pups: Size, babysitters: Size, hunters: Size, carried: Size }
 
+spec fn served_to(portions: [Portion], is_included: fn(Int) -> Bool) -> Int {
+  range_list(0, portions.size).sum(dog => if is_included(dog) { portions[dog].served } else { 0 })
+}
+
 pub fn Larder.shares(self, members: [Member], hunters: [DogId]) -> Shares {
   require members.size == @portions.size
   claim result.haul == @haul == result.pups + result.babysitters + result.hunters + result.carried
+  claim result.pups == served_to(@portions, dog => members[dog].rank is :pup)
+  claim result.babysitters
+    == served_to(@portions, dog => members[dog].rank is not :pup and not hunters.has(dog))
+  claim result.hunters
+    == served_to(@portions, dog => members[dog].rank is not :pup and hunters.has(dog))
+  claim result.carried == @portions.sum(portion => portion.load)
 
   var shares = Shares { haul: @haul, pups: 0, babysitters: 0, hunters: 0, carried: @carried() }
   for dog, portion in @portions {
@@ -138,6 +165,10 @@ pub fn Larder.digest(edit self, dog: DogId) {
   require dog < @portions.size
   claim @portions[dog].belly == max((old @portions)[dog].belly - 1, 0)
   claim @haul == old @haul and @supplied == old @supplied and @carried() == old @carried()
+  claim every other, portion in old @portions {
+    @portions[other]
+      == if other == dog { Portion { ..portion, belly: @portions[dog].belly } } else { portion }
+  }
 
   if @portions[dog].belly == 0 { return }
   @portions[dog].belly -= 1
