@@ -16,6 +16,14 @@ import ./census { Census }
 import ./commands
 import ./help { Help }
 import ./masthead { Masthead }
+import ./rules/council { Council }
+import ./rules/larder { Larder }
+import ./sim/world { World }
+
+// A pack gets its council and its larder when the world is made, and never gets others.
+claim never uses Council.new except [World.new]
+claim never uses Larder.new except [World.new]
+claim never uses World.new except [Session.new]
 
 const step_seconds = 1.0 / 60.0
 const steps_per_report = 10

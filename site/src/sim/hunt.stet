@@ -48,11 +48,7 @@ pub fn Hunt.think(
   match copy @phase {
     :chasing(k, pressure) => @chase(edit herds[k], k, pressure, edit dice)
     :killing(prey) => if @age > kill_seconds {
-      pack.larder.load(
-        (carcass * prey.size * dice.between(0.8, 1.2)).to_int_clamped(0, 999),
-        @hunters,
-      )
-      pack.carriers = @hunters
+      pack.load((carcass * prey.size * dice.between(0.8, 1.2)).to_int_clamped(0, 999), @hunters)
       @begin(:returning)
     }
     :returning => if @hunters.all(id => pack.dogs[id].body.is_near(pack.den.at, 9)) {

@@ -1,6 +1,6 @@
 import shading { vec2 }
-import ../rules/larder { Larder }
 import ./den { Den }
+import ./pack { set_bellies }
 import ./life
 import ./rally
 import ./sky { Sky }
@@ -15,8 +15,8 @@ fn one_hunt(seed: u32) -> Story {
   var dice = Dice(seed), marks = Marks {}, farthest: F32 = 0
   var pack = Pack(Den(vec2(250, 200), edit dice), dawn, edit dice)
   var herds: List<Herd> = [Herd(vec2(280, 200), edit dice)]
-  pack.larder = Larder(pack.dogs.map(_ => 0))
-  for id in pack.ids() { pack.council.wake(id) }
+  set_bellies(edit pack, 0)
+  for id in pack.ids() { pack.wake(id) }
   expect rally.propose(edit pack, 0, edit marks, edit dice)
   for id in 1..3 { _ = rally.sneeze(edit pack, id, edit marks) }
 

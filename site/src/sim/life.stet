@@ -48,7 +48,7 @@ fn think(
 
   var outing = pack.hunt.take() else return
   if outing.think(edit pack, edit herds, edit marks, edit dice) {
-    pack.council.come_home()
+    pack.come_home()
     pack.countdown = rally.lull_seconds
   } else {
     pack.hunt = outing

@@ -11,9 +11,9 @@ pub const circle_radius: F32 = 4
 pub fn think(edit pack: Pack, hunters: [DogId], edit marks: Marks, edit dice: Dice) {
   for hunter in hunters {
     if not dice.chance(0.45) { continue }
-    fed = pack.larder.serve(hunter, pack.council.members) else continue
+    fed = pack.serve(hunter) else continue
     if fed == hunter { continue }
-    pack.council.wake(fed)
+    pack.wake(fed)
     marks.morsels.push(Morsel { from: pack.dogs[hunter].nose(), to: pack.dogs[fed].nose() })
   }
 }

@@ -1,7 +1,8 @@
-// A family of dogs that share a den.
+// A family of dogs that share a den. Other modules can read its council and its larder, but can
+// only change them through the methods here.
 import shading { Vec2, smoothstep }
-import ../rules/council { Council, DogId, Rank }
-import ../rules/larder { Larder }
+import ../rules/council { Council, DogId, Rank, Ruling, has_same_ranks }
+import ../rules/larder { Larder, feeds_nobody }
 import ./den { Den }
 import ./dice { Dice }
 import ./dog { Dog }
@@ -18,19 +19,38 @@ const elbow_room: F32 = 1.5
 
 // The dogs are in the same order in `dogs`, `council` and `larder`. `countdown` is the seconds
 // that are left of a rally, or of the lull after one. `carriers` are the hunters who brought the
-// latest haul.
-pub data Pack {
-  den: Den,
-  dogs: List<Dog>,
-  council: Council,
-  larder: Larder,
-  meeting_place: Vec2,
-  hunt: Hunt? = none,
-  carriers: List<DogId> = [],
-  last_rally_failed: Bool = false,
-  countdown: F32 = 0,
+// latest haul. It's unique so that no code can put back a copy from before a meal or a vote.
+pub unique type Pack {
+  pub readonly den: Den,
+  pub dogs: List<Dog>,
+  pub readonly council: Council,
+  pub readonly larder: Larder,
+  pub meeting_place: Vec2,
+  pub hunt: Hunt? = none,
+  pub readonly carriers: List<DogId> = [],
+  pub last_rally_failed: Bool = false,
+  pub countdown: F32 = 0,
   until_thought: F32,
 }
+  claim @council.members.size == @larder.portions.size
+  // The council's and the larder's claims can't see one of them being swapped for another. These
+  // can.
+  claim every method { has_same_ranks(@council.members, old @council.members) }
+  claim every method except [propose, sneeze, close_rally, come_home] {
+    @council.stage == old @council.stage
+  }
+  // It only leaves on a rally that was already open, with just the votes that had been cast.
+  claim every method {
+    if @council.stage is :away(rally, _) {
+      old @council.stage == @council.stage or old @council.stage == :rallying(rally)
+    }
+  }
+  claim every method except [load] {
+    @larder.supplied == old @larder.supplied
+      and @larder.haul == old @larder.haul
+      and @carriers == old @carriers
+  }
+  claim every method except [serve] { feeds_nobody(@larder.portions, old @larder.portions) }
 
 // Every pack has enough grown dogs to carry a yearling's rally.
 fn choose_ranks(edit dice: Dice) -> List<Rank> {
@@ -66,6 +86,31 @@ pub fn Pack.is_hunting(self, id: DogId) -> Bool { @council.members[id].state is 
 pub fn Pack.is_sharing(self) -> Bool { @hunt is some(outing) and outing.phase is :sharing }
 
 pub fn Pack.is_asleep(self, id: DogId) -> Bool { @council.members[id].state is :asleep }
+
+// ## Votes
+
+pub fn Pack.wake(edit self, id: DogId) { @council.wake(id) }
+
+pub fn Pack.doze(edit self, id: DogId) { @council.doze(id) }
+
+pub fn Pack.propose(edit self, id: DogId) -> Bool { @council.propose(id) }
+
+pub fn Pack.sneeze(edit self, id: DogId) -> Ruling { @council.sneeze(id) }
+
+pub fn Pack.close_rally(edit self, babysitter: DogId) -> Bool { @council.close(babysitter) }
+
+pub fn Pack.come_home(edit self) { @council.come_home() }
+
+// ## Food
+
+pub fn Pack.load(edit self, meat: Size, hunters: [DogId]) {
+  @larder.load(meat, hunters)
+  @carriers = hunters
+}
+
+pub fn Pack.serve(edit self, hunter: DogId) -> DogId? { @larder.serve(hunter, @council.members) }
+
+// ## Bodies and moods
 
 // Dogs that are on their feet nudge each other apart, so that they don't merge into one heap.
 pub fn Pack.jostle(edit self, seconds: F32) {

@@ -28,7 +28,7 @@ pub fn consider_proposing(edit pack: Pack, id: DogId, edit marks: Marks, edit di
 
 // A proposer's own sneeze is the first vote. Returns false if the council won't hear it.
 pub fn propose(edit pack: Pack, id: DogId, edit marks: Marks, edit dice: Dice) -> Bool {
-  if not pack.council.propose(id) { return false }
+  if not pack.propose(id) { return false }
   pack.meeting_place = pack.den.at + vec2(0, 1.2) + dice.within(2.2)
   pack.countdown = longest_seconds
   _ = sneeze(edit pack, id, edit marks)
@@ -40,7 +40,7 @@ pub fn has_just_begun(pack: Pack) -> Bool {
 }
 
 pub fn sneeze(edit pack: Pack, id: DogId, edit marks: Marks) -> Ruling {
-  ruling = pack.council.sneeze(id)
+  ruling = pack.sneeze(id)
   edit dog = pack.dogs[id]
   dog.since_sneeze = 0
   marks.sneezes.push(Sneeze {
@@ -68,7 +68,7 @@ pub fn think(edit pack: Pack, id: DogId, edit marks: Marks, edit dice: Dice) {
   mood = pack.dogs[id].mood
   if pack.is_asleep(id) {
     waking = 0.05 + saturate(mood.eagerness()) * 0.2 + mood.excitement.powi(4)
-    if dice.chance(waking * thought_seconds) { pack.council.wake(id) }
+    if dice.chance(waking * thought_seconds) { pack.wake(id) }
   } else if mood.objection() is none and not pack.is_pup(id) and pack.dogs[id].stance > 0.9 {
     // A dog that has already voted is sometimes too excited to stop.
     sneezing: F32 = if has_voted { 0.04 } else { 0.33 }
@@ -107,7 +107,7 @@ pub fn close(edit pack: Pack, edit marks: Marks) -> Bool {
   :rallying(rally) = copy pack.council.stage else return false
   for edit dog in pack.dogs { dog.mood.excitement = 0 }
   pack.countdown = lull_seconds
-  is_carried = pack.council.close(choose_babysitter(pack, rally))
+  is_carried = pack.close_rally(choose_babysitter(pack, rally))
   pack.last_rally_failed = not is_carried
   if not is_carried { marks.rings.push(ring(rally, pack.meeting_place)) }
   is_carried

@@ -1,5 +1,5 @@
-import ../rules/larder { Larder }
 import ./den { Den }
+import ./pack { set_bellies }
 import ./life
 import ./sky { Sky }
 import ./herd { Herd }
@@ -11,8 +11,8 @@ const dawn = Sky.at(10.0)
 fn after_rally(proposer: DogId, belly: Size, seed: u32) -> (Pack, Marks) {
   var dice = Dice(seed), marks = Marks {}, herds = List<Herd>()
   var pack = Pack(Den(vec2(250, 200), edit dice), dawn, edit dice)
-  pack.larder = Larder(pack.dogs.map(_ => belly))
-  for id in pack.ids() { pack.council.wake(id) }
+  set_bellies(edit pack, belly)
+  for id in pack.ids() { pack.wake(id) }
   expect propose(edit pack, proposer, edit marks, edit dice)
   while pack.council.stage is :rallying(_) {
     life.step(edit pack, Weather { sky: dawn, clouds: [] }, edit herds, edit marks, edit dice, 0.05)

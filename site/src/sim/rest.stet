@@ -9,9 +9,7 @@ import ./sky { Sky }
 pub fn think(edit pack: Pack, id: DogId, sky: Sky, edit dice: Dice) {
   energy = energy_of(pack, id) - sky.darkness(pack.den.at) * 0.3
   if pack.is_asleep(id) {
-    if dice.chance((0.01 + saturate(energy - 0.2) * 0.2) * thought_seconds) {
-      pack.council.wake(id)
-    }
+    if dice.chance((0.01 + saturate(energy - 0.2) * 0.2) * thought_seconds) { pack.wake(id) }
 
     return
   }
@@ -22,7 +20,7 @@ pub fn think(edit pack: Pack, id: DogId, sky: Sky, edit dice: Dice) {
   if dice.chance(fidgeting * thought_seconds) {
     find_bed(edit pack, id, sky, edit dice)
   } else if is_settled and dice.chance((0.06 + saturate(0.45 - energy) * 0.5) * thought_seconds) {
-    pack.council.doze(id)
+    pack.doze(id)
   }
 }
 

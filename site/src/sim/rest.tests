@@ -1,6 +1,6 @@
 import shading { vec2 }
-import ../rules/larder { Larder }
 import ./den { Den }
+import ./pack { set_bellies }
 import ./weather { Cloud, Weather }
 
 // How many of the ten or so grown dogs are awake, on average, over a minute at this time of day.
@@ -9,7 +9,7 @@ fn awake_at(time: F64, belly: Size, clouds: [Cloud] = []) -> Int {
   var dice = Dice(1), awake = 0
   var pack = Pack(Den(vec2(250, 200), edit dice), sky, edit dice)
   for _ in 0..240 {
-    pack.larder = Larder(pack.dogs.map(_ => belly))
+    set_bellies(edit pack, belly)
     pack.feel(Weather { sky, clouds }, edit dice)
     for id in 0..pack.dogs.size {
       think(edit pack, id, sky, edit dice)
