@@ -24,11 +24,10 @@ pub type Phase = chasing(herd: Size, pressure: F32) | killing(Antelope) | return
 pub data Hunt { phase: Phase, front: Vec2, hunters: List<DogId>, age: F32 = 0 }
 
 // The proposer leads the way.
-pub fn Hunt.new(pack: Pack, proposer: DogId, herds: [Herd]) -> Hunt {
-  hunters = pack.ids().filter(id => pack.is_hunting(id)).sorted_by(id => id != proposer)
+pub fn Hunt.new(pack: Pack, herds: [Herd]) -> Hunt {
   quarry = herd.nearest(herds, pack.den.at, herd => herd.can_spare_one())
   phase = quarry.map(k => Phase.chasing(k, 0)) else :returning
-  Hunt { phase, front: pack.meeting_place, hunters }
+  Hunt { phase, front: pack.meeting_place, hunters: pack.hunters() }
 }
 
 fn Hunt.begin(edit self, take phase: Phase) {
@@ -36,7 +35,7 @@ fn Hunt.begin(edit self, take phase: Phase) {
   @age = 0
 }
 
-// Returns whether the hunt is over.
+// Returns whether the hunters have been back for long enough to lie down.
 pub fn Hunt.think(
   edit self,
   edit pack: Pack,
@@ -48,15 +47,13 @@ pub fn Hunt.think(
   match copy @phase {
     :chasing(k, pressure) => @chase(edit herds[k], k, pressure, edit dice)
     :killing(prey) => if @age > kill_seconds {
-      pack.load((carcass * prey.size * dice.between(0.8, 1.2)).to_int_clamped(0, 999), @hunters)
+      pack.load((carcass * prey.size * dice.between(0.8, 1.2)).to_int_clamped(0, 999))
       @begin(:returning)
     }
-    :returning => if @hunters.all(id => pack.dogs[id].body.is_near(pack.den.at, 9)) {
-      @begin(:sharing)
-    }
+    :returning => if pack.are_hunters_home() { @begin(:sharing) }
     :sharing => {
       meal.think(edit pack, @hunters, edit marks, edit dice)
-      return @age > 2 and pack.larder.carried() == 0
+      return @age > 2
     }
   }
 

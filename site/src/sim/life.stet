@@ -40,15 +40,10 @@ fn think(
     }
   }
 
-  if pack.countdown <= 0
-      and rally.close(edit pack, edit marks)
-      and pack.council.stage is :away(carried, _) {
-    pack.hunt = Hunt(pack, carried.proposer, herds)
-  }
+  if pack.countdown <= 0 and rally.close(edit pack, edit marks) { pack.hunt = Hunt(pack, herds) }
 
   var outing = pack.hunt.take() else return
-  if outing.think(edit pack, edit herds, edit marks, edit dice) {
-    pack.come_home()
+  if outing.think(edit pack, edit herds, edit marks, edit dice) and pack.come_home() {
     pack.countdown = rally.lull_seconds
   } else {
     pack.hunt = outing

@@ -1,7 +1,7 @@
 // A family of dogs that share a den. Other modules can read its council and its larder, but can
 // only change them through the methods here.
 import shading { Vec2, smoothstep }
-import ../rules/council { Council, DogId, Rank, Ruling, has_same_ranks }
+import ../rules/council { Council, DogId, Member, Rank, Ruling, has_same_ranks }
 import ../rules/larder { Larder, feeds_nobody }
 import ./den { Den }
 import ./dice { Dice }
@@ -16,6 +16,9 @@ pub const thought_seconds: F32 = 0.25
 
 const seconds_per_mouthful: F32 = 12
 const elbow_room: F32 = 1.5
+
+// A hunter is home once it's within this many meters of the middle of the den.
+const home_reach: F32 = 9
 
 // The dogs are in the same order in `dogs`, `council` and `larder`. `countdown` is the seconds
 // that are left of a rally, or of the lull after one. `carriers` are the hunters who brought the
@@ -33,6 +36,13 @@ pub unique type Pack {
   until_thought: F32,
 }
   claim @council.members.size == @larder.portions.size
+  // Only a dog that's hunting carries meat, and until that's all served, `carriers` are the
+  // hunters.
+  claim every id, portion in @larder.portions {
+    portion.load == 0 or @council.members[id].state is :hunting
+  }
+  claim @larder.portions.all(portion => portion.load == 0)
+    or are_the_hunters(@carriers, @council.members)
   // The council's and the larder's claims can't see one of them being swapped for another. These
   // can.
   claim every method { has_same_ranks(@council.members, old @council.members) }
@@ -51,6 +61,11 @@ pub unique type Pack {
       and @carriers == old @carriers
   }
   claim every method except [serve] { feeds_nobody(@larder.portions, old @larder.portions) }
+
+spec fn are_the_hunters(ids: [DogId], members: [Member]) -> Bool {
+  (every id in ids { id < members.size })
+    and every id, member in members { ids.has(id) == (member.state is :hunting) }
+}
 
 // Every pack has enough grown dogs to carry a yearling's rally.
 fn choose_ranks(edit dice: Dice) -> List<Rank> {
@@ -77,7 +92,7 @@ pub fn Pack.new(den: Den, sky: Sky, edit dice: Dice) -> Pack {
   }
 }
 
-pub fn Pack.ids(self) -> List<DogId> { List.filled_by(@dogs.size, id => id) }
+pub fn Pack.ids(self) -> List<DogId> { List.filled_by(@council.members.size, id => id) }
 
 pub fn Pack.is_pup(self, id: DogId) -> Bool { @council.members[id].rank is :pup }
 
@@ -99,16 +114,75 @@ pub fn Pack.sneeze(edit self, id: DogId) -> Ruling { @council.sneeze(id) }
 
 pub fn Pack.close_rally(edit self, babysitter: DogId) -> Bool { @council.close(babysitter) }
 
-pub fn Pack.come_home(edit self) { @council.come_home() }
+// ## Hunts and food
 
-// ## Food
+// The proposer comes first, if it went.
+pub fn Pack.hunters(self) -> List<DogId> {
+  claim are_the_hunters(result, @council.members)
 
-pub fn Pack.load(edit self, meat: Size, hunters: [DogId]) {
+  :away(rally, _) = @council.stage else return []
+  @ids().filter(id => @is_hunting(id)).sorted_by(id => id != rally.proposer)
+}
+
+pub fn Pack.are_hunters_home(self) -> Bool {
+  claim result
+    == every id, dog in @dogs { not @is_hunting(id) or dog.body.is_near(@den.at, home_reach) }
+
+  for id, dog in @dogs {
+    if @is_hunting(id) and not dog.body.is_near(@den.at, home_reach) { return false }
+  }
+
+  true
+}
+
+// Deals meat out among the hunters to carry.
+pub fn Pack.load(edit self, meat: Size) {
+  require @council.stage is :away(_, _)
+  claim @larder.supplied == old @larder.supplied + meat
+  claim are_the_hunters(@carriers, @council.members)
+
+  hunters = @hunters()
   @larder.load(meat, hunters)
   @carriers = hunters
 }
 
-pub fn Pack.serve(edit self, hunter: DogId) -> DogId? { @larder.serve(hunter, @council.members) }
+// Returns the dog that got a mouthful. Nobody eats until every hunter is back at the den.
+pub fn Pack.serve(edit self, hunter: DogId) -> DogId? {
+  require hunter < @council.members.size
+  claim (result is not none)
+    == (old @are_hunters_home() and (old @larder.portions)[hunter].load > 0)
+  claim if result is none { @larder.portions == old @larder.portions }
+
+  // No grown dog is served while a pup is hungry, and no hunter while a dog at home is.
+  claim if result is some(fed) {
+    every id, portion in old @larder.portions {
+      @larder.portions[id].belly == portion.belly + (if id == fed { 1 } else { 0 })
+        and (portion.belly >= larder.full or @place_in_line(fed) <= @place_in_line(id))
+    }
+  }
+
+  if not @are_hunters_home() { return none }
+  @larder.serve(hunter, @council.members)
+}
+
+spec fn Pack.place_in_line(self, id: DogId) -> Int {
+  member = @council.members[id]
+  if member.rank is :pup { 1 } else if member.state is not :hunting { 2 } else { 3 }
+}
+
+// Ends the hunt, unless a hunter is still out or still has meat to share.
+pub fn Pack.come_home(edit self) -> Bool {
+  claim result == (old @are_hunters_home() and old @larder.carried() == 0)
+  claim if result and old @council.stage is :away(_, _) {
+    @council.stage is :resting
+  } else {
+    @council == old @council
+  }
+
+  if not @are_hunters_home() or @larder.carried() > 0 { return false }
+  @council.come_home()
+  true
+}
 
 // ## Bodies and moods
 
