@@ -18,11 +18,14 @@ import ./help { Help }
 import ./masthead { Masthead }
 import ./rules/council { Council }
 import ./rules/larder { Larder }
+import ./sim/herd { Herd }
 import ./sim/world { World }
 
-// A pack gets its council and its larder when the world is made, and never gets others.
+// A pack gets its council and its larder when the world is made, and never gets others. Nor can a
+// herd be made up for it to eat.
 claim never uses Council.new except [World.new]
 claim never uses Larder.new except [World.new]
+claim never uses Herd.new except [World.new]
 claim never uses World.new except [Session.new]
 
 const step_seconds = 1.0 / 60.0

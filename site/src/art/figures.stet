@@ -29,7 +29,7 @@ pub fn in_window(world: World, window: Window) -> List<Figure> {
 
     if pack.hunt is some(hunt) and hunt.phase is :killing(prey) {
       figures.push(
-        :antelope(AntelopeFigure.of(prey, stance: smoothstep(kill_seconds, 0.5, hunt.age)))
+        :antelope(AntelopeFigure.of(prey.antelope, stance: smoothstep(kill_seconds, 0.5, hunt.age)))
       )
     }
   }

@@ -9,17 +9,24 @@ import ./plain
 pub const fewest = 3
 pub const most = 8
 
-pub const bolting_speed: F32 = 6
+const bolting_speed: F32 = 6
 const seconds_per_calf: F32 = 16
 const lure_seconds: F32 = 15
 const calf_size: F32 = 0.55
 
+// A grown antelope is about this many mouthfuls.
+const usual_mouthfuls: F32 = 135
+
 // `slot` is its place in the herd, and `grazing` lowers its head.
 pub data Antelope { body: Body, slot: Vec2, size: F32, seed: F32, grazing: F32 = 0 }
 
+// The only source of meat. It takes `Herd.lose_one` to make one, and neither it nor its herd can be
+// copied, so no antelope is eaten twice.
+pub unique type Carcass { pub readonly antelope: Antelope }
+
 // The antelope keep to their slots around `at`, which moves along `heading`. `fright` is the
 // seconds that it will go on bolting, and `lured` those that it will go on heading for `lure`.
-pub type Herd {
+pub unique type Herd {
   pub readonly at: Vec2,
   pub readonly antelope: List<Antelope>,
   heading: Vec2,
@@ -109,7 +116,10 @@ pub fn Herd.scare(edit self, hunter_at: Vec2) {
 pub fn Herd.can_spare_one(self) -> Bool { @antelope.size > fewest }
 
 // Takes out the antelope that's nearest to a hunter, if the herd can spare one.
-pub fn Herd.lose_one(edit self, hunter_at: Vec2) -> Antelope? {
+pub fn Herd.lose_one(edit self, hunter_at: Vec2) -> Carcass? {
+  claim (result is none) == (old @antelope.size == fewest)
+  claim @antelope.size == old @antelope.size - (if result is none { 0 } else { 1 })
+
   if not @can_spare_one() { return none }
   var hindmost = 0
   for k, one in @antelope {
@@ -118,7 +128,18 @@ pub fn Herd.lose_one(edit self, hunter_at: Vec2) -> Antelope? {
     }
   }
 
-  @antelope.swap_remove(hindmost)
+  Carcass { antelope: @antelope.swap_remove(hindmost) }
+}
+
+// It staggers on a little way as it's pulled down.
+pub fn Carcass.stagger(edit self, seconds: F32) {
+  edit body = @antelope.body
+  body.head_for(body.at + body.velocity * 0.25, bolting_speed, seconds)
+}
+
+// Returns how many mouthfuls it came to.
+pub fn Carcass.butcher(take self, edit dice: Dice) -> Size {
+  (usual_mouthfuls * @antelope.size * dice.between(0.8, 1.2)).to_int_clamped(0, 999)
 }
 
 // The position in the list of the nearest herd that `is_wanted`.

@@ -31,3 +31,9 @@ test "hunters can't take the last three, and calves make up the loss" {
   run(edit herd, [], 400)
   expect herd.antelope.size == 8 and plain.inside(herd.at) == herd.at
 }
+
+test "a grown antelope is 135 mouthfuls, give or take a fifth" (seed: u32) {
+  var herd = new_herd(), dice = Dice(seed)
+  carcass = herd.lose_one(middle) else panic("the herd is too small")
+  expect 108 <= carcass.butcher(edit dice) <= 162
+}

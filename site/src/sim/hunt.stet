@@ -3,7 +3,7 @@ import math { tau }
 import shading { Vec2, direction, sin }
 import ../rules/council { DogId }
 import ./dice { Dice }
-import ./herd { Antelope, Herd }
+import ./herd { Carcass, Herd }
 import ./marks { Dust, Marks }
 import ./meal
 import ./pack { Pack, thought_seconds }
@@ -14,11 +14,8 @@ const homeward_speed: F32 = 6.5
 const longest_chase_seconds: F32 = 25
 pub const kill_seconds: F32 = 3.5
 
-// A grown antelope is about this many mouthfuls.
-const carcass: F32 = 135
-
 // `pressure` is the seconds that the herd has been running for.
-pub type Phase = chasing(herd: Size, pressure: F32) | killing(Antelope) | returning | sharing
+pub type Phase = chasing(herd: Size, pressure: F32) | killing(Carcass) | returning | sharing
 
 // The hunters run in file behind `front`. `age` is the seconds since this phase began.
 pub data Hunt { phase: Phase, front: Vec2, hunters: List<DogId>, age: F32 = 0 }
@@ -44,12 +41,9 @@ pub fn Hunt.think(
   edit dice: Dice,
 ) -> Bool {
   @raise_dust(pack, edit marks, edit dice)
-  match copy @phase {
+  match @phase {
     :chasing(k, pressure) => @chase(edit herds[k], k, pressure, edit dice)
-    :killing(prey) => if @age > kill_seconds {
-      pack.load((carcass * prey.size * dice.between(0.8, 1.2)).to_int_clamped(0, 999))
-      @begin(:returning)
-    }
+    :killing(_) => if @age > kill_seconds { @carry_home(edit pack, edit dice) }
     :returning => if pack.are_hunters_home() { @begin(:sharing) }
     :sharing => {
       meal.think(edit pack, @hunters, edit marks, edit dice)
@@ -70,16 +64,25 @@ fn Hunt.chase(edit self, edit herd: Herd, k: Size, pressure: F32, edit dice: Dic
 
   if pressure > 3.5 and distance < 5 {
     caught = if dice.chance(0.3 + F32(@hunters.size) * 0.05) { herd.lose_one(@front) } else { none }
-    @begin(caught.map(prey => Phase.killing(prey)) else :returning)
+    match take caught {
+      some(prey) => @begin(:killing(prey))
+      none => @begin(:returning)
+    }
   } else if @age > longest_chase_seconds {
     @begin(:returning)
   }
 }
 
+fn Hunt.carry_home(edit self, edit pack: Pack, edit dice: Dice) {
+  :killing(prey) = replace(edit @phase, :returning) else panic("nothing was caught")
+  pack.load(prey, edit dice)
+  @age = 0
+}
+
 fn Hunt.raise_dust(self, pack: Pack, edit marks: Marks, edit dice: Dice) {
   if @phase is :killing(prey) {
     for _ in 0..2 {
-      marks.dust.push(Dust { at: prey.body.at + dice.within(1.6), size: 1.5 })
+      marks.dust.push(Dust { at: prey.antelope.body.at + dice.within(1.6), size: 1.5 })
     }
 
     return
@@ -98,8 +101,8 @@ pub fn Hunt.move(edit self, edit pack: Pack, herds: [Herd], seconds: F32) {
   match edit @phase {
     :chasing(k, _) => @front = advance(@front, herds[k].at, chasing_speed, @age, seconds)
     :killing(prey) => {
-      prey.body.head_for(prey.body.at + prey.body.velocity * 0.25, herd.bolting_speed, seconds)
-      @front = prey.body.at
+      prey.stagger(seconds)
+      @front = prey.antelope.body.at
     }
     :returning => @front = advance(@front, pack.den.at, homeward_speed, @age, seconds)
     :sharing => {}

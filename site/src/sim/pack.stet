@@ -7,7 +7,7 @@ import ./den { Den }
 import ./dice { Dice }
 import ./dog { Dog }
 import ./sky { Sky }
-import ./herd { Herd }
+import ./herd { Carcass, Herd }
 import ./hunt { Hunt }
 import ./weather { Weather }
 
@@ -135,14 +135,17 @@ pub fn Pack.are_hunters_home(self) -> Bool {
   true
 }
 
-// Deals meat out among the hunters to carry.
-pub fn Pack.load(edit self, meat: Size) {
+// Deals a carcass out among the hunters to carry.
+pub fn Pack.load(edit self, take carcass: Carcass, edit dice: Dice) {
   require @council.stage is :away(_, _)
-  claim @larder.supplied == old @larder.supplied + meat
+  claim any Carcass.butcher(_, _) returned meat {
+    @larder.supplied == old @larder.supplied + meat and @larder.haul == old @larder.carried() + meat
+  }
+
   claim are_the_hunters(@carriers, @council.members)
 
   hunters = @hunters()
-  @larder.load(meat, hunters)
+  @larder.load(carcass.butcher(edit dice), hunters)
   @carriers = hunters
 }
 

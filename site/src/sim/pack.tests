@@ -15,11 +15,17 @@ fn setting_out() -> Pack {
   pack
 }
 
+fn catch_one(edit pack: Pack) {
+  var dice = Dice(1)
+  var prey = Herd(pack.den.at, edit dice)
+  pack.load(prey.lose_one(pack.den.at) else panic("the herd is too small"), edit dice)
+}
+
 test "the proposer leads the hunters" { expect setting_out().hunters() == [1, 0, 2] }
 
 test "nobody is fed until the last hunter is within nine meters of the den" {
   var pack = setting_out()
-  pack.load(30)
+  catch_one(edit pack)
   for way in [vec2(1, 0), vec2(-1, 0), vec2(0, 1), vec2(0.6, -0.8)] {
     pack.dogs[2].body.at = pack.den.at + way * 9.1
     expect pack.serve(0) is none and pack.serve(2) is none
@@ -27,7 +33,7 @@ test "nobody is fed until the last hunter is within nine meters of the den" {
     expect pack.serve(0) is some(fed) and pack.is_pup(fed)
   }
 
-  expect pack.larder.carried() == 26
+  expect pack.larder.carried() == pack.larder.haul - 4
 }
 
 test "a hunt isn't over while a hunter is out, or has meat to share" {
@@ -36,8 +42,13 @@ test "a hunt isn't over while a hunter is out, or has meat to share" {
   expect not pack.come_home()
 
   pack.dogs[0].body.at = pack.den.at
-  pack.load(1)
-  expect not pack.come_home()
-  expect pack.serve(1) is not none
+  catch_one(edit pack)
+  for hunter in pack.hunters() {
+    while pack.larder.portions[hunter].load > 0 {
+      expect not pack.come_home()
+      expect pack.serve(hunter) is not none
+    }
+  }
+
   expect pack.come_home() and pack.council.stage is :resting
 }
