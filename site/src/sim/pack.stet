@@ -1,7 +1,7 @@
 // A family of dogs that share a den. Other modules can read its council and its larder, but can
 // only change them through the methods here.
 import shading { Vec2, smoothstep }
-import ../rules/council { Council, DogId, Member, Rank, Ruling, has_same_ranks }
+import ../rules/council { Council, DogId, Member, Rank, Ruling, Stage, has_same_ranks }
 import ../rules/larder { Larder, feeds_nobody }
 import ./den { Den }
 import ./dice { Dice }
@@ -48,6 +48,9 @@ pub unique type Pack {
   claim every method { has_same_ranks(@council.members, old @council.members) }
   claim every method except [propose, sneeze, close_rally, come_home] {
     @council.stage == old @council.stage
+  }
+  claim every method except [sneeze] {
+    if @council.stage is :rallying(rally) { rally.voters.is_empty() or @council.stage == old @council.stage }
   }
   // It only leaves on a rally that was already open, with just the votes that had been cast.
   claim every method {
@@ -110,9 +113,27 @@ pub fn Pack.doze(edit self, id: DogId) { @council.doze(id) }
 
 pub fn Pack.propose(edit self, id: DogId) -> Bool { @council.propose(id) }
 
-pub fn Pack.sneeze(edit self, id: DogId) -> Ruling { @council.sneeze(id) }
+pub fn Pack.sneeze(edit self, id: DogId) -> Ruling {
+  spec before = old @council
+  claim (result is :counted)
+    == (before.members[id].can_vote() and before.stage is :rallying(rally) and not rally.voters.has(id))
+  claim if result is :counted and before.stage is :rallying(rally) {
+    @council.stage is :rallying(now) and now.proposer == rally.proposer and now.voters == rally.voters + [id]
+  } else {
+    @council == before
+  }
 
-pub fn Pack.close_rally(edit self, babysitter: DogId) -> Bool { @council.close(babysitter) }
+  @council.sneeze(id)
+}
+
+pub fn Pack.close_rally(edit self, babysitter: DogId) -> Bool {
+  claim result == (old @council.stage is :rallying(rally) and rally.voters.size >= rally.threshold)
+  claim if old @council.stage is :rallying(rally) {
+    @council.stage == (if result { Stage.away(rally, babysitter) } else { Stage.resting })
+  }
+
+  @council.close(babysitter)
+}
 
 // ## Hunts and food
 

@@ -1,0 +1,189 @@
+// An onlooker watches packs live through a day, and checks every step against the spec. It covers
+// the code between the proofs and the viewer, and doesn't depend on the opening seed.
+import shading { vec2 }
+import ./report { PackReport, Tally }
+import ./rules/council { Rank }
+import ./rules/larder { Shares }
+import ./sim/den { Den }
+import ./sim/dice { Dice }
+import ./sim/herd { Herd }
+import ./sim/life
+import ./sim/marks { Marks }
+import ./sim/pack { Pack }
+import ./sim/sky { Sky }
+import ./sim/tickle { tickle }
+import ./sim/weather { Weather }
+
+// The steps that the page takes: as usual, in a hurry, and before the viewer arrives.
+table Pace | seconds: F32 | steps_a_second: Int {
+  usual    | 0.016666668  | 60
+  fast     | 0.06666667   | 15
+  prelude  | 0.2          | 5
+}
+
+table votes_needed(rank: Rank) -> Int {
+  :alpha    => 3
+  :elder    => 4
+  :adult    => 6
+  :yearling => 8
+  :pup      => 999
+}
+
+// What the onlooker has seen of one pack. `ranks` are from when it first looked, `dandelions` from
+// the latest rally and `shares` from the latest haul. The last four count from the beginning.
+data Notes {
+  ranks: List<Rank>,
+  dandelions: Int = 0,
+  since_sneeze: F32 = 0,
+  shares: Shares? = none,
+  failed_rallies: Int = 0,
+  hunts: Int = 0,
+  kills: Int = 0,
+  hauls: Int = 0,
+}
+
+// One step or tickle in a pack's life, with the marks that it left and the antelope that it cost.
+data Change { before: read Pack, after: read Pack, marks: Marks, antelope_lost: Int, seconds: F32 }
+
+fn Notes.check(edit self, change: Change) {
+  expect change.after.council.members.map(member => member.rank) == @ranks
+  expect change.after.dogs.size == @ranks.size
+  @check_votes(change)
+  check_places(change)
+  @check_kill(change)
+  @check_meal(change)
+}
+
+// The count is taken from the dandelions that the viewer sees, and not from the council.
+fn Notes.check_votes(edit self, change: Change) {
+  (was, now) = (change.before.council.stage, change.after.council.stage)
+  votes = change.marks.sneezes.count(sneeze => sneeze.is_vote)
+  @dandelions = if was is :rallying(_) { @dandelions + votes } else { votes }
+  @since_sneeze = if change.marks.sneezes.is_empty() { @since_sneeze + change.seconds } else { 0 }
+
+  if now is :rallying(open) {
+    expect @since_sneeze < 11
+    expect was is not :rallying(_) or open.voters.all(id => not change.before.is_asleep(id))
+    expect PackReport.of(change.after, 0).tally
+      == Tally { votes: @dandelions, threshold: votes_needed(@ranks[open.proposer]) }
+  } else if was is :rallying(closed) {
+    needed = votes_needed(@ranks[closed.proposer])
+    expect (change.after.hunt is not none) == (@dandelions >= needed)
+    if @dandelions < needed {
+      expect change.marks.rings.map(ring => (ring.votes, ring.threshold))
+        == [(F32(@dandelions), F32(needed))]
+      @failed_rallies += 1
+      return
+    }
+
+    @hunts += 1
+  } else {
+    expect votes == 0 and (change.after.hunt is none or change.before.hunt is not none)
+  }
+
+  expect change.marks.rings.is_empty()
+}
+
+// Only hunters go far from the den, and they have to run there and back. A dog runs at up to 10
+// meters a second, and each one that jostles it can add 6.
+fn check_places(change: Change) {
+  pack = change.after
+  expect (pack.hunt is not none) == (pack.council.stage is :away(_, _))
+  for id, dog in pack.dogs {
+    was_at = change.before.dogs[id].body.at
+    crowd = change.before.dogs.count(other => (other.body.at - was_at).length() < 5) - 1
+    expect (dog.body.at - was_at).length() <= (10.01 + F32(crowd) * 6) * change.seconds
+    expect pack.is_hunting(id) or (dog.body.at - pack.den.at).length() < 12
+  }
+}
+
+// Each haul is one antelope, which this pack ran down and stood over.
+fn Notes.check_kill(edit self, change: Change) {
+  @kills += change.antelope_lost
+  meat = change.after.larder.supplied - change.before.larder.supplied
+  if meat != 0 {
+    :killing(prey) =
+      (change.before.hunt else panic("meat without a hunt")).phase else panic("meat without a kill")
+    expect change.before.dogs.any(dog => (dog.body.at - prey.antelope.body.at).length() < 4)
+    @hauls += 1
+    @shares = Shares { haul: meat, pups: 0, babysitters: 0, hunters: 0, carried: meat }
+  }
+
+  is_killing = change.after.hunt is some(hunt) and hunt.phase is :killing(_)
+  expect @kills == @hauls + (if is_killing { 1 } else { 0 })
+}
+
+// Dogs only eat at the den, with all of the hunters there, and the card says who ate.
+fn Notes.check_meal(edit self, change: Change) {
+  (before, after) = (change.before, change.after)
+  edit shares = @shares else return
+  if after.larder.supplied != before.larder.supplied { return }
+
+  var tossed = 0
+  for id, portion in after.larder.portions {
+    eaten = portion.served - before.larder.portions[id].served
+    if eaten == 0 { continue }
+    expect before.is_sharing()
+      and before.dogs.all(dog => (dog.body.at - before.den.at).length() < 12)
+    shares.carried -= eaten
+    if before.is_hunting(id) {
+      shares.hunters += eaten
+      continue
+    }
+
+    tossed += eaten
+    if @ranks[id] is :pup { shares.pups += eaten } else { shares.babysitters += eaten }
+  }
+
+  expect change.marks.morsels.size == tossed
+  if after.larder != before.larder { expect PackReport.of(after, 0).shares == shares }
+}
+
+fn headcount(herds: [Herd]) -> Int { herds.sum(herd => herd.antelope.size) }
+
+// Two packs compete for two herds, while the viewer tickles dogs and leads a herd onto a den.
+fn watch(seed: u32, pace: Pace, seconds: Int) -> List<Notes> {
+  var dice = Dice(seed)
+  (sites, start) = ([vec2(250, 300), vec2(272, 300)], F64(dice.roll(0, 179)))
+  var packs = sites.map(site => Pack(Den(site, edit dice), Sky.at(start), edit dice))
+  var herds = sites.map(site => Herd(site + dice.within(50), edit dice))
+  var notes = packs.map(pack => Notes { ranks: pack.council.members.map(member => member.rank) })
+
+  for step in 0..seconds * pace.steps_a_second {
+    weather = Weather { sky: Sky.at(start + F64(step) * pace.seconds), clouds: [] }
+    if dice.chance(pace.seconds / 60) { herds[0].lead_to(sites[0]) }
+    for edit herd in herds { herd.step(sites, edit dice, pace.seconds) }
+    for k, edit pack in packs {
+      (before, antelope) = (copy pack, headcount(herds))
+      var marks = Marks {}
+      if dice.chance(pace.seconds / 4) {
+        _ = tickle(edit pack, dice.roll(0, pack.dogs.size - 1), edit marks, edit dice)
+      } else {
+        life.step(edit pack, weather, edit herds, edit marks, edit dice, pace.seconds)
+      }
+
+      antelope_lost = antelope - headcount(herds)
+      notes[k].check(Change { before, after: pack, marks, antelope_lost, seconds: pace.seconds })
+    }
+  }
+
+  notes
+}
+
+test "every step of a day keeps the rules, through failed rallies, lost chases and meals" {
+  set_time_limit(2m)
+  for pace in Pace.all {
+    notes = List.filled_by(8, seed => watch(u32(seed), pace, seconds: 180)).flat_map(both => both)
+    expect notes.sum(pack => pack.failed_rallies) >= 8
+    expect notes.sum(pack => pack.hunts) > notes.sum(pack => pack.hauls) >= 8
+  }
+}
+
+test "a hunter that's jostled at full speed keeps the rules" {
+  _ = watch(3297776812, :fast, seconds: 90)
+}
+
+test "every step keeps the rules, whatever the seed" (seed: u32) {
+  set_time_limit(2m)
+  _ = watch(seed, :fast, seconds: 90)
+}
