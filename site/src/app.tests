@@ -1,5 +1,6 @@
-import shading { vec2 }
-import test_tabs { css, open_tab, role, wait }
+import shading { Vec2, vec2 }
+import test_tabs { BrowserTab, css, open_tab, role, wait }
+import ./controls { Tool }
 import ./viewer { Viewer, is_pale, open_paused }
 
 with test_tabs
@@ -66,6 +67,48 @@ test "dragging with a cloud moves the shade, and not the plain" {
   viewer.play(2s)
   expect is_pale(viewer.color_over(place, up: 14))
   expect viewer.tab.bounding_box(css(".name-tag")) == tag
+}
+
+// Two fingers start 100 pixels apart, on either side of a point, and end `gap` pixels apart.
+fn pinch(tab: BrowserTab, x: F64, y: F64, gap: F64) {
+  tab.finger_down(css("canvas"), x - 50.0, y)
+  tab.finger_down(css("canvas"), x + 50.0, y, finger: 2)
+  tab.finger_move(css("canvas"), x - gap / 2.0, y)
+  tab.finger_move(css("canvas"), x + gap / 2.0, y, finger: 2)
+  tab.finger_up()
+  tab.finger_up(finger: 2)
+  wait(200ms)
+}
+
+// The name tag is pinned to the plain, so it shows how the camera has moved.
+fn tag_offset(tab: BrowserTab, x: F64, y: F64) -> Vec2 {
+  tag = tab.bounding_box(css(".name-tag"))
+  vec2(F32(tag.x + tag.width / 2.0 - x), F32(tag.y - y))
+}
+
+test "a pinch zooms about the fingers with any tool, and doesn't use the tool" {
+  set_time_limit(8m)
+  tab = open_paused(800, 500)
+  start = tag_offset(tab, 330.0, 290.0)
+  for tool in Tool.all {
+    tab.click(tool.label)
+    pinch(tab, 330.0, 290.0, gap: 160.0)
+    expect (tag_offset(tab, 330.0, 290.0) - start * 1.6).length() < 2
+    expect tab.texts(role(:status)) == [tool.hint]
+    pinch(tab, 330.0, 290.0, gap: 62.5)
+    expect (tag_offset(tab, 330.0, 290.0) - start).length() < 2
+  }
+}
+
+test "the wheel zooms in and out about the pointer" {
+  set_time_limit(8m)
+  tab = open_paused(800, 500)
+  start = tag_offset(tab, 400.0, 250.0)
+  tab.scroll_by(css("canvas"), 0.0, -100.0)
+  closer = tag_offset(tab, 400.0, 250.0)
+  expect closer.y > start.y * 1.1 and closer.x.is_near(0, 2)
+  tab.scroll_by(css("canvas"), 0.0, 100.0)
+  expect (tag_offset(tab, 400.0, 250.0) - start).length() < 2
 }
 
 test "night falls, and turns the ground blue" {

@@ -103,7 +103,7 @@ test "an antelope has a russet back and a white belly" {
   expect is_pale(viewer.color_over(one.body.at, up: 0.86))
 }
 
-test "a hunter carries red meat home, with pale dust behind the file" {
+test "a hunter carries red meat home" {
   set_time_limit(8m)
   var viewer = Viewer()
   pack = viewer.world.packs.first_where(pack => {
@@ -118,12 +118,19 @@ test "a hunter carries red meat home, with pale dust behind the file" {
   viewer.look_at(leader.body.at)
   jaws = leader.body.at + vec2(leader.body.facing * leader.size * 0.92, 0)
   expect is_red(viewer.color_over(jaws, up: 0.66 * leader.size))
+}
 
+// Pale ground would pass for dust, so this looks at the same place again once the dust has gone.
+test "hunters kick up pale dust, which settles" {
+  set_time_limit(8m)
+  var viewer = Viewer()
   puff = viewer.world.marks.dust.last_where(
     puff => 0.9 < puff.age < 1.2 and viewer.can_see(puff.at)
   ) else panic("there's no dust")
   viewer.look_at(puff.at)
   expect viewer.color_over(puff.at + vec2(0.3, 0), up: 0.6).b > 125
+  viewer.play(4s)
+  expect viewer.color_over(puff.at + vec2(0.3, 0), up: 0.6).b < 110
 }
 
 test "a morsel flies between a hunter and the dog that it feeds" {
