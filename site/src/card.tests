@@ -1,5 +1,6 @@
 import test_tabs { BrowserTab, becomes_true, css, wait }
-import ./viewer { open_paused }
+import ./sim/pack { Pack }
+import ./viewer { Viewer, open_paused }
 
 with test_tabs
 
@@ -38,6 +39,38 @@ test "three tickled votes send an alpha's pack off, and the card accounts for wh
   [haul, pups, babysitters, hunters] =
     numbers_in(tab.texts(css(".haul"))[0]) else panic("no shares")
   expect haul == pups + babysitters + hunters and haul > 50
+}
+
+// What the pups, the sitters and the hunters have had in the middle of a meal, and what's left.
+fn meal_so_far(pack: Pack) -> List<Int> {
+  var figures: List<Int> = [0, 0, 0, 0]
+  for id, portion in pack.larder.portions {
+    figures[if pack.is_pup(id) { 0 } else if pack.is_hunting(id) { 2 } else { 1 }] += portion.served
+    figures[3] += portion.load
+  }
+
+  figures
+}
+
+test "each of a meal's figures is under its own name, and has its own part of the bar" {
+  set_time_limit(8m)
+  var viewer = Viewer()
+
+  // With four different figures, no two can be swapped unnoticed.
+  pack = viewer.world.packs.first_where(
+    pack => pack.is_sharing() and Set.of(meal_so_far(pack) + [0]).size == 5
+  ) else panic("no pack is halfway through a meal")
+  (alpha, figures) = (pack.dogs[0], meal_so_far(pack))
+  viewer.look_at(alpha.body.at)
+  viewer.tap(alpha.chest())
+  expect viewer.tab.texts(css(".haul p")) == [
+    "{figures.sum()} bites: pups {figures[0]}, sitters {figures[1]}, hunters {figures[2]}, carried {figures[3]}",
+  ]
+
+  bite = viewer.tab.bounding_box(css(".bar")).width / F64(figures.sum())
+  for k, name in ["pups", "babysitters", "hunters", "carried"] {
+    expect viewer.tab.bounding_box(css(".bar .{name}")).width.is_near(F64(figures[k]) * bite, 0.5)
+  }
 }
 
 test "following a pack brings its den back to the middle, until the plain is dragged" {
