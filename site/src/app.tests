@@ -103,10 +103,13 @@ test "a pinch zooms about the fingers with any tool, and doesn't use the tool" {
 test "the wheel zooms in and out about the pointer" {
   set_time_limit(8m)
   tab = open_paused(800, 500)
+
+  // With the tag off to one side, a zoom moves it both ways, and a scroll would only move it one.
+  tab.press_in(css("canvas"), "left")
   start = tag_offset(tab, 400.0, 250.0)
   tab.scroll_by(css("canvas"), 0.0, -100.0)
   closer = tag_offset(tab, 400.0, 250.0)
-  expect closer.y > start.y * 1.1 and closer.x.is_near(0, 2)
+  expect closer.x > start.x + 5 and (closer - start * (closer.x / start.x)).length() < 2
   tab.scroll_by(css("canvas"), 0.0, 100.0)
   expect (tag_offset(tab, 400.0, 250.0) - start).length() < 2
 }
