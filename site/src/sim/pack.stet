@@ -43,14 +43,15 @@ pub unique type Pack {
   }
   claim @larder.portions.all(portion => portion.load == 0)
     or are_the_hunters(@carriers, @council.members)
-  // The council's and the larder's claims can't see one of them being swapped for another. These
-  // can.
+  // These keep every method, even a later one, from swapping in another council or larder.
   claim every method { has_same_ranks(@council.members, old @council.members) }
   claim every method except [propose, sneeze, close_rally, come_home] {
     @council.stage == old @council.stage
   }
   claim every method except [sneeze] {
-    if @council.stage is :rallying(rally) { rally.voters.is_empty() or @council.stage == old @council.stage }
+    if @council.stage is :rallying(rally) {
+      rally.voters.is_empty() or @council.stage == old @council.stage
+    }
   }
   // It only leaves on a rally that was already open, with just the votes that had been cast.
   claim every method {
@@ -116,9 +117,13 @@ pub fn Pack.propose(edit self, id: DogId) -> Bool { @council.propose(id) }
 pub fn Pack.sneeze(edit self, id: DogId) -> Ruling {
   spec before = old @council
   claim (result is :counted)
-    == (before.members[id].can_vote() and before.stage is :rallying(rally) and not rally.voters.has(id))
+    == (before.members[id].can_vote()
+      and before.stage is :rallying(rally)
+      and not rally.voters.has(id))
   claim if result is :counted and before.stage is :rallying(rally) {
-    @council.stage is :rallying(now) and now.proposer == rally.proposer and now.voters == rally.voters + [id]
+    @council.stage is :rallying(now)
+      and now.proposer == rally.proposer
+      and now.voters == rally.voters + [id]
   } else {
     @council == before
   }
@@ -146,11 +151,13 @@ pub fn Pack.hunters(self) -> List<DogId> {
 }
 
 pub fn Pack.are_hunters_home(self) -> Bool {
-  claim result
-    == every id, dog in @dogs { not @is_hunting(id) or dog.body.is_near(@den.at, home_reach) }
+  claim result == every id, member in @council.members {
+    member.state is not :hunting
+      or (@dogs.get(id) is some(dog) and dog.body.is_near(@den.at, home_reach))
+  }
 
-  for id, dog in @dogs {
-    if @is_hunting(id) and not dog.body.is_near(@den.at, home_reach) { return false }
+  for id in 0..@council.members.size {
+    if @is_hunting(id) and not @dogs[id].body.is_near(@den.at, home_reach) { return false }
   }
 
   true
