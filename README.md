@@ -20,38 +20,62 @@ It needs a browser with WebGPU.
 
 ## The rules, which are proved
 
-Each pack has a [council](site/src/rules/council.stet) and a [larder](site/src/rules/larder.stet).
-No other code can write to them except through their methods, so these hold whatever the dogs or the
-viewer do.
+Each [pack](site/src/sim/pack.stet) has a [council](site/src/rules/council.stet) and a
+[larder](site/src/rules/larder.stet). Code outside those three files can only change them through
+the pack's methods. It can't copy a pack, and only a new world gets new councils, larders or herds.
+So these hold whatever the dogs or the viewer do.
 
 - When a rally closes, the council sends the pack out if the count has reached the threshold for its
-  proposer's rank, and never otherwise. A more senior dog always needs fewer votes.
+  proposer's rank, and there's no other way for it to go. A more senior dog always needs fewer votes,
+  and no dog's rank ever changes.
 - Each dog counts once in a rally. A sneeze is counted exactly when a rally is open and the dog is
-  awake, grown and not yet counted, so sleepers and pups don't vote.
-- While a pack is away, a grown dog is awake and not hunting, to mind the pups.
-- Each mouthful that's served comes out of the load that a dog is carrying, and what's been served
+  awake, grown and not yet counted, so sleepers and pups don't vote. Nothing else adds a vote.
+- While a pack is away, a grown dog is awake and not hunting, to mind the pups. Pups never hunt.
+- Once a pack has been made, its only new food is the meat of a carcass, and each carcass is used
+  once. A kill takes one antelope from a herd, and never from a herd of three.
+- Only hunters carry meat. Nobody is fed until all of them are back at the den, and their hunt can't
+  end until they're back and it has all been served.
+- Each mouthful that's served comes out of the load that a hunter is carrying, and what's been served
   and what's still carried add up to the haul. All the food that a pack has had is in a belly, in a
   load or digested.
 - No grown dog is served while a pup is hungry, and no hunter while a dog at home is.
+- A haul's shares are exactly what the pups, the hunters and the other grown dogs were served, and
+  what's still carried.
+
+The claims about what may change cover every method of a pack, a council or a larder, even a later
+one. A plain function in one of those three files could go around them, and any function in herd.stet
+could make up a carcass. None does, so keep it that way.
+
+A few things are checked as the page runs, and would stop it: that a dog belongs to the pack, that
+the babysitter isn't a pup, that a carcass goes to a pack with hunters out, and that a herd has from
+three to eight antelope.
 
 ## What's only tested
 
-- The thresholds themselves, which are 3 for an alpha, 4 for an elder, 6 for an adult and 8 for a
-  yearling.
-- That the dogs on the plain do what their council says: only hunters leave the den, a haul comes
-  only from a kill, the larder is told rightly who hunted and who is a pup, and each hunt ends. One
-  test runs the whole plain for a day while it tickles dogs and drags clouds and herds at random.
-- How moods, shade and antelope sway a pack, and that a herd keeps at least three antelope.
+- The numbers. The thresholds are 3 for an alpha, 4 for an elder, 6 for an adult and 8 for a yearling.
+  A hunter is back once it's within nine meters of the den, and a grown antelope is 135 mouthfuls,
+  give or take a fifth.
+- That the dogs on the plain do what their council says. Only hunters leave the den, they run there
+  and back, a carcass is one that they ran down, and each rally and each hunt ends.
+- That the viewer sees what happened: a dandelion for each vote, a ring for each failed rally, a
+  morsel for each mouthful that's shared, and the right count and shares on the card.
+- How moods, shade and antelope sway a pack, and that the hungriest pup eats first.
 - The picture and the page. Tests look in the canvas for dens, dogs, antelope, dandelions, both kinds
-  of ring, dust, meat, clouds and night, and read the card and the masthead. They use a GPU that's
-  drawn in software, so the frame rate on a real one hasn't been measured.
+  of ring, dust, meat, clouds and night. They read the card and the masthead, and drag, pinch and turn
+  the wheel. They use a GPU that's drawn in software, so the frame rate on a real one hasn't been
+  measured. Nothing tests how wading, panting or a falling antelope looks.
+
+[audit.tests](site/src/audit.tests) checks two packs after every step, from many seeds, and counts
+their votes, kills and mouthfuls for itself. If it fails, a new opening seed won't help. Another test
+runs the whole plain for a day while it tickles dogs and drags clouds and herds at random.
 
 ## The code
 
-It's all in site/src. rules/ has the proved rules, in whole numbers. sim/ moves the world on the CPU,
-and world.stet and life.stet are the places to start. art/ draws it, beginning at scene.stet, and
-has no images, since shaders cut each shape out of a quad. The page is app.stet and the files beside
-it. The picture tests pause the page, and use a twin of its world to know where to look.
+It's all in site/src. rules/ has the council and the larder, in whole numbers, and sim/pack.stet ties
+them to the dogs. sim/ moves the world on the CPU, and world.stet and life.stet are the places to
+start. art/ draws it, beginning at scene.stet, and has no images, since shaders cut each shape out of
+a quad. The page is app.stet and the files beside it. The picture tests pause the page, and use a twin
+of its world to know where to look.
 
 The page uses Stet's look, icons, dialog, tooltips, shortcuts and gestures, and extra/zoomable's zoom
 rules and buttons. It leaves three parts that might have fitted:

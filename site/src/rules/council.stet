@@ -1,5 +1,5 @@
-// How a pack decides to leave. Other modules can only change a Council through these methods, so
-// its rules hold whatever the dogs or the viewer get up to.
+// How a pack decides to leave. A Pack only changes its Council through these methods, so its rules
+// hold whatever the dogs or the viewer get up to.
 
 // `threshold` is how many votes a rally needs when a dog of this rank proposes it. Pups have none,
 // since they neither propose nor vote.
