@@ -98,3 +98,14 @@ test "left alone, the plain sleeps at noon and hunts at dusk, and some rallies f
   expect world.marks.rings.count(ring => ring.age < 20) > 20
   expect world.marks.rings.all(ring => 1 <= ring.votes < ring.threshold)
 }
+
+test "after a quarter of an hour, every pack still has antelope within a short run" {
+  set_time_limit(5m)
+  var world = World(1)
+  run(edit world, 900)
+  distances = world.packs.map(
+    pack => world.herds.map(herd => (herd.at - pack.den.at).length()).min() else panic("no herds")
+  )
+  expect distances.count(distance => distance < 50) > distances.size * 3 / 4
+  expect distances.all(distance => distance < 120)
+}
