@@ -1,6 +1,6 @@
-// A herd of antelope. It grazes its way across the plain, and bolts from hunters.
+// A herd of antelope. It grazes around its pasture, and bolts from hunters.
 import math { tau }
-import shading { Vec2, direction, saturate, vec2 }
+import shading { Vec2, clamp, direction, saturate, vec2 }
 import ./body { Body, ease }
 import ./dice { Dice }
 import ./plain
@@ -13,6 +13,9 @@ const bolting_speed: F32 = 6
 const seconds_per_calf: F32 = 16
 const lure_seconds: F32 = 15
 const calf_size: F32 = 0.55
+
+// A herd that's more than this many meters from its pasture begins to head back.
+const pasture_radius: F32 = 15
 
 // A grown antelope is about this many mouthfuls.
 const usual_mouthfuls: F32 = 135
@@ -29,6 +32,7 @@ pub unique type Carcass { pub readonly antelope: Antelope }
 pub unique type Herd {
   pub readonly at: Vec2,
   pub readonly antelope: List<Antelope>,
+  pasture: Vec2,
   heading: Vec2,
   pace: F32 = 0,
   pub readonly fright: F32 = 0,
@@ -46,6 +50,7 @@ pub fn Herd.new(at: Vec2, edit dice: Dice) -> Herd {
   Herd {
     at,
     antelope: List.filled_by(dice.roll(5, most), _ => Antelope(at, 1, edit dice)),
+    pasture: at,
     heading: direction(dice.between(0, tau)),
     until_thought: dice.between(0, 1),
   }
@@ -88,6 +93,10 @@ fn Herd.think(edit self, dens: [Vec2], edit dice: Dice) {
     away = @at - den
     if away.length_squared() < 15 * 15 { unease += away.normalize_or_zero() * (15 - away.length()) }
   }
+
+  // Dens and hunters push it outward, so without a pull the other way it would end up at the edge.
+  homeward = @pasture - @at
+  unease += homeward.normalize_or_zero() * clamp((homeward.length() - pasture_radius) * 0.4, 0, 6)
 
   // It will ford the river, but doesn't linger there.
   is_wading = plain.from_river(@at) < 9
