@@ -48,6 +48,10 @@ test "hunters go far, come home, and bring food only if they caught something" {
   expect 62 <= stories.sum(story => story.kills) <= 88
 }
 
+test "a pack that goes after a herd nearby returns with food" {
+  expect List.filled_by(100, seed => one_hunt(u32(seed))).count(story => story.shared > 0) == 100
+}
+
 test "a morsel is thrown for each mouthful that's shared, and the pups are filled" {
   story = List.filled_by(4, seed => one_hunt(u32(seed))).first_where(story => story.kills == 1)
     else panic("four hunts failed")
