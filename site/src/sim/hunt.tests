@@ -10,23 +10,34 @@ const dawn = Sky.at(10.0)
 
 data Story { pack: Pack, kills: Int, farthest: F32, morsels: Int, shared: Int }
 
-// A starving pack votes to go, and this follows it until it's home again.
-fn one_hunt(seed: u32) -> Story {
+// What may befall a hunt. Rivals take every antelope that the nearest herd can spare, so many steps
+// after the vote.
+type Upset = calm | rivals(step: u8)
+
+// The first few dogs of a starving pack vote to go, and this follows it until it's home again.
+// `prey` is where each herd is, from the den.
+fn one_hunt(
+  seed: u32,
+  awake: Int = 99,
+  prey: [Vec2] = [vec2(30, 0)],
+  upset: Upset = :calm,
+) -> Story {
   var dice = Dice(seed), marks = Marks {}, farthest: F32 = 0
   var pack = Pack(Den(vec2(250, 200), edit dice), dawn, edit dice)
-  var herds: List<Herd> = [Herd(vec2(280, 200), edit dice)]
+  var herds = prey.map(offset => Herd(pack.den.at + offset, edit dice))
   set_bellies(edit pack, 0)
-  for id in pack.ids() { pack.wake(id) }
+  for id in 0..min(awake, pack.dogs.size) { pack.wake(id) }
   expect rally.propose(edit pack, 0, edit marks, edit dice)
   for id in 1..3 { _ = rally.sneeze(edit pack, id, edit marks) }
 
   var lost = 0, at_home = List<DogId>()
-  for _ in 0..1500 {
+  for step in 0..3000 {
     if pack.council.stage is :resting { break }
-    herds[0].step([], edit dice, 0.05)
-    before = herds[0].antelope.size
+    befall(upset, step, edit herds, pack.den.at)
+    for edit herd in herds { herd.step([], edit dice, 0.05) }
+    before = herds.sum(herd => herd.antelope.size)
     life.step(edit pack, Weather { sky: dawn, clouds: [] }, edit herds, edit marks, edit dice, 0.05)
-    lost += before - herds[0].antelope.size
+    lost += before - herds.sum(herd => herd.antelope.size)
     farthest = max(farthest, (pack.dogs[0].body.at - pack.den.at).length())
     if pack.hunt is not none { at_home = pack.ids().filter(id => not pack.is_hunting(id)) }
     expect at_home.all(id => pack.dogs[id].body.is_near(pack.den.at, 10))
@@ -34,6 +45,16 @@ fn one_hunt(seed: u32) -> Story {
 
   shared = at_home.sum(id => pack.larder.portions[id].served)
   Story { pack, kills: lost, farthest, morsels: marks.morsels.size, shared }
+}
+
+fn befall(upset: Upset, step: Int, edit herds: [Herd], den: Vec2) {
+  match upset {
+    :calm => {}
+    :rivals(when) => if step == when {
+      k = herd.nearest(herds, den, _ => true) else panic("there are no herds")
+      while herds[k].lose_one(den) is not none {}
+    }
+  }
 }
 
 test "hunters go far, come home, and bring food only if they caught something" {
@@ -50,6 +71,20 @@ test "hunters go far, come home, and bring food only if they caught something" {
 
 test "a pack that goes after a herd nearby returns with food" {
   expect List.filled_by(100, seed => one_hunt(u32(seed))).count(story => story.shared > 0) == 100
+}
+
+test "any party returns with food while a herd within a run has an antelope to spare" (
+  seed: u32,
+  rivals_step: u8?,
+) {
+  var dice = Dice(seed)
+  story = one_hunt(
+    seed,
+    awake: dice.roll(3, 12),
+    prey: [dice.within(50), dice.within(50)],
+    upset: rivals_step.map(step => Upset.rivals(step)) else :calm,
+  )
+  expect story.pack.council.stage is :resting and story.kills == 1 and story.shared > 0
 }
 
 test "a morsel is thrown for each mouthful that's shared, and the pups are filled" {
