@@ -37,7 +37,7 @@ data Notes {
   since_sneeze: F32 = 0,
   shares: Shares? = none,
   failed_rallies: Int = 0,
-  hunts: Int = 0,
+  lost_chases: Int = 0,
   kills: Int = 0,
   hauls: Int = 0,
 }
@@ -75,8 +75,6 @@ fn Notes.check_votes(edit self, change: Change) {
       @failed_rallies += 1
       return
     }
-
-    @hunts += 1
   } else {
     expect votes == 0 and (change.after.hunt is none or change.before.hunt is not none)
   }
@@ -111,6 +109,10 @@ fn Notes.check_kill(edit self, change: Change) {
 
   is_killing = change.after.hunt is some(hunt) and hunt.phase is :killing(_)
   expect @kills == @hauls + (if is_killing { 1 } else { 0 })
+
+  was_chasing = change.before.hunt is some(hunt) and hunt.phase is :chasing(_, _)
+  is_returning = change.after.hunt is some(hunt) and hunt.phase is :returning
+  if was_chasing and is_returning { @lost_chases += 1 }
 }
 
 // Dogs only eat at the den, with all of the hunters there, and the card says who ate.
@@ -141,7 +143,8 @@ fn Notes.check_meal(edit self, change: Change) {
 
 fn headcount(herds: [Herd]) -> Int { herds.sum(herd => herd.antelope.size) }
 
-// Two packs compete for two herds, while the viewer tickles dogs and leads a herd onto a den.
+// Two packs compete for two herds. The viewer tickles dogs, and now and then leads one herd onto a
+// den, or both out of reach.
 fn watch(seed: u32, pace: Pace, seconds: Int) -> List<Notes> {
   var dice = Dice(seed)
   (sites, start) = ([vec2(250, 300), vec2(272, 300)], F64(dice.roll(0, 179)))
@@ -152,6 +155,10 @@ fn watch(seed: u32, pace: Pace, seconds: Int) -> List<Notes> {
   for step in 0..seconds * pace.steps_a_second {
     weather = Weather { sky: Sky.at(start + F64(step) * pace.seconds), clouds: [] }
     if dice.chance(pace.seconds / 60) { herds[0].lead_to(sites[0]) }
+    if dice.chance(pace.seconds / 180) {
+      for edit herd in herds { herd.lead_to(vec2(6, 10)) }
+    }
+
     for edit herd in herds { herd.step(sites, edit dice, pace.seconds) }
     for k, edit pack in packs {
       (before, antelope) = (copy pack, headcount(herds))
@@ -175,7 +182,7 @@ test "every step of a day keeps the rules, through failed rallies, lost chases a
   for pace in Pace.all {
     notes = List.filled_by(8, seed => watch(u32(seed), pace, seconds: 180)).flat_map(both => both)
     expect notes.sum(pack => pack.failed_rallies) >= 8
-    expect notes.sum(pack => pack.hunts) > notes.sum(pack => pack.hauls) >= 8
+    expect notes.sum(pack => pack.lost_chases) >= 1 and notes.sum(pack => pack.hauls) >= 8
   }
 }
 

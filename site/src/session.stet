@@ -18,7 +18,7 @@ pub type Touch =
   | find_rally
 
 // With this seed, the first pack calls a rally moments after the viewer arrives.
-const seed = 194
+const seed = 121
 
 pub type Session { pub world: World, pub readonly watched: Size = 0 }
 

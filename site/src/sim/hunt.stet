@@ -22,9 +22,14 @@ pub data Hunt { phase: Phase, front: Vec2, hunters: List<DogId>, age: F32 = 0 }
 
 // The proposer leads the way.
 pub fn Hunt.new(pack: Pack, herds: [Herd]) -> Hunt {
-  quarry = herd.nearest(herds, pack.den.at, herd => herd.can_spare_one())
-  phase = quarry.map(k => Phase.chasing(k, 0)) else :returning
+  phase = choose_quarry(herds, pack.den.at)
   Hunt { phase, front: pack.meeting_place, hunters: pack.hunters() }
+}
+
+// The hunters go after the nearest herd that can spare an antelope, or home if there's none.
+fn choose_quarry(herds: [Herd], from: Vec2) -> Phase {
+  quarry = herd.nearest(herds, from, herd => herd.can_spare_one())
+  quarry.map(k => Phase.chasing(k, 0)) else :returning
 }
 
 fn Hunt.begin(edit self, take phase: Phase) {
@@ -42,7 +47,7 @@ pub fn Hunt.think(
 ) -> Bool {
   @raise_dust(pack, edit marks, edit dice)
   match @phase {
-    :chasing(k, pressure) => @chase(edit herds[k], k, pressure, edit dice)
+    :chasing(k, pressure) => @chase(edit herds, k, pressure)
     :killing(_) => if @age > kill_seconds { @carry_home(edit pack, edit dice) }
     :returning => if pack.are_hunters_home() { @begin(:sharing) }
     :sharing => {
@@ -54,20 +59,20 @@ pub fn Hunt.think(
   false
 }
 
-// Wild dogs run their prey down, and a larger party is likelier to.
-fn Hunt.chase(edit self, edit herd: Herd, k: Size, pressure: F32, edit dice: Dice) {
-  distance = (herd.at - @front).length()
+// Wild dogs run their prey down, and a larger party does it sooner.
+fn Hunt.chase(edit self, edit herds: [Herd], k: Size, pressure: F32) {
+  // Another pack may have taken the last antelope that this herd could spare.
+  if not herds[k].can_spare_one() { return @begin(choose_quarry(herds, @front)) }
+
+  edit quarry = herds[k]
+  distance = (quarry.at - @front).length()
   if distance < 12 {
-    herd.scare(@front)
+    quarry.scare(@front)
     @phase = :chasing(k, pressure + thought_seconds)
   }
 
-  if pressure > 3.5 and distance < 5 {
-    caught = if dice.chance(0.3 + F32(@hunters.size) * 0.05) { herd.lose_one(@front) } else { none }
-    match take caught {
-      some(prey) => @begin(:killing(prey))
-      none => @begin(:returning)
-    }
+  if pressure > 2.5 + 8 / F32(@hunters.size) and distance < 5 {
+    @begin(:killing(quarry.lose_one(@front) else panic("the herd could spare one")))
   } else if @age > longest_chase_seconds {
     @begin(:returning)
   }

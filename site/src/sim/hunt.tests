@@ -57,20 +57,23 @@ fn befall(upset: Upset, step: Int, edit herds: [Herd], den: Vec2) {
   }
 }
 
-test "hunters go far, come home, and bring food only if they caught something" {
-  stories = List.filled_by(100, seed => one_hunt(u32(seed)))
-  for story in stories {
+test "hunters go far, catch one antelope, and come home to share it" {
+  for seed in 0..100 {
+    story = one_hunt(u32(seed))
     expect story.farthest > 30
     expect story.pack.council.stage is :resting and story.pack.hunt is none
-    expect story.kills <= 1 and (story.pack.larder.haul > 0) == (story.kills == 1)
+    expect story.kills == 1 and story.pack.larder.haul >= story.shared > 0
     expect story.pack.larder.carried() == 0
   }
-
-  expect 62 <= stories.sum(story => story.kills) <= 88
 }
 
-test "a pack that goes after a herd nearby returns with food" {
-  expect List.filled_by(100, seed => one_hunt(u32(seed))).count(story => story.shared > 0) == 100
+test "hunters with nothing to catch come home, and nobody is fed" {
+  out_of_reach = one_hunt(1, prey: [vec2(230, 230)])
+  expect out_of_reach.farthest > 150
+  for story in [out_of_reach, one_hunt(1, upset: :rivals(60)), one_hunt(1, prey: [])] {
+    expect story.pack.council.stage is :resting and story.pack.hunt is none
+    expect story.kills == 0 and story.pack.larder.haul == 0 and story.morsels == 0
+  }
 }
 
 test "any party returns with food while a herd within a run has an antelope to spare" (
@@ -88,8 +91,7 @@ test "any party returns with food while a herd within a run has an antelope to s
 }
 
 test "a morsel is thrown for each mouthful that's shared, and the pups are filled" {
-  story = List.filled_by(4, seed => one_hunt(u32(seed))).first_where(story => story.kills == 1)
-    else panic("four hunts failed")
+  story = one_hunt(0)
   expect story.morsels == story.shared > 0
   for id in story.pack.ids() {
     if story.pack.is_pup(id) { expect story.pack.larder.portions[id].served >= 10 }
