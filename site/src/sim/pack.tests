@@ -1,4 +1,5 @@
 import shading { vec2 }
+import ./weather { Cloud }
 
 // Only a test can give a pack food that it didn't hunt.
 pub fn set_bellies(edit pack: Pack, belly: Size) { pack.larder = Larder(pack.dogs.map(_ => belly)) }
@@ -51,4 +52,23 @@ test "a hunt isn't over while a hunter is out, or has meat to share" {
   }
 
   expect pack.come_home() and pack.council.stage is :resting
+}
+
+// How hot dog 0 gets if it stays at a place through noon, with one cloud in the sky.
+fn heat_at(place: Vec2, cloud: Cloud) -> F32 {
+  var pack = setting_out(), dice = Dice(1)
+  pack.dogs[0].body.at = place
+  for _ in 0..60 {
+    pack.feel(Weather { sky: Sky.at(70.0), clouds: [cloud] }, edit dice)
+  }
+
+  pack.dogs[0].mood.heat
+}
+
+test "a cloud over the edge of a den cools the dog that's under it" {
+  expect heat_at(vec2(255, 200), Cloud { at: vec2(261, 200), radius: 10, seed: 0 }) < 0.01
+}
+
+test "a cloud over the den doesn't cool a hunter who's out in the sun" {
+  expect heat_at(vec2(300, 200), Cloud { at: vec2(250, 200), radius: 10, seed: 0 }) > 0.9
 }
