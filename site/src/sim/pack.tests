@@ -72,3 +72,25 @@ test "a cloud over the edge of a den cools the dog that's under it" {
 test "a cloud over the den doesn't cool a hunter who's out in the sun" {
   expect heat_at(vec2(300, 200), Cloud { at: vec2(250, 200), radius: 10, seed: 0 }) > 0.9
 }
+
+// The shadow's edge is soft, and an acacia takes off up to a quarter of the heat.
+test "each dog feels the heat of the place where it is, wherever its den and its pack are" (
+  seed: u32,
+) {
+  var dice = Dice(seed)
+  var pack = Pack(Den(vec2(250, 200), edit dice), Sky.at(70.0), edit dice)
+  cloud = Cloud { ..Cloud(edit dice), at: pack.den.at + dice.within(20) }
+  for edit dog in pack.dogs { dog.body.at = pack.den.at + dice.within(25) }
+  for _ in 0..60 {
+    pack.feel(Weather { sky: Sky.at(70.0), clouds: [cloud] }, edit dice)
+  }
+
+  for dog in pack.dogs {
+    radii = (dog.body.at - cloud.at).length() / cloud.radius
+    is_by_the_tree = dog.body.is_near(pack.den.tree.at, 7)
+    if radii < 0.7 { expect dog.mood.heat < 0.01 }
+    if radii > 1.1 {
+      expect dog.mood.heat > (if is_by_the_tree { 0.7 } else { 0.95 })
+    }
+  }
+}
