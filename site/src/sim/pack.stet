@@ -243,11 +243,11 @@ pub fn Pack.tick(edit self, seconds: F32) -> Bool {
 }
 
 pub fn Pack.feel(edit self, weather: Weather, edit dice: Dice) {
-  open_heat = weather.heat(@den.at)
   for id, edit dog in @dogs {
     if dice.chance(thought_seconds / seconds_per_mouthful) { @larder.digest(id) }
 
     // An acacia's leaves are thin, and only take the edge off the heat.
+    open_heat = weather.heat(dog.body.at)
     shade = if open_heat > 0 { @den.tree.shade(dog.body.at, weather.sky) * 0.25 } else { 0 }
     dog.feel(
       @council.members[id].state,

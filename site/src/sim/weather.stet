@@ -41,10 +41,13 @@ pub fn nearest(clouds: [Cloud], to: Vec2) -> Size? {
 
 pub data Weather { sky: Sky, clouds: [Cloud] }
 
-// How hot it is at a place, away from any tree.
+// How hot it is at a place, away from any tree. Every dog asks at every thought, so this is quick
+// to pass over a cloud that's far away.
 pub fn Weather.heat(self, at: Vec2) -> F32 {
   var heat = @sky.heat(at)
+  if heat == 0 { return 0 }
   for cloud in @clouds {
+    if (at.x - cloud.at.x).abs() > cloud.radius * 1.1 { continue }
     heat *= smoothstep(0.7, 1.1, (at - cloud.at).length() / cloud.radius)
   }
 
