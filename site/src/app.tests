@@ -100,6 +100,26 @@ test "a pinch zooms about the fingers with any tool, and doesn't use the tool" {
   }
 }
 
+test "the finger that's last to leave a pinch doesn't plant sweet grass" {
+  set_time_limit(8m)
+  viewer = Viewer()
+  place = viewer.open_ground()
+  at = viewer.pixel_of(place).to_f64()
+  viewer.tab.click("Antelope")
+  viewer.tab.finger_down(css("canvas"), at.x - 2.0, at.y)
+  viewer.tab.finger_down(css("canvas"), at.x + 100.0, at.y, finger: 2)
+  for gap in [130.0, 100.0] {
+    viewer.tab.finger_move(css("canvas"), at.x + gap, at.y, finger: 2)
+  }
+
+  viewer.tab.finger_up(finger: 2)
+  viewer.tab.finger_move(css("canvas"), at.x, at.y)
+  viewer.tab.finger_up()
+  viewer.draw()
+  ground = viewer.color_over(place, up: 0.8)
+  expect ground.r > ground.g
+}
+
 test "the wheel zooms in and out about the pointer" {
   set_time_limit(8m)
   tab = open_paused(800, 500)
