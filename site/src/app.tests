@@ -69,14 +69,19 @@ test "dragging with a cloud moves the shade, and not the plain" {
   expect viewer.tab.bounding_box(css(".name-tag")) == tag
 }
 
-// Two fingers start 100 pixels apart, on either side of a point, and end `gap` pixels apart.
-fn pinch(tab: BrowserTab, x: F64, y: F64, gap: F64) {
+// Two fingers start 100 pixels apart, on either side of a point, and end `gap` pixels apart. The
+// `last` of them then slips upward before it's lifted.
+fn pinch(tab: BrowserTab, x: F64, y: F64, gap: F64, last: Int = 2, slip: F64 = 0.0) {
   tab.finger_down(css("canvas"), x - 50.0, y)
   tab.finger_down(css("canvas"), x + 50.0, y, finger: 2)
   tab.finger_move(css("canvas"), x - gap / 2.0, y)
   tab.finger_move(css("canvas"), x + gap / 2.0, y, finger: 2)
-  tab.finger_up()
-  tab.finger_up(finger: 2)
+  tab.finger_up(finger: 3 - last)
+  if slip > 0.0 {
+    tab.finger_move(css("canvas"), x + (F64(last) - 1.5) * gap, y - slip, finger: last)
+  }
+
+  tab.finger_up(finger: last)
   wait(200ms)
 }
 
@@ -97,6 +102,31 @@ test "a pinch zooms about the fingers with any tool, and doesn't use the tool" {
     expect tab.texts(role(:status)) == [tool.hint]
     pinch(tab, 330.0, 290.0, gap: 62.5)
     expect (tag_offset(tab, 330.0, 290.0) - start).length() < 2
+  }
+}
+
+test "a pinch only moves the camera until its last finger lifts, and then a drag is a drag again" {
+  set_time_limit(8m)
+  tab = open_paused(800, 500)
+  for tool in Tool.all {
+    tab.click(tool.label)
+    for last in 1..=2 {
+      start = tag_offset(tab, 330.0, 290.0)
+      pinch(tab, 330.0, 290.0, gap: 100.0, last: last, slip: 10.0)
+      expect (tag_offset(tab, 330.0, 290.0) - start + vec2(0, 10)).length() < 2
+    }
+
+    tab.click("Follow")
+    pinch(tab, 330.0, 290.0, gap: 104.0, slip: 3.0)
+    expect tab.attribute("Follow", "aria-pressed") == "true"
+    tab.click("Follow")
+
+    before = tag_offset(tab, 330.0, 290.0)
+    tab.finger_down(css("canvas"), 330.0, 290.0)
+    tab.finger_move(css("canvas"), 330.0, 320.0)
+    tab.finger_up()
+    moved = tag_offset(tab, 330.0, 290.0) - before
+    expect (moved - vec2(0, if tool is :feather { 30 } else { 0 })).length() < 2
   }
 }
 
