@@ -30,6 +30,7 @@ pub var is_following = false
 pub var is_help_open = false
 
 var pointers = gestures.Pointers()
+var is_pinching = false
 var touches: List<Touch> = []
 
 pub fn choose(chosen: Tool) { @tool = chosen }
@@ -65,13 +66,18 @@ pub fn glide_to(at: Vec2, seconds: F32) { @camera.glide_to(at, seconds) }
 pub fn tickle(dog: DogId) { @touches.push(:tickle(dog)) }
 
 pub fn press(event: PointerEvent) {
-  if event.button == 0 { @pointers.press(event) }
+  if event.button != 0 { return }
+  @pointers.press(event)
+  @is_pinching = @pointers.count() > 1
 }
 
-// Two fingers always move the camera, and so does one with the feather.
+// Two fingers never lift at the same instant, so a pinch lasts until both have gone. One finger
+// roams with the feather, and otherwise drags the tool.
 pub fn drag(event: PointerEvent) {
   motion = @pointers.move(event) else return
-  if @tool is :feather or motion.pointer_count > 1 {
+  if @is_pinching {
+    @camera.follow(motion)
+  } else if @tool is :feather {
     roam(motion)
   } else {
     use_tool(motion.x, motion.y)
