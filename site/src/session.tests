@@ -1,3 +1,4 @@
+import shading { vec2 }
 import ./sim/plain
 
 test "tickling a dog turns the viewer's attention to its pack" {
@@ -5,6 +6,20 @@ test "tickling a dog turns the viewer's attention to its pack" {
   expect session.apply(:tickle_near(session.world.packs[9].dogs[0].chest(), 0.1)) is not none
   expect session.watched == 9
   expect session.apply(:tickle(99)) is none
+}
+
+test "a dog that's tickled at the edge of the screen keeps its pack on the card" {
+  var session = Session()
+  pack = session.world.packs[0]
+  westmost = pack.dogs.min_by(dog => dog.body.at.x) else panic("the pack is empty")
+  (den, chest) = (pack.den.at, westmost.chest())
+
+  // The screen is just under 55 meters wide.
+  camera = Camera(chest - vec2(27, 0))
+  expect camera.shows(chest) and not camera.shows(den)
+  _ = session.apply(:tickle_near(chest, 0.1))
+  session.look_through(camera)
+  expect session.watched == 0
 }
 
 test "attention stays on a pack until it's out of sight" {
