@@ -1,4 +1,5 @@
 import shading { vec2 }
+import ./sim/dice { Dice }
 import ./sim/plain
 
 test "tickling a dog turns the viewer's attention to its pack" {
@@ -20,6 +21,25 @@ test "a dog that's tickled at the edge of the screen keeps its pack on the card"
   _ = session.apply(:tickle_near(chest, 0.1))
   session.look_through(camera)
   expect session.watched == 0
+}
+
+test "whichever dog on the screen is tickled, at home or hunting, the card shows its pack" {
+  var session = Session(), dice = Dice(1), tickles = 0
+  for _ in 0..40 {
+    var camera = Camera(plain.anywhere(edit dice))
+    camera.zoom_by(F64(dice.between(0.7, 3)))
+    chests = session.world.packs.map(pack => pack.dogs.map(dog => dog.chest()))
+    for k, pack in chests {
+      for chest in pack.filter(chest => camera.shows(chest)) {
+        _ = session.apply(:tickle_near(chest, 0.01))
+        session.look_through(camera)
+        expect session.report().name == words.pack_name(k)
+        tickles += 1
+      }
+    }
+  }
+
+  expect tickles > 300
 }
 
 test "attention stays on a pack until it's out of sight" {
