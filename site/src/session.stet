@@ -60,7 +60,9 @@ fn Session.find_rally(edit self) -> Text? {
 
 // Once the watched pack is out of sight, the viewer's attention goes to the den in the middle.
 pub fn Session.look_through(edit self, camera: Camera) {
-  if camera.shows(@world.packs[@watched].den.at) or camera.shows(@focus()) { return }
+  pack = @world.packs[@watched]
+  if camera.shows(pack.den.at) or camera.shows(@focus()) { return }
+  if pack.dogs.any(dog => camera.shows(dog.chest())) { return }
   middle = camera.middle()
   @watched = @pack_numbers().min_by(k => (@world.packs[k].den.at - middle).length()) else @watched
 }
