@@ -1,4 +1,4 @@
-import test_tabs { BrowserTab, becomes_true, css, wait }
+import test_tabs { BrowserTab, becomes_true, css, role, wait }
 import ./sim/pack { Pack }
 import ./viewer { Viewer, open_paused }
 
@@ -39,6 +39,16 @@ test "three tickled votes send an alpha's pack off, and the card accounts for wh
   [haul, pups, babysitters, hunters] =
     numbers_in(tab.texts(css(".haul"))[0]) else panic("no shares")
   expect haul == pups + babysitters + hunters and haul > 50
+}
+
+test "a tile tickles the dog that it names, even as the card is turning to another pack" {
+  set_time_limit(8m)
+  tab = open_paused(1000, 700)
+  tab.press("r")
+  expect tab.texts(css("li:first-child > .dog b")) == ["Amara"]
+  tab.click(css("li:first-child > .dog"))
+  wait(70ms)
+  expect tab.has_text(role(:status), "Amara")
 }
 
 // What the pups, the sitters and the hunters have had in the middle of a meal, and what's left.
