@@ -2,16 +2,15 @@
 import shading { Vec2 }
 import ./camera { Camera }
 import ./report { PackReport }
-import ./rules/council { DogId }
 import ./sim/world { DogAddress, World }
 import ./words
 import ./sim/rally
 
-// `reach` is how near to `at` a dog has to be, in meters. `tickle` is for a dog of the watched
-// pack.
+// `reach` is how near to `at` a dog has to be, in meters. A touch waits for the next frame, when
+// another pack may be watched, so `tickle` says which pack it means.
 pub type Touch =
   | tickle_near(at: Vec2, reach: F32)
-  | tickle(DogId)
+  | tickle(DogAddress)
   | pull_cloud(Vec2)
   | lead_herd(Vec2)
   | let_go
@@ -29,11 +28,7 @@ pub fn Session.apply(edit self, touch: Touch) -> Text? {
   match touch {
     :tickle_near(at, reach) =>
       return @tickle(@world.dog_near(at, reach) else return "There's no nose there to tickle.")
-
-    // The card may be a moment behind, and show a dog that this pack doesn't have.
-    :tickle(dog) => if dog < @world.packs[@watched].dogs.size {
-      return @tickle(DogAddress { pack: @watched, dog })
-    }
+    :tickle(address) => return @tickle(address)
     :pull_cloud(to) => @world.pull_cloud(to)
     :lead_herd(to) => @world.lead_herd(to)
     :let_go => @world.let_go()

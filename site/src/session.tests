@@ -6,7 +6,8 @@ test "tickling a dog turns the viewer's attention to its pack" {
   var session = Session()
   expect session.apply(:tickle_near(session.world.packs[9].dogs[0].chest(), 0.1)) is not none
   expect session.watched == 9
-  expect session.apply(:tickle(99)) is none
+  expect session.apply(:tickle(DogAddress { pack: 4, dog: 0 })) is not none
+  expect session.watched == 4
 }
 
 test "a dog that's tickled at the edge of the screen keeps its pack on the card" {
