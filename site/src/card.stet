@@ -27,7 +27,7 @@ pub view Card(pack: PackReport) {
       <div class="figure"></div>
     }
     <ul class="dogs">
-      for dog in pack.dogs { <li><DogTile dog={dog}/></li> }
+      for dog in pack.dogs key dog.address.dog { <li><DogTile dog={dog}/></li> }
     </ul>
     <p class="key" aria-hidden="true">
       <span class="hunger">"hunger"</span>
@@ -68,7 +68,7 @@ view DogTile(dog: DogReport) {
   <button
     class="plain dog {dog.doing.name}"
     aria-label="Tickle {dog.name}, {dog.rank.name}, {dog.doing.label}"
-    on.click={controls.tickle(dog.id)}
+    on.click={controls.tickle(dog.address)}
   >
     <span><b>{dog.name}</b>" " <small>{dog.rank.name}</small></span>
     <span class="doing">{dog.doing.label}</span>

@@ -5,7 +5,7 @@ import extra/gestures { Motion }
 import ./camera { Camera }
 import ./session { Touch }
 import ./sim/plain
-import ./rules/council { DogId }
+import ./sim/world { DogAddress }
 
 pub table Tool | label: Str | hint: Str {
   feather      | "Tickle"   | "Tap a dog to make it sneeze. Drag to roam, and scroll or pinch to zoom."
@@ -63,7 +63,7 @@ pub fn show_help(is_open: Bool) { @is_help_open = is_open }
 
 pub fn glide_to(at: Vec2, seconds: F32) { @camera.glide_to(at, seconds) }
 
-pub fn tickle(dog: DogId) { @touches.push(:tickle(dog)) }
+pub fn tickle(address: DogAddress) { @touches.push(:tickle(address)) }
 
 pub fn press(event: PointerEvent) {
   if event.button != 0 { return }

@@ -20,7 +20,7 @@ pub table Doing | label: Str {
 
 // The feelings are in percent.
 pub data DogReport {
-  key id: DogId,
+  address: DogAddress,
   name: Text,
   rank: Rank,
   doing: Doing,
@@ -63,7 +63,7 @@ pub fn PackReport.of(pack: Pack, number: Size) -> PackReport {
 fn DogReport.of(pack: Pack, address: DogAddress) -> DogReport {
   mood = pack.dogs[address.dog].mood
   DogReport {
-    id: address.dog,
+    address,
     name: words.dog_name(address),
     rank: pack.council.members[address.dog].rank,
     doing: doing(pack, address.dog),
