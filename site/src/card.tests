@@ -39,6 +39,15 @@ test "three tickled votes send an alpha's pack off, and the card accounts for wh
   [haul, pups, babysitters, hunters] =
     numbers_in(tab.texts(css(".haul"))[0]) else panic("no shares")
   expect haul == pups + babysitters + hunters and haul > 50
+
+  // Those figures stay on the card, where they mustn't pass for the next hunt's.
+  expect becomes_true(5s, () => tab.count(css(".dog.hunting")) == 0)
+  tab.click("Pause")
+  for position in 1..=3 { tickle_awake(tab, position) }
+  tab.click("Hurry")
+  expect becomes_true(2s, () => tab.has_text(css(".news"), "hunters are after the antelope."))
+  expect tab.texts(css(".haul p"))
+    == ["Last meal, {haul} bites: pups {pups}, sitters {babysitters}, hunters {hunters}"]
 }
 
 test "a tile tickles the dog that it names, even as the card is turning to another pack" {
