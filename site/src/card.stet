@@ -46,6 +46,7 @@ view Votes(tally: Tally) {
   </div>
 }
 
+// A haul stays on the card through the next hunt, so one that's been eaten says so.
 view Haul(shares: Shares) {
   <div class="figure haul">
     <div class="bar">
@@ -55,6 +56,7 @@ view Haul(shares: Shares) {
       <i class="carried" style.flex-grow={shares.carried}></i>
     </div>
     <p>
+      if shares.carried == 0 { "Last meal, " }
       "{shares.haul} bites: "
       <span class="pups">"pups {shares.pups}"</span>", "
       <span class="babysitters">"sitters {shares.babysitters}"</span>", "
