@@ -38,6 +38,8 @@ pub fn remark(pack: Pack, address: DogAddress, outcome: Outcome) -> Text {
     :sneezed(:asleep) => "A sneeze in your sleep isn't a vote. But {name} is awake now."
     :sneezed(:too_young) => "{name} is a pup, and too young to vote."
     :sneezed(:already_counted) => "{name} has already been counted."
+    :sneezed(:no_rally) if pack.is_sharing() =>
+      "Bless you, {name}. The hunters have only just come home."
     :sneezed(:no_rally) => "Bless you, {name}. The pack has already left."
   }
 }
