@@ -235,6 +235,27 @@ test "the keys choose tools and open the rules" {
   expect not tab.is_visible(role(:dialog))
 }
 
+test "the rules say how to roam and use a tool with only a keyboard, and those keys work" {
+  set_time_limit(8m)
+  tab = open_paused(800, 500)
+  tab.press("?")
+  expect tab.texts(css(".help p kbd")) == ["Tab", "Enter", "+", "-", "0"]
+  expect tab.has_text(css(".help"), "arrows")
+  tab.click("Back to the plain")
+
+  start = tag_offset(tab, 400.0, 250.0)
+  tab.press_in(css("canvas"), "+")
+  expect tag_offset(tab, 400.0, 250.0).y > start.y + 5
+  tab.press_in(css("canvas"), "-")
+  tab.press_in(css("canvas"), "up")
+  expect (tag_offset(tab, 400.0, 250.0) - start - vec2(0, 50)).length() < 2
+  tab.press_in(css("canvas"), "enter")
+  wait(70ms)
+  expect tab.count(css(".remark")) == 1
+  tab.press_in(css("canvas"), "0")
+  expect tab.is_disabled("Zoom out")
+}
+
 test "a browser with no GPU is told so" {
   expect open_tab("/").is_visible("This page needs WebGPU.")
 }
