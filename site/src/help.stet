@@ -23,6 +23,11 @@ pub view Help(on.close) {
       "to the pups and their babysitters."
     </p>
     <shortcuts.Sheet commands={commands.all}/>
+    <p>
+      <kbd>"Tab"</kbd>" to the plain, and the arrows roam. There "
+      <kbd>"Enter"</kbd>" uses the tool in the middle of the screen, "
+      <kbd>"+"</kbd>" and " <kbd>"-"</kbd>" zoom, and " <kbd>"0"</kbd>" zooms all the way out."
+    </p>
     <footer><button class="primary" on.click={on.close()}>"Back to the plain"</button></footer>
   </dialog.Dialog>
 }
