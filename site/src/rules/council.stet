@@ -58,6 +58,10 @@ pub type Council { pub readonly members: List<Member>, pub readonly stage: Stage
   }
   // No dog joins, leaves or changes its rank, so its threshold is always the same.
   claim every method { has_same_ranks(@members, old @members) }
+  // Hunters only set out and come home together.
+  claim every method except [close, come_home] { has_same_hunters(@members, old @members) }
+  // Nothing else can call off a rally, forget its votes or end a hunt.
+  claim every method except [propose, sneeze, close, come_home] { @stage == old @stage }
   // A pack only leaves when a rally closes, and a count only goes up by a sneeze.
   claim every method except [close] { @stage is not :away(_, _) or @stage == old @stage }
   claim every method except [sneeze] {
@@ -66,6 +70,12 @@ pub type Council { pub readonly members: List<Member>, pub readonly stage: Stage
 
 pub spec fn has_same_ranks(after: [Member], before: [Member]) -> Bool {
   after.size == before.size and every dog, member in after { member.rank == before[dog].rank }
+}
+
+pub spec fn has_same_hunters(after: [Member], before: [Member]) -> Bool {
+  after.size == before.size and every dog, member in after {
+    (member.state is :hunting) == (before[dog].state is :hunting)
+  }
 }
 
 // The threshold is the one for the proposer's rank, and each voter is a different dog of the pack.

@@ -1,7 +1,9 @@
 // A family of dogs that share a den. Other modules can read its council and its larder, but can
 // only change them through the methods here.
 import shading { Vec2, smoothstep }
-import ../rules/council { Council, DogId, Member, Rank, Ruling, Stage, has_same_ranks }
+import ../rules/council {
+  Council, DogId, Member, Rank, Ruling, Stage, has_same_hunters, has_same_ranks,
+}
 import ../rules/larder { Larder, feeds_nobody }
 import ./den { Den }
 import ./dice { Dice }
@@ -45,6 +47,9 @@ pub unique type Pack {
     or are_the_hunters(@carriers, @council.members)
   // These keep every method, even a later one, from swapping in another council or larder.
   claim every method { has_same_ranks(@council.members, old @council.members) }
+  claim every method except [close_rally, come_home] {
+    has_same_hunters(@council.members, old @council.members)
+  }
   claim every method except [propose, sneeze, close_rally, come_home] {
     @council.stage == old @council.stage
   }
@@ -112,7 +117,18 @@ pub fn Pack.wake(edit self, id: DogId) { @council.wake(id) }
 
 pub fn Pack.doze(edit self, id: DogId) { @council.doze(id) }
 
-pub fn Pack.propose(edit self, id: DogId) -> Bool { @council.propose(id) }
+pub fn Pack.propose(edit self, id: DogId) -> Bool {
+  spec before = old @council
+  claim result == (before.stage is :resting and before.members[id].can_vote())
+  claim @council.members == before.members
+  claim if result {
+    @council.stage is :rallying(rally) and rally.proposer == id and rally.voters.is_empty()
+  } else {
+    @council.stage == before.stage
+  }
+
+  @council.propose(id)
+}
 
 pub fn Pack.sneeze(edit self, id: DogId) -> Ruling {
   spec before = old @council
@@ -135,6 +151,8 @@ pub fn Pack.close_rally(edit self, babysitter: DogId) -> Bool {
   claim result == (old @council.stage is :rallying(rally) and rally.voters.size >= rally.threshold)
   claim if old @council.stage is :rallying(rally) {
     @council.stage == (if result { Stage.away(rally, babysitter) } else { Stage.resting })
+  } else {
+    @council == old @council
   }
 
   @council.close(babysitter)
