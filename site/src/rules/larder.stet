@@ -25,7 +25,10 @@ pub type Larder {
   // Food only comes in as a load, only reaches a belly by being served, and only goes by digestion.
   claim every method except [load] { @supplied == old @supplied and @haul == old @haul }
   claim every method except [serve] { feeds_nobody(@portions, old @portions) }
-  claim every method except [digest] { @burned == old @burned }
+  claim every method except [digest] {
+    @burned == old @burned
+      and every dog, portion in old @portions { @portions[dog].belly >= portion.belly }
+  }
 
 pub spec fn feeds_nobody(after: [Portion], before: [Portion]) -> Bool {
   after.size == before.size and every dog, portion in after {
