@@ -18,7 +18,9 @@ import ./help { Help }
 import ./masthead { Masthead }
 import ./rules/council { Council }
 import ./rules/larder { Larder }
+import ./sim/carcass { Carcass }
 import ./sim/herd { Herd }
+import ./sim/pack { Pack }
 import ./sim/world { World }
 
 // A pack gets its council and its larder when the world is made, and never gets others. Nor can a
@@ -27,6 +29,15 @@ claim never uses Council.new except [World.new]
 claim never uses Larder.new except [World.new]
 claim never uses Herd.new except [World.new]
 claim never uses World.new except [Session.new]
+
+// Each of these goes through the pack's own method, which has the claims about when it may happen.
+claim never uses Council.propose except [Pack.propose]
+claim never uses Council.sneeze except [Pack.sneeze]
+claim never uses Council.close except [Pack.close_rally]
+claim never uses Council.come_home except [Pack.come_home]
+claim never uses Larder.load except [Pack.load]
+claim never uses Larder.serve except [Pack.serve]
+claim never uses Carcass.new except [Herd.lose_one]
 
 const step_seconds = 1.0 / 60.0
 const steps_per_report = 10

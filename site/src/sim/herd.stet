@@ -2,6 +2,7 @@
 import math { tau }
 import shading { Vec2, clamp, direction, saturate, vec2 }
 import ./body { Body, ease }
+import ./carcass { Carcass }
 import ./dice { Dice }
 import ./plain
 
@@ -9,7 +10,7 @@ import ./plain
 pub const fewest = 3
 pub const most = 8
 
-const bolting_speed: F32 = 6
+pub const bolting_speed: F32 = 6
 const seconds_per_calf: F32 = 16
 const lure_seconds: F32 = 15
 const calf_size: F32 = 0.55
@@ -17,15 +18,8 @@ const calf_size: F32 = 0.55
 // A herd that's more than this many meters from its pasture begins to head back.
 const pasture_radius: F32 = 15
 
-// A grown antelope is about this many mouthfuls.
-const usual_mouthfuls: F32 = 135
-
 // `slot` is its place in the herd, and `grazing` lowers its head.
 pub data Antelope { body: Body, slot: Vec2, size: F32, seed: F32, grazing: F32 = 0 }
-
-// The only source of meat. It takes `Herd.lose_one` to make one, and neither it nor its herd can be
-// copied, so no antelope is eaten twice.
-pub unique type Carcass { pub readonly antelope: Antelope }
 
 // The antelope keep to their slots around `at`, which moves along `heading`. `fright` is the
 // seconds that it will go on bolting, and `lured` those that it will go on heading for `lure`.
@@ -137,18 +131,7 @@ pub fn Herd.lose_one(edit self, hunter_at: Vec2) -> Carcass? {
     }
   }
 
-  Carcass { antelope: @antelope.swap_remove(hindmost) }
-}
-
-// It staggers on a little way as it's pulled down.
-pub fn Carcass.stagger(edit self, seconds: F32) {
-  edit body = @antelope.body
-  body.head_for(body.at + body.velocity * 0.25, bolting_speed, seconds)
-}
-
-// Returns how many mouthfuls it came to.
-pub fn Carcass.butcher(take self, edit dice: Dice) -> Size {
-  (usual_mouthfuls * @antelope.size * dice.between(0.8, 1.2)).to_int_clamped(0, 999)
+  Carcass(@antelope.swap_remove(hindmost))
 }
 
 // The position in the list of the nearest herd that `is_wanted`.

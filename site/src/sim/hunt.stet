@@ -2,8 +2,9 @@
 import math { tau }
 import shading { Vec2, direction, sin }
 import ../rules/council { DogId }
+import ./carcass { Carcass }
 import ./dice { Dice }
-import ./herd { Carcass, Herd }
+import ./herd { Herd }
 import ./marks { Dust, Marks }
 import ./meal
 import ./pack { Pack, thought_seconds }

@@ -5,11 +5,12 @@ import ../rules/council {
   Council, DogId, Member, Rank, Ruling, Stage, has_same_hunters, has_same_ranks,
 }
 import ../rules/larder { Larder, feeds_nobody }
+import ./carcass { Carcass }
 import ./den { Den }
 import ./dice { Dice }
 import ./dog { Dog }
 import ./sky { Sky }
-import ./herd { Carcass, Herd }
+import ./herd { Herd }
 import ./hunt { Hunt }
 import ./weather { Weather }
 
