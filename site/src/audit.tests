@@ -187,7 +187,7 @@ test "every step of a day keeps the rules, through failed rallies, lost chases a
 }
 
 test "a hunter that's jostled at full speed keeps the rules" {
-  _ = watch(3297776812, :fast, seconds: 90)
+  _ = watch(486669208, :fast, seconds: 90)
 }
 
 test "every step keeps the rules, whatever the seed" (seed: u32) {
