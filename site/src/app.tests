@@ -235,6 +235,17 @@ test "the keys choose tools and open the rules" {
   expect not tab.is_visible(role(:dialog))
 }
 
+test "the rules open at their beginning, however short the window" {
+  set_time_limit(8m)
+  tab = open_tab("/")
+  for (across, down) in [(667, 375), (360, 700), (1366, 650), (1280, 1000)] {
+    tab.resize(across, down)
+    tab.click("Show the rules")
+    expect tab.bounding_box(css(".help h2")).y > tab.bounding_box(css(".help")).y
+    tab.click("Back to the plain")
+  }
+}
+
 test "the rules say how to roam and use a tool with only a keyboard, and those keys work" {
   set_time_limit(8m)
   tab = open_paused(800, 500)
