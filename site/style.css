@@ -34,7 +34,7 @@ canvas.feather { cursor: url(/feather.svg) 2 2, pointer; }
 
 .help { color: var(--cream); background: var(--earth); }
 .help p { color: inherit; }
-.help h2 { font: 600 1.5rem var(--font-heading); }
+.help h2 { font: 600 1.5rem var(--font-heading); outline: none; }
 .thresholds { display: flex; justify-content: space-around; padding: 0; list-style: none; }
 .thresholds li { margin: 0; text-align: center; }
 .thresholds b { display: block; font: 2rem/1.1 var(--font-heading); color: var(--gold); }

@@ -6,7 +6,8 @@ import ./rules/council { Rank }
 
 pub view Help(on.close) {
   <dialog.Dialog class="help" aria-label="How wild dogs vote" on.close={on.close()}>
-    <h2>"How wild dogs vote"</h2>
+    // Otherwise the button would get the focus, and a short window would open scrolled down to it.
+    <h2 tabindex="-1" autofocus>"How wild dogs vote"</h2>
     <p>
       "Any grown dog may call a rally. Those that want to hunt join in and sneeze, and those that "
       "are too hot, too tired or too full turn their backs. How many votes it takes depends on who asked."
