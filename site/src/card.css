@@ -3,7 +3,7 @@
 header { display: flex; justify-content: space-between; align-items: center; }
 h2 { margin: 0; font: 600 1.25rem var(--font-heading); }
 
-.figure { min-height: 2.9rem; padding-top: 0.35rem; font-size: 0.72rem; color: var(--faded); }
+.figure { min-height: 3.5rem; padding-top: 0.35rem; font-size: 0.72rem; color: var(--faded); }
 .pips { display: flex; gap: 0.3rem; margin-bottom: 0.15rem; }
 .pips i { width: 1.05rem; height: 1.05rem; border-radius: 50%; border: 1.5px dotted var(--faded); }
 .pips .cast { border-color: white; background: radial-gradient(var(--gold) 18%, white 30%, rgb(255 255 255 / 0.5)); }

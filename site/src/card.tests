@@ -43,7 +43,9 @@ test "three tickled votes send an alpha's pack off, and the card accounts for wh
   // Those figures stay on the card, where they mustn't pass for the next hunt's.
   expect becomes_true(5s, () => tab.count(css(".dog.hunting")) == 0)
   tab.click("Pause")
+  tiles = tab.bounding_box(css(".dogs"))
   for position in 1..=3 { tickle_awake(tab, position) }
+  expect tab.bounding_box(css(".dogs")) == tiles
   tab.click("Hurry")
   expect becomes_true(2s, () => tab.has_text(css(".news"), "hunters are after the antelope."))
   expect tab.texts(css(".haul p"))
