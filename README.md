@@ -7,16 +7,34 @@ leaves its ring in the dust, and one that carries streams off after antelope and
 A day lasts three minutes, with sleep at noon and a rush of rallies at dusk.
 
 - **Tickle** a dog to make it sneeze. That wakes a sleeper, calls a rally or casts a vote.
-- **Move the shade** by dragging a cloud over a pack that's too hot to stir.
-- **Lead antelope** past a den, to tempt a pack that isn't hungry.
-- Drag to roam, and scroll or pinch to see the whole plain. The card shows what one pack's dogs are
-  thinking, and can follow their hunt. `?` lists the keys.
+- **Move the shade** onto a pack that's too hot to stir. The nearest shadow comes to the pointer, and
+  cools the dogs that are under it.
+- **Lead antelope** past a den, to tempt a pack that isn't hungry. The herd then wanders back to its
+  pasture.
+- Drag to roam, and scroll or pinch to zoom out until the plain just fills the window. The card shows
+  what one pack's dogs are thinking, and can follow their hunt. `?` lists the keys.
 
 It needs a browser with WebGPU.
 
     stet run      # serves it at http://127.0.0.1:8080
     stet prove    # proves the rules
     stet test     # runs the tests, some of them in Chromium
+
+## Questions for the owner
+
+- **May a hunt ever bring nothing home?** The spec says that it returns with food, so a chase
+  doesn't fail by chance. But hunters do give up if no herd that can spare an antelope is within a
+  25-second run, as when the viewer leads them all away. The alternative is to stay out until they
+  catch one.
+- **Should a hunter's belly have a limit?** Hunters eat all that the dogs at home don't need, and a
+  pack that lives beside a herd is tempted out again and again. After an hour, one dog in a hundred
+  holds over eight times its fill, and won't be hungry for a quarter of an hour or more. The
+  alternative is to leave spare meat at the kill.
+- **Should the Shade tool pick up a cloud, or its shadow?** It takes the nearest shadow. A cloud
+  floats well above its own, so about one time in four a press on a cloud fetches a different one.
+- **Should a small screen list the dogs?** Up to 700 pixels wide or 520 high, the card leaves out
+  their tiles to make room for the plain, so it doesn't say what each is thinking. They could fold
+  out.
 
 ## The rules, which are proved
 
@@ -25,6 +43,8 @@ Each [pack](site/src/sim/pack.stet) has a [council](site/src/rules/council.stet)
 the pack's methods. It can't copy a pack, and only a new world gets new councils, larders or herds.
 So these hold whatever the dogs or the viewer do.
 
+- A rally opens only when a dog that's awake and grown proposes one to a resting pack, and that dog is
+  its proposer. It keeps every vote until it closes.
 - When a rally closes, the council sends the pack out if the count has reached the threshold for its
   proposer's rank, and there's no other way for it to go. A more senior dog always needs fewer votes,
   and no dog's rank ever changes.
@@ -33,18 +53,19 @@ So these hold whatever the dogs or the viewer do.
 - While a pack is away, a grown dog is awake and not hunting, to mind the pups. Pups never hunt.
 - Once a pack has been made, its only new food is the meat of a carcass, and each carcass is used
   once. A kill takes one antelope from a herd, and never from a herd of three.
-- Only hunters carry meat. Nobody is fed until all of them are back at the den, and their hunt can't
-  end until they're back and it has all been served.
+- Only hunters carry meat, and no dog joins or leaves a hunt partway. Nobody is fed until all of them
+  are back at the den, and their hunt can't end until they're back and it has all been served.
 - Each mouthful that's served comes out of the load that a hunter is carrying, and what's been served
   and what's still carried add up to the haul. All the food that a pack has had is in a belly, in a
-  load or digested.
+  load or digested, and only digestion takes it out of a belly.
 - No grown dog is served while a pup is hungry, and no hunter while a dog at home is.
 - A haul's shares are exactly what the pups, the hunters and the other grown dogs were served, and
   what's still carried.
 
 The claims about what may change cover every method of a pack, a council or a larder, even a later
-one. A plain function in one of those three files could go around them, and any function in herd.stet
-could make up a carcass. None does, so keep it that way.
+one, and the compiler lets only a pack's own methods propose, vote, leave, load, serve or come home.
+What's left is a new plain function in pack.stet that overwrites a pack's fields, itself or through
+one in rules/, or a second way to make a carcass in carcass.stet. There's none, so keep it that way.
 
 A few things are checked as the page runs, and would stop it: that a dog belongs to the pack, that
 the babysitter isn't a pup, that a carcass goes to a pack with hunters out, and that a herd has from
@@ -53,17 +74,20 @@ three to eight antelope.
 ## What's only tested
 
 - The numbers. The thresholds are 3 for an alpha, 4 for an elder, 6 for an adult and 8 for a yearling.
-  A hunter is back once it's within nine meters of the den, and a grown antelope is 135 mouthfuls,
-  give or take a fifth.
+  A dog is hungry below ten mouthfuls, a hunter is back once it's within nine meters of the den, and a
+  grown antelope is 135 mouthfuls, give or take a fifth.
 - That the dogs on the plain do what their council says. Only hunters leave the den, they run there
   and back, a carcass is one that they ran down, and each rally and each hunt ends.
+- That a hunt brings food home when there's prey within reach, and that the herds stay spread over the
+  plain, wherever they're chased or led.
 - That the viewer sees what happened: a dandelion for each vote, a ring for each failed rally, a
   morsel for each mouthful that's shared, and the right count and shares on the card.
-- How moods, shade and antelope sway a pack, and that the hungriest pup eats first.
+- How moods, shade and antelope sway a pack, that each dog feels the heat of the place where it is,
+  and that the hungriest pup eats first.
 - The picture and the page. Tests look in the canvas for dens, dogs, antelope, dandelions, both kinds
   of ring, dust, meat, clouds and night. They read the card and the masthead, and drag, pinch and turn
   the wheel. They use a GPU that's drawn in software, so the frame rate on a real one hasn't been
-  measured. Nothing tests how wading, panting or a falling antelope looks.
+  measured. The shaders for wading, panting and a falling antelope are only tested on the CPU.
 
 [audit.tests](site/src/audit.tests) checks two packs after every step, from many seeds, and counts
 their votes, kills and mouthfuls for itself. If it fails, a new opening seed won't help. Another test
@@ -75,7 +99,8 @@ It's all in site/src. rules/ has the council and the larder, in whole numbers, a
 them to the dogs. sim/ moves the world on the CPU, and world.stet and life.stet are the places to
 start. art/ draws it, beginning at scene.stet, and has no images, since shaders cut each shape out of
 a quad. The page is app.stet and the files beside it. The picture tests pause the page, and use a twin
-of its world to know where to look.
+of its world to know where to look. A change to the simulation changes that world, so it usually needs
+a new opening seed in session.stet: one that begins with a rally, and leaves those tests a clear view.
 
 The page uses Stet's look, icons, dialog, tooltips, shortcuts and gestures, and extra/zoomable's zoom
 rules and buttons. It leaves three parts that might have fitted:

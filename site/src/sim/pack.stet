@@ -265,7 +265,7 @@ pub fn Pack.feel(edit self, weather: Weather, edit dice: Dice) {
   for id, edit dog in @dogs {
     if dice.chance(thought_seconds / seconds_per_mouthful) { @larder.digest(id) }
 
-    // An acacia's leaves are thin, and only take the edge off the heat.
+    // A cloud can take away all of the heat, but an acacia's thin leaves only take the edge off it.
     open_heat = weather.heat(dog.body.at)
     shade = if open_heat > 0 { @den.tree.shade(dog.body.at, weather.sky) * 0.25 } else { 0 }
     dog.feel(
