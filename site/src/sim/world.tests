@@ -1,5 +1,8 @@
 import shading { vec2 }
 
+// Only a test can choose where the clouds are.
+pub fn set_clouds(edit world: World, take clouds: List<Cloud>) { world.clouds = clouds }
+
 fn run(edit world: World, seconds: Int) {
   for _ in 0..seconds * 5 { world.step(0.2) }
 }
