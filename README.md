@@ -7,8 +7,9 @@ leaves its ring in the dust, and one that carries streams off after antelope and
 A day lasts three minutes, with sleep at noon and a rush of rallies at dusk.
 
 - **Tickle** a dog to make it sneeze. That wakes a sleeper, calls a rally or casts a vote.
-- **Move the shade** onto a pack that's too hot to stir. The nearest shadow comes to the pointer, and
-  cools the dogs that are under it.
+- **Move the shade** onto a pack that's too hot to stir. A press picks the cloud that it begins on, or
+  the top one where they overlap, unless that cloud is more than half faded out at close zoom. Any
+  other press picks the nearest shadow. The shadow comes to the pointer, and cools the dogs under it.
 - **Lead antelope** past a den, to tempt a pack that isn't hungry. The herd then wanders back to its
   pasture.
 - Drag to roam, and scroll or pinch to zoom out until the plain just fills the window. The card shows
@@ -30,8 +31,6 @@ It needs a browser with WebGPU.
   pack that lives beside a herd is tempted out again and again. After an hour, one dog in a hundred
   holds over eight times its fill, and won't be hungry for a quarter of an hour or more. The
   alternative is to leave spare meat at the kill.
-- **Should the Shade tool pick up a cloud, or its shadow?** It takes the nearest shadow. A cloud
-  floats well above its own, so about one time in four a press on a cloud fetches a different one.
 - **Should a small screen list the dogs?** Up to 700 pixels wide or 520 high, the card leaves out
   their tiles to make room for the plain, so it doesn't say what each is thinking. They could fold
   out.

@@ -69,6 +69,7 @@ pub fn press(event: PointerEvent) {
   if event.button != 0 { return }
   @pointers.press(event)
   @is_pinching = @pointers.count() > 1
+  take_hold(event.x, event.y)
 }
 
 // Two fingers never lift at the same instant, so a pinch lasts until both have gone. One finger
@@ -99,10 +100,14 @@ pub fn press_key(event: KeyEvent) {
   screen = @camera.screen.to_f64()
   if gestures.key(event, screen.x, screen.y) is some(motion) { roam(motion) }
   if event.key == "Enter" {
+    take_hold(screen.x / 2.0, screen.y / 2.0)
     use_tool(screen.x / 2.0, screen.y / 2.0)
     @touches.push(:let_go)
   }
 }
+
+// Nothing moves yet, since the press may turn out to be half of a pinch.
+fn take_hold(x: F64, y: F64) { @touches.push(:take_hold(@camera.place_under(x, y), @camera.view())) }
 
 fn use_tool(x: F64, y: F64) {
   at = @camera.place_under(x, y)

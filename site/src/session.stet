@@ -1,5 +1,6 @@
 // One viewer's visit: the world, the pack that they're watching, and what they do to it.
-import shading { Vec2 }
+import shading { Camera2d, Vec2 }
+import ./art/clouds
 import ./camera { Camera }
 import ./report { PackReport }
 import ./sim/world { DogAddress, World }
@@ -7,10 +8,12 @@ import ./words
 import ./sim/rally
 
 // `reach` is how near to `at` a dog has to be, in meters. A touch waits for the next frame, when
-// another pack may be watched, so `tickle` says which pack it means.
+// another pack may be watched, so `tickle` says which pack it means. `take_hold` is where a press
+// began, with the part of the picture that was then on the screen.
 pub type Touch =
   | tickle_near(at: Vec2, reach: F32)
   | tickle(DogAddress)
+  | take_hold(at: Vec2, seen: Camera2d)
   | pull_cloud(Vec2)
   | lead_herd(Vec2)
   | let_go
@@ -29,6 +32,8 @@ pub fn Session.apply(edit self, touch: Touch) -> Text? {
     :tickle_near(at, reach) =>
       return @tickle(@world.dog_near(at, reach) else return "There's no nose there to tickle.")
     :tickle(address) => return @tickle(address)
+    :take_hold(at, seen) =>
+      @world.take_hold(at, pressed_cloud: clouds.top_over(@world.clouds, at, seen))
     :pull_cloud(to) => @world.pull_cloud(to)
     :lead_herd(to) => @world.lead_herd(to)
     :let_go => @world.let_go()

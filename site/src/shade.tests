@@ -1,7 +1,7 @@
 // Which cloud the Shade tool fetches.
-import shading { Camera2d, Vec2, vec2 }
+import shading { Vec2, vec2 }
 import test_tabs { BrowserTab, css, wait }
-import ./art/clouds
+import ./art/clouds { CloudFigure }
 import ./art/shapes { Window }
 import ./camera { Camera }
 import ./session { Session }
@@ -48,6 +48,7 @@ const middle = vec2(250, 220)
 
 // Presses at one place and drags through the others, with the touches that the controls would send.
 fn drag_shade(edit session: Session, camera: Camera, press: Vec2, moves: [Vec2]) {
+  _ = session.apply(:take_hold(press, camera.view()))
   for place in moves { _ = session.apply(:pull_cloud(place)) }
   _ = session.apply(:let_go)
 }
@@ -96,7 +97,7 @@ test "once the clouds have faded out, the same press fetches the shadow" {
 fn shows_over(cloud: Cloud, place: Vec2, camera: Camera) -> Bool {
   [here, from_afar] = [camera, zoomed_to(1.0)].map(each => {
     window = Window { camera: each.view(), pixel: 0.000001 }
-    clouds.color_at(cloud, place * slant, Sky.at(70.0), window).a
+    CloudFigure.of(cloud).color_at(place * slant, Sky.at(70.0), window).a
   }) else panic("there are two cameras")
 
   from_afar > 0.5 and here >= from_afar / 2

@@ -13,7 +13,7 @@ import ./dandelions { Seed }
 import ./rings
 import ./dust
 import ./meat
-import ./clouds
+import ./clouds { CloudFigure }
 import ../sim/plain { slant }
 import ../sim/marks { Sneeze }
 import ../sim/sky { Sky }
@@ -142,9 +142,9 @@ fn draw_dandelions(
 fn draw_clouds(edit pass: RenderPass, world: World, window: Window) {
   sky = world.sky()
   pass.draw_quads(
-    gpu.Buffer.of(world.clouds),
+    gpu.Buffer.of(world.clouds.map(CloudFigure.of)),
     :premultiplied,
-    cloud => clouds.quad(cloud),
-    (pixel, cloud) => clouds.color_at(cloud, pixel.position_2d(), sky, window),
+    figure => figure.quad(),
+    (pixel, figure) => figure.color_at(pixel.position_2d(), sky, window),
   )
 }

@@ -92,14 +92,18 @@ pub fn World.tickle(edit self, address: DogAddress) -> Outcome {
   tickle.tickle(edit @packs[address.pack], address.dog, edit @marks, edit @dice)
 }
 
-// The nearest cloud comes to this place, and follows later calls until it's let go.
+// A press takes hold of the cloud that it's on, or else of the one whose shadow is nearest.
+pub fn World.take_hold(edit self, at: Vec2, pressed_cloud: Size? = none) {
+  @held_cloud = if pressed_cloud is none { weather.nearest(@clouds, at) } else { pressed_cloud }
+}
+
+// The shadow of the cloud that's held comes to this place.
 pub fn World.pull_cloud(edit self, to: Vec2) {
-  k = @held_cloud else weather.nearest(@clouds, to) else return
-  @held_cloud = k
+  k = @held_cloud else return
   @clouds[k].pull_to(plain.inside(to))
 }
 
-// The same goes for the nearest herd that isn't running for its life.
+// The nearest herd that isn't running for its life comes, and follows until it's let go.
 pub fn World.lead_herd(edit self, to: Vec2) {
   k = @held_herd else herd.nearest(@herds, to, herd => herd.fright == 0) else return
   @held_herd = k

@@ -22,6 +22,7 @@ test "the viewer finds the dog that's under the pointer, and none in empty grass
 test "a cloud that's pulled over a den cools its dogs" {
   var world = at_noon()
   k = world.packs.find_where(pack => pack.dogs[0].mood.heat > 0.6) else panic("nobody is hot")
+  world.take_hold(copy world.packs[k].den.at)
   world.pull_cloud(copy world.packs[k].den.at)
   run(edit world, 8)
   expect world.packs[k].dogs.all(dog => dog.mood.heat < 0.1)
@@ -38,10 +39,12 @@ test "a herd that's led to a den tempts its dogs" {
 
 test "a drag keeps hold of one cloud, even past the others" {
   var world = World(1)
+  world.take_hold(copy world.clouds[0].at)
   for cloud in copy world.clouds { world.pull_cloud(cloud.at) }
   expect world.clouds.count(cloud => cloud.moored > 0) == 1
 
   world.let_go()
+  world.take_hold(copy world.clouds[5].at)
   world.pull_cloud(copy world.clouds[5].at)
   expect world.clouds.count(cloud => cloud.moored > 0) == 2
 }
@@ -66,6 +69,7 @@ fn meddle(edit world: World, edit dice: Dice) {
   }
 
   place = plain.anywhere(edit dice) * 1.2 - 40
+  if world.held_cloud is none { world.take_hold(place) }
   if dice.chance(0.5) { world.pull_cloud(place) } else { world.lead_herd(place) }
   if dice.chance(0.2) { world.let_go() }
 }
