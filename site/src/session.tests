@@ -71,3 +71,17 @@ test "the viewer's first ten seconds show a rally that sends a pack off" {
   for _ in 0..600 { session.world.step(F32(1.0 / 60.0)) }
   expect session.world.packs[0].hunt is not none
 }
+
+test "a drag leads the calm herd that was nearest to where it began, however far it jumps" {
+  var session = Session(), dice = Dice(1)
+  for _ in 0..200 {
+    (press, to) = (plain.anywhere(edit dice), plain.inside(plain.anywhere(edit dice)))
+    for touch in [Touch.take_hold(press, Camera(press).view()), :lead_herd(to), :let_go] {
+      _ = session.apply(touch)
+    }
+
+    calm = session.world.herds.filter_map(herd => if herd.fright == 0 { herd.at } else { none })
+    led = session.world.herds.filter_map(herd => if herd.lure == to { herd.at } else { none })
+    expect led == [calm.min_by(at => (at - press).length()) else panic("every herd is bolting")]
+  }
+}
