@@ -10,8 +10,8 @@ A day lasts three minutes, with sleep at noon and a rush of rallies at dusk.
 - **Move the shade** onto a pack that's too hot to stir. A press picks the cloud that it begins on, or
   the top one where they overlap, unless that cloud is more than half faded out at close zoom. Any
   other press picks the nearest shadow. The shadow comes to the pointer, and cools the dogs under it.
-- **Lead antelope** past a den, to tempt a pack that isn't hungry. The herd then wanders back to its
-  pasture.
+- **Lead antelope** past a den, to tempt a pack that isn't hungry. The calm herd that's nearest to
+  where the press begins comes, and then wanders back to its pasture.
 - Drag to roam, and scroll or pinch to zoom out until the plain just fills the window. The card shows
   what one pack's dogs are thinking, and can follow their hunt. `?` lists the keys.
 

@@ -92,9 +92,11 @@ pub fn World.tickle(edit self, address: DogAddress) -> Outcome {
   tickle.tickle(edit @packs[address.pack], address.dog, edit @marks, edit @dice)
 }
 
-// A press takes hold of the cloud that it's on, or else of the one whose shadow is nearest.
+// A press takes hold of the cloud that it's on, or else of the one whose shadow is nearest, and
+// of the nearest herd that isn't running for its life. The viewer's tool says which of them moves.
 pub fn World.take_hold(edit self, at: Vec2, pressed_cloud: Size? = none) {
   @held_cloud = if pressed_cloud is none { weather.nearest(@clouds, at) } else { pressed_cloud }
+  @held_herd = herd.nearest(@herds, at, herd => herd.fright == 0)
 }
 
 // The shadow of the cloud that's held comes to this place.
@@ -103,10 +105,8 @@ pub fn World.pull_cloud(edit self, to: Vec2) {
   @clouds[k].pull_to(plain.inside(to))
 }
 
-// The nearest herd that isn't running for its life comes, and follows until it's let go.
 pub fn World.lead_herd(edit self, to: Vec2) {
-  k = @held_herd else herd.nearest(@herds, to, herd => herd.fright == 0) else return
-  @held_herd = k
+  k = @held_herd else return
   @herds[k].lead_to(plain.inside(to))
 }
 

@@ -32,6 +32,7 @@ test "a herd that's led to a den tempts its dogs" {
   var world = at_noon()
   k = world.packs.find_where(pack => pack.dogs[0].mood.temptation == 0)
     else panic("all are tempted")
+  world.take_hold(world.packs[k].den.at + vec2(0, 8))
   world.lead_herd(world.packs[k].den.at + vec2(0, 8))
   run(edit world, 12)
   expect world.packs[k].dogs.all(dog => dog.mood.temptation > 0.5)
