@@ -14,18 +14,19 @@ data Story { pack: Pack, kills: Int, farthest: F32, morsels: Int, shared: Int }
 // after the vote.
 type Upset = calm | rivals(step: u8)
 
-// The first few dogs of a starving pack vote to go, and this follows it until it's home again.
-// `prey` is where each herd is, from the den.
+// The first few dogs of a pack vote to go, and this follows it until it's home again. `prey` is
+// where each herd is, from the den, and `belly` is what each dog holds at the start.
 fn one_hunt(
   seed: u32,
   awake: Int = 99,
   prey: [Vec2] = [vec2(30, 0)],
   upset: Upset = :calm,
+  belly: Size = 0,
 ) -> Story {
   var dice = Dice(seed), marks = Marks {}, farthest: F32 = 0
   var pack = Pack(Den(vec2(250, 200), edit dice), dawn, edit dice)
   var herds = prey.map(offset => Herd(pack.den.at + offset, edit dice))
-  set_bellies(edit pack, 0)
+  set_bellies(edit pack, belly)
   for id in 0..min(awake, pack.dogs.size) { pack.wake(id) }
   expect rally.propose(edit pack, 0, edit marks, edit dice)
   for id in 1..3 { _ = rally.sneeze(edit pack, id, edit marks) }
@@ -96,4 +97,10 @@ test "a morsel is thrown for each mouthful that's shared, and the pups are fille
   for id in story.pack.ids() {
     if story.pack.is_pup(id) { expect story.pack.larder.portions[id].served >= 10 }
   }
+}
+
+test "a few well-fed hunters don't eat a whole antelope" {
+  story = one_hunt(0, awake: 3, belly: 25)
+  expect story.kills == 1
+  expect story.pack.larder.portions.map(portion => portion.belly).max() == 30
 }
