@@ -5,6 +5,9 @@ import ./council { DogId, Member }
 // A dog with this much in its belly isn't hungry. Only a hunter ever eats more.
 pub const full = 10
 
+// No belly holds more than this.
+pub const capacity = 30
+
 // `load` is what a hunter is carrying for the pack, and `served` is what a dog has been given out
 // of the latest haul.
 pub data Portion { belly: Size, load: Size = 0, served: Size = 0 }
@@ -17,6 +20,7 @@ pub type Larder {
   pub readonly supplied: Size,
   pub readonly burned: Size = 0,
 }
+  claim every portion in @portions { portion.belly <= capacity }
   // What has been served comes exactly out of the haul, and the hunters still have the rest.
   claim @haul == @portions.sum(portion => portion.served) + @portions.sum(portion => portion.load)
   // No food is ever created or lost.
@@ -37,6 +41,7 @@ pub spec fn feeds_nobody(after: [Portion], before: [Portion]) -> Bool {
 }
 
 pub fn Larder.new(bellies: [Size]) -> Larder {
+  require every belly in bellies { belly <= capacity }
   claim result.portions.size == bellies.size
   claim every dog, portion in result.portions { portion == Portion { belly: bellies[dog] } }
 
