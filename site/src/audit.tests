@@ -95,19 +95,29 @@ fn check_places(change: Change) {
   }
 }
 
+fn limit(pack: Pack, id: Size) -> Int {
+  if pack.is_hunting(id) { 30 } else { 10 }
+}
+
+fn room(pack: Pack) -> Int {
+  pack.ids().sum(id => max(limit(pack, id) - pack.larder.portions[id].belly, 0))
+}
+
 // Each haul is one antelope, which this pack ran down and stood over.
 fn Notes.check_kill(edit self, change: Change) {
   @kills += change.antelope_lost
-  meat = change.after.larder.supplied - change.before.larder.supplied
-  if meat != 0 {
-    :killing(prey) =
-      (change.before.hunt else panic("meat without a hunt")).phase else panic("meat without a kill")
+  haul = change.after.larder.supplied - change.before.larder.supplied
+  is_killing = change.after.hunt is some(hunt) and hunt.phase is :killing(_)
+  if not is_killing and change.before.hunt is some(hunt) and hunt.phase is :killing(prey) {
     expect change.before.dogs.any(dog => (dog.body.at - prey.antelope.body.at).length() < 4)
+    left = change.after.larder.left
+    expect haul == min(haul + left, room(change.after))
     @hauls += 1
-    @shares = Shares { haul: meat, pups: 0, babysitters: 0, hunters: 0, carried: meat }
+    @shares = Shares { haul, pups: 0, babysitters: 0, hunters: 0, carried: haul }
+  } else {
+    expect haul == 0
   }
 
-  is_killing = change.after.hunt is some(hunt) and hunt.phase is :killing(_)
   expect @kills == @hauls + (if is_killing { 1 } else { 0 })
 
   was_chasing = change.before.hunt is some(hunt) and hunt.phase is :chasing(_, _)
@@ -119,22 +129,29 @@ fn Notes.check_kill(edit self, change: Change) {
 fn Notes.check_meal(edit self, change: Change) {
   (before, after) = (change.before, change.after)
   edit shares = @shares else return
-  if after.larder.supplied != before.larder.supplied { return }
+  if before.hunt is some(hunt) and hunt.phase is :killing(_) { return }
 
+  // A mouthful is either tossed as a morsel, or eaten by the hunter that carried it.
   var tossed = 0
   for id, portion in after.larder.portions {
-    eaten = portion.served - before.larder.portions[id].served
+    (was, nose) = (before.larder.portions[id], before.dogs[id].nose())
+    (eaten, unloaded) = (portion.served - was.served, was.load - portion.load)
+    caught = change.marks.morsels.count(morsel => morsel.to == nose)
+    expect eaten - caught == unloaded - change.marks.morsels.count(morsel => morsel.from == nose)
+    expect caught <= eaten
+    tossed += caught
     if eaten == 0 { continue }
+    expect portion.belly <= limit(before, id)
     expect before.is_sharing()
       and before.dogs.all(dog => (dog.body.at - before.den.at).length() < 12)
     shares.carried -= eaten
     if before.is_hunting(id) {
       shares.hunters += eaten
-      continue
+    } else if @ranks[id] is :pup {
+      shares.pups += eaten
+    } else {
+      shares.babysitters += eaten
     }
-
-    tossed += eaten
-    if @ranks[id] is :pup { shares.pups += eaten } else { shares.babysitters += eaten }
   }
 
   expect change.marks.morsels.size == tossed

@@ -107,7 +107,9 @@ pub fn press_key(event: KeyEvent) {
 }
 
 // Nothing moves yet, since the press may turn out to be half of a pinch.
-fn take_hold(x: F64, y: F64) { @touches.push(:take_hold(@camera.place_under(x, y), @camera.view())) }
+fn take_hold(x: F64, y: F64) {
+  @touches.push(:take_hold(@camera.place_under(x, y), @camera.view()))
+}
 
 fn use_tool(x: F64, y: F64) {
   at = @camera.place_under(x, y)

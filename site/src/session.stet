@@ -19,12 +19,14 @@ pub type Touch =
   | let_go
   | find_rally
 
-// With this seed, the first pack calls a rally moments after the viewer arrives.
 const seed = 121
+
+// With this luck, the first pack calls a rally moments after the viewer arrives.
+const luck = 64
 
 pub type Session { pub world: World, pub readonly watched: Size = 0 }
 
-pub fn Session.new() -> Session { Session { world: World(seed) } }
+pub fn Session.new() -> Session { Session { world: World(seed, luck: luck) } }
 
 // Returns what there is to say about it, if anything.
 pub fn Session.apply(edit self, touch: Touch) -> Text? {

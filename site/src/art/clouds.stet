@@ -29,7 +29,8 @@ pub data CloudFigure { cloud: Cloud, puffs: [F32; puff_count] }
 pub fn CloudFigure.of(cloud: Cloud) -> CloudFigure {
   var puffs = [F32(0); puff_count]
   for k in 0..puff_count {
-    puffs[k] = 0.11 + (1 - across(k) * across(k)) * 0.09 + hash(vec2(cloud.seed * 500, F32(k))) * 0.11
+    puffs[k] =
+      0.11 + (1 - across(k) * across(k)) * 0.09 + hash(vec2(cloud.seed * 500, F32(k))) * 0.11
   }
 
   CloudFigure { cloud, puffs }

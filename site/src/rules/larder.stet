@@ -12,22 +12,25 @@ pub const capacity = 30
 // of the latest haul.
 pub data Portion { belly: Size, load: Size = 0, served: Size = 0 }
 
-// `haul` is what the hunters brought from their latest kill. `supplied` and `burned` count from the
-// beginning, and what the dogs began with is part of `supplied`.
+// `haul` is what the hunters took from their latest kill, and `left` is what they had no room for.
+// `supplied` and `burned` count from the beginning, and what the dogs began with is in `supplied`.
 pub type Larder {
   pub readonly portions: List<Portion>,
   pub readonly haul: Size = 0,
+  pub readonly left: Size = 0,
   pub readonly supplied: Size,
   pub readonly burned: Size = 0,
 }
-  claim every portion in @portions { portion.belly <= capacity }
+  claim every portion in @portions { portion.belly <= 30 }
   // What has been served comes exactly out of the haul, and the hunters still have the rest.
   claim @haul == @portions.sum(portion => portion.served) + @portions.sum(portion => portion.load)
   // No food is ever created or lost.
   claim @supplied
     == @portions.sum(portion => portion.belly) + @portions.sum(portion => portion.load) + @burned
   // Food only comes in as a load, only reaches a belly by being served, and only goes by digestion.
-  claim every method except [load] { @supplied == old @supplied and @haul == old @haul }
+  claim every method except [load] {
+    @supplied == old @supplied and @haul == old @haul and @left == old @left
+  }
   claim every method except [serve] { feeds_nobody(@portions, old @portions) }
   claim every method except [digest] {
     @burned == old @burned
@@ -54,11 +57,34 @@ pub fn Larder.carried(self) -> Size {
   @portions.sum(portion => portion.load)
 }
 
-// Starts a new haul, and deals the meat out among the hunters to carry. This is the only way in for
-// food. Anything that's left of the last haul becomes part of this one.
+// What each hunter lacks of a bellyful, and each dog at home lacks of not being hungry.
+pub fn Larder.room(self, hunters: [DogId]) -> Size {
+  claim result == room_in(@portions, hunters)
+
+  var room = 0
+  for dog, portion in @portions {
+    room += max((if hunters.has(dog) { capacity } else { full }) - portion.belly, 0)
+  }
+
+  room
+}
+
+pub spec fn room_in(portions: [Portion], hunters: [DogId]) -> Int {
+  range_list(0, portions.size).sum(dog => lack(portions[dog], hunters.has(dog)))
+}
+
+pub spec fn lack(portion: Portion, is_hunter: Bool) -> Int {
+  if is_hunter { capacity - portion.belly } else { max(full - portion.belly, 0) }
+}
+
+// Starts a new haul with as much of the meat as the pack has room for, and deals it out among the
+// hunters to carry. This is the only way in for food. Anything that's still carried from the last
+// haul becomes part of this one.
 pub fn Larder.load(edit self, meat: Size, hunters: [DogId]) {
   require not hunters.is_empty() and every hunter in hunters { hunter < @portions.size }
-  claim @supplied == old @supplied + meat and @haul == old @carried() + meat
+  require @carried() <= @room(hunters)
+  claim @haul == min(old @carried() + meat, room_in(old @portions, hunters))
+  claim @haul + @left == old @carried() + meat and @supplied == old @supplied + meat - @left
   claim @portions.size == old @portions.size
   claim every dog, portion in @portions {
     portion.belly == (old @portions)[dog].belly
@@ -66,18 +92,23 @@ pub fn Larder.load(edit self, meat: Size, hunters: [DogId]) {
       and (hunters.has(dog) or portion.load == (old @portions)[dog].load)
   }
 
-  @haul = @carried() + meat
-  @supplied += meat
+  carried = @carried()
+  taken = min(meat, @room(hunters) - carried)
+  @haul = carried + taken
+  @left = meat - taken
+  @supplied += taken
   @portions = @portions.map(portion => Portion { ..portion, served: 0 })
-  for mouthful in 0..meat { @portions[hunters[mouthful % hunters.size]].load += 1 }
+  for mouthful in 0..taken { @portions[hunters[mouthful % hunters.size]].load += 1 }
 }
 
 // Moves one mouthful from a hunter's load to a dog's belly, and returns that dog. It's none if the
-// hunter has nothing left.
+// hunter has nothing left, or if nobody has room.
 pub fn Larder.serve(edit self, hunter: DogId, members: [Member]) -> DogId? {
   require hunter < members.size == @portions.size
   spec before = old @portions
-  claim (result is none) == (before[hunter].load == 0)
+  claim (result is not none)
+    == (before[hunter].load > 0 and any dog, member in members { has_room(member, before[dog]) })
+  claim if result is some(fed) { has_room(members[fed], before[fed]) }
   claim @haul == old @haul and @supplied == old @supplied and @portions.size == before.size
   claim every dog, portion in @portions {
     gained = if result == some(dog) { 1 } else { 0 }
@@ -99,29 +130,49 @@ pub fn Larder.serve(edit self, hunter: DogId, members: [Member]) -> DogId? {
     }
   }
 
+  // A hunter only gives to another once it can't hold any more itself.
+  claim if result is some(fed) and fed != hunter and members[fed].rank is not :pup {
+    members[fed].state is not :hunting or not has_room(members[hunter], before[hunter])
+  }
+
   if @portions[hunter].load == 0 { return none }
-  fed = @hungriest(members, member => member.rank is :pup)
-    else @hungriest(members, member => member.state is not :hunting)
-    else hunter
+  can_eat = members[hunter].state is :hunting and @portions[hunter].belly < capacity
+  fed = @hungriest(members, full, member => member.rank is :pup)
+    else @hungriest(members, full, member => member.state is not :hunting)
+    else (if can_eat { some(hunter) } else { none })
+    else @hungriest(members, capacity, member => member.state is :hunting)
+    else return none
   @portions[hunter].load -= 1
   @portions[fed].belly += 1
   @portions[fed].served += 1
   fed
 }
 
-// It's none if all of the dogs in question are full.
-fn Larder.hungriest(self, members: [Member], is_in_question: pure fn(Member) -> Bool) -> DogId? {
+spec fn has_room(member: Member, portion: Portion) -> Bool {
+  lack(portion, member.state is :hunting) > 0
+}
+
+// It's none if all of the dogs in question hold at least `enough`.
+fn Larder.hungriest(
+  self,
+  members: [Member],
+  enough: Size,
+  is_in_question: pure fn(Member) -> Bool,
+) -> DogId? {
   require members.size == @portions.size
-  claim if result is some(dog) { dog < members.size and is_in_question(members[dog]) }
-  claim if result is none {
-    every dog, member in members { not is_in_question(member) or @portions[dog].belly >= full }
+  claim if result is some(dog) {
+    dog < members.size and is_in_question(members[dog]) and @portions[dog].belly < enough
   }
 
-  var found: DogId? = none, least = full
+  claim if result is none {
+    every dog, member in members { not is_in_question(member) or @portions[dog].belly >= enough }
+  }
+
+  var found: DogId? = none, least = enough
   for dog, member in members {
     invariant if found is none {
-      least == full and every seen in 0..dog {
-        not is_in_question(members[seen]) or @portions[seen].belly >= full
+      least == enough and every seen in 0..dog {
+        not is_in_question(members[seen]) or @portions[seen].belly >= enough
       }
     }
 

@@ -27,7 +27,29 @@ test "the babysitter is next, and the hunters keep what's left" {
   expect shares_of(23) == [3, 3, 4, 8, 5]
 }
 
-test "the shares add up to the haul" (meat: u8) { expect shares_of(meat).sum() == meat }
+// The room is 30 for each hunter, and 4, 8 and 5 at home.
+test "the shares add up to the meat, or to the pack's room if that's less" (meat: u8) {
+  expect shares_of(meat).sum() == min(meat, 77)
+}
+
+test "hunters leave what the pack has no room for, and a full one gives to another" {
+  pack = [Member { rank: :adult, state: :hunting }] + members + [Member { rank: :yearling }]
+  var larder = Larder([25, 28, 30, 4, 0, 7, 14])
+  larder.load(135, hunters: [0, 1, 2])
+  expect larder.haul == 26 and larder.left == 109
+  for hunter in [2, 1, 0] {
+    while larder.serve(hunter, pack) is not none {}
+  }
+
+  expect larder.portions.map(portion => portion.belly) == [30, 30, 30, 10, 10, 10, 14]
+  expect larder.carried() == 0
+}
+
+test "a hunter eats its own load until it holds 30, and only then gives to another" {
+  var larder = Larder([29, 0, 10, 10, 10])
+  larder.load(6, hunters: [0, 1])
+  expect List.filled_by(4, _ => larder.serve(0, members)) == [0, 1, 1, none]
+}
 
 test "an empty belly has nothing to digest" {
   var larder = Larder([1])

@@ -14,7 +14,7 @@ pub data Ring { at: Vec2, radius: F32, votes: F32, threshold: F32, age: F32 = 0 
 
 pub data Dust { at: Vec2, size: F32, age: F32 = 0 }
 
-// A mouthful on its way from a hunter to a dog that stayed home.
+// A mouthful on its way from a hunter to another dog.
 pub data Morsel { from: Vec2, to: Vec2, age: F32 = 0 }
 
 pub data Marks {

@@ -4,7 +4,7 @@ import shading { Vec2, smoothstep }
 import ../rules/council {
   Council, DogId, Member, Rank, Ruling, Stage, has_same_hunters, has_same_ranks,
 }
-import ../rules/larder { Larder, feeds_nobody }
+import ../rules/larder { Larder, feeds_nobody, lack, room_in }
 import ./carcass { Carcass }
 import ./den { Den }
 import ./dice { Dice }
@@ -46,6 +46,8 @@ pub unique type Pack {
   }
   claim @larder.portions.all(portion => portion.load == 0)
     or are_the_hunters(@carriers, @council.members)
+  // There's room for all that's carried, so a meal can always be finished.
+  claim @larder.portions.sum(portion => portion.load) <= room_in(@larder.portions, @carriers)
   // These keep every method, even a later one, from swapping in another council or larder.
   claim every method { has_same_ranks(@council.members, old @council.members) }
   claim every method except [close_rally, come_home] {
@@ -68,6 +70,7 @@ pub unique type Pack {
   claim every method except [load] {
     @larder.supplied == old @larder.supplied
       and @larder.haul == old @larder.haul
+      and @larder.left == old @larder.left
       and @carriers == old @carriers
   }
   claim every method except [serve] { feeds_nobody(@larder.portions, old @larder.portions) }
@@ -182,11 +185,13 @@ pub fn Pack.are_hunters_home(self) -> Bool {
   true
 }
 
-// Deals a carcass out among the hunters to carry.
+// Deals a carcass out among the hunters to carry, as far as the pack has room for it.
 pub fn Pack.load(edit self, take carcass: Carcass, edit dice: Dice) {
   require @council.stage is :away(_, _)
   claim any Carcass.butcher(_, _) returned meat {
-    @larder.supplied == old @larder.supplied + meat and @larder.haul == old @larder.carried() + meat
+    @larder.haul == min(old @larder.carried() + meat, room_in(old @larder.portions, @carriers))
+      and @larder.haul + @larder.left == old @larder.carried() + meat
+      and @larder.supplied == old @larder.supplied + meat - @larder.left
   }
 
   claim are_the_hunters(@carriers, @council.members)
@@ -211,8 +216,29 @@ pub fn Pack.serve(edit self, hunter: DogId) -> DogId? {
     }
   }
 
+  // Dogs at home are only fed until they aren't hungry.
+  claim if result is some(fed) {
+    @council.members[fed].state is :hunting or @larder.portions[fed].belly <= larder.full
+  }
+
   if not @are_hunters_home() { return none }
-  @larder.serve(hunter, @council.members)
+  spec before = @larder.portions
+  spec ids = range_list(0, before.size)
+  served = @larder.serve(hunter, @council.members)
+
+  // A mouthful takes one from the load and one from the room, so the two run out together at worst.
+  proof if served is some(fed) {
+    sum_differs_at(
+      ids,
+      fed,
+      id => lack(before[id], @carriers.has(id)),
+      id => lack(@larder.portions[id], @carriers.has(id)),
+    )
+  } else if before[hunter].load > 0 {
+    sum_bounds(ids, id => lack(before[id], @carriers.has(id)), 0, 0)
+  }
+
+  served
 }
 
 spec fn Pack.place_in_line(self, id: DogId) -> Int {

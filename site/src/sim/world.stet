@@ -37,7 +37,8 @@ pub type World {
   dice: Dice,
 }
 
-pub fn World.new(seed: u32) -> World {
+// `seed` lays out the plain and its clouds, and `luck` decides what then happens there.
+pub fn World.new(seed: u32, luck: u32 = 0) -> World {
   var dice = Dice(seed)
   time = opening_time - F64(prelude_steps) * 0.2
   sites = plain.den_sites(edit dice)
@@ -45,7 +46,7 @@ pub fn World.new(seed: u32) -> World {
   landmarks = scenery.scatter(sites, edit dice) + packs.map(pack => pack.den.tree)
   herds = List.filled_by(herd_count, _ => Herd(plain.anywhere(edit dice), edit dice))
   clouds = List.filled_by(cloud_count, _ => Cloud(edit dice))
-  var world = World { packs, herds, clouds, landmarks, time, den_sites: sites, dice }
+  var world = World { packs, herds, clouds, landmarks, time, den_sites: sites, dice: Dice(luck) }
   for _ in 0..prelude_steps { world.step(0.2) }
   world
 }
