@@ -27,10 +27,6 @@ It needs a browser with WebGPU.
   doesn't fail by chance. But hunters do give up if no herd that can spare an antelope is within a
   25-second run, as when the viewer leads them all away. The alternative is to stay out until they
   catch one.
-- **Should a hunter's belly have a limit?** Hunters eat all that the dogs at home don't need, and a
-  pack that lives beside a herd is tempted out again and again. After an hour, one dog in a hundred
-  holds over eight times its fill, and won't be hungry for a quarter of an hour or more. The
-  alternative is to leave spare meat at the kill.
 - **Should a small screen list the dogs?** Up to 700 pixels wide or 520 high, the card leaves out
   their tiles to make room for the plain, so it doesn't say what each is thinking. They could fold
   out.
@@ -52,6 +48,11 @@ So these hold whatever the dogs or the viewer do.
 - While a pack is away, a grown dog is awake and not hunting, to mind the pups. Pups never hunt.
 - Once a pack has been made, its only new food is the meat of a carcass, and each carcass is used
   once. A kill takes one antelope from a herd, and never from a herd of three.
+- No belly ever holds more than 30 mouthfuls, and dogs at home are only fed until they aren't hungry.
+- A pack's room is what each hunter lacks of 30, plus what each dog at home lacks of not being hungry.
+  The haul is all of a carcass's meat, or the pack's room if that's less. The rest stays at the kill,
+  and nobody ever eats it. There's always room for what's carried, so a hunter that's back with the
+  others can always serve its load. It only gives to another hunter once it holds 30 itself.
 - Only hunters carry meat, and no dog joins or leaves a hunt partway. Nobody is fed until all of them
   are back at the den, and their hunt can't end until they're back and it has all been served.
 - Each mouthful that's served comes out of the load that a hunter is carrying, and what's been served
@@ -80,7 +81,8 @@ three to eight antelope.
 - That a hunt brings food home when there's prey within reach, and that the herds stay spread over the
   plain, wherever they're chased or led.
 - That the viewer sees what happened: a dandelion for each vote, a ring for each failed rally, a
-  morsel for each mouthful that's shared, and the right count and shares on the card.
+  morsel for each mouthful that's shared, and the right count and shares on the card. A haul's line
+  ends with any meat that was left, and if all of it was, the news is that they were too full.
 - How moods, shade and antelope sway a pack, that each dog feels the heat of the place where it is,
   and that the hungriest pup eats first.
 - The picture and the page. Tests look in the canvas for dens, dogs, antelope, dandelions, both kinds
@@ -99,7 +101,8 @@ them to the dogs. sim/ moves the world on the CPU, and world.stet and life.stet 
 start. art/ draws it, beginning at scene.stet, and has no images, since shaders cut each shape out of
 a quad. The page is app.stet and the files beside it. The picture tests pause the page, and use a twin
 of its world to know where to look. A change to the simulation changes that world, so it usually needs
-a new opening seed in session.stet: one that begins with a rally, and leaves those tests a clear view.
+new `luck` in session.stet: one that begins with a rally, and leaves those tests a clear view of what
+they look for. The seed lays out the plain and its clouds, and can stay.
 
 The page uses Stet's look, icons, dialog, tooltips, shortcuts and gestures, and extra/zoomable's zoom
 rules and buttons. It leaves three parts that might have fitted:

@@ -113,7 +113,7 @@ fn Notes.check_kill(edit self, change: Change) {
     left = change.after.larder.left
     expect haul == min(haul + left, room(change.after))
     @hauls += 1
-    @shares = Shares { haul, pups: 0, babysitters: 0, hunters: 0, carried: haul }
+    @shares = Shares { haul, pups: 0, babysitters: 0, hunters: 0, carried: haul, left }
   } else {
     expect haul == 0
   }

@@ -62,6 +62,7 @@ view Haul(shares: Shares) {
       <span class="babysitters">"sitters {shares.babysitters}"</span>", "
       <span class="hunters">"hunters {shares.hunters}"</span>
       if shares.carried > 0 { ", " <span class="carried">"carried {shares.carried}"</span> }
+      if shares.left > 0 { ", and {shares.left} left at the kill" }
     </p>
   </div>
 }

@@ -79,7 +79,9 @@ test "each of a meal's figures is under its own name, and has its own part of th
 
   // With four different figures, no two can be swapped unnoticed.
   pack = viewer.world.packs.first_where(
-    pack => pack.is_sharing() and Set.of(meal_so_far(pack) + [0]).size == 5
+    pack => pack.is_sharing()
+      and pack.larder.left == 0
+      and Set.of(meal_so_far(pack) + [0]).size == 5
   ) else panic("no pack is halfway through a meal")
   (alpha, figures) = (pack.dogs[0], meal_so_far(pack))
   viewer.look_at(alpha.body.at)
@@ -92,6 +94,20 @@ test "each of a meal's figures is under its own name, and has its own part of th
   for k, name in ["pups", "babysitters", "hunters", "carried"] {
     expect viewer.tab.bounding_box(css(".bar .{name}")).width.is_near(F64(figures[k]) * bite, 0.5)
   }
+}
+
+test "a haul's line ends with the meat that was left at the kill" {
+  set_time_limit(8m)
+  var viewer = Viewer()
+  pack = viewer.world.packs.first_where(pack => pack.larder.left > 0 and pack.larder.carried() == 0)
+    else panic("no pack has left any")
+  (pup, shares) =
+    (pack.dogs[pack.dogs.size - 1], pack.larder.shares(pack.council.members, pack.carriers))
+  viewer.look_at(pup.body.at)
+  viewer.tap(pup.chest())
+  eaten = "pups {shares.pups}, sitters {shares.babysitters}, hunters {shares.hunters}"
+  expect viewer.tab.texts(css(".haul p"))
+    == ["Last meal, {shares.haul} bites: {eaten}, and {shares.left} left at the kill"]
 }
 
 test "following a pack brings its den back to the middle, until the plain is dragged" {

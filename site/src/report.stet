@@ -51,7 +51,7 @@ pub fn PackReport.of(pack: Pack, number: Size) -> PackReport {
     } else {
       none
     },
-    shares: if pack.larder.haul > 0 {
+    shares: if pack.larder.haul > 0 or pack.larder.left > 0 {
       pack.larder.shares(pack.council.members, pack.carriers)
     } else {
       none
@@ -103,6 +103,8 @@ fn news(pack: Pack, number: Size) -> Text {
     :killing(_) => "They've caught one."
     :returning => if pack.larder.carried() > 0 {
       "The hunters are bringing meat home."
+    } else if hunt.has_killed {
+      "They were too full to carry any."
     } else {
       "The antelope got away."
     }

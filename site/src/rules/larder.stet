@@ -185,8 +185,15 @@ fn Larder.hungriest(
   found
 }
 
-// Where the latest haul has gone.
-pub data Shares { haul: Size, pups: Size, babysitters: Size, hunters: Size, carried: Size }
+// Where the latest haul has gone. `left` stayed at the kill, and is no part of it.
+pub data Shares {
+  haul: Size,
+  pups: Size,
+  babysitters: Size,
+  hunters: Size,
+  carried: Size,
+  left: Size,
+}
 
 spec fn served_to(portions: [Portion], is_included: fn(Int) -> Bool) -> Int {
   range_list(0, portions.size).sum(dog => if is_included(dog) { portions[dog].served } else { 0 })
@@ -200,9 +207,17 @@ pub fn Larder.shares(self, members: [Member], hunters: [DogId]) -> Shares {
     == served_to(@portions, dog => members[dog].rank is not :pup and not hunters.has(dog))
   claim result.hunters
     == served_to(@portions, dog => members[dog].rank is not :pup and hunters.has(dog))
-  claim result.carried == @portions.sum(portion => portion.load)
+  claim result.carried == @portions.sum(portion => portion.load) and result.left == @left
 
-  var shares = Shares { haul: @haul, pups: 0, babysitters: 0, hunters: 0, carried: @carried() }
+  var shares = Shares {
+    haul: @haul,
+    pups: 0,
+    babysitters: 0,
+    hunters: 0,
+    carried: @carried(),
+    left: @left,
+  }
+
   for dog, portion in @portions {
     invariant shares.pups + shares.babysitters + shares.hunters
       == @portions[..dog].sum(each => each.served)

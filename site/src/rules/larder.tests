@@ -65,5 +65,5 @@ test "a haul's shares are added up by who got them" {
   }
 
   expect larder.shares(members, [0, 1])
-    == Shares { haul: 24, pups: 13, babysitters: 4, hunters: 1, carried: 6 }
+    == Shares { haul: 24, pups: 13, babysitters: 4, hunters: 1, carried: 6, left: 0 }
 }

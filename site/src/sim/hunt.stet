@@ -19,7 +19,7 @@ pub const kill_seconds: F32 = 3.5
 pub type Phase = chasing(herd: Size, pressure: F32) | killing(Carcass) | returning | sharing
 
 // The hunters run in file behind `front`. `age` is the seconds since this phase began.
-pub data Hunt { phase: Phase, front: Vec2, hunters: List<DogId>, age: F32 = 0 }
+pub data Hunt { phase: Phase, front: Vec2, hunters: List<DogId>, age: F32 = 0, has_killed: Bool = false }
 
 // The proposer leads the way.
 pub fn Hunt.new(pack: Pack, herds: [Herd]) -> Hunt {
@@ -82,6 +82,7 @@ fn Hunt.chase(edit self, edit herds: [Herd], k: Size, pressure: F32) {
 fn Hunt.carry_home(edit self, edit pack: Pack, edit dice: Dice) {
   :killing(prey) = replace(edit @phase, :returning) else panic("nothing was caught")
   pack.load(prey, edit dice)
+  @has_killed = true
   @age = 0
 }
 

@@ -4,15 +4,40 @@ import ./weather { Cloud }
 // Only a test can give a pack food that it didn't hunt.
 pub fn set_bellies(edit pack: Pack, belly: Size) { pack.larder = Larder(pack.dogs.map(_ => belly)) }
 
+// A pack whose hunters have just voted to go. It has a dog for each of these bellies, in this
+// order.
+pub fn party(hunters: [Size], sitters: [Size], pups: [Size]) -> Pack {
+  var dice = Dice(1)
+  loop {
+    var pack = Pack(Den(vec2(250, 200), edit dice), Sky.at(10.0), edit dice)
+    bellies = hunters + sitters + pups
+    if pack.dogs.size != bellies.size or pack.ids().count(id => pack.is_pup(id)) != pups.size {
+      continue
+    }
+
+    pack.larder = Larder(bellies)
+    send_out(edit pack, hunters.size)
+    return pack
+  }
+}
+
+// The first few dogs vote to go, and the next one babysits.
+pub fn send_out(edit pack: Pack, hunters: Size) {
+  for id in pack.ids() {
+    if id < hunters { pack.wake(id) } else { pack.doze(id) }
+  }
+
+  expect pack.propose(1)
+  for id in 0..3 { expect pack.sneeze(id) == :counted }
+  expect pack.close_rally(babysitter: hunters)
+}
+
 // Dogs 0, 1 and 2 of a starving pack have voted to go, and are still standing at the den.
 fn setting_out() -> Pack {
   var dice = Dice(1)
   var pack = Pack(Den(vec2(250, 200), edit dice), Sky.at(10.0), edit dice)
   set_bellies(edit pack, 0)
-  for id in 0..3 { pack.wake(id) }
-  expect pack.propose(1)
-  for id in 0..3 { expect pack.sneeze(id) == :counted }
-  expect pack.close_rally(babysitter: 3)
+  send_out(edit pack, 3)
   pack
 }
 
