@@ -81,3 +81,9 @@ test "an antelope that gets away isn't taken for one that was left the time befo
   expect story.kills == 0 and story.has_news("The antelope got away.")
   expect not story.has_news("They were too full to carry any.")
 }
+
+test "ten starving hunters bring home one antelope, and no more" (seed: u32) {
+  story = follow(party(List.filled(10, 0), sitters: [0], pups: [0, 0]), seed)
+  expect story.kills == 1
+  expect 108 <= story.pack.larder.haul <= 162 and story.pack.larder.left == 0
+}
