@@ -20,6 +20,8 @@ import ./rules/council { Council }
 import ./rules/larder { Larder }
 import ./sim/carcass { Carcass }
 import ./sim/herd { Herd }
+import ./sim/hunt { Hunt }
+import ./sim/life
 import ./sim/pack { Pack }
 import ./sim/world { World }
 
@@ -38,6 +40,10 @@ claim never uses Council.come_home except [Pack.come_home]
 claim never uses Larder.load except [Pack.load]
 claim never uses Larder.serve except [Pack.serve]
 claim never uses Carcass.new except [Herd.lose_one]
+
+// Meat only comes in by way of these two, whose claims tie it to one antelope that a herd has lost.
+claim never uses Pack.load except [life.step]
+claim never uses Pack.load except [Hunt.carry_home]
 
 const step_seconds = 1.0 / 60.0
 const steps_per_report = 10

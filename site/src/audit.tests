@@ -111,6 +111,7 @@ fn Notes.check_kill(edit self, change: Change) {
   if not is_killing and change.before.hunt is some(hunt) and hunt.phase is :killing(prey) {
     expect change.before.dogs.any(dog => (dog.body.at - prey.antelope.body.at).length() < 4)
     left = change.after.larder.left
+    expect 108 * prey.antelope.size - 1 <= F32(haul + left) <= 162 * prey.antelope.size + 0.01
     expect haul == min(haul + left, room(change.after))
     @hauls += 1
     @shares = Shares { haul, pups: 0, babysitters: 0, hunters: 0, carried: haul, left }

@@ -87,3 +87,19 @@ test "ten starving hunters bring home one antelope, and no more" (seed: u32) {
   expect story.kills == 1
   expect 108 <= story.pack.larder.haul <= 162 and story.pack.larder.left == 0
 }
+
+test "any party hauls one antelope as far as there's room, and serves it all" (seed: u32) {
+  var dice = Dice(seed)
+  (grown, least) = (dice.roll(9, 11), dice.roll(0, 30))
+  hunters = List.filled_by(dice.roll(3, grown - 1), _ => Size(dice.roll(least, 30)))
+  sitters = List.filled_by(grown - hunters.size, _ => Size(dice.roll(0, 30)))
+  pups = List.filled_by(dice.roll(2, 4), _ => Size(dice.roll(0, 14)))
+  story = follow(party(hunters, sitters, pups), seed)
+
+  (before, larder) = (hunters + sitters + pups, story.pack.larder)
+  fills = hunters.map(_ => 30) + (sitters + pups).map(belly => max(belly, 10))
+  expect story.kills == 1 and 108 <= larder.haul + larder.left <= 162
+  expect larder.haul == min(larder.haul + larder.left, fills.sum() - before.sum())
+  expect story.bellies().sum() == before.sum() + larder.haul
+  for id, belly in story.bellies() { expect before[id] <= belly <= fills[id] }
+}

@@ -19,7 +19,17 @@ pub const kill_seconds: F32 = 3.5
 pub type Phase = chasing(herd: Size, pressure: F32) | killing(Carcass) | returning | sharing
 
 // The hunters run in file behind `front`. `age` is the seconds since this phase began.
-pub data Hunt { phase: Phase, front: Vec2, hunters: List<DogId>, age: F32 = 0, has_killed: Bool = false }
+pub data Hunt {
+  phase: Phase,
+  front: Vec2,
+  hunters: List<DogId>,
+  age: F32 = 0,
+  has_killed: Bool = false,
+}
+
+pub spec fn Hunt.carcasses(self) -> Int {
+  if @phase is :killing(_) { 1 } else { 0 }
+}
 
 // The proposer leads the way.
 pub fn Hunt.new(pack: Pack, herds: [Herd]) -> Hunt {
@@ -46,6 +56,10 @@ pub fn Hunt.think(
   edit marks: Marks,
   edit dice: Dice,
 ) -> Bool {
+  claim herds.sum(herd => herd.antelope.size) + @carcasses() + Carcass.butcher.calls.size
+    == old (herds.sum(herd => herd.antelope.size) + @carcasses())
+  claim identical(pack.hunt, old pack.hunt)
+
   @raise_dust(pack, edit marks, edit dice)
   match @phase {
     :chasing(k, pressure) => @chase(edit herds, k, pressure)
@@ -80,6 +94,16 @@ fn Hunt.chase(edit self, edit herds: [Herd], k: Size, pressure: F32) {
 }
 
 fn Hunt.carry_home(edit self, edit pack: Pack, edit dice: Dice) {
+  require pack.larder.carried() == 0
+
+  // The meat of the antelope that was caught is exactly the haul and what's left.
+  claim before Carcass.butcher(carcass, _) {
+    old @phase is :killing(caught) and identical(carcass.antelope, caught.antelope)
+  }
+
+  claim any Carcass.butcher(_, _) returned meat { pack.larder.haul + pack.larder.left == meat }
+  claim Carcass.butcher.calls.size == 1
+
   :killing(prey) = replace(edit @phase, :returning) else panic("nothing was caught")
   pack.load(prey, edit dice)
   @has_killed = true
@@ -104,6 +128,8 @@ fn Hunt.raise_dust(self, pack: Pack, edit marks: Marks, edit dice: Dice) {
 }
 
 pub fn Hunt.move(edit self, edit pack: Pack, herds: [Herd], seconds: F32) {
+  claim @carcasses() == old @carcasses()
+
   @age += seconds
   match edit @phase {
     :chasing(k, _) => @front = advance(@front, herds[k].at, chasing_speed, @age, seconds)

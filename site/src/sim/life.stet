@@ -1,4 +1,5 @@
 // A pack's round of resting, rallying and hunting. Its council says which it's doing.
+import ./carcass { Carcass }
 import ./dice { Dice }
 import ./herd { Herd }
 import ./hunt { Hunt }
@@ -17,9 +18,21 @@ pub fn step(
   edit dice: Dice,
   seconds: F32,
 ) {
+  // Each antelope that's butchered is one fewer on the plain, so none is eaten twice.
+  claim antelope_in(pack, herds) + Carcass.butcher.calls.size <= old antelope_in(pack, herds)
+
   pack.countdown -= seconds
   if pack.tick(seconds) { think(edit pack, weather, edit herds, edit marks, edit dice) }
   move(edit pack, weather, herds, seconds)
+}
+
+// Those in the herds, and any that the pack is standing over.
+spec fn antelope_in(pack: Pack, herds: [Herd]) -> Int {
+  herds.sum(herd => herd.antelope.size) + carcasses(pack)
+}
+
+spec fn carcasses(pack: Pack) -> Int {
+  if pack.hunt is some(outing) { outing.carcasses() } else { 0 }
 }
 
 fn think(
@@ -29,6 +42,8 @@ fn think(
   edit marks: Marks,
   edit dice: Dice,
 ) {
+  claim antelope_in(pack, herds) + Carcass.butcher.calls.size <= old antelope_in(pack, herds)
+
   pack.feel(weather, edit dice)
   pack.watch_for_prey(herds)
   for id in 0..pack.dogs.size {
@@ -51,6 +66,8 @@ fn think(
 }
 
 fn move(edit pack: Pack, weather: Weather, herds: [Herd], seconds: F32) {
+  claim carcasses(pack) == old carcasses(pack)
+
   is_mealtime = pack.is_sharing() and pack.larder.carried() > 0
   for id in 0..pack.dogs.size {
     pack.dogs[id].since_sneeze += seconds
