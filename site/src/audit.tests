@@ -141,6 +141,7 @@ fn Notes.check_meal(edit self, change: Change) {
     expect eaten - caught == unloaded - change.marks.morsels.count(morsel => morsel.from == nose)
     expect caught <= eaten
     tossed += caught
+    if unloaded > 0 { expect PackReport.of(before, 0).dogs[id].doing is :sharing }
     if eaten == 0 { continue }
     expect portion.belly <= limit(before, id)
     expect before.is_sharing()

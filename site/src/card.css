@@ -22,7 +22,7 @@ h2 { margin: 0; font: 600 1.25rem var(--font-heading); }
 .dog:hover { outline: 1px solid var(--faded); }
 .dog small, .doing { font-size: 0.7rem; color: var(--faded); }
 .dog.asleep { background: transparent; color: var(--faded); }
-.dog.keen .doing, .dog.hunting .doing { color: var(--gold); }
+.dog.keen .doing, .dog.hunting .doing, .dog.sharing .doing { color: var(--gold); }
 .dog.voted { background: var(--cream); color: var(--earth); --faded: #6b5138; }
 .feelings { grid-area: 1 / 2 / 3; display: flex; align-items: end; gap: 2px; height: 1.6rem; align-self: center; }
 .feelings i { width: 4px; min-height: 2px; border-radius: 2px; }

@@ -42,7 +42,11 @@ view Votes(tally: Tally) {
     <div class="pips">
       for vote in 0..max(tally.threshold, tally.votes) { <i class.cast={vote < tally.votes}></i> }
     </div>
-    <p>"{tally.votes.with_noun("vote", "votes")}, and {tally.threshold} needed"</p>
+    if tally.votes < tally.threshold {
+      <p>"{tally.votes} of the {tally.threshold} votes needed"</p>
+    } else {
+      <p>"{tally.votes} votes, and {tally.threshold} were enough"</p>
+    }
   </div>
 }
 

@@ -22,26 +22,33 @@ test "three tickled votes send an alpha's pack off, and the card accounts for wh
   tab = open_paused(1000, 700)
   expect tab.texts(css("h2")) == ["Marula Bend"] and tab.texts(css(".name-tag")) == ["Marula Bend"]
 
-  for position in 1..=2 { tickle_awake(tab, position) }
+  tickle_awake(tab, 1)
+  expect tab.texts(css(".votes")) == ["1 of the 3 votes needed"]
+  tickle_awake(tab, 2)
   expect tab.texts(css(".news")) == ["Amara the alpha proposes a hunt."]
-  expect tab.texts(css(".votes")) == ["2 votes, and 3 needed"]
+  expect tab.texts(css(".votes")) == ["2 of the 3 votes needed"]
   expect tab.count(css(".pips i")) == 3 and tab.count(css(".pips .cast")) == 2
   expect tab.texts(css(".dog.voted")) == ["Amara alpha voted", "Farai alpha voted"]
 
   tickle_awake(tab, 3)
   expect tab.texts(css(".news")) == ["Amara the alpha has the votes."]
+  expect tab.texts(css(".votes")) == ["3 votes, and 3 were enough"]
+  tickle_awake(tab, 4)
+  expect tab.texts(css(".votes")) == ["4 votes, and 3 were enough"]
   tab.click("Hurry")
   expect becomes_true(2s, () => tab.has_text(css(".news"), "hunters are after the antelope."))
   expect tab.count(css(".dog.babysitting")) >= 1
+  party = tab.count(css(".dog.hunting"))
 
   expect becomes_true(60s, () => tab.has_text(css(".news"), "Pups eat first"))
+  expect party >= 3 and tab.texts(css(".dog.sharing .doing")) == List.filled(party, "sharing")
   expect becomes_true(5s, () => tab.count(css(".haul span.carried")) == 0)
   [haul, pups, babysitters, hunters] =
     numbers_in(tab.texts(css(".haul"))[0]) else panic("no shares")
   expect haul == pups + babysitters + hunters and haul > 50
 
   // Those figures stay on the card, where they mustn't pass for the next hunt's.
-  expect becomes_true(5s, () => tab.count(css(".dog.hunting")) == 0)
+  expect becomes_true(5s, () => tab.count(css(".dog.hunting, .dog.sharing")) == 0)
   tab.click("Pause")
   tiles = tab.bounding_box(css(".dogs"))
   for position in 1..=3 { tickle_awake(tab, position) }

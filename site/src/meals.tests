@@ -103,3 +103,25 @@ test "any party hauls one antelope as far as there's room, and serves it all" (s
   expect story.bellies().sum() == before.sum() + larder.haul
   for id, belly in story.bellies() { expect before[id] <= belly <= fills[id] }
 }
+
+// What the first hunter's tile says in turn, up to the end of the hunt.
+fn Story.first_tile(self) -> List<Text> {
+  var labels = List<Text>()
+  for report in @reports[..@reports.size - 1] {
+    label = report.dogs[0].doing.label
+    if labels.last() != label { labels.push(label) }
+  }
+
+  labels
+}
+
+test "a hunter's tile says sharing through even the shortest meal, and not if there's none" {
+  one_bite = usual_hunt([30, 30, 30], sitters: List.filled(6, 10), pups: [9, 10])
+  expect one_bite.first_tile() == ["hunting", "sharing"]
+  expect too_full().first_tile() == ["hunting"]
+
+  Story { pack, .. } = take one_bite
+  var again = pack
+  send_out(edit again, 3)
+  expect follow(again, 1, distance: 235).first_tile() == ["hunting"]
+}
