@@ -14,6 +14,9 @@ A day lasts three minutes, with sleep at noon and a rush of rallies at dusk.
   where the press begins comes, and then wanders back to its pasture.
 - Drag to roam, and scroll or pinch to zoom out until the plain just fills the window. The card shows
   what one pack's dogs are thinking, and can follow their hunt. `?` lists the keys.
+- Up to 700 pixels wide or 520 high, the card starts without its tiles, and **Dogs** folds them out
+  and away. They stay that way when the card changes pack. The open card scrolls if it must, and
+  keeps clear of the toolbar, its remark and the zoom buttons.
 
 It needs a browser with WebGPU.
 
@@ -27,9 +30,6 @@ It needs a browser with WebGPU.
   doesn't fail by chance. But hunters do give up if no herd that can spare an antelope is within a
   25-second run, as when the viewer leads them all away. The alternative is to stay out until they
   catch one.
-- **Should a small screen list the dogs?** Up to 700 pixels wide or 520 high, the card leaves out
-  their tiles to make room for the plain, so it doesn't say what each is thinking. They could fold
-  out.
 
 ## The rules, which are proved
 

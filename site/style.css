@@ -17,7 +17,7 @@ canvas { position: absolute; inset: 0; width: 100%; height: 100%; touch-action: 
 canvas.feather { cursor: url(/feather.svg) 2 2, pointer; }
 
 .glass { background: rgb(43 27 19 / 0.93); border-radius: 14px; box-shadow: 0 4px 18px rgb(40 20 5 / 0.3); }
-.glass button[aria-pressed="true"] { background: var(--gold); color: var(--earth); }
+.glass button:is([aria-pressed="true"], [aria-expanded="true"]) { background: var(--gold); color: var(--earth); }
 .notice { position: absolute; top: 45%; left: 50%; translate: -50%; padding: 1rem 1.5rem; }
 
 .toolbar { position: absolute; inset: auto 0.5rem 0.75rem; display: grid; justify-items: center; gap: 0.5rem; pointer-events: none; }

@@ -2,6 +2,7 @@
 .pack p { margin: 0; }
 header { display: flex; justify-content: space-between; align-items: center; }
 h2 { margin: 0; font: 600 1.25rem var(--font-heading); }
+.fold { display: none; margin-inline: 0.5rem auto; }
 
 .figure { min-height: 3.5rem; padding-top: 0.35rem; font-size: 0.72rem; color: var(--faded); }
 .pips { display: flex; gap: 0.3rem; margin-bottom: 0.15rem; }
@@ -31,9 +32,22 @@ h2 { margin: 0; font: 600 1.25rem var(--font-heading); }
 .name-tag { position: absolute; top: 0; left: 0; margin: 0; padding: 0 0.6rem; border-radius: 1rem; white-space: nowrap; font: italic 0.9rem/1.5 var(--font-heading); background: rgb(43 27 19 / 0.6); pointer-events: none; }
 
 @media (max-width: 700px), (max-height: 520px) {
-  .dogs, .key { display: none; }
+  .fold { display: inline-flex; }
+  .pack:not(.open) :is(.dogs, .key) { display: none; }
+}
+
+/* Here the zoom buttons are above the toolbar's remark, and an open card stops short of them. */
+@media (max-width: 860px) and (max-height: 520px) {
+  .pack.open { max-height: calc(100% - 10.8rem); }
 }
 
 @media (max-width: 700px) {
   .pack { top: 4.4rem; left: 0.5rem; right: 0.5rem; width: auto; padding-block: 0.4rem; }
+  .pack.open { max-height: calc(100% - 14.45rem); }
+  .dogs { grid-template-columns: repeat(auto-fill, minmax(8rem, 1fr)); }
+}
+
+/* A small phone on its side has no height to spare, so there the card goes beside them. */
+@media (min-width: 480px) and (max-width: 700px) and (max-height: 520px) {
+  .pack.open { right: 7.5rem; max-height: calc(100% - 11.9rem); }
 }

@@ -6,10 +6,16 @@ import ./report { DogReport, PackReport, Tally }
 import ./rules/larder { Shares }
 import ./sim/den
 
+// A small screen only shows the tiles once they've been folded out. card.css says which are small.
 pub view Card(pack: PackReport) {
-  <section class="pack glass" aria-label="The pack you're watching">
+  var is_open = false
+
+  <section class="pack glass" class.open={@is_open} aria-label="The pack you're watching">
     <header>
       <h2>{pack.name}</h2>
+      <button class="ghost small fold" aria-expanded={@is_open} on.click={@is_open = not @is_open}>
+        "Dogs"
+      </button>
       <button
         class="ghost small"
         aria-pressed={controls.is_following}

@@ -13,7 +13,7 @@ test "on a phone, Dogs folds out tiles that work, and they stay out for the next
     expect tab.is_visible(css(".key")) and tab.attribute("Dogs", "aria-expanded") == "true"
 
     sleeper = tab.texts(css(".dog.asleep b")).last() else panic("nobody is asleep")
-    tab.click(css(".dog", text: sleeper))
+    tab.click(css(".dog b", text: sleeper))
     wait(70ms)
     expect tab.texts(role(:status))
       == ["A sneeze in your sleep isn't a vote. But {sleeper} is awake now."]
