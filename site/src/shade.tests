@@ -10,7 +10,7 @@ import ./sim/plain { slant }
 import ./sim/sky { Sky }
 import ./sim/weather { Cloud }
 import ./sim/world { set_clouds }
-import ./viewer { is_pale, open_paused }
+import ./viewer { Viewer, is_pale, open_paused }
 
 // Moves the mouse from one pixel to another in so many equal steps, with its button down.
 fn drag(tab: BrowserTab, from: (F64, F64), to: (F64, F64), steps: Int) {
@@ -42,6 +42,17 @@ test "the cloud that's dragged is the one that comes, slowly or in one jump" wit
     expect has_cloud == [false, true, true, true]
     tab.close()
   }
+}
+
+test "Enter takes hold of a cloud too, and brings it to the middle of the screen" with test_tabs {
+  set_time_limit(8m)
+  viewer = Viewer()
+  viewer.draw()
+  expect not is_pale(viewer.color_over(plain.lookout, up: 14))
+  viewer.tab.click("Shade")
+  viewer.tab.press_in(css("canvas"), "enter")
+  viewer.play(2s)
+  expect is_pale(viewer.color_over(plain.lookout, up: 14))
 }
 
 const middle = vec2(250, 220)
