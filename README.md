@@ -24,13 +24,6 @@ It needs a browser with WebGPU.
     stet prove    # proves the rules
     stet test     # runs the tests, some of them in Chromium
 
-## Questions for the owner
-
-- **May a hunt ever bring nothing home?** The spec says that it returns with food, so a chase
-  doesn't fail by chance. But hunters do give up if no herd that can spare an antelope is within a
-  25-second run, as when the viewer leads them all away. The alternative is to stay out until they
-  catch one.
-
 ## The rules, which are proved
 
 Each [pack](site/src/sim/pack.stet) has a [council](site/src/rules/council.stet) and a
@@ -47,12 +40,14 @@ So these hold whatever the dogs or the viewer do.
   awake, grown and not yet counted, so sleepers and pups don't vote. Nothing else adds a vote.
 - While a pack is away, a grown dog is awake and not hunting, to mind the pups. Pups never hunt.
 - Once a pack has been made, its only new food is the meat of a carcass, and each carcass is used
-  once. A kill takes one antelope from a herd, and never from a herd of three.
+  once: a step of a pack's life can only butcher an antelope by leaving one fewer on the plain. A kill
+  takes one antelope from a herd, and never from a herd of three.
 - No belly ever holds more than 30 mouthfuls, and dogs at home are only fed until they aren't hungry.
 - A pack's room is what each hunter lacks of 30, plus what each dog at home lacks of not being hungry.
   The haul is all of a carcass's meat, or the pack's room if that's less. The rest stays at the kill,
-  and nobody ever eats it. There's always room for what's carried, so a hunter that's back with the
-  others can always serve its load. It only gives to another hunter once it holds 30 itself.
+  and nobody ever eats it, so an antelope's meat is exactly the haul plus what's left.
+- There's always room for what's carried, so once the hunters are back, each can serve all of its
+  load. A hunter only gives to another hunter when it holds 30 itself.
 - Only hunters carry meat, and no dog joins or leaves a hunt partway. Nobody is fed until all of them
   are back at the den, and their hunt can't end until they're back and it has all been served.
 - Each mouthful that's served comes out of the load that a hunter is carrying, and what's been served
@@ -65,11 +60,12 @@ So these hold whatever the dogs or the viewer do.
 The claims about what may change cover every method of a pack, a council or a larder, even a later
 one, and the compiler lets only a pack's own methods propose, vote, leave, load, serve or come home.
 What's left is a new plain function in pack.stet that overwrites a pack's fields, itself or through
-one in rules/, or a second way to make a carcass in carcass.stet. There's none, so keep it that way.
+one in rules/, or code outside `life.step` that makes up a carcass and puts it in a pack's hunt.
+There's none, so keep it that way.
 
 A few things are checked as the page runs, and would stop it: that a dog belongs to the pack, that
-the babysitter isn't a pup, that a carcass goes to a pack with hunters out, and that a herd has from
-three to eight antelope.
+the babysitter isn't a pup, that no dog begins with more than 30 mouthfuls, that a carcass goes to a
+pack whose hunters are out and carry nothing yet, and that a herd has from three to eight antelope.
 
 ## What's only tested
 
@@ -78,11 +74,14 @@ three to eight antelope.
   grown antelope is 135 mouthfuls, give or take a fifth.
 - That the dogs on the plain do what their council says. Only hunters leave the den, they run there
   and back, a carcass is one that they ran down, and each rally and each hunt ends.
-- That a hunt brings food home when there's prey within reach, and that the herds stay spread over the
-  plain, wherever they're chased or led.
+- That a hunt makes a kill when there's prey within reach. It may bring nothing, since hunters give up
+  if no herd that can spare an antelope is within a 25-second run.
+- That the herds stay spread over the plain, wherever they're chased or led.
 - That the viewer sees what happened: a dandelion for each vote, a ring for each failed rally, a
   morsel for each mouthful that's shared, and the right count and shares on the card. A haul's line
-  ends with any meat that was left, and if all of it was, the news is that they were too full.
+  ends with any meat that was left, and if all of it was, the news is that they were too full. The
+  hunters' tiles say "sharing" while they're at the den with a haul.
+- Which cloud or herd a press picks, and that a small screen's tiles can be reached.
 - How moods, shade and antelope sway a pack, that each dog feels the heat of the place where it is,
   and that the hungriest pup eats first.
 - The picture and the page. Tests look in the canvas for dens, dogs, antelope, dandelions, both kinds
@@ -91,7 +90,7 @@ three to eight antelope.
   measured. The shaders for wading, panting and a falling antelope are only tested on the CPU.
 
 [audit.tests](site/src/audit.tests) checks two packs after every step, from many seeds, and counts
-their votes, kills and mouthfuls for itself. If it fails, a new opening seed won't help. Another test
+their votes, kills and mouthfuls for itself. If it fails, new opening `luck` won't help. Another test
 runs the whole plain for a day while it tickles dogs and drags clouds and herds at random.
 
 ## The code

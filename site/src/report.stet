@@ -79,7 +79,10 @@ fn percent(amount: F32) -> Int { (amount * 100).round().to_int_clamped(0, 100) }
 fn doing(pack: Pack, id: DogId) -> Doing {
   if pack.is_asleep(id) { return :asleep }
   if pack.is_pup(id) { return :playing }
-  if pack.is_hunting(id) { return if is_mealtime(pack) { :sharing } else { :hunting } }
+  if pack.is_hunting(id) {
+    return if is_home_with_meat(pack) { :sharing } else { :hunting }
+  }
+
   if pack.council.stage is :away(_, _) { return :babysitting }
   if pack.council.stage is :rallying(rally) and rally.voters.has(id) { return :voted }
   match pack.dogs[id].mood.objection() {
@@ -91,7 +94,7 @@ fn doing(pack: Pack, id: DogId) -> Doing {
 }
 
 // Hunters that come home with nothing gather at the den too.
-fn is_mealtime(pack: Pack) -> Bool {
+fn is_home_with_meat(pack: Pack) -> Bool {
   pack.hunt is some(hunt) and hunt.phase is :sharing and hunt.has_killed and pack.larder.haul > 0
 }
 

@@ -5,7 +5,7 @@ import ./council { DogId, Member }
 // A dog with this much in its belly isn't hungry. Only a hunter ever eats more.
 pub const full = 10
 
-// No belly holds more than this.
+// No belly holds more than this. Larder's claim has the number too, so that a slip here is refused.
 pub const capacity = 30
 
 // `load` is what a hunter is carrying for the pack, and `served` is what a dog has been given out

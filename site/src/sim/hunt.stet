@@ -56,6 +56,7 @@ pub fn Hunt.think(
   edit marks: Marks,
   edit dice: Dice,
 ) -> Bool {
+  // Each antelope is in a herd, being killed or butchered, and only in one of those.
   claim herds.sum(herd => herd.antelope.size) + @carcasses() + Carcass.butcher.calls.size
     == old (herds.sum(herd => herd.antelope.size) + @carcasses())
   claim identical(pack.hunt, old pack.hunt)
