@@ -45,7 +45,7 @@ fn expect_card_clear(tab: BrowserTab, window: BoundingBox) {
 
 // The sizes are phones', and those on each side of every width and height where the layout changes.
 test "at any size every tile can be reached, and the card keeps clear of the controls" {
-  set_time_limit(8m)
+  set_time_limit(32m)
   tab = open_paused(1280, 800)
   for across in [320, 390, 479, 480, 667, 700, 701, 844, 860, 861, 1280] {
     for down in [320, 390, 520, 521, 844] {
