@@ -16,13 +16,40 @@ A day lasts three minutes, with sleep at noon and a rush of rallies at dusk.
   what one pack's dogs are thinking, and can follow their hunt. `?` lists the keys.
 - Up to 700 pixels wide or 520 high, the card starts without its tiles, and **Dogs** folds them out
   and away. They stay that way when the card changes pack. The open card scrolls if it must, and
-  keeps clear of the toolbar, its remark and the zoom buttons.
+  keeps clear of the toolbar, its remark and the zoom buttons. On a small phone that's on its side,
+  it keeps to the left of the den.
+- Each grown rank has a color, which is beside its name in the tiles and the notebook. A failed
+  rally's ring has its proposer's color, on the arcs that got a vote.
+- A tag follows the watched pack's proposer until its rally closes. Pointing at a tile, or giving it
+  the focus, tags that dog too. Tags never catch a press, and one that would overlap a panel is hidden.
 
 It needs a browser with WebGPU.
 
     stet run      # serves it at http://127.0.0.1:8080
     stet prove    # proves the rules
     stet test     # runs the tests, some of them in Chromium
+
+## The notebook
+
+**Notebook**, or `N`, opens a record of every rally that has closed since the viewer arrived, seen or
+not. It only watches. It scrolls if it must, and keeps clear of the masthead, the toolbar, its remark
+and the zoom buttons. Up to 700 pixels wide, it takes the card's place while it's open.
+
+- The table has the rallies carried of those closed, by the proposer's rank, left alone or nudged.
+  Percentages round to the nearest, halves up.
+- A rally is nudged if the viewer touched its pack while it was open, or in the 20 seconds of the
+  plain's time before it opened. One touch can nudge two rallies. These are the touches:
+  - A tickle of a grown dog, whether it's asleep, awake or out hunting.
+  - The shadow of a cloud that the viewer moved, until the wind takes it back. It shades a den while
+    the den's middle is within the shadow's radius, even in passing or at night.
+  - A herd that's following the viewer's lead, within 14 meters of the den's middle. One that's
+    bolting from hunters isn't following.
+- The diary has the watched pack's total and its latest eight rallies, newest first, with their voters
+  in the order counted. The day and period are the den's own at the close. The viewer arrives on
+  day 1, and each dawn at that den begins another.
+- A carried rally says "Still out" until its hunt ends. It then keeps that hunt's meal, or "Came back
+  with nothing" if there was no kill. A rally that was open on arrival is counted, but a hunt that was
+  already out has no entry.
 
 ## The rules, which are proved
 
