@@ -106,7 +106,7 @@ fn pass_on_touches(edit session: Session) {
 // To hurry, the world takes longer steps and not more of them, which costs no more.
 fn step(edit session: Session) {
   seconds = F32(step_seconds)
-  if controls.pace is not :paused { session.world.step(seconds * controls.pace.speed) }
+  if controls.pace is not :paused { session.step(seconds * controls.pace.speed) }
   if controls.is_following {
     controls.glide_to(session.focus(), seconds * max(controls.pace.speed, 1))
   }

@@ -6,6 +6,7 @@ import ./rules/council { Rank }
 import ./rules/larder { Shares }
 import ./sim/den { Den }
 import ./sim/dice { Dice }
+import ./sim/event { Event }
 import ./sim/herd { Herd }
 import ./sim/life
 import ./sim/marks { Marks }
@@ -36,6 +37,7 @@ data Notes {
   dandelions: Int = 0,
   since_sneeze: F32 = 0,
   shares: Shares? = none,
+  hauls_before_hunt: Int = 0,
   failed_rallies: Int = 0,
   lost_chases: Int = 0,
   kills: Int = 0,
@@ -43,7 +45,14 @@ data Notes {
 }
 
 // One step or tickle in a pack's life, with the marks that it left and the antelope that it cost.
-data Change { before: read Pack, after: read Pack, marks: Marks, antelope_lost: Int, seconds: F32 }
+data Change {
+  before: read Pack,
+  after: read Pack,
+  marks: Marks,
+  event: Event?,
+  antelope_lost: Int,
+  seconds: F32,
+}
 
 fn Notes.check(edit self, change: Change) {
   expect change.after.council.members.map(member => member.rank) == @ranks
@@ -52,6 +61,7 @@ fn Notes.check(edit self, change: Change) {
   check_places(change)
   @check_kill(change)
   @check_meal(change)
+  @check_event(change)
 }
 
 // The count is taken from the dandelions that the viewer sees, and not from the council.
@@ -160,6 +170,23 @@ fn Notes.check_meal(edit self, change: Change) {
   if after.larder != before.larder { expect PackReport.of(after, 0).shares == shares }
 }
 
+// A step reports each rally that it closes and each hunt that it ends, and nothing else.
+fn Notes.check_event(edit self, change: Change) {
+  (was, now) = (change.before.council.stage, change.after.council.stage)
+  if was is :rallying(open) and now is not :rallying(_) {
+    some(:closed(verdict)) = change.event else panic("a rally closed unreported")
+    expect verdict.rank == @ranks[open.proposer] and verdict.rally.proposer == open.proposer
+    expect verdict.rally.voters.size == @dandelions
+    expect verdict.rally.voters[..open.voters.size] == open.voters
+    expect verdict.is_carried == (change.after.hunt is not none)
+    @hauls_before_hunt = @hauls
+  } else if was is :away(_, _) and now is :resting {
+    expect change.event == :came_home(if @hauls > @hauls_before_hunt { @shares } else { none })
+  } else {
+    expect change.event is none
+  }
+}
+
 fn headcount(herds: [Herd]) -> Int { herds.sum(herd => herd.antelope.size) }
 
 // Two packs compete for two herds. The viewer tickles dogs, and now and then leads one herd onto a
@@ -181,15 +208,22 @@ fn watch(seed: u32, pace: Pace, seconds: Int) -> List<Notes> {
     for edit herd in herds { herd.step(sites, edit dice, pace.seconds) }
     for k, edit pack in packs {
       (before, antelope) = (copy pack, headcount(herds))
-      var marks = Marks {}
+      var marks = Marks {}, event: Event? = none
       if dice.chance(pace.seconds / 4) {
         _ = tickle(edit pack, dice.roll(0, pack.dogs.size - 1), edit marks, edit dice)
       } else {
-        life.step(edit pack, weather, edit herds, edit marks, edit dice, pace.seconds)
+        event = life.step(edit pack, weather, edit herds, edit marks, edit dice, pace.seconds)
       }
 
       antelope_lost = antelope - headcount(herds)
-      notes[k].check(Change { before, after: pack, marks, antelope_lost, seconds: pace.seconds })
+      notes[k].check(Change {
+        before,
+        after: pack,
+        marks,
+        event,
+        antelope_lost,
+        seconds: pace.seconds,
+      })
     }
   }
 

@@ -28,6 +28,8 @@ pub type Session { pub world: World, pub readonly watched: Size = 0 }
 
 pub fn Session.new() -> Session { Session { world: World(seed, luck: luck) } }
 
+pub fn Session.step(edit self, seconds: F32) { _ = @world.step(seconds) }
+
 // Returns what there is to say about it, if anything.
 pub fn Session.apply(edit self, touch: Touch) -> Text? {
   match touch {

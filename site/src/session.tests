@@ -68,7 +68,7 @@ test "a tickle that misses says so" {
 test "the viewer's first ten seconds show a rally that sends a pack off" {
   var session = Session()
   expect session.world.packs[0].council.stage is :resting
-  for _ in 0..600 { session.world.step(F32(1.0 / 60.0)) }
+  for _ in 0..600 { session.step(F32(1.0 / 60.0)) }
   expect session.world.packs[0].hunt is not none
 }
 
@@ -84,4 +84,45 @@ test "a drag leads the calm herd that was nearest to where it began, however far
     led = session.world.herds.filter_map(herd => if herd.lure == to { herd.at } else { none })
     expect led == [calm.min_by(at => (at - press).length()) else panic("every herd is bolting")]
   }
+}
+
+// The viewer tickles a few dogs of one pack, and moves a cloud or a herd.
+pub fn meddle(edit session: Session, edit dice: Dice) {
+  pack = dice.roll(0, session.world.packs.size - 1)
+  for _ in 0..3 {
+    dog = dice.roll(0, session.world.packs[pack].dogs.size - 1)
+    _ = session.apply(:tickle(DogAddress { pack, dog }))
+  }
+
+  place = plain.anywhere(edit dice)
+  _ = session.apply(:take_hold(place, Camera(place).view()))
+  to = place + dice.within(40)
+  _ = session.apply(if dice.chance(0.3) { :pull_cloud(to) } else { :lead_herd(to) })
+  _ = session.apply(:let_go)
+}
+
+// How many rallies close in a hurried day, and a checksum of when, where and how each one does.
+fn rallies_of_a_day(is_meddling: Bool) -> (Int, Int) {
+  var session = Session(), dice = Dice(1), rallies = 0, checksum = 0
+  for step in 0..180 * 15 {
+    if is_meddling and step % 15 == 0 { meddle(edit session, edit dice) }
+    were_open = session.world.packs.map(pack => pack.council.stage is :rallying(_))
+    session.step(F32(1.0 / 60.0) * 4)
+    for k, pack in session.world.packs {
+      if not were_open[k] or pack.council.stage is :rallying(_) { continue }
+      has_left = if pack.hunt is none { 0 } else { 1 }
+      rallies += 1
+      checksum = (checksum * 31 + step * 1000 + k * 2 + has_left) % 1_000_000_007
+    }
+  }
+
+  (rallies, checksum)
+}
+
+// These figures were taken before there was a notebook. Only a change that's meant to alter what
+// the dogs do should need new ones.
+test "watching changes nothing, so the same rallies close at the same moments as ever" {
+  set_time_limit(5m)
+  expect rallies_of_a_day(is_meddling: false) == (783, 726906187)
+  expect rallies_of_a_day(is_meddling: true) == (803, 580871220)
 }

@@ -87,7 +87,7 @@ fn expect_to_fetch(fetched: Size, camera: Camera) {
     drag_shade(edit session, camera, middle, moves)
     var drifting = copy two_clouds[1 - fetched]
     for _ in 0..20 {
-      session.world.step(0.2)
+      session.step(0.2)
       drifting.step(0.2)
     }
 

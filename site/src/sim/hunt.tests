@@ -37,7 +37,14 @@ fn one_hunt(
     befall(upset, step, edit herds, pack.den.at)
     for edit herd in herds { herd.step([], edit dice, 0.05) }
     before = herds.sum(herd => herd.antelope.size)
-    life.step(edit pack, Weather { sky: dawn, clouds: [] }, edit herds, edit marks, edit dice, 0.05)
+    _ = life.step(
+      edit pack,
+      Weather { sky: dawn, clouds: [] },
+      edit herds,
+      edit marks,
+      edit dice,
+      0.05,
+    )
     lost += before - herds.sum(herd => herd.antelope.size)
     farthest = max(farthest, (pack.dogs[0].body.at - pack.den.at).length())
     if pack.hunt is not none { at_home = pack.ids().filter(id => not pack.is_hunting(id)) }

@@ -1,6 +1,7 @@
 // A pack's round of resting, rallying and hunting. Its council says which it's doing.
 import ./carcass { Carcass }
 import ./dice { Dice }
+import ./event { Event, Verdict }
 import ./herd { Herd }
 import ./hunt { Hunt }
 import ./marks { Marks }
@@ -17,13 +18,19 @@ pub fn step(
   edit marks: Marks,
   edit dice: Dice,
   seconds: F32,
-) {
+) -> Event? {
   // Each antelope that's butchered is one fewer on the plain, so none is eaten twice.
   claim antelope_in(pack, herds) + Carcass.butcher.calls.size <= old antelope_in(pack, herds)
 
   pack.countdown -= seconds
-  if pack.tick(seconds) { think(edit pack, weather, edit herds, edit marks, edit dice) }
+  event = if pack.tick(seconds) {
+    think(edit pack, weather, edit herds, edit marks, edit dice)
+  } else {
+    none
+  }
+
   move(edit pack, weather, herds, seconds)
+  event
 }
 
 // Those in the herds, and any that the pack is standing over.
@@ -41,7 +48,7 @@ fn think(
   edit herds: [Herd],
   edit marks: Marks,
   edit dice: Dice,
-) {
+) -> Event? {
   claim antelope_in(pack, herds) + Carcass.butcher.calls.size <= old antelope_in(pack, herds)
 
   pack.feel(weather, edit dice)
@@ -55,14 +62,36 @@ fn think(
     }
   }
 
-  if pack.countdown <= 0 and rally.close(edit pack, edit marks) { pack.hunt = Hunt(pack, herds) }
+  closing = close_rally_if_due(edit pack, herds, edit marks)
+  homecoming = go_on_hunting(edit pack, edit herds, edit marks, edit dice)
+  closing else homecoming
+}
 
-  var outing = pack.hunt.take() else return
-  if outing.think(edit pack, edit herds, edit marks, edit dice) and pack.come_home() {
-    pack.countdown = rally.lull_seconds
-  } else {
+fn close_rally_if_due(edit pack: Pack, herds: [Herd], edit marks: Marks) -> Event? {
+  if pack.countdown > 0 { return none }
+  :rallying(open) = copy pack.council.stage else return none
+  is_carried = rally.close(edit pack, edit marks)
+  if is_carried { pack.hunt = Hunt(pack, herds) }
+  :closed(Verdict { rally: open, rank: pack.council.members[open.proposer].rank, is_carried })
+}
+
+fn go_on_hunting(
+  edit pack: Pack,
+  edit herds: [Herd],
+  edit marks: Marks,
+  edit dice: Dice,
+) -> Event? {
+  var outing = try pack.hunt.take()
+  if not (outing.think(edit pack, edit herds, edit marks, edit dice) and pack.come_home()) {
     pack.hunt = outing
+    return none
   }
+
+  pack.countdown = rally.lull_seconds
+
+  // After a hunt with no kill, the larder still has the shares of an earlier one.
+  if not outing.has_killed { return :came_home(none) }
+  :came_home(pack.larder.shares(pack.council.members, pack.carriers))
 }
 
 fn move(edit pack: Pack, weather: Weather, herds: [Herd], seconds: F32) {

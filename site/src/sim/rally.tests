@@ -15,7 +15,14 @@ fn after_rally(proposer: DogId, belly: Size, seed: u32) -> (Pack, Marks) {
   for id in pack.ids() { pack.wake(id) }
   expect propose(edit pack, proposer, edit marks, edit dice)
   while pack.council.stage is :rallying(_) {
-    life.step(edit pack, Weather { sky: dawn, clouds: [] }, edit herds, edit marks, edit dice, 0.05)
+    _ = life.step(
+      edit pack,
+      Weather { sky: dawn, clouds: [] },
+      edit herds,
+      edit marks,
+      edit dice,
+      0.05,
+    )
   }
 
   (pack, marks)

@@ -2,6 +2,7 @@
 import shading { Vec2 }
 import ./den { Den }
 import ./dice { Dice }
+import ./event { Event }
 import ./pack { Pack }
 import ./plain
 import ./life
@@ -47,7 +48,7 @@ pub fn World.new(seed: u32, luck: u32 = 0) -> World {
   herds = List.filled_by(herd_count, _ => Herd(plain.anywhere(edit dice), edit dice))
   clouds = List.filled_by(cloud_count, _ => Cloud(edit dice))
   var world = World { packs, herds, clouds, landmarks, time, den_sites: sites, dice: Dice(luck) }
-  for _ in 0..prelude_steps { world.step(0.2) }
+  for _ in 0..prelude_steps { _ = world.step(0.2) }
   world
 }
 
@@ -62,16 +63,20 @@ pub fn World.open_rings(self) -> List<Ring> {
   })
 }
 
-pub fn World.step(edit self, seconds: F32) {
+// Returns what happened to each pack, if anything.
+pub fn World.step(edit self, seconds: F32) -> List<Event?> {
   @time += seconds
   @marks.fade(seconds)
   for edit cloud in @clouds { cloud.step(seconds) }
   for edit herd in @herds { herd.step(@den_sites, edit @dice, seconds) }
 
   weather = Weather { sky: @sky(), clouds: @clouds }
+  var events = List<Event?>()
   for edit pack in @packs {
-    life.step(edit pack, weather, edit @herds, edit @marks, edit @dice, seconds)
+    events.push(life.step(edit pack, weather, edit @herds, edit @marks, edit @dice, seconds))
   }
+
+  events
 }
 
 // ## What the viewer can do

@@ -4,7 +4,7 @@ import shading { vec2 }
 pub fn set_clouds(edit world: World, take clouds: List<Cloud>) { world.clouds = clouds }
 
 fn run(edit world: World, seconds: Int) {
-  for _ in 0..seconds * 5 { world.step(0.2) }
+  for _ in 0..seconds * 5 { _ = world.step(0.2) }
 }
 
 fn at_noon() -> World {
@@ -80,7 +80,7 @@ test "through a day of meddling, only hunters leave home, and every hunt ends" {
   var world = World(2), dice = Dice(3), hunts = 0
   var away_for = List.filled(world.packs.size, 0)
   for _ in 0..180 {
-    for _ in 0..15 { world.step(1.0 / 15.0) }
+    for _ in 0..15 { _ = world.step(1.0 / 15.0) }
     meddle(edit world, edit dice)
     check_rules(world)
     for k, pack in world.packs {
