@@ -1,7 +1,8 @@
-// One viewer's visit: the world, the pack that they're watching, and what they do to it.
+// One viewer's visit: the world, their notebook, the pack that they're watching, and what they do.
 import shading { Camera2d, Vec2 }
 import ./art/clouds
 import ./camera { Camera }
+import ./notebook/notebook { Notebook }
 import ./report { PackReport }
 import ./sim/world { DogAddress, World }
 import ./words
@@ -24,11 +25,21 @@ const seed = 121
 // With this luck, the first pack calls a rally moments after the viewer arrives.
 const luck = 64
 
-pub type Session { pub world: World, pub readonly watched: Size = 0 }
+pub type Session {
+  pub world: World,
+  pub readonly notebook: Notebook,
+  pub readonly watched: Size = 0,
+}
 
-pub fn Session.new() -> Session { Session { world: World(seed, luck: luck) } }
+pub fn Session.new() -> Session {
+  world = World(seed, luck: luck)
+  Session { notebook: Notebook(world.packs.size), world }
+}
 
-pub fn Session.step(edit self, seconds: F32) { _ = @world.step(seconds) }
+pub fn Session.step(edit self, seconds: F32) {
+  events = @world.step(seconds)
+  @notebook.watch(@world, events)
+}
 
 // Returns what there is to say about it, if anything.
 pub fn Session.apply(edit self, touch: Touch) -> Text? {

@@ -67,3 +67,11 @@ test "a haul's shares are added up by who got them" {
   expect larder.shares(members, [0, 1])
     == Shares { haul: 24, pups: 13, babysitters: 4, hunters: 1, carried: 6, left: 0 }
 }
+
+// Only a test can put food straight into bellies, and keep the haul as it is.
+pub fn top_up(edit larder: Larder, bellies: [Size]) {
+  for dog, edit portion in larder.portions {
+    larder.supplied = larder.supplied + bellies[dog] - portion.belly
+    portion.belly = bellies[dog]
+  }
+}

@@ -64,3 +64,9 @@ pub fn Sky.period(self, at: Vec2) -> Period {
     :night
   }
 }
+
+// Which day it is at a place. The world's time begins on day 1, and each dawn there begins another.
+pub fn day(time: F64, at: Vec2) -> Int {
+  // Counting back to this place's own sunrise makes the day turn just as its period does.
+  (time / day_seconds - Sky.at(time).phase_at(at)).round().to_int_clamped() + 1
+}

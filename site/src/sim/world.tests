@@ -3,6 +3,22 @@ import shading { vec2 }
 // Only a test can choose where the clouds are.
 pub fn set_clouds(edit world: World, take clouds: List<Cloud>) { world.clouds = clouds }
 
+// Leaves just the first pack, under a clear sky and with no prey.
+pub fn clear_around_first_pack(edit world: World) {
+  world.packs.truncate(1)
+  world.den_sites.truncate(1)
+  world.herds.clear()
+  world.clouds.clear()
+}
+
+pub fn change_first_pack(edit world: World, change: fn(edit Pack)) { change(edit world.packs[0]) }
+
+// Puts the only herd at a place, and gives the world new luck.
+pub fn set_herd(edit world: World, at: Vec2, luck: u32 = 0) {
+  world.dice = Dice(luck)
+  world.herds = List.filled_by(1, _ => Herd(at, edit world.dice))
+}
+
 fn run(edit world: World, seconds: Int) {
   for _ in 0..seconds * 5 { _ = world.step(0.2) }
 }

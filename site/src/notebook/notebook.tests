@@ -1,0 +1,53 @@
+import ../rules/council { Rally }
+import ../session { Session }
+import ./wording
+
+// The cells from the alphas' down, with those for all of the ranks at the end.
+pub fn cells(notebook: Notebook) -> List<Text> {
+  (notebook.rows.map(row => row) + [notebook.all()]).flat_map(row => [
+    wording.cell(row.left_alone),
+    wording.cell(row.nudged),
+  ])
+}
+
+fn record_some(edit notebook: Notebook, rank: Rank, carried: Size, closed: Size, is_nudged: Bool) {
+  for k in 0..closed {
+    verdict = Verdict { rally: Rally { proposer: 0, threshold: 3 }, rank, is_carried: k < carried }
+    notebook.record(k % 2, verdict, Occasion { day: 1, period: :dawn, is_nudged })
+  }
+}
+
+test "each rally is in its own cell of the table, in the last row, and in its pack's total" {
+  var notebook = Notebook(2)
+  record_some(edit notebook, :alpha, 1, 8, false)
+  record_some(edit notebook, :alpha, 2, 3, true)
+  record_some(edit notebook, :yearling, 0, 4, false)
+  expect cells(notebook) == [
+    "1 of 8, 13%", "2 of 3, 67%",
+    "none yet", "none yet",
+    "none yet", "none yet",
+    "0 of 4, 0%", "none yet",
+    "1 of 12, 8%", "2 of 3, 67%",
+  ]
+  expect notebook.diaries.map(diary => wording.total(diary.total))
+    == ["2 of 8 rallies carried", "1 of 7 rallies carried"]
+}
+
+test "the notebook is empty on arrival, and counts a rally that was open but not a hunt that was out" {
+  var session = Session()
+  expect cells(session.notebook) == List.filled(10, "none yet")
+  expect session.notebook.diaries.all(diary => wording.total(diary.total) == "No rallies yet")
+
+  rallying = session.world.packs.find_where(pack => pack.council.stage is :rallying(_))
+    else panic("no rally is open")
+  while session.world.packs[rallying].council.stage is :rallying(_) { session.step(0.1) }
+  expect session.notebook.diaries[rallying].entries.map(entry => entry.occasion.is_nudged)
+    == [false]
+
+  session = Session()
+  laden =
+    session.world.packs.find_where(pack => pack.larder.carried() > 0) else panic("nobody has meat")
+  while session.world.packs[laden].hunt is not none { session.step(0.1) }
+  expect session.notebook.diaries[laden].entries.is_empty()
+  expect wording.total(session.notebook.diaries[laden].total) == "No rallies yet"
+}
