@@ -55,11 +55,14 @@ pub fn Session.apply(edit self, touch: Touch) -> Text? {
     :find_rally => return @find_rally()
   }
 
+  // What the viewer has just taken may be at a den already, and gone again after one step.
+  @notebook.note_shade_and_prey(@world)
   none
 }
 
 fn Session.tickle(edit self, address: DogAddress) -> Text {
   @watched = address.pack
+  @notebook.note_tickle(@world, address)
   outcome = @world.tickle(address)
   words.remark(@world.packs[address.pack], address, outcome)
 }

@@ -86,26 +86,26 @@ test "a drag leads the calm herd that was nearest to where it began, however far
   }
 }
 
-// The viewer tickles a few dogs of one pack, and moves a cloud or a herd.
-pub fn meddle(edit session: Session, edit dice: Dice) {
+// The viewer tickles a few dogs of one pack, and moves a cloud or a herd. It returns the dogs.
+pub fn meddle(edit session: Session, edit dice: Dice) -> List<DogAddress> {
   pack = dice.roll(0, session.world.packs.size - 1)
-  for _ in 0..3 {
-    dog = dice.roll(0, session.world.packs[pack].dogs.size - 1)
-    _ = session.apply(:tickle(DogAddress { pack, dog }))
-  }
+  size = session.world.packs[pack].dogs.size
+  tickled = List.filled_by(3, _ => DogAddress { pack, dog: dice.roll(0, size - 1) })
+  for address in tickled { _ = session.apply(:tickle(address)) }
 
   place = plain.anywhere(edit dice)
   _ = session.apply(:take_hold(place, Camera(place).view()))
   to = place + dice.within(40)
   _ = session.apply(if dice.chance(0.3) { :pull_cloud(to) } else { :lead_herd(to) })
   _ = session.apply(:let_go)
+  tickled
 }
 
 // How many rallies close in a hurried day, and a checksum of when, where and how each one does.
 fn rallies_of_a_day(is_meddling: Bool) -> (Int, Int) {
   var session = Session(), dice = Dice(1), rallies = 0, checksum = 0
   for step in 0..180 * 15 {
-    if is_meddling and step % 15 == 0 { meddle(edit session, edit dice) }
+    if is_meddling and step % 15 == 0 { _ = meddle(edit session, edit dice) }
     were_open = session.world.packs.map(pack => pack.council.stage is :rallying(_))
     session.step(F32(1.0 / 60.0) * 4)
     for k, pack in session.world.packs {

@@ -1,4 +1,4 @@
-import ../rules/council { Rally }
+import ../rules/council { Rally, Rank }
 import ../session { Session }
 import ./wording
 

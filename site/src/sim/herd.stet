@@ -75,6 +75,9 @@ pub fn Herd.lead_to(edit self, place: Vec2) {
   @lured = lure_seconds
 }
 
+// A herd that's bolting pays no heed to its lure.
+pub fn Herd.is_following_lead(self) -> Bool { @lured > 0 and @fright == 0 }
+
 // It happens once a second.
 fn Herd.think(edit self, dens: [Vec2], edit dice: Dice) {
   if @antelope.size < most and @fright == 0 and dice.chance(1 / seconds_per_calf) {

@@ -19,6 +19,10 @@ pub fn set_herd(edit world: World, at: Vec2, luck: u32 = 0) {
   world.herds = List.filled_by(1, _ => Herd(at, edit world.dice))
 }
 
+pub fn scare_herds(edit world: World, from: Vec2) {
+  for edit herd in world.herds { herd.scare(from) }
+}
+
 fn run(edit world: World, seconds: Int) {
   for _ in 0..seconds * 5 { _ = world.step(0.2) }
 }

@@ -1,0 +1,142 @@
+// Which rallies of the first pack, Marula Bend, count as nudged.
+import shading { vec2 }
+import ../camera { Camera }
+import ../session { Session, Touch }
+import ../sim/plain { lookout }
+import ../sim/world { DogAddress, change_first_pack, scare_herds, set_clouds, set_herd }
+import ./diary { amara, finish_rally, lines, lone_pack, moyo, open_rally, step_fed }
+import ./notebook { cells }
+
+const pili = 3
+const odi = 12
+
+fn tickle_sleeper(edit session: Session, dog: Size) {
+  change_first_pack(edit session.world, (edit pack) => pack.doze(dog))
+  expect session.world.packs[0].is_asleep(dog)
+  _ = session.apply(:tickle(DogAddress { pack: 0, dog }))
+}
+
+fn drag(edit session: Session, touch: Touch) {
+  for each in [Touch.take_hold(lookout, Camera(lookout).view()), touch, :let_go] {
+    _ = session.apply(each)
+  }
+}
+
+fn pass(edit session: Session, seconds: Int) {
+  for _ in 0..seconds * 20 { step_fed(edit session) }
+}
+
+fn finish_nudged(edit session: Session) -> Bool {
+  finish_rally(edit session)
+  session.notebook.diaries[0].entries[0].occasion.is_nudged
+}
+
+// The rally opens after so many seconds, and fails ten seconds after that.
+fn is_nudged_after(take session: Session, seconds: Int) -> Bool {
+  pass(edit session, seconds)
+  open_rally(edit session, [amara])
+  finish_nudged(edit session)
+}
+
+test "a rally that's tickled into being is nudged, and has no hunt if it fails" {
+  var session = lone_pack()
+  pass(edit session, 55)
+  change_first_pack(edit session.world, (edit pack) => pack.wake(moyo))
+  _ = session.apply(:tickle(DogAddress { pack: 0, dog: moyo }))
+  tickle_sleeper(edit session, pili)
+  expect cells(session.notebook)[7] == "none yet"
+  finish_rally(edit session)
+  expect lines(session.notebook.diaries[0])
+    == [["Day 1, noon: Moyo the yearling, failed with 1 vote (8 needed), nudged", "Moyo"]]
+  expect cells(session.notebook)[6..8] == ["none yet", "0 of 1, 0%"]
+}
+
+test "a tickle nudges a rally that opens within twenty seconds, unless it's a pup's" {
+  for (dog, seconds, is_nudged) in [(pili, 19, true), (pili, 21, false), (odi, 1, false)] {
+    var session = lone_pack()
+    tickle_sleeper(edit session, dog)
+    expect is_nudged_after(session, seconds) == is_nudged
+  }
+}
+
+test "a tickle just after a rally closes is too late for that one, and can nudge the next two" {
+  var session = lone_pack()
+  open_rally(edit session, [amara])
+  finish_rally(edit session)
+  tickle_sleeper(edit session, pili)
+  for _ in 0..3 {
+    pass(edit session, 3)
+    open_rally(edit session, [amara])
+    finish_rally(edit session)
+  }
+
+  expect session.notebook.diaries[0].entries.map(entry => entry.occasion.is_nudged)
+    == [false, true, true, false]
+}
+
+fn with_cloud_at(offset: Vec2) -> Session {
+  var session = lone_pack()
+  set_clouds(edit session.world, [Cloud { at: lookout + offset, radius: 10, seed: 0 }])
+  session
+}
+
+test "a cloud nudges an open rally if the viewer brings its shadow over the middle of the den" {
+  for (meters, is_nudged) in [(0.0, true), (9.5, true), (11.5, false)] {
+    var session = with_cloud_at(vec2(60, 0))
+    open_rally(edit session, [amara])
+    pass(edit session, 5)
+    drag(edit session, :pull_cloud(lookout + vec2(F32(meters), 0)))
+    expect finish_nudged(edit session) == is_nudged
+  }
+}
+
+test "a cloud that came by itself is no touch, and nor is one that the wind has taken back" {
+  expect not is_nudged_after(with_cloud_at(vec2(-3, 0)), 1)
+
+  // It's held for forty seconds, and its shadow is still on the den long after that.
+  for (seconds, is_nudged) in [(59, true), (61, false)] {
+    var session = with_cloud_at(vec2(-60, 0))
+    drag(edit session, :pull_cloud(lookout - vec2(8, 0)))
+    expect is_nudged_after(session, seconds) == is_nudged
+  }
+}
+
+fn with_herd_at(offset: Vec2) -> Session {
+  var session = lone_pack()
+  set_herd(edit session.world, lookout + offset)
+  session
+}
+
+test "a herd nudges an open rally if the viewer leads it to within 14 meters of the den" {
+  for (meters, is_nudged) in [(10.0, true), (13.8, true), (14.2, false)] {
+    var session = with_herd_at(vec2(0, 40))
+    open_rally(edit session, [amara])
+    drag(edit session, :lead_herd(lookout + vec2(0, F32(meters))))
+    expect finish_nudged(edit session) == is_nudged
+  }
+}
+
+test "a herd that came by itself is no touch, and nor is one that has stopped following" {
+  expect not is_nudged_after(with_herd_at(vec2(0, 5)), 0)
+
+  // It follows for fifteen seconds.
+  for (seconds, is_nudged) in [(34, true), (36, false)] {
+    var session = with_herd_at(vec2(0, 40))
+    drag(edit session, :lead_herd(lookout))
+    expect is_nudged_after(session, seconds) == is_nudged
+  }
+}
+
+test "a herd that bolts past the den isn't following, even while the viewer goes on dragging" {
+  var session = with_herd_at(vec2(0, 13))
+  _ = session.apply(:take_hold(lookout, Camera(lookout).view()))
+  for _ in 0..3 { scare_herds(edit session.world, lookout) }
+  _ = session.apply(:lead_herd(lookout + vec2(0, 60)))
+  expect not is_nudged_after(session, 0)
+}
+
+test "a herd that's led away from the very edge of its reach has still touched the pack" {
+  var session = with_herd_at(vec2(0, 13.9))
+  drag(edit session, :lead_herd(lookout + vec2(0, 60)))
+  expect is_nudged_after(session, 0)
+}
