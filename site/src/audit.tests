@@ -80,8 +80,8 @@ fn Notes.check_votes(edit self, change: Change) {
     needed = votes_needed(@ranks[closed.proposer])
     expect (change.after.hunt is not none) == (@dandelions >= needed)
     if @dandelions < needed {
-      expect change.marks.rings.map(ring => (ring.votes, ring.threshold))
-        == [(F32(@dandelions), F32(needed))]
+      expect change.marks.rings.map(ring => (ring.votes, ring.threshold, ring.rank))
+        == [(F32(@dandelions), F32(needed), @ranks[closed.proposer])]
       @failed_rallies += 1
       return
     }

@@ -2,6 +2,7 @@
 import icons { Icon }
 import shading { vec2 }
 import ./controls
+import ./rank_name { RankName }
 import ./report { DogReport, PackReport, Tally }
 import ./rules/larder { Shares }
 import ./sim/den
@@ -83,7 +84,7 @@ view DogTile(dog: DogReport) {
     aria-label="Tickle {dog.name}, {dog.rank.name}, {dog.doing.label}"
     on.click={controls.tickle(dog.address)}
   >
-    <span><b>{dog.name}</b>" " <small>{dog.rank.name}</small></span>
+    <span><b>{dog.name}</b>" " <small><RankName rank={dog.rank}/></small></span>
     <span class="doing">{dog.doing.label}</span>
     <span class="feelings">
       <i class="hunger" style.height="{dog.hunger}%"></i>

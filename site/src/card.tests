@@ -1,6 +1,7 @@
 import test_tabs { BrowserTab, becomes_true, css, role, wait }
+import ./rules/council { Rank }
 import ./sim/pack { Pack }
-import ./viewer { Viewer, open_paused }
+import ./viewer { Viewer, has_dot_of, open_paused }
 
 with test_tabs
 
@@ -57,6 +58,16 @@ test "three tickled votes send an alpha's pack off, and the card accounts for wh
   expect becomes_true(2s, () => tab.has_text(css(".news"), "hunters are after the antelope."))
   expect tab.texts(css(".haul p"))
     == ["Last meal, {haul} bites: pups {pups}, sitters {babysitters}, hunters {hunters}"]
+}
+
+test "a grown dog's tile has its rank's color beside the rank's name" {
+  set_time_limit(8m)
+  tab = open_paused(800, 530)
+  expect tab.texts(css(".dog .rank:has(i)")).size == 10
+    and tab.texts(css(".dog .rank:not(:has(i))")) == ["pup", "pup", "pup"]
+  for (position, rank) in [(1, Rank.alpha), (3, Rank.elder), (4, Rank.adult), (8, Rank.yearling)] {
+    expect has_dot_of(tab, "li:nth-child({position}) > .dog", rank)
+  }
 }
 
 test "a tile tickles the dog that it names, even as the card is turning to another pack" {

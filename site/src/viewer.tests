@@ -2,6 +2,8 @@
 import shading { Vec2, vec2 }
 import test_tabs { BrowserTab, TestColor, css, open_blank_tab, wait }
 import extra/gestures { Motion }
+import ./art/ranks
+import ./rules/council { Rank }
 import ./camera { Camera, closest }
 import ./sim/plain { slant }
 import ./sim/world { World }
@@ -127,3 +129,18 @@ pub fn is_dark(color: TestColor) -> Bool { max(color.r, max(color.g, color.b)) <
 pub fn is_pale(color: TestColor) -> Bool { min(color.r, min(color.g, color.b)) > 165 }
 
 pub fn is_red(color: TestColor) -> Bool { color.r > 180 and color.g < 70 }
+
+pub fn is_color_of(rank: Rank, color: TestColor) -> Bool {
+  hex = Int(ranks.color(rank) else return false)
+  [color.r - (hex >> 16), color.g - ((hex >> 8) & 255), color.b - (hex & 255)].all(
+    error => error.abs() < 20
+  )
+}
+
+// Whether the rank that's named inside an element is this one, and has its color.
+pub fn has_dot_of(tab: BrowserTab, selector: Str, rank: Rank) -> Bool {
+  hex = ranks.color(rank) else return false
+  style = tab.attribute(css("{selector} .rank i"), "style") else return false
+  tab.texts(css("{selector} .rank")) == [rank.name]
+    and style.contains("rgb({hex / 65536}, {hex / 256 % 256}, {hex % 256})")
+}

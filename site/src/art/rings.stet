@@ -1,12 +1,16 @@
 // A rally's ring has an arc for each vote that it needs. The arcs light up as the votes come in,
-// and a failed rally's ring stays in the dust with its gaps, to show how far short it fell.
+// and a failed rally's ring stays in the dust with its gaps, to show how far short it fell. The
+// arcs that it did get are in its proposer's color.
 import math { tau }
-import shading { Quad, Rgba, Vec2, floor, fract, noise, sin, smoothstep, srgb, transparent, vec2 }
+import shading {
+  Quad, Rgb, Rgba, Vec2, floor, fract, noise, sin, smoothstep, srgb, transparent, vec2,
+}
 import ../sim/marks { Ring, ring_seconds }
 import ./shapes { coverage, flat, paint }
 import ../sim/plain { slant }
 import ../sim/sky { Sky }
 import ./light
+import ./ranks
 
 const waiting = srgb(0x5a2f20)
 const counted = srgb(0xfffbea)
@@ -44,8 +48,16 @@ pub fn open_color(ring: Ring, point: Vec2, sky: Sky, pixel: F32) -> Rgba {
   paint(paint(transparent, color, glow), light.glowing(color, ring.at, sky), line)
 }
 
+pub data FailedRing { ring: Ring, color: Rgb }
+
+pub fn FailedRing.of(ring: Ring, sky: Sky) -> FailedRing {
+  color = srgb(ranks.color(ring.rank) else panic("a pup can't propose"))
+  FailedRing { ring, color: light.untinted(color, ring.at, sky) }
+}
+
 // The wind wears it away in patches.
-pub fn failed_color(ring: Ring, point: Vec2, pixel: F32) -> Rgba {
+pub fn FailedRing.color_at(self, point: Vec2, pixel: F32) -> Rgba {
+  ring = @ring
   arc = nearest_arc(ring, point)
   grain = noise(point * 3.1) * 0.6 + noise(point * 9) * 0.4
   left = smoothstep(-0.2, 0.5, 1 - ring.age / ring_seconds * 1.2 - grain * 0.4)
@@ -53,6 +65,9 @@ pub fn failed_color(ring: Ring, point: Vec2, pixel: F32) -> Rgba {
   width = max(0.11, pixel * 0.5)
 
   rim = paint(transparent, dust, smoothstep(width + 0.4, width + 0.15, trodden) * 0.5)
-  furrow = coverage(arc.distance + (grain - 0.5) * 0.14 - width, pixel * 1.3)
-  paint(rim, groove, if arc.has_vote { furrow } else { 0 }) * left
+  if not arc.has_vote { return rim * left }
+
+  outside = arc.distance + (grain - 0.5) * 0.14 - width * 1.7
+  furrow = paint(rim, groove, coverage(outside - 0.07, pixel * 1.3))
+  paint(furrow, @color, coverage(outside, pixel * 1.3)) * left
 }

@@ -10,7 +10,7 @@ import ./figures
 import ./light
 import ./shapes { Window }
 import ./dandelions { Seed }
-import ./rings
+import ./rings { FailedRing }
 import ./dust
 import ./meat
 import ./clouds { CloudFigure }
@@ -59,10 +59,10 @@ fn draw_ground(edit pass: RenderPass, world: World, window: Window) {
 fn draw_rings(edit pass: RenderPass, world: World, window: Window) {
   sky = world.sky()
   pass.draw_quads(
-    gpu.Buffer.of(world.marks.rings),
+    gpu.Buffer.of(world.marks.rings.map(ring => FailedRing.of(ring, sky))),
     :premultiplied,
-    ring => rings.quad(ring),
-    (pixel, ring) => rings.failed_color(ring, pixel.position_2d(), window.pixel),
+    failed => rings.quad(failed.ring),
+    (pixel, failed) => failed.color_at(pixel.position_2d(), window.pixel),
   )
   pass.draw_quads(
     gpu.Buffer.of(world.open_rings()),

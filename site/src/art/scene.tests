@@ -2,7 +2,7 @@ import math { tau }
 import shading { Vec2, direction, vec2 }
 import test_tabs { TestColor }
 import ../sim/marks { Ring }
-import ../viewer { Viewer, is_dark, is_pale, is_red }
+import ../viewer { Viewer, is_color_of, is_dark, is_pale, is_red }
 import ../sim/weather { Cloud }
 
 with test_tabs
@@ -78,13 +78,13 @@ test "a rally's ring has a lit arc for each vote, and a dark one for each that's
   expect lit == List.filled_by(lit.size, arc => F32(arc) < ring.votes)
 }
 
-test "a failed rally leaves a ring in the dust, with its first arc and without its last" {
+test "a failed rally leaves a ring in its proposer's color, with its first arc and without its last" {
   set_time_limit(8m)
   var viewer = Viewer()
   ring = viewer.world.marks.rings.last_where(ring => viewer.can_see(place_on(ring, 0.5)))
     else panic("no such ring")
   viewer.look_at(ring.at)
-  arcs = arcs_where(viewer, ring, color => 105 < color.r < 150 and color.g < 80)
+  arcs = arcs_where(viewer, ring, color => is_color_of(ring.rank, color))
   expect arcs.first() == true and arcs.last() == false
 }
 

@@ -49,6 +49,7 @@ test "a rally that's tickled into being is nudged, and has no hunt if it fails" 
   expect lines(session.notebook.diaries[0])
     == [["Day 1, noon: Moyo the yearling, failed with 1 vote (8 needed), nudged", "Moyo"]]
   expect cells(session.notebook)[6..8] == ["none yet", "0 of 1, 0%"]
+  expect session.world.marks.rings.last()?.rank == :yearling
 }
 
 test "a tickle nudges a rally that opens within twenty seconds, unless it's a pup's" {

@@ -1,5 +1,6 @@
 // What the dogs leave in the air and on the ground. Each mark has an age in seconds, and fades.
 import shading { Vec2 }
+import ../rules/council { Rank }
 
 pub const sneeze_seconds: F32 = 5.5
 pub const ring_seconds: F32 = 100
@@ -9,8 +10,8 @@ pub const morsel_seconds: F32 = 0.6
 // `height` is how far off the ground the nose was.
 pub data Sneeze { at: Vec2, height: F32, facing: F32, is_vote: Bool, age: F32 = 0 }
 
-// The circle that a rally treads in the dust.
-pub data Ring { at: Vec2, radius: F32, votes: F32, threshold: F32, age: F32 = 0 }
+// The circle that a rally treads in the dust. `rank` is its proposer's.
+pub data Ring { at: Vec2, radius: F32, rank: Rank, votes: F32, threshold: F32, age: F32 = 0 }
 
 pub data Dust { at: Vec2, size: F32, age: F32 = 0 }
 

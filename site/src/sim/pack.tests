@@ -8,7 +8,11 @@ pub fn set_bellies(edit pack: Pack, belly: Size) { pack.larder = Larder(pack.dog
 // Undoes digestion, so that each dog has this much and what it's been served on the present hunt.
 pub fn hold_bellies(edit pack: Pack, bellies: [Size]) {
   is_mealtime = pack.hunt?.has_killed == true
-  top_up(edit pack.larder, pack.ids().map(id => bellies[id] + (if is_mealtime { pack.larder.portions[id].served } else { 0 })))
+  top_up(
+    edit pack.larder,
+    pack.ids()
+      .map(id => bellies[id] + (if is_mealtime { pack.larder.portions[id].served } else { 0 })),
+  )
 }
 
 // A pack whose hunters have just voted to go. It has a dog for each of these bellies, in this

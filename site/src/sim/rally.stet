@@ -98,8 +98,14 @@ pub fn move(edit pack: Pack, id: DogId, time: F32, seconds: F32) {
 
 fn radius(rally: Rally) -> F32 { 2.7 + F32(rally.threshold) * 0.2 }
 
-pub fn ring(rally: Rally, at: Vec2) -> Ring {
-  Ring { at, radius: radius(rally), votes: F32(rally.voters.size), threshold: F32(rally.threshold) }
+pub fn ring(pack: Pack, rally: Rally) -> Ring {
+  Ring {
+    at: pack.meeting_place,
+    radius: radius(rally),
+    rank: pack.council.members[rally.proposer].rank,
+    votes: F32(rally.voters.size),
+    threshold: F32(rally.threshold),
+  }
 }
 
 // Returns whether the pack leaves.
@@ -109,7 +115,7 @@ pub fn close(edit pack: Pack, edit marks: Marks) -> Bool {
   pack.countdown = lull_seconds
   is_carried = pack.close_rally(choose_babysitter(pack, rally))
   pack.last_rally_failed = not is_carried
-  if not is_carried { marks.rings.push(ring(rally, pack.meeting_place)) }
+  if not is_carried { marks.rings.push(ring(pack, rally)) }
   is_carried
 }
 

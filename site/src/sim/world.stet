@@ -57,7 +57,7 @@ pub fn World.sky(self) -> Sky { Sky.at(@time) }
 // The rings of the rallies that are going on now.
 pub fn World.open_rings(self) -> List<Ring> {
   @packs.filter_map(pack => if pack.council.stage is :rallying(open) {
-    rally.ring(open, pack.meeting_place)
+    rally.ring(pack, open)
   } else {
     none
   })
