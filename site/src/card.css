@@ -1,4 +1,4 @@
-.pack { position: absolute; top: 0.75rem; right: 0.75rem; width: 18.5rem; max-height: calc(100% - 7.5rem); overflow-y: auto; padding: 0.7rem 0.8rem; }
+.pack { position: relative; grid-area: card; align-self: start; max-height: 100%; overflow-y: auto; padding: 0.7rem 0.8rem; }
 .pack p { margin: 0; }
 header { display: flex; justify-content: space-between; align-items: center; }
 h2 { margin: 0; font: 600 1.25rem var(--font-heading); }
@@ -36,18 +36,16 @@ h2 { margin: 0; font: 600 1.25rem var(--font-heading); }
   .pack:not(.open) :is(.dogs, .key) { display: none; }
 }
 
-/* Here the zoom buttons are above the toolbar's remark, and an open card stops short of them. */
-@media (max-width: 860px) and (max-height: 520px) {
-  .pack.open { max-height: calc(100% - 10.8rem); }
-}
-
 @media (max-width: 700px) {
-  .pack { top: 4.4rem; left: 0.5rem; right: 0.5rem; width: auto; padding-block: 0.4rem; }
-  .pack.open { max-height: calc(100% - 14.45rem); }
+  .pack { padding-block: 0.4rem; }
   .dogs { grid-template-columns: repeat(auto-fill, minmax(8rem, 1fr)); }
 }
 
-/* A small phone on its side has no height to spare, so there the card goes beside them. */
+/* On a small phone that's on its side, the folded card stops short of the den in the middle. */
 @media (min-width: 480px) and (max-width: 700px) and (max-height: 520px) {
-  .pack.open { right: 7.5rem; max-height: calc(100% - 11.9rem); }
+  .pack:not(.open) { width: calc(50vw - 2rem); }
+  h2 { font-size: 1rem; line-height: 1.1; }
+  header button { flex: none; padding-inline: 0.35rem; }
+  .fold { margin-inline-start: 0.2rem; }
+  .news { font-size: 0.8rem; }
 }

@@ -1,5 +1,6 @@
 // The card on a screen that's too small to show its tiles all the time.
 import test_tabs { BoundingBox, BrowserTab, css, role, wait }
+import ./controls { Tool }
 import ./viewer { open_paused }
 
 with test_tabs
@@ -28,7 +29,7 @@ test "on a phone, Dogs folds out tiles that work, and they stay out for the next
   }
 }
 
-fn is_within(inner: BoundingBox, outer: BoundingBox) -> Bool {
+pub fn is_within(inner: BoundingBox, outer: BoundingBox) -> Bool {
   outer.x <= inner.x
     and inner.x + inner.width <= outer.x + outer.width
     and outer.y - 1.0 <= inner.y
@@ -50,7 +51,7 @@ test "at any size every tile can be reached, and the card keeps clear of the con
   for across in [320, 390, 479, 480, 667, 700, 701, 844, 860, 861, 1280] {
     for down in [320, 390, 520, 521, 844] {
       tab.resize(across, down)
-      window = BoundingBox { x: 0.0, y: 0.0, width: F64(across), height: F64(down) }
+      window = window_of(across, down)
       is_small = across <= 700 or down <= 520
       expect tab.is_visible("Dogs") == is_small and tab.is_visible(css(".dogs")) == not is_small
       if not is_small { continue }
@@ -67,6 +68,41 @@ test "at any size every tile can be reached, and the card keeps clear of the con
       }
 
       tab.click("Dogs")
+    }
+  }
+}
+
+pub const phones = [(320, 568), (390, 844), (568, 320), (844, 390)]
+
+pub fn window_of(across: Int, down: Int) -> BoundingBox {
+  BoundingBox { x: 0.0, y: 0.0, width: F64(across), height: F64(down) }
+}
+
+// A touch screen has larger buttons and text.
+test "on a phone, the toolbar is all on the screen, and the card is clear of the den and the controls" {
+  set_time_limit(8m)
+  for has_touch in [false, true] {
+    for (across, down) in phones {
+      (tab, window) = (open_paused(across, down, has_touch: has_touch), window_of(across, down))
+      den = BoundingBox {
+        x: window.width / 2.0 - 10.0,
+        y: window.height / 2.0 - 10.0,
+        width: 20.0,
+        height: 20.0,
+      }
+
+      expect not tab.bounding_box(css(".pack")).overlaps(den)
+      for tool in Tool.all {
+        tab.click(tool.label)
+        expect_card_clear(tab, window)
+        hint = tab.bounding_box(role(:status))
+        expect is_within(hint, window) and not hint.overlaps(tab.bounding_box(css(".zoom > *")))
+        buttons = tab.bounding_boxes(css(".toolbar button"))
+        expect buttons.size == 7
+        expect buttons.all(button => is_within(button, window) and button.width >= 30.0)
+      }
+
+      tab.close()
     }
   }
 }

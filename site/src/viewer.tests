@@ -23,9 +23,10 @@ pub fn Viewer.new() -> Viewer {
 }
 
 // Opens the page in a tab with a GPU that isn't drawing yet.
-pub fn open_paused(across: Int, down: Int) -> BrowserTab {
+pub fn open_paused(across: Int, down: Int, has_touch: Bool = false) -> BrowserTab {
   tab = open_blank_tab()
   tab.add_gpu()
+  if has_touch { tab.add_touch_screen() }
   tab.resize(across, down)
   tab.set_frame_rate(15)
   tab.set_gpu_drawing(false)
