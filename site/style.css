@@ -16,7 +16,7 @@ html, body { margin: 0; height: 100%; overflow: hidden; background: var(--earth)
 main {
   position: fixed; inset: 0; color: var(--cream); user-select: none;
   display: grid; gap: 0.5rem; padding: 0.75rem;
-  grid-template: "masthead card" auto ". card" minmax(0, 1fr) "toolbar toolbar" auto / minmax(0, 1fr) 18.5rem;
+  grid-template: "masthead card" auto "notebook card" minmax(0, 1fr) "toolbar toolbar" auto / minmax(0, 1fr) 18.5rem;
 }
 
 canvas { position: absolute; inset: 0; width: 100%; height: 100%; touch-action: none; cursor: grab; outline-offset: -3px; }
@@ -50,12 +50,13 @@ canvas.feather { cursor: url(/feather.svg) 2 2, pointer; }
 
 /* Where the toolbar is as wide as the window, the zoom buttons move up out of its way. They keep half a rem from their box's corner. */
 @media (max-width: 860px) {
-  main { grid-template: "masthead card" auto ". card" minmax(0, 1fr) ". zoom" auto "toolbar toolbar" auto / minmax(0, 1fr) 18.5rem; }
+  main { grid-template: "masthead card" auto "notebook card" minmax(0, 1fr) "notebook zoom" auto "toolbar toolbar" auto / minmax(0, 1fr) 18.5rem; }
   .zoom { position: relative; grid-area: zoom; place-self: end; width: 7rem; height: 2.5rem; margin: 0 -0.5rem -0.5rem 0; }
 }
 
 @media (max-width: 700px) {
   main { padding: 0.5rem 0.5rem 0.75rem; grid-template: "masthead" auto "card" minmax(0, 1fr) "zoom" auto "toolbar" auto / minmax(0, 1fr); }
+  main:has(.notebook) .pack { display: none; }
   .masthead { justify-self: stretch; padding-block: 0.25rem; }
   .toolbar .label { display: none; }
   .toolbar [aria-pressed="true"] .label { display: inline; }

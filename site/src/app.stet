@@ -16,6 +16,7 @@ import ./census { Census }
 import ./commands
 import ./help { Help }
 import ./masthead { Masthead }
+import ./notebook/panel { NotebookPanel, NotebookReport }
 import ./rules/council { Council }
 import ./rules/larder { Larder }
 import ./sim/carcass { Carcass }
@@ -53,6 +54,7 @@ var has_gpu: Bool? = none
 var remark = ""
 var watched: PackReport? = none
 var census: Census? = none
+var notes: NotebookReport? = none
 
 // A browser may take its GPU away, as after a long sleep, and then have none for a while.
 task find_gpu {
@@ -115,6 +117,7 @@ fn step(edit session: Session) {
 fn refresh_page(edit session: Session) {
   if not controls.is_following { session.look_through(controls.camera) }
   @watched = session.report()
+  @notes = NotebookReport.of(session.notebook, session.watched)
   @census = Census.of(session.world, controls.camera.middle())
 }
 
@@ -146,6 +149,7 @@ view Page() {
       <Card pack={pack}/>
     }
     if @census is some(census) { <Masthead census={census}/> }
+    if controls.is_notebook_open and @notes is some(notes) { <NotebookPanel report={notes}/> }
     <Toolbar remark={@remark}/>
     <div class="zoom">
       <buttons.Buttons

@@ -2,7 +2,7 @@
 import widgets/shortcuts { Command }
 import ./controls { Pace, Tool }
 
-pub type Action = choose(Tool) | toggle(Pace) | find_rally | follow | help
+pub type Action = choose(Tool) | toggle(Pace) | find_rally | follow | notebook | help
 
 pub const all: List<Command<Action>> = [
   Command { id: :choose(:feather), label: "Tickle a nose", keys: "1" },
@@ -12,6 +12,7 @@ pub const all: List<Command<Action>> = [
   Command { id: :follow, label: "Follow this pack", keys: "f" },
   Command { id: :toggle(:paused), label: "Pause", keys: "p" },
   Command { id: :toggle(:fast), label: "Hurry", keys: "h" },
+  Command { id: :notebook, label: "Notebook", keys: "n" },
   Command { id: :help, label: "Show the rules", keys: "?" },
 ]
 
@@ -24,6 +25,7 @@ pub fn press(event: KeyEvent) {
     :toggle(pace) => controls.toggle(pace)
     :find_rally => controls.find_rally()
     :follow => controls.toggle_following()
+    :notebook => controls.toggle_notebook()
     :help => controls.show_help(true)
   }
 }

@@ -28,6 +28,7 @@ pub var pace = Pace.usual
 pub var camera = Camera(plain.lookout)
 pub var is_following = false
 pub var is_help_open = false
+pub var is_notebook_open = false
 
 var pointers = gestures.Pointers()
 var is_pinching = false
@@ -60,6 +61,8 @@ pub fn find_rally() {
 }
 
 pub fn show_help(is_open: Bool) { @is_help_open = is_open }
+
+pub fn toggle_notebook() { @is_notebook_open = not @is_notebook_open }
 
 pub fn glide_to(at: Vec2, seconds: F32) { @camera.glide_to(at, seconds) }
 

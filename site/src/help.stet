@@ -23,6 +23,11 @@ pub view Help(on.close) {
       "stays behind in the dust. If it is, the pack streams away, and what it catches goes first "
       "to the pups and their babysitters."
     </p>
+    <p>
+      "The notebook counts every rally since you arrived. One is nudged if you touched its pack "
+      "while it was open, or in the 20 seconds before: by tickling a grown dog, by shading its den, "
+      "or by leading antelope close by."
+    </p>
     <shortcuts.Sheet commands={commands.all}/>
     <p>
       <kbd>"Tab"</kbd>" to the plain, and the arrows roam. There "

@@ -36,11 +36,11 @@ pub fn is_within(inner: BoundingBox, outer: BoundingBox) -> Bool {
     and inner.y + inner.height <= outer.y + outer.height + 1.0
 }
 
-fn expect_card_clear(tab: BrowserTab, window: BoundingBox) {
-  card = tab.bounding_box(css(".pack"))
-  expect is_within(card, window) and not tab.overflows_horizontally(css(".pack"))
-  for name in [".toolbar > div", ".toolbar > p", ".zoom > *"] {
-    expect not card.overlaps(tab.bounding_box(css(name)))
+pub fn expect_clear(tab: BrowserTab, selector: Str, window: BoundingBox) {
+  panel = tab.bounding_box(css(selector))
+  expect is_within(panel, window) and not tab.overflows_horizontally(css(selector))
+  for name in [".masthead", ".toolbar > div", ".toolbar > p", ".zoom > *"] {
+    expect not panel.overlaps(tab.bounding_box(css(name)))
   }
 }
 
@@ -57,14 +57,14 @@ test "at any size every tile can be reached, and the card keeps clear of the con
       if not is_small { continue }
 
       tab.click("Dogs")
-      expect_card_clear(tab, window)
+      expect_clear(tab, ".pack", window)
       for position in [13, 1] {
         tile = css("li:nth-child({position}) > .dog")
         tab.click(tile)
         wait(70ms)
         expect is_within(tab.bounding_box(tile), tab.bounding_box(css(".pack")))
         expect tab.count(css(".remark")) == 1
-        expect_card_clear(tab, window)
+        expect_clear(tab, ".pack", window)
       }
 
       tab.click("Dogs")
@@ -79,7 +79,7 @@ pub fn window_of(across: Int, down: Int) -> BoundingBox {
 }
 
 // A touch screen has larger buttons and text.
-test "on a phone, the toolbar is all on the screen, and the card is clear of the den and the controls" {
+test "on a phone, the toolbar is all on the screen, and the panels keep clear" {
   set_time_limit(8m)
   for has_touch in [false, true] {
     for (across, down) in phones {
@@ -94,14 +94,16 @@ test "on a phone, the toolbar is all on the screen, and the card is clear of the
       expect not tab.bounding_box(css(".pack")).overlaps(den)
       for tool in Tool.all {
         tab.click(tool.label)
-        expect_card_clear(tab, window)
+        expect_clear(tab, ".pack", window)
         hint = tab.bounding_box(role(:status))
         expect is_within(hint, window) and not hint.overlaps(tab.bounding_box(css(".zoom > *")))
         buttons = tab.bounding_boxes(css(".toolbar button"))
-        expect buttons.size == 7
+        expect buttons.size == 8
         expect buttons.all(button => is_within(button, window) and button.width >= 30.0)
       }
 
+      tab.click("Notebook")
+      expect_clear(tab, ".notebook", window)
       tab.close()
     }
   }

@@ -42,6 +42,13 @@ pub view Toolbar(remark: Str) {
       >
         <Icon name={icons.fast_forward}/>
       </IconButton>
+      <IconButton
+        label="Notebook"
+        aria-pressed={controls.is_notebook_open}
+        on.click={controls.toggle_notebook()}
+      >
+        <Icon name={icons.notebook_pen}/>
+      </IconButton>
       <IconButton label="Show the rules" on.click={controls.show_help(true)}>
         <Icon name={icons.info}/>
       </IconButton>

@@ -4,7 +4,7 @@ import ./wording
 
 // The cells from the alphas' down, with those for all of the ranks at the end.
 pub fn cells(notebook: Notebook) -> List<Text> {
-  (notebook.rows.map(row => row) + [notebook.all()]).flat_map(row => [
+  (notebook.rows[..] + [notebook.all()]).flat_map(row => [
     wording.cell(row.left_alone),
     wording.cell(row.nudged),
   ])
