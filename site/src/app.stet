@@ -10,7 +10,8 @@ import ./camera { closest }
 import ./controls
 import ./session { Session }
 import ./toolbar { Toolbar }
-import ./card { Card, NameTag }
+import ./card { Card }
+import ./tags { Tags }
 import ./report { PackReport }
 import ./census { Census }
 import ./commands
@@ -93,6 +94,7 @@ task play {
       unspent -= step_seconds
     }
 
+    tags.refresh(session)
     scene.draw(session.world, controls.camera.view(), canvas)
   }
 }
@@ -145,7 +147,7 @@ view Page() {
       on.wheel.prevent={controls.roam(gestures.wheel(event, always_zooms: true))}
     ></canvas>
     if @watched is some(pack) {
-      <NameTag pack={pack}/>
+      <Tags pack={pack}/>
       <Card pack={pack}/>
     }
     if @census is some(census) { <Masthead census={census}/> }

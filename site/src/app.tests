@@ -248,18 +248,18 @@ test "the rules open at their beginning, however short the window" {
 
 test "the rules say how to roam and use a tool with only a keyboard, and those keys work" {
   set_time_limit(8m)
-  tab = open_paused(800, 500)
+  tab = open_paused(800, 560)
   tab.press("?")
   expect tab.texts(css(".help p kbd")) == ["Tab", "Enter", "+", "-", "0"]
   expect tab.has_text(css(".help"), "arrows")
   tab.click("Back to the plain")
 
-  start = tag_offset(tab, 400.0, 250.0)
+  start = tag_offset(tab, 400.0, 280.0)
   tab.press_in(css("canvas"), "+")
-  expect tag_offset(tab, 400.0, 250.0).y > start.y + 5
+  expect tag_offset(tab, 400.0, 280.0).y > start.y + 5
   tab.press_in(css("canvas"), "-")
   tab.press_in(css("canvas"), "up")
-  expect (tag_offset(tab, 400.0, 250.0) - start - vec2(0, 50)).length() < 2
+  expect (tag_offset(tab, 400.0, 280.0) - start - vec2(0, 56)).length() < 2
   tab.press_in(css("canvas"), "enter")
   wait(70ms)
   expect tab.count(css(".remark")) == 1

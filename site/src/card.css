@@ -29,8 +29,6 @@ h2 { margin: 0; font: 600 1.25rem var(--font-heading); }
 .feelings i { width: 4px; min-height: 2px; border-radius: 2px; }
 .key { display: flex; justify-content: end; gap: 0.7rem; padding-top: 0.3rem; font-size: 0.7rem; }
 
-.name-tag { position: absolute; top: 0; left: 0; margin: 0; padding: 0 0.6rem; border-radius: 1rem; white-space: nowrap; font: italic 0.9rem/1.5 var(--font-heading); background: rgb(43 27 19 / 0.6); pointer-events: none; }
-
 @media (max-width: 700px), (max-height: 520px) {
   .fold { display: inline-flex; }
   .pack:not(.open) :is(.dogs, .key) { display: none; }

@@ -1,11 +1,9 @@
 // The card that tells the story of one pack.
 import icons { Icon }
-import shading { vec2 }
 import ./controls
 import ./rank_name { RankName }
 import ./report { DogReport, PackReport, Tally }
 import ./rules/larder { Shares }
-import ./sim/den
 
 // A small screen only shows the tiles once they've been folded out. card.css says which are small.
 pub view Card(pack: PackReport) {
@@ -92,13 +90,4 @@ view DogTile(dog: DogReport) {
       <i class="fatigue" style.height="{dog.fatigue}%"></i>
     </span>
   </button>
-}
-
-// A label on the plain, which shows whose den the card is about.
-pub view NameTag(pack: PackReport) {
-  live place = controls.camera.pixel_of(pack.den + vec2(0, den.radius + 1.2))
-
-  <p class="name-tag" aria-hidden="true" style.translate="calc({@place.x}px - 50%) {@place.y}px">
-    {pack.name}
-  </p>
 }

@@ -1,5 +1,5 @@
 // What the page shows about the pack that the viewer is watching.
-import shading { Vec2 }
+import shading { Vec2, vec2 }
 import ./rules/council { DogId, Rank }
 import ./rules/larder { Shares }
 import ./sim/pack { Pack }
@@ -72,6 +72,19 @@ fn DogReport.of(pack: Pack, address: DogAddress) -> DogReport {
     heat: percent(mood.heat),
     fatigue: percent(mood.fatigue),
   }
+}
+
+// `at` is the place on the plain that's just over the dog's head, as the viewer sees it.
+pub data DogTag { name: Text, rank: Rank, at: Vec2 }
+
+// The proposer of an open rally has a tag, and so does any dog that `is_picked`.
+pub fn dog_tags(pack: Pack, number: Size, is_picked: fn(DogId) -> Bool) -> List<DogTag> {
+  proposer = if pack.council.stage is :rallying(rally) { some(rally.proposer) } else { none }
+  pack.ids().filter(id => id == proposer or is_picked(id)).map(id => DogTag {
+    name: words.dog_name(DogAddress { pack: number, dog: id }),
+    rank: pack.council.members[id].rank,
+    at: pack.dogs[id].chest() - vec2(0, pack.dogs[id].size),
+  })
 }
 
 fn percent(amount: F32) -> Int { (amount * 100).round().to_int_clamped(0, 100) }

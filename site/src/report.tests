@@ -1,4 +1,3 @@
-import shading { vec2 }
 import ./sim/den { Den }
 import ./sim/dice { Dice }
 import ./sim/marks { Marks }

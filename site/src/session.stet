@@ -3,7 +3,8 @@ import shading { Camera2d, Vec2 }
 import ./art/clouds
 import ./camera { Camera }
 import ./notebook/notebook { Notebook }
-import ./report { PackReport }
+import ./report { DogTag, PackReport }
+import ./rules/council { DogId }
 import ./sim/world { DogAddress, World }
 import ./words
 import ./sim/rally
@@ -94,3 +95,7 @@ pub fn Session.focus(self) -> Vec2 {
 }
 
 pub fn Session.report(self) -> PackReport { PackReport.of(@world.packs[@watched], @watched) }
+
+pub fn Session.dog_tags(self, is_picked: fn(DogId) -> Bool) -> List<DogTag> {
+  report.dog_tags(@world.packs[@watched], @watched, is_picked)
+}
