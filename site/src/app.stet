@@ -17,6 +17,7 @@ import ./census { Census }
 import ./commands
 import ./help { Help }
 import ./masthead { Masthead }
+import ./notebook/notebook { Notebook }
 import ./notebook/panel { NotebookPanel, NotebookReport }
 import ./rules/council { Council }
 import ./rules/larder { Larder }
@@ -46,6 +47,15 @@ claim never uses Carcass.new except [Herd.lose_one]
 // Meat only comes in by way of these two, whose claims tie it to one antelope that a herd has lost.
 claim never uses Pack.load except [life.step]
 claim never uses Pack.load except [Hunt.carry_home]
+
+// A rally only closes, and a hunt only ends, in a step that the notebook watches or before the
+// viewer arrives. The notebook never starts again.
+claim never uses Pack.close_rally except [life.step]
+claim never uses Pack.come_home except [life.step]
+claim never uses life.step except [World.step]
+claim never uses World.step except [World.new, Session.step]
+claim never uses Notebook.watch except [Session.step]
+claim never uses Notebook.new except [Session.new]
 
 const step_seconds = 1.0 / 60.0
 const steps_per_report = 10

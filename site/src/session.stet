@@ -2,9 +2,11 @@
 import shading { Camera2d, Vec2 }
 import ./art/clouds
 import ./camera { Camera }
-import ./notebook/notebook { Notebook }
+import ./notebook/notebook { Notebook, carried_in, closed_in, has_noted }
 import ./report { DogTag, PackReport }
 import ./rules/council { DogId }
+import ./sim/event { Event, has_closed, is_told }
+import ./sim/pack { Pack }
 import ./sim/world { DogAddress, World }
 import ./words
 import ./sim/rally
@@ -31,19 +33,71 @@ pub type Session {
   pub readonly notebook: Notebook,
   pub readonly watched: Size = 0,
 }
+  claim every method except [step] {
+    @notebook.rows == old @notebook.rows and @notebook.diaries == old @notebook.diaries
+  }
+
+// An entry is only still out if it's the newest, and its pack is away on that very rally. So the
+// meal that it gets is from its own hunt.
+spec fn are_hunts_matched(session: Session) -> Bool {
+  session.notebook.diaries.size == session.world.packs.size
+    and every k, diary in session.notebook.diaries {
+      every at, entry in diary.entries {
+        if entry.sequel is :still_out {
+          at == 0
+            and session.world.packs[k].council.stage is :away(sent_by, _)
+            and sent_by == entry.verdict.rally
+        }
+      }
+    }
+}
 
 pub fn Session.new() -> Session {
+  claim are_hunts_matched(result) and result.notebook.diaries.all(diary => diary.total.closed == 0)
+
   world = World(seed, luck: luck)
   Session { notebook: Notebook(world.packs.size), world }
 }
 
 pub fn Session.step(edit self, seconds: F32) {
+  claim if are_hunts_matched(old self) { are_hunts_matched(self) }
+
+  // Each diary notes just what happened to its own pack.
+  claim every k, pack in @world.packs {
+    any event: Event? {
+      is_told(event, (old @world.packs)[k], pack)
+        and has_noted(@notebook.diaries[k], (old @notebook.diaries)[k], event)
+    }
+  }
+
+  // Each rally that closes is counted once, under its proposer's rank, and as carried exactly when
+  // its pack left.
+  claim every at, row in @notebook.rows {
+    packs = range_list(0, @world.packs.size)
+    closed_in(row)
+        == closed_in((old @notebook.rows)[at]) + packs.count(
+          k => has_closed((old @world.packs)[k], @world.packs[k])
+            and is_called_by((old @world.packs)[k], at)
+        )
+      and carried_in(row)
+        == carried_in((old @notebook.rows)[at]) + packs.count(
+          k => @world.packs[k].council.stage is :away(_, _)
+            and is_called_by((old @world.packs)[k], at)
+        )
+  }
+
   events = @world.step(seconds)
   @notebook.watch(@world, events)
 }
 
+spec fn is_called_by(pack: Pack, rank: Int) -> Bool {
+  pack.council.stage is :rallying(open) and Int(pack.council.members[open.proposer].rank) == rank
+}
+
 // Returns what there is to say about it, if anything.
 pub fn Session.apply(edit self, touch: Touch) -> Text? {
+  claim if are_hunts_matched(old self) { are_hunts_matched(self) }
+
   match touch {
     :tickle_near(at, reach) =>
       return @tickle(@world.dog_near(at, reach) else return "There's no nose there to tickle.")

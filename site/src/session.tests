@@ -1,6 +1,7 @@
 import shading { vec2 }
 import ./sim/dice { Dice }
 import ./sim/plain
+import ./sim/world { clear_around_first_pack }
 
 test "tickling a dog turns the viewer's attention to its pack" {
   var session = Session()
@@ -84,6 +85,13 @@ test "a drag leads the calm herd that was nearest to where it began, however far
     led = session.world.herds.filter_map(herd => if herd.lure == to { herd.at } else { none })
     expect led == [calm.min_by(at => (at - press).length()) else panic("every herd is bolting")]
   }
+}
+
+// A visit to a plain that has only its first pack.
+pub fn lone_visit() -> Session {
+  var world = World(seed, luck: luck)
+  clear_around_first_pack(edit world)
+  Session { world, notebook: Notebook(1) }
 }
 
 // The viewer tickles a few dogs of one pack, and moves a cloud or a herd. It returns the dogs.

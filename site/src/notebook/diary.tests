@@ -1,12 +1,12 @@
 // The diary of the first pack, Marula Bend.
 import shading { vec2 }
-import ../session { Session }
+import ../session { Session, lone_visit }
 import ../sim/dice { Dice }
 import ../sim/marks { Marks }
 import ../sim/pack { Pack, hold_bellies }
 import ../sim/plain
 import ../sim/rally
-import ../sim/world { change_first_pack, clear_around_first_pack, set_herd }
+import ../sim/world { change_first_pack, set_herd }
 import ./wording
 
 pub const amara = 0
@@ -41,8 +41,7 @@ pub fn step_fed(edit session: Session, seconds: F32 = 0.05, bellies: List<Size>?
 
 // The pack is by itself on the plain, and its dogs only sneeze when the test has them do so.
 pub fn lone_pack() -> Session {
-  var session = Session()
-  clear_around_first_pack(edit session.world)
+  var session = lone_visit()
   change_first_pack(edit session.world, (edit pack) => {
     for edit dog in pack.dogs { dog.mood.temptation = 0 }
   })

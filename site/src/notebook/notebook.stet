@@ -1,10 +1,11 @@
 // A record of every rally that has closed since the viewer arrived. It reads the world, and has no
 // way to change it.
 import shading { Vec2 }
+import ../rules/council { Rank }
 import ../sim/event { Event, Verdict }
 import ../sim/sky
 import ../sim/world { DogAddress, World }
-import ./diary { Diary, Occasion }
+import ./diary { Diary, Occasion, has_added, has_ended_hunt }
 import ./score { Row, Score }
 import ./touches { Touches }
 
@@ -14,6 +15,15 @@ pub type Notebook {
   pub readonly diaries: List<Diary>,
   touches: List<Touches>,
 }
+  claim @touches.size == @diaries.size
+  // The packs' totals add up to the table's.
+  claim @diaries.sum(diary => diary.total.closed) == @rows.sum(closed_in)
+  claim @diaries.sum(diary => diary.total.carried) == @rows.sum(carried_in)
+  claim every method except [watch, record] { @rows == old @rows and @diaries == old @diaries }
+
+pub spec fn closed_in(row: Row) -> Int { row.left_alone.closed + row.nudged.closed }
+
+pub spec fn carried_in(row: Row) -> Int { row.left_alone.carried + row.nudged.carried }
 
 pub fn Notebook.new(packs: Size) -> Notebook {
   Notebook { diaries: List.filled(packs, Diary()), touches: List.filled(packs, Touches()) }
@@ -43,6 +53,14 @@ fn Notebook.touch_dens(edit self, world: World, is_touched: pure fn(Vec2) -> Boo
 
 // `events` are from the step that the world has just taken.
 pub fn Notebook.watch(edit self, world: World, events: [Event?]) {
+  require events.size == world.packs.size == @diaries.size
+  claim @diaries.size == old @diaries.size
+  claim every k, event in events { has_noted(@diaries[k], (old @diaries)[k], event) }
+  claim every at, row in @rows {
+    closed_in(row) == closed_in((old @rows)[at]) + events.count(event => closes(event, at))
+      and carried_in(row) == carried_in((old @rows)[at]) + events.count(event => carries(event, at))
+  }
+
   @note_shade_and_prey(world)
   for k, pack in world.packs {
     if pack.council.stage is :rallying(_) { @touches[k].see_rally(world.time) }
@@ -62,6 +80,22 @@ pub fn Notebook.watch(edit self, world: World, events: [Event?]) {
   }
 }
 
+pub spec fn has_noted(after: Diary, before: Diary, event: Event?) -> Bool {
+  match event {
+    none => after == before
+    some(:closed(verdict)) => has_added(after, before, verdict)
+    some(:came_home(meal)) => has_ended_hunt(after, before, meal)
+  }
+}
+
+pub spec fn closes(event: Event?, row: Int) -> Bool {
+  event is some(:closed(verdict)) and Int(verdict.rank) == row
+}
+
+pub spec fn carries(event: Event?, row: Int) -> Bool {
+  event is some(:closed(verdict)) and Int(verdict.rank) == row and verdict.is_carried
+}
+
 fn Notebook.record(edit self, pack: Size, verdict: Verdict, occasion: Occasion) {
   edit row = @rows[Int(verdict.rank)]
   edit cell = if occasion.is_nudged { row.nudged } else { row.left_alone }
@@ -71,6 +105,9 @@ fn Notebook.record(edit self, pack: Size, verdict: Verdict, occasion: Occasion) 
 
 // The table's last row, for all of the ranks together.
 pub fn Notebook.all(self) -> Row {
+  claim closed_in(result) == @diaries.sum(diary => diary.total.closed)
+  claim carried_in(result) == @diaries.sum(diary => diary.total.carried)
+
   Row { left_alone: @column(row => row.left_alone), nudged: @column(row => row.nudged) }
 }
 

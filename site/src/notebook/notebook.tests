@@ -1,4 +1,4 @@
-import ../rules/council { Rally, Rank }
+import ../rules/council { Rally }
 import ../session { Session }
 import ./wording
 

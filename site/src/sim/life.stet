@@ -1,7 +1,8 @@
 // A pack's round of resting, rallying and hunting. Its council says which it's doing.
+import ../rules/council { has_same_ranks }
 import ./carcass { Carcass }
 import ./dice { Dice }
-import ./event { Event, Verdict }
+import ./event { Event, Verdict, has_closed, is_later, is_told }
 import ./herd { Herd }
 import ./hunt { Hunt }
 import ./marks { Marks }
@@ -21,6 +22,10 @@ pub fn step(
 ) -> Event? {
   // Each antelope that's butchered is one fewer on the plain, so none is eaten twice.
   claim antelope_in(pack, herds) + Carcass.butcher.calls.size <= old antelope_in(pack, herds)
+  claim is_told(result, old pack, pack)
+
+  // Nor does a rally close unseen, in a step that also opens one.
+  claim Pack.close_rally.calls.size == (if result is some(:closed(_)) { 1 } else { 0 })
 
   pack.countdown -= seconds
   event = if pack.tick(seconds) {
@@ -50,10 +55,29 @@ fn think(
   edit dice: Dice,
 ) -> Event? {
   claim antelope_in(pack, herds) + Carcass.butcher.calls.size <= old antelope_in(pack, herds)
+  claim is_told(result, old pack, pack)
+  claim Pack.close_rally.calls.size == (if result is some(:closed(_)) { 1 } else { 0 })
+
+  make_up_minds(edit pack, weather, herds, edit marks, edit dice)
+  closing = close_rally_if_due(edit pack, herds, edit marks)
+  homecoming = go_on_hunting(edit pack, edit herds, edit marks, edit dice)
+  closing else homecoming
+}
+
+fn make_up_minds(
+  edit pack: Pack,
+  weather: Weather,
+  herds: [Herd],
+  edit marks: Marks,
+  edit dice: Dice,
+) {
+  claim has_only_talked(old pack, pack)
 
   pack.feel(weather, edit dice)
   pack.watch_for_prey(herds)
   for id in 0..pack.dogs.size {
+    invariant has_only_talked(old pack, pack)
+
     if pack.council.stage is :rallying(_) {
       rally.think(edit pack, id, edit marks, edit dice)
     } else if not pack.is_hunting(id) {
@@ -61,13 +85,30 @@ fn think(
       rally.consider_proposing(edit pack, id, edit marks, edit dice)
     }
   }
+}
 
-  closing = close_rally_if_due(edit pack, herds, edit marks)
-  homecoming = go_on_hunting(edit pack, edit herds, edit marks, edit dice)
-  closing else homecoming
+// At most, a rally has gained votes, or has opened and isn't due to close.
+spec fn has_only_talked(before: Pack, after: Pack) -> Bool {
+  identical(after.hunt, before.hunt)
+    and has_same_ranks(after.council.members, before.council.members)
+    and match before.council.stage {
+      :resting => after.council.stage is :resting
+        or (after.council.stage is :rallying(_) and after.countdown > 0)
+      :rallying(was) => after.council.stage is :rallying(now) and is_later(now, was)
+      :away(_, _) => after.council.stage == before.council.stage
+    }
 }
 
 fn close_rally_if_due(edit pack: Pack, herds: [Herd], edit marks: Marks) -> Event? {
+  claim (result is none) == (old pack.countdown > 0 or old pack.council.stage is not :rallying(_))
+  claim if result is none {
+    identical(pack, old pack)
+  } else {
+    has_closed(old pack, pack) and is_told(result, old pack, pack)
+  }
+
+  claim pack.council.stage is not :away(_, _) or result is none or not pack.is_sharing()
+
   if pack.countdown > 0 { return none }
   :rallying(open) = copy pack.council.stage else return none
   is_carried = rally.close(edit pack, edit marks)
@@ -81,6 +122,10 @@ fn go_on_hunting(
   edit marks: Marks,
   edit dice: Dice,
 ) -> Event? {
+  claim result is not some(:closed(_)) and is_told(result, old pack, pack)
+  claim pack.council.stage == old pack.council.stage
+    or (old pack.is_sharing() and old pack.council.stage is :away(_, _))
+
   var outing = try pack.hunt.take()
   if not (outing.think(edit pack, edit herds, edit marks, edit dice) and pack.come_home()) {
     pack.hunt = outing

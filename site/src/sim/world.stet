@@ -2,7 +2,7 @@
 import shading { Vec2 }
 import ./den { Den }
 import ./dice { Dice }
-import ./event { Event }
+import ./event { Event, is_told }
 import ./pack { Pack }
 import ./plain
 import ./life
@@ -65,6 +65,9 @@ pub fn World.open_rings(self) -> List<Ring> {
 
 // Returns what happened to each pack, if anything.
 pub fn World.step(edit self, seconds: F32) -> List<Event?> {
+  claim result.size == @packs.size == old @packs.size
+  claim every k, event in result { is_told(event, (old @packs)[k], @packs[k]) }
+
   @time += seconds
   @marks.fade(seconds)
   for edit cloud in @clouds { cloud.step(seconds) }
