@@ -17,7 +17,7 @@ A day lasts three minutes, with sleep at noon and a rush of rallies at dusk.
 - Up to 700 pixels wide or 520 high, the card starts without its tiles, and **Dogs** folds them out
   and away. They stay that way when the card changes pack. The open card scrolls if it must, and
   keeps clear of the toolbar, its remark and the zoom buttons. On a small phone that's on its side,
-  it keeps to the left of the den.
+  the folded card keeps to the left of the den's middle.
 - Each grown rank has a color, which is beside its name in the tiles and the notebook. A failed
   rally's ring has its proposer's color, on the arcs that got a vote.
 - A tag follows the watched pack's proposer until its rally closes. Pointing at a tile, or giving it
@@ -90,9 +90,21 @@ What's left is a new plain function in pack.stet that overwrites a pack's fields
 one in rules/, or code outside `life.step` that makes up a carcass and puts it in a pack's hunt.
 There's none, so keep it that way.
 
+These hold for the [notebook](site/src/notebook/notebook.stet), through every
+[step of a visit](site/src/session.stet). Nothing else can close a rally or end a hunt.
+
+- Each rally that closes is counted exactly once, in its proposer's row and in its pack's total, and
+  as carried exactly when its pack left. Which of the two columns it goes in is only tested.
+- The packs' totals add up to the table's, and a percentage is the nearest whole one, halves up.
+- A diary has its pack's latest eight rallies, newest first. An entry has its rally's proposer and
+  all of its votes, in order. That a failed one has no others is only tested.
+- An entry is only "Still out" while its pack is away on that rally. It then gets the shares of that
+  hunt's haul, or no meal if the hunt made no kill, and a finished entry never changes.
+
 A few things are checked as the page runs, and would stop it: that a dog belongs to the pack, that
 the babysitter isn't a pup, that no dog begins with more than 30 mouthfuls, that a carcass goes to a
-pack whose hunters are out and carry nothing yet, and that a herd has from three to eight antelope.
+pack whose hunters are out and carry nothing yet, that a herd has from three to eight antelope, and
+that the notebook has a diary for each pack.
 
 ## What's only tested
 
@@ -108,6 +120,11 @@ pack whose hunters are out and carry nothing yet, and that a herd has from three
   morsel for each mouthful that's shared, and the right count and shares on the card. A haul's line
   ends with any meat that was left, and if all of it was, the news is that they were too full. The
   hunters' tiles say "sharing" while they're at the den with a haul.
+- Which rallies are nudged, an entry's day and period, and the notebook's words and bars.
+- That the notebook only watches. Its methods can only read the world, and a test has a checksum of a
+  day's rallies, with and without touches, from before there was one.
+- The ranks' colors, the tags, and that the panels keep clear of each other, at phones' sizes and on
+  each side of the layout's limits.
 - Which cloud or herd a press picks, and that a small screen's tiles can be reached.
 - How moods, shade and antelope sway a pack, that each dog feels the heat of the place where it is,
   and that the hungriest pup eats first.
@@ -119,20 +136,27 @@ pack whose hunters are out and carry nothing yet, and that a herd has from three
 [audit.tests](site/src/audit.tests) checks two packs after every step, from many seeds, and counts
 their votes, kills and mouthfuls for itself. If it fails, new opening `luck` won't help. Another test
 runs the whole plain for a day while it tickles dogs and drags clouds and herds at random.
+[model.tests](site/src/notebook/model.tests) keeps a second, slow notebook through two days of that.
 
 ## The code
 
 It's all in site/src. rules/ has the council and the larder, in whole numbers, and sim/pack.stet ties
 them to the dogs. sim/ moves the world on the CPU, and world.stet and life.stet are the places to
 start. art/ draws it, beginning at scene.stet, and has no images, since shaders cut each shape out of
-a quad. The page is app.stet and the files beside it. The picture tests pause the page, and use a twin
-of its world to know where to look. A change to the simulation changes that world, so it usually needs
-new `luck` in session.stet: one that begins with a rally, and leaves those tests a clear view of what
-they look for. The seed lays out the plain and its clouds, and can stay.
+a quad. notebook/ records the events that each step returns, and has its own panel. The page is
+app.stet and the files beside it. The picture tests pause the page, and use a twin of its world to
+know where to look. A change to the simulation changes that world, so it usually needs new `luck` in
+session.stet: one that begins with a rally, and leaves those tests a clear view of what they look for.
+The seed lays out the plain and its clouds, and can stay. It also needs new checksums in
+session.tests, and the opening rally's dogs in the tests of the notebook's panel and of the tags.
 
-The page uses Stet's look, icons, dialog, tooltips, shortcuts and gestures, and extra/zoomable's zoom
-rules and buttons. It leaves three parts that might have fitted:
+The page uses Stet's look, icons, dialog, tooltips, shortcuts and gestures, extra/zoomable's zoom
+rules and buttons, and extra/data_table for the notebook's table. It leaves these parts, which might
+have fitted:
 
 - The `Zoomable` frame enlarges markup, and this canvas has to be drawn afresh at each scale.
 - Toasts would pile up as the viewer tickles dog after dog, so one line says what each sneeze did.
-- extra/data_table is for rows to sort and filter. The card's dogs are a grid of buttons to press.
+- The card's dogs are a grid of buttons to press, and not a data table.
+- A dialog or a sheet would be modal, and the plain has to keep working while the notebook is open.
+- A floating panel or a tooltip stays in the window and above the page. A tag has to go off the edge
+  with its dog, and hide from the panels.
