@@ -44,7 +44,7 @@ pub fn expect_clear(tab: BrowserTab, selector: Str, window: BoundingBox) {
   }
 }
 
-// The sizes are phones', and those on each side of every width and height where the layout changes.
+// The sizes are phones', and those on each side of every width and height where the card changes.
 test "at any size every tile can be reached, and the card keeps clear of the controls" {
   set_time_limit(32m)
   tab = open_paused(1280, 800)
@@ -106,5 +106,19 @@ test "on a phone, the toolbar is all on the screen, and the panels keep clear" {
       expect_clear(tab, ".notebook", window)
       tab.close()
     }
+  }
+}
+
+test "the toolbar fits on each side of the widths where it changes, with the longest tool's name" {
+  set_time_limit(8m)
+  tab = open_paused(390, 568, has_touch: true)
+  tab.click("Antelope")
+  for across in [380, 381, 500, 501, 560, 561, 700, 701, 860, 861] {
+    tab.resize(across, 568)
+    (bar, zoom) = (tab.bounding_box(css(".toolbar > div")), tab.bounding_box(css(".zoom > *")))
+    expect is_within(bar, window_of(across, 568))
+    expect not bar.overlaps(zoom) and not tab.bounding_box(role(:status)).overlaps(zoom)
+    expect tab.bounding_boxes(css(".toolbar button"))
+      .all(button => is_within(button, bar) and button.width >= 30.0)
   }
 }
