@@ -1,5 +1,5 @@
-/* It stops short of the middle of the window, where the watched den is. */
-.notebook { position: relative; grid-area: notebook; align-self: start; width: min(27rem, 50vw - 3rem); max-height: 100%; overflow-y: auto; padding: 0.6rem 0.8rem; font-size: 0.78rem; line-height: 1.25; container-type: inline-size; }
+/* It stops short of the middle of the window, where the watched den and its tags are. */
+.notebook { position: relative; grid-area: notebook; align-self: start; width: clamp(19rem, 50vw - 8rem, 27rem); max-height: 100%; overflow-y: auto; padding: 0.6rem 0.8rem; font-size: 0.78rem; line-height: 1.25; container-type: inline-size; }
 h2 { margin: 0; font: 600 1.1rem/1.3 var(--font-heading); }
 p { margin: 0; }
 small { font-size: 0.7rem; white-space: nowrap; }
