@@ -12,6 +12,7 @@ A day lasts three minutes, with sleep at noon and a rush of rallies at dusk.
   other press picks the nearest shadow. The shadow comes to the pointer, and cools the dogs under it.
 - **Lead antelope** past a den, to tempt a pack that isn't hungry. The calm herd that's nearest to
   where the press begins comes, and then wanders back to its pasture.
+- **Soothe** a dog to send it to sleep, and leave a rally short of its vote.
 - Drag to roam, and scroll or pinch to zoom out until the plain just fills the window. The card shows
   what one pack's dogs are thinking, and can follow their hunt. `?` lists the keys.
 - Up to 700 pixels wide or 520 high, the card starts without its tiles, and **Dogs** folds them out
@@ -19,7 +20,7 @@ A day lasts three minutes, with sleep at noon and a rush of rallies at dusk.
   keeps clear of the toolbar, its remark and the zoom buttons. On a small phone that's on its side,
   the folded card keeps to the left of the den's middle.
 - Each grown rank has a color, which is beside its name in the tiles and the notebook. A failed
-  rally's ring has its proposer's color, on the arcs that got a vote.
+  rally's ring has soft dust of its proposer's color, with no outline, on the arcs that got a vote.
 - A tag follows the watched pack's proposer until its rally closes. Pointing at a tile, or giving it
   the focus, tags that dog too. Tags never catch a press, and one that would overlap a panel is hidden.
 
@@ -28,6 +29,21 @@ It needs a browser with WebGPU.
     stet run      # serves it at http://127.0.0.1:8080
     stet prove    # proves the rules
     stet test     # runs the tests, some of them in Chromium
+
+## Soothing
+
+**Soothe**, or `4`, picks a dog as Tickle does, and turns the card to its pack. While it's chosen, a
+tile soothes its dog, and with any other tool a tile tickles.
+
+- The dog lies down where it is, without a sneeze, and sleeps for 20 of the plain's seconds. Only a
+  tickle or a mouthful wakes it sooner. Its tile says "soothed" until then, and afterward it's an
+  ordinary sleeper. Soothing a sleeper starts the 20 seconds afresh.
+- Three kinds of dog can't be soothed, since the pack's rules need them awake, and the remark says
+  why: a hunter until its hunt has ended, a dog that has voted in the open rally, and the only
+  babysitter that's awake. If another grown dog is awake at home, that one minds the pups instead.
+- A pack that leaves never wakes a soothed dog to babysit. If nobody else can, a voter stays behind,
+  so as few as two dogs may hunt.
+- Until a dog is soothed, every dog does just what it would if there were no such tool.
 
 ## The notebook
 
@@ -40,6 +56,8 @@ and the zoom buttons. Up to 700 pixels wide, it takes the card's place while it'
 - A rally is nudged if the viewer touched its pack while it was open, or in the 20 seconds of the
   plain's time before it opened. One touch can nudge two rallies. These are the touches:
   - A tickle of a grown dog, whether it's asleep, awake or out hunting.
+  - Soothing a grown dog, at the moment of the tap. A tap that's refused changes nothing, so it's no
+    touch.
   - The shadow of a cloud that the viewer moved, until the wind takes it back. It shades a den while
     the den's middle is within the shadow's radius, even in passing or at night.
   - A herd that's following the viewer's lead, within 14 meters of the den's middle. One that's
