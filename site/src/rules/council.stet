@@ -41,6 +41,11 @@ pub type Stage = resting | rallying(Rally) | away(Rally, babysitter: DogId)
 // Whether a sneeze was a vote, and if it wasn't, why not.
 pub type Ruling = counted | asleep | too_young | no_rally | already_counted
 
+// Whether a dog that was soothed is now asleep, and if it isn't, what's keeping it up.
+pub type Soothing = settled | slept_on | hunting | voted | only_babysitter
+
+pub fn Soothing.is_asleep(self) -> Bool { self is :settled | :slept_on }
+
 pub type Council { pub readonly members: List<Member>, pub readonly stage: Stage = :resting }
   // No dog hunts unless its pack is away, and a pup never does.
   claim @stage is :away(_, _) or every member in @members { member.state is not :hunting }
@@ -61,9 +66,9 @@ pub type Council { pub readonly members: List<Member>, pub readonly stage: Stage
   // Hunters only set out and come home together.
   claim every method except [close, come_home] { has_same_hunters(@members, old @members) }
   // Nothing else can call off a rally, forget its votes or end a hunt.
-  claim every method except [propose, sneeze, close, come_home] { @stage == old @stage }
+  claim every method except [propose, sneeze, close, come_home, soothe] { @stage == old @stage }
   // A pack only leaves when a rally closes, and a count only goes up by a sneeze.
-  claim every method except [close] { @stage is not :away(_, _) or @stage == old @stage }
+  claim every method except [close, soothe] { @stage is not :away(_, _) or @stage == old @stage }
   claim every method except [sneeze] {
     if @stage is :rallying(rally) { rally.voters.is_empty() or @stage == old @stage }
   }
@@ -76,6 +81,11 @@ pub spec fn has_same_hunters(after: [Member], before: [Member]) -> Bool {
   after.size == before.size and every dog, member in after {
     (member.state is :hunting) == (before[dog].state is :hunting)
   }
+}
+
+// Nothing differs but who is babysitting.
+pub spec fn has_same_business(after: Stage, before: Stage) -> Bool {
+  after == before or (before is :away(was, _) and after is :away(now, _) and now == was)
 }
 
 // The threshold is the one for the proposer's rank, and each voter is a different dog of the pack.
@@ -126,6 +136,31 @@ pub fn Council.doze(edit self, dog: DogId) {
   }
 
   if not is_needed { @members[dog].state = :asleep }
+}
+
+// Sends a dog to sleep if the pack can spare it. A babysitter hands its job to another grown dog
+// that's awake at home, if there is one.
+pub fn Council.soothe(edit self, dog: DogId) -> Soothing {
+  require dog < @members.size
+  claim has_same_business(@stage, old @stage)
+
+  if @members[dog].state is :asleep { return :slept_on }
+  if @members[dog].state is :hunting { return :hunting }
+  if @stage is :rallying(rally) and rally.voters.has(dog) { return :voted }
+  if @stage is :away(rally, babysitter) and babysitter == dog {
+    @stage = :away(rally, @stand_in_for(dog) else return :only_babysitter)
+  }
+
+  @members[dog].state = :asleep
+  :settled
+}
+
+fn Council.stand_in_for(self, babysitter: DogId) -> DogId? {
+  for dog, member in @members {
+    if dog != babysitter and member.can_vote() { return dog }
+  }
+
+  none
 }
 
 // Opens a rally with no votes yet. Returns false if this dog can't, or the pack is already busy.

@@ -71,3 +71,26 @@ test "the babysitter, the sleepers and the pups stay behind" {
   council.come_home()
   expect council.members.all(member => member.state is not :hunting)
 }
+
+test "a voter can't be soothed until its rally has closed, but any other dog can" {
+  var council = wide_awake()
+  expect council.propose(0) and council.sneeze(0) == :counted and council.sneeze(1) == :counted
+  expect [0, 1, 2, 2, pup].map(dog => council.soothe(dog))
+    == [:voted, :voted, :settled, :slept_on, :settled]
+  expect council.sneeze(2) == :asleep and not council.close(babysitter: 8)
+  expect council.soothe(0) == :settled
+}
+
+test "a hunter can't be soothed, and a babysitter only can if another is awake to take over" {
+  var council = wide_awake()
+  council.doze(4)
+  expect council.propose(0)
+  for dog in 0..3 { _ = council.sneeze(dog) }
+  expect council.close(babysitter: 8)
+  expect council.soothe(0) == :hunting and council.soothe(8) == :only_babysitter
+
+  council.wake(4)
+  expect council.soothe(8) == :settled and council.soothe(4) == :only_babysitter
+  council.doze(4)
+  expect [4, 8].map(dog => council.members[dog].state) == [:awake, :asleep]
+}

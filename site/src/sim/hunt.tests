@@ -15,13 +15,15 @@ data Story { pack: Pack, kills: Int, farthest: F32, morsels: Int, shared: Int }
 type Upset = calm | rivals(step: u8)
 
 // The first few dogs of a pack vote to go, and this follows it until it's home again. `prey` is
-// where each herd is, from the den, and `belly` is what each dog holds at the start.
+// where each herd is, from the den, and `belly` is what each dog holds at the start. The dogs that
+// are still asleep may be soothed.
 fn one_hunt(
   seed: u32,
   awake: Int = 99,
   prey: [Vec2] = [vec2(30, 0)],
   upset: Upset = :calm,
   belly: Size = 0,
+  are_sleepers_soothed: Bool = false,
 ) -> Story {
   var dice = Dice(seed), marks = Marks {}, farthest: F32 = 0
   var pack = Pack(Den(vec2(250, 200), edit dice), dawn, edit dice)
@@ -30,6 +32,9 @@ fn one_hunt(
   for id in 0..min(awake, pack.dogs.size) { pack.wake(id) }
   expect rally.propose(edit pack, 0, edit marks, edit dice)
   for id in 1..3 { _ = rally.sneeze(edit pack, id, edit marks) }
+  if are_sleepers_soothed {
+    for id in awake..pack.dogs.size { _ = pack.soothe(id) }
+  }
 
   var lost = 0, at_home = List<DogId>()
   for step in 0..3000 {
@@ -110,4 +115,10 @@ test "a few well-fed hunters don't eat a whole antelope" {
   story = one_hunt(0, awake: 3, belly: 25)
   expect story.kills == 1
   expect story.pack.larder.portions.map(portion => portion.belly).max() == 30
+}
+
+test "two hunters return with food, when the third voter has to babysit" (seed: u32) {
+  story = one_hunt(seed, awake: 3, are_sleepers_soothed: true)
+  expect story.pack.carriers.size == 2
+  expect story.pack.council.stage is :resting and story.kills == 1 and story.shared > 0
 }

@@ -28,6 +28,7 @@ pub fn step(
   claim Pack.close_rally.calls.size == (if result is some(:closed(_)) { 1 } else { 0 })
 
   pack.countdown -= seconds
+  pack.wear_off_soothing(seconds)
   event = if pack.tick(seconds) {
     think(edit pack, weather, edit herds, edit marks, edit dice)
   } else {

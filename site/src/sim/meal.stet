@@ -13,7 +13,6 @@ pub fn think(edit pack: Pack, hunters: [DogId], edit marks: Marks, edit dice: Di
     if not dice.chance(0.45) { continue }
     fed = pack.serve(hunter) else continue
     if fed == hunter { continue }
-    pack.wake(fed)
     marks.morsels.push(Morsel { from: pack.dogs[hunter].nose(), to: pack.dogs[fed].nose() })
   }
 }

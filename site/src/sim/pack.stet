@@ -2,7 +2,8 @@
 // only change them through the methods here.
 import shading { Vec2, smoothstep }
 import ../rules/council {
-  Council, DogId, Member, Rank, Ruling, Stage, has_same_hunters, has_same_ranks,
+  Council, DogId, Member, Rank, Ruling, Soothing, Stage, has_same_business, has_same_hunters,
+  has_same_ranks,
 }
 import ../rules/larder { Larder, feeds_nobody, lack, room_in }
 import ./carcass { Carcass }
@@ -19,18 +20,21 @@ pub const thought_seconds: F32 = 0.25
 
 const seconds_per_mouthful: F32 = 12
 const elbow_room: F32 = 1.5
+const soothing_seconds = 20.0
 
 // A hunter is home once it's within this many meters of the middle of the den.
 const home_reach: F32 = 9
 
-// The dogs are in the same order in `dogs`, `council` and `larder`. `countdown` is the seconds
-// that are left of a rally, or of the lull after one. `carriers` are the hunters who brought the
-// latest haul. It's unique so that no code can put back a copy from before a meal or a vote.
+// The dogs are in the same order in `dogs`, `council`, `larder` and `soothed_for`, which has the
+// seconds that each must still sleep. `countdown` is the seconds that are left of a rally, or of
+// the lull after one. `carriers` are the hunters who brought the latest haul. It's unique so that
+// no code can put back a copy from before a meal or a vote.
 pub unique type Pack {
   pub readonly den: Den,
   pub dogs: List<Dog>,
   pub readonly council: Council,
   pub readonly larder: Larder,
+  pub readonly soothed_for: List<F64>,
   pub meeting_place: Vec2,
   pub hunt: Hunt? = none,
   pub readonly carriers: List<DogId> = [],
@@ -53,7 +57,7 @@ pub unique type Pack {
   claim every method except [close_rally, come_home] {
     has_same_hunters(@council.members, old @council.members)
   }
-  claim every method except [propose, sneeze, close_rally, come_home] {
+  claim every method except [propose, sneeze, close_rally, come_home, soothe] {
     @council.stage == old @council.stage
   }
   claim every method except [sneeze] {
@@ -62,7 +66,7 @@ pub unique type Pack {
     }
   }
   // It only leaves on a rally that was already open, with just the votes that had been cast.
-  claim every method {
+  claim every method except [soothe] {
     if @council.stage is :away(rally, _) {
       old @council.stage == @council.stage or old @council.stage == :rallying(rally)
     }
@@ -100,6 +104,7 @@ pub fn Pack.new(den: Den, sky: Sky, edit dice: Dice) -> Pack {
     dogs: List.filled_by(ranks.size, id => Dog(ranks[id], beds[id], edit dice)),
     council: Council(ranks),
     larder: Larder(ranks.map(_ => last_meal + dice.roll(0, 2))),
+    soothed_for: List.filled(ranks.size, 0.0),
     meeting_place: den.at,
     until_thought: dice.between(0, thought_seconds),
   }
@@ -115,11 +120,38 @@ pub fn Pack.is_sharing(self) -> Bool { @hunt is some(outing) and outing.phase is
 
 pub fn Pack.is_asleep(self, id: DogId) -> Bool { @council.members[id].state is :asleep }
 
-// ## Votes
+pub fn Pack.is_soothed(self, id: DogId) -> Bool { @soothed_for[id] > 0.0 }
 
-pub fn Pack.wake(edit self, id: DogId) { @council.wake(id) }
+// ## Sleep
+
+// A soothed dog sleeps on.
+pub fn Pack.wake(edit self, id: DogId) {
+  if not @is_soothed(id) { @council.wake(id) }
+}
+
+// Wakes even a soothed dog, as only a tickle or a mouthful does.
+pub fn Pack.rouse(edit self, id: DogId) {
+  @soothed_for[id] = 0.0
+  @council.wake(id)
+}
 
 pub fn Pack.doze(edit self, id: DogId) { @council.doze(id) }
+
+pub fn Pack.soothe(edit self, id: DogId) -> Soothing {
+  claim has_same_business(@council.stage, old @council.stage)
+
+  soothing = @council.soothe(id)
+  if soothing.is_asleep() { @soothed_for[id] = soothing_seconds }
+  soothing
+}
+
+pub fn Pack.wear_off_soothing(edit self, seconds: F32) {
+  for edit left in @soothed_for {
+    if left > 0.0 { left = max(left - seconds, 0.0) }
+  }
+}
+
+// ## Votes
 
 pub fn Pack.propose(edit self, id: DogId) -> Bool {
   spec before = old @council
@@ -152,6 +184,7 @@ pub fn Pack.sneeze(edit self, id: DogId) -> Ruling {
 }
 
 pub fn Pack.close_rally(edit self, babysitter: DogId) -> Bool {
+  require not @is_soothed(babysitter)
   claim result == (old @council.stage is :rallying(rally) and rally.voters.size >= rally.threshold)
   claim if old @council.stage is :rallying(rally) {
     @council.stage == (if result { Stage.away(rally, babysitter) } else { Stage.resting })
@@ -201,7 +234,8 @@ pub fn Pack.load(edit self, take carcass: Carcass, edit dice: Dice) {
   @carriers = hunters
 }
 
-// Returns the dog that got a mouthful. Nobody eats until every hunter is back at the den.
+// Returns the dog that got a mouthful, which wakes it. Nobody eats until every hunter is back at
+// the den.
 pub fn Pack.serve(edit self, hunter: DogId) -> DogId? {
   require hunter < @council.members.size
   claim (result is not none)
@@ -238,6 +272,7 @@ pub fn Pack.serve(edit self, hunter: DogId) -> DogId? {
     sum_bounds(ids, id => lack(before[id], @carriers.has(id)), 0, 0)
   }
 
+  if served is some(fed) { @rouse(fed) }
   served
 }
 
@@ -263,6 +298,7 @@ pub fn Pack.come_home(edit self) -> Bool {
 // ## Bodies and moods
 
 // Dogs that are on their feet nudge each other apart, so that they don't merge into one heap.
+// A soothed one lies down where it is.
 pub fn Pack.jostle(edit self, seconds: F32) {
   for later in 0..@dogs.size {
     if @dogs[later].stance < 0.5 { continue }
@@ -272,6 +308,7 @@ pub fn Pack.jostle(edit self, seconds: F32) {
         continue
       }
 
+      if @is_soothed(later) or @is_soothed(earlier) { continue }
       nudge = apart.normalize_or_zero() * ((elbow_room - apart.length()) * min(seconds * 4, 0.5))
       @dogs[later].body.at += nudge
       @dogs[earlier].body.at -= nudge

@@ -119,9 +119,12 @@ pub fn close(edit pack: Pack, edit marks: Marks) -> Bool {
   is_carried
 }
 
-// The job goes to whichever grown dog least wants to hunt, and to a voter only if they all voted.
+// The job goes to whichever grown dog least wants to hunt, and to a voter only if the rest are all
+// soothed or voted too. It only falls to the proposer if no other dog voted, and then nobody
+// leaves.
 fn choose_babysitter(pack: Pack, rally: Rally) -> DogId {
-  candidates = pack.ids().filter(id => not pack.is_pup(id) and id != rally.proposer)
-  candidates.min_by(id => (rally.voters.has(id), pack.dogs[id].mood.eagerness()))
-    else panic("a pack has several grown dogs")
+  candidates = pack.ids().filter(id => not pack.is_pup(id) and not pack.is_soothed(id))
+  candidates.min_by(
+    id => (id == rally.proposer, rally.voters.has(id), pack.dogs[id].mood.eagerness())
+  ) else panic("the proposer has voted, so it can't have been soothed")
 }

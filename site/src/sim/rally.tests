@@ -51,3 +51,26 @@ fn wins(proposer: DogId) -> Int {
 test "a pack that's in two minds follows its alpha more often than a yearling" {
   expect wins(0) > wins(8) + 15
 }
+
+// These dogs vote, the first of them having proposed, and the rally closes with the rest soothed.
+fn after_soothing_all_but(voters: [DogId]) -> Pack {
+  var dice = Dice(1), marks = Marks {}
+  var pack = Pack(Den(vec2(250, 200), edit dice), dawn, edit dice)
+  for id in voters { pack.wake(id) }
+  expect propose(edit pack, voters[0], edit marks, edit dice)
+  for id in voters[1..] { _ = sneeze(edit pack, id, edit marks) }
+  for id in pack.ids() { _ = pack.soothe(id) }
+  _ = close(edit pack, edit marks)
+  expect pack.ids().all(id => pack.is_asleep(id) == not voters.has(id))
+  pack
+}
+
+test "a pack that leaves has a voter babysit sooner than wake a soothed dog" {
+  pack = after_soothing_all_but([0, 1, 2])
+  expect pack.council.stage is :away(_, babysitter) and babysitter is 1 | 2
+  expect pack.hunters().size == 2 and pack.hunters()[0] == 0
+}
+
+test "a rally fails as usual when every dog but its proposer is soothed" {
+  expect after_soothing_all_but([0]).council.stage is :resting
+}

@@ -15,7 +15,7 @@ pub fn tickle(edit pack: Pack, id: DogId, edit marks: Marks, edit dice: Dice) ->
 
   // A sleeper is woken by its own sneeze, too late for that one to count.
   ruling = rally.sneeze(edit pack, id, edit marks)
-  pack.wake(id)
+  pack.rouse(id)
   if ruling is :counted | :asleep
       and pack.council.stage is :rallying(open)
       and open.voters.size < open.threshold {
