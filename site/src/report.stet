@@ -8,6 +8,7 @@ import ./words
 
 pub table Doing | label: Str {
   asleep        | "asleep"
+  soothed       | "soothed"
   voted         | "voted"
   hunting       | "hunting"
   sharing       | "sharing"
@@ -90,6 +91,7 @@ pub fn dog_tags(pack: Pack, number: Size, is_picked: fn(DogId) -> Bool) -> List<
 fn percent(amount: F32) -> Int { (amount * 100).round().to_int_clamped(0, 100) }
 
 fn doing(pack: Pack, id: DogId) -> Doing {
+  if pack.is_soothed(id) { return :soothed }
   if pack.is_asleep(id) { return :asleep }
   if pack.is_pup(id) { return :playing }
   if pack.is_hunting(id) {

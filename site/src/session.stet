@@ -12,11 +12,13 @@ import ./words
 import ./sim/rally
 
 // `reach` is how near to `at` a dog has to be, in meters. A touch waits for the next frame, when
-// another pack may be watched, so `tickle` says which pack it means. `take_hold` is where a press
-// began, with the part of the picture that was then on the screen.
+// another pack may be watched, so `tickle` and `soothe` say which pack they mean. `take_hold` is
+// where a press began, with the part of the picture that was then on the screen.
 pub type Touch =
   | tickle_near(at: Vec2, reach: F32)
   | tickle(DogAddress)
+  | soothe_near(at: Vec2, reach: F32)
+  | soothe(DogAddress)
   | take_hold(at: Vec2, seen: Camera2d)
   | pull_cloud(Vec2)
   | lead_herd(Vec2)
@@ -102,6 +104,9 @@ pub fn Session.apply(edit self, touch: Touch) -> Text? {
     :tickle_near(at, reach) =>
       return @tickle(@world.dog_near(at, reach) else return "There's no nose there to tickle.")
     :tickle(address) => return @tickle(address)
+    :soothe_near(at, reach) =>
+      return @soothe(@world.dog_near(at, reach) else return "There's no dog there to soothe.")
+    :soothe(address) => return @soothe(address)
     :take_hold(at, seen) =>
       @world.take_hold(at, pressed_cloud: clouds.top_over(@world.clouds, at, seen))
     :pull_cloud(to) => @world.pull_cloud(to)
@@ -117,9 +122,16 @@ pub fn Session.apply(edit self, touch: Touch) -> Text? {
 
 fn Session.tickle(edit self, address: DogAddress) -> Text {
   @watched = address.pack
-  @notebook.note_tickle(@world, address)
+  @notebook.note_touch(@world, address)
   outcome = @world.tickle(address)
   words.remark(@world.packs[address.pack], address, outcome)
+}
+
+fn Session.soothe(edit self, address: DogAddress) -> Text {
+  @watched = address.pack
+  soothing = @world.soothe(address)
+  if soothing.is_asleep() { @notebook.note_touch(@world, address) }
+  words.soothing_remark(@world.packs[address.pack], address, soothing)
 }
 
 // Turns to the nearest other pack whose rally has most of its time still to run.

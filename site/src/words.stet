@@ -1,4 +1,5 @@
 // What the page calls the dogs, and what it says about them.
+import ./rules/council { Soothing }
 import ./sim/pack { Pack }
 import ./sim/tickle { Outcome }
 import ./sim/world { DogAddress }
@@ -41,5 +42,17 @@ pub fn remark(pack: Pack, address: DogAddress, outcome: Outcome) -> Text {
     :sneezed(:no_rally) if pack.is_sharing() =>
       "Bless you, {name}. The hunters have only just come home."
     :sneezed(:no_rally) => "Bless you, {name}. The pack has already left."
+  }
+}
+
+pub fn soothing_remark(pack: Pack, address: DogAddress, soothing: Soothing) -> Text {
+  name = dog_name(address)
+  match soothing {
+    :settled => "{name} settles down to sleep."
+    :slept_on => "{name} sleeps on."
+    :hunting if pack.is_sharing() => "{name} has only just come home, and won't sleep yet."
+    :hunting => "{name} is out on the hunt, and won't sleep."
+    :voted => "{name} has voted, and won't sleep during the rally."
+    :only_babysitter => "{name} is the only babysitter awake, and won't sleep."
   }
 }

@@ -12,9 +12,11 @@ import ./wording
 pub const amara = 0
 pub const farai = 1
 pub const kagiso = 2
+pub const pili = 3
 const chipo = 5
 pub const moyo = 7
 const sefu = 8
+pub const odi = 12
 
 // The entries, as the page words them.
 pub fn lines(diary: Diary, pack: Size = 0) -> List<List<Text>> {

@@ -29,7 +29,8 @@ pub fn Notebook.new(packs: Size) -> Notebook {
   Notebook { diaries: List.filled(packs, Diary()), touches: List.filled(packs, Touches()) }
 }
 
-pub fn Notebook.note_tickle(edit self, world: World, address: DogAddress) {
+// The viewer has tickled or soothed this dog.
+pub fn Notebook.note_touch(edit self, world: World, address: DogAddress) {
   if not world.packs[address.pack].is_pup(address.dog) { @touches[address.pack].add(world.time) }
 }
 

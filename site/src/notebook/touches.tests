@@ -4,11 +4,8 @@ import ../camera { Camera }
 import ../session { Session, Touch }
 import ../sim/plain { lookout }
 import ../sim/world { DogAddress, change_first_pack, scare_herds, set_clouds, set_herd }
-import ./diary { amara, finish_rally, lines, lone_pack, moyo, open_rally, step_fed }
+import ./diary { amara, finish_rally, lines, lone_pack, moyo, odi, open_rally, pili, step_fed }
 import ./notebook { cells }
-
-const pili = 3
-const odi = 12
 
 fn tickle_sleeper(edit session: Session, dog: Size) {
   change_first_pack(edit session.world, (edit pack) => pack.doze(dog))
@@ -16,13 +13,13 @@ fn tickle_sleeper(edit session: Session, dog: Size) {
   _ = session.apply(:tickle(DogAddress { pack: 0, dog }))
 }
 
-fn drag(edit session: Session, touch: Touch) {
+pub fn drag(edit session: Session, touch: Touch) {
   for each in [Touch.take_hold(lookout, Camera(lookout).view()), touch, :let_go] {
     _ = session.apply(each)
   }
 }
 
-fn pass(edit session: Session, seconds: Int) {
+pub fn pass(edit session: Session, seconds: Int) {
   for _ in 0..seconds * 20 { step_fed(edit session) }
 }
 
@@ -57,6 +54,23 @@ test "a tickle nudges a rally that opens within twenty seconds, unless it's a pu
     var session = lone_pack()
     tickle_sleeper(edit session, dog)
     expect is_nudged_after(session, seconds) == is_nudged
+  }
+}
+
+test "so does soothing a grown dog, from the moment of the tap and not for as long as it sleeps" {
+  for (dog, seconds, is_nudged) in [(pili, 19, true), (pili, 21, false), (odi, 0, false)] {
+    var session = lone_pack()
+    _ = session.apply(:soothe(DogAddress { pack: 0, dog }))
+    expect is_nudged_after(session, seconds) == is_nudged
+  }
+}
+
+test "soothing a dog nudges the rally that's open, but a tap that's refused doesn't" {
+  for (dog, is_nudged) in [(pili, true), (amara, false)] {
+    var session = lone_pack()
+    open_rally(edit session, [amara])
+    _ = session.apply(:soothe(DogAddress { pack: 0, dog }))
+    expect finish_nudged(edit session) == is_nudged
   }
 }
 

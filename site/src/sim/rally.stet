@@ -120,8 +120,7 @@ pub fn close(edit pack: Pack, edit marks: Marks) -> Bool {
 }
 
 // The job goes to whichever grown dog least wants to hunt, and to a voter only if the rest are all
-// soothed or voted too. It only falls to the proposer if no other dog voted, and then nobody
-// leaves.
+// soothed or voted too. It only falls to the proposer in a rally that has no other vote, and fails.
 fn choose_babysitter(pack: Pack, rally: Rally) -> DogId {
   candidates = pack.ids().filter(id => not pack.is_pup(id) and not pack.is_soothed(id))
   candidates.min_by(

@@ -12,7 +12,7 @@ import ./scenery { Landmark }
 import ./sky { Sky }
 import ./herd { Herd }
 import ./weather { Cloud, Weather }
-import ../rules/council { DogId }
+import ../rules/council { DogId, Soothing }
 import ./tickle { Outcome }
 
 // The viewer arrives just after sunrise, when the packs have been up for a while.
@@ -99,6 +99,10 @@ pub fn World.dog_near(self, at: Vec2, reach: F32) -> DogAddress? {
 
 pub fn World.tickle(edit self, address: DogAddress) -> Outcome {
   tickle.tickle(edit @packs[address.pack], address.dog, edit @marks, edit @dice)
+}
+
+pub fn World.soothe(edit self, address: DogAddress) -> Soothing {
+  @packs[address.pack].soothe(address.dog)
 }
 
 // A press takes hold of the cloud that it's on, or else of the one whose shadow is nearest, and
