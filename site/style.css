@@ -21,6 +21,7 @@ main {
 
 canvas { position: absolute; inset: 0; width: 100%; height: 100%; touch-action: none; cursor: grab; outline-offset: -3px; }
 canvas.feather { cursor: url(/feather.svg) 2 2, pointer; }
+canvas.moon { cursor: pointer; }
 
 .glass { background: rgb(43 27 19 / 0.93); border-radius: 14px; box-shadow: 0 4px 18px rgb(40 20 5 / 0.3); }
 .glass button:is([aria-pressed="true"], [aria-expanded="true"]) { background: var(--gold); color: var(--earth); }
@@ -49,17 +50,20 @@ canvas.feather { cursor: url(/feather.svg) 2 2, pointer; }
 .zoom button { pointer-events: auto; }
 
 /* Where the toolbar is as wide as the window, the zoom buttons move up out of its way. They keep half a rem from their box's corner. */
-@media (max-width: 860px) {
+@media (max-width: 920px) {
   main { grid-template: "masthead card" auto "notebook card" minmax(0, 1fr) "notebook zoom" auto "toolbar toolbar" auto / minmax(0, 1fr) 18.5rem; }
   .zoom { position: relative; grid-area: zoom; place-self: end; width: 7rem; height: 2.5rem; margin: 0 -0.5rem -0.5rem 0; }
+}
+
+@media (max-width: 760px) {
+  .toolbar .label { display: none; }
+  .toolbar [aria-pressed="true"] .label { display: inline; }
 }
 
 @media (max-width: 700px) {
   main { padding: 0.5rem 0.5rem 0.75rem; grid-template: "masthead" auto "card" minmax(0, 1fr) "zoom" auto "toolbar" auto / minmax(0, 1fr); }
   main:has(.notebook) .pack { display: none; }
   .masthead { justify-self: stretch; padding-block: 0.25rem; }
-  .toolbar .label { display: none; }
-  .toolbar [aria-pressed="true"] .label { display: inline; }
 }
 
 /* A small phone on its side has no height to spare, so there the card goes beside the zoom buttons. */
@@ -74,13 +78,13 @@ canvas.feather { cursor: url(/feather.svg) 2 2, pointer; }
 }
 
 /* The buttons share what width there is. */
-@media (max-width: 500px) {
+@media (max-width: 560px) {
   .toolbar > div { gap: 0; }
   .toolbar button { flex: 0 1 auto; width: 2.75rem; min-width: 0; padding-inline: 0; }
 }
 
-@media (min-width: 381px) and (max-width: 500px) {
-  .toolbar [aria-pressed="true"]:has(.label) { flex: none; width: auto; padding-inline: 0.55rem; }
+@media (min-width: 381px) and (max-width: 560px) {
+  .toolbar [aria-pressed="true"]:has(.label) { flex: none; width: auto; padding-inline: 0.3rem; }
 }
 
 @media (max-width: 380px) {

@@ -1,6 +1,8 @@
 import shading { Vec2, vec2 }
 import test_tabs { BrowserTab, css, open_tab, role, wait }
 import ./controls { Tool }
+import ./sim/world { DogAddress }
+import ./words
 import ./viewer { Viewer, is_pale, open_paused }
 
 with test_tabs
@@ -28,6 +30,33 @@ test "tickling a sleeping alpha wakes it, and then has it call a rally" {
   expect is_pale(viewer.color_over(alpha.nose() + vec2(alpha.body.facing * 0.8, 0), up: 1.8))
   wait(5s)
   expect viewer.tab.has_text(role(:status), "Tap a dog to make it sneeze.")
+}
+
+test "a tap or Enter soothes the dog that's there, and a tap on bare grass says that there's none" {
+  set_time_limit(8m)
+  var viewer = Viewer()
+  viewer.tab.press("4")
+  expect viewer.tab.texts(role(:status)) == ["Tap a dog to send it to sleep. Drag to roam."]
+  viewer.tap(viewer.open_ground())
+  expect viewer.tab.texts(role(:status)) == ["There's no dog there to soothe."]
+
+  k = viewer.world.packs.find_where(pack => {
+    pack.council.stage is :resting
+      and not pack.is_asleep(0)
+      and viewer.can_see(pack.dogs[0].body.at, animals: 1)
+  }) else panic("no alpha is awake by itself")
+
+  (chest, name) =
+    (viewer.world.packs[k].dogs[0].chest(), words.dog_name(DogAddress { pack: k, dog: 0 }))
+  viewer.look_at(chest)
+  viewer.tap(chest)
+  expect viewer.tab.texts(role(:status)) == ["{name} settles down to sleep."]
+  expect viewer.tab.texts(css("h2")) == [words.pack_name(k)]
+  viewer.tab.press_in(css("canvas"), "enter")
+  wait(70ms)
+  expect viewer.tab.texts(role(:status)) == ["{name} sleeps on."]
+  viewer.tab.click("Dogs")
+  expect viewer.tab.texts(css(".dog.soothed")) == ["{name} alpha soothed"]
 }
 
 test "the shade tool brings a cloud, whose shadow darkens the ground" {
@@ -126,7 +155,7 @@ test "a pinch only moves the camera until its last finger lifts, and then a drag
     tab.finger_move(css("canvas"), 330.0, 320.0)
     tab.finger_up()
     moved = tag_offset(tab, 330.0, 290.0) - before
-    expect (moved - vec2(0, if tool is :feather { 30 } else { 0 })).length() < 2
+    expect (moved - vec2(0, if tool is :feather | :moon { 30 } else { 0 })).length() < 2
   }
 }
 
@@ -233,6 +262,15 @@ test "the keys choose tools and open the rules" {
   expect tab.texts(css(".thresholds li")) == ["3 alpha", "4 elder", "6 adult", "8 yearling"]
   tab.click("Back to the plain")
   expect not tab.is_visible(role(:dialog))
+}
+
+test "Soothe is the fourth tool, and the rules give its key and say that it's a touch" {
+  tab = open_tab("/")
+  expect tab.texts(css(".toolbar .label")) == ["Tickle", "Shade", "Antelope", "Soothe"]
+  tab.press("?")
+  expect tab.has_text(css(".shortcuts"), "Soothe a dog")
+    and tab.is_visible(css(".shortcuts kbd", text: "4"))
+  expect tab.has_text(css(".help"), "by tickling or soothing a grown dog")
 }
 
 test "the rules open at their beginning, however short the window" {

@@ -22,7 +22,8 @@ h2 { margin: 0; font: 600 1.25rem var(--font-heading); }
 .dog { display: grid; grid-template-columns: 1fr auto; gap: 0; width: 100%; padding: 0.2rem 0.45rem; border-radius: 7px; font-size: 0.78rem; line-height: 1.25; text-align: start; background: rgb(255 244 222 / 0.1); }
 .dog:hover { outline: 1px solid var(--faded); }
 .dog small, .doing { font-size: 0.7rem; color: var(--faded); }
-.dog.asleep { background: transparent; color: var(--faded); }
+.dog.asleep, .dog.soothed { background: transparent; color: var(--faded); }
+.dog.soothed .doing { color: var(--cream); font-style: italic; }
 .dog.keen .doing, .dog.hunting .doing, .dog.sharing .doing { color: var(--gold); }
 .dog.voted { background: var(--cream); color: var(--earth); --faded: #6b5138; }
 .feelings { grid-area: 1 / 2 / 3; display: flex; align-items: end; gap: 2px; height: 1.6rem; align-self: center; }

@@ -79,8 +79,8 @@ view Haul(shares: Shares) {
 view DogTile(dog: DogReport) {
   <button
     class="plain dog {dog.doing.name}"
-    aria-label="Tickle {dog.name}, {dog.rank.name}, {dog.doing.label}"
-    on.click={controls.tickle(dog.address)}
+    aria-label="{controls.tile_tool.label} {dog.name}, {dog.rank.name}, {dog.doing.label}"
+    on.click={controls.press_tile(dog.address)}
   >
     <span><b>{dog.name}</b>" " <small><RankName rank={dog.rank}/></small></span>
     <span class="doing">{dog.doing.label}</span>

@@ -80,6 +80,46 @@ test "a tile tickles the dog that it names, even as the card is turning to anoth
   expect tab.has_text(role(:status), "Amara")
 }
 
+test "a tile soothes while Soothe is chosen, tickles with any other tool, and says which" {
+  set_time_limit(8m)
+  tab = open_paused(800, 530)
+  moyo = css("li:nth-child(8) > .dog")
+  for tool in ["Tickle", "Shade", "Antelope"] {
+    tab.click("Soothe")
+    expect tab.attribute(moyo, "aria-label")?.starts_with("Soothe Moyo, yearling, ") == true
+    tab.click(moyo)
+    wait(70ms)
+    expect tab.texts(moyo) == ["Moyo yearling soothed"]
+
+    tab.click(tool)
+    tab.click("Tickle Moyo, yearling, soothed")
+    wait(70ms)
+    expect tab.texts(role(:status))
+      == ["A sneeze in your sleep isn't a vote. But Moyo is awake now."]
+    expect tab.texts(moyo) == ["Moyo yearling not hungry"] and not tab.is_visible(css(".votes"))
+  }
+}
+
+test "a soothing doesn't run while the plain is paused, and lasts five seconds in a hurry" {
+  set_time_limit(8m)
+  tab = open_paused(800, 530)
+  tab.press("h")
+  wait(10s)
+  tab.press("p")
+  tab.press("4")
+  expect tab.has_text(css(".news"), "Resting")
+  tab.click(css(".dog b", text: "Pili"))
+  tab.set_frame_rate(1)
+  wait(1m)
+  tab.set_frame_rate(15)
+  wait(1s)
+  tab.press("h")
+  wait(4800ms)
+  expect tab.texts(css(".dog.soothed")) == ["Pili adult soothed"]
+  wait(500ms)
+  expect tab.count(css(".dog.soothed")) == 0
+}
+
 // What the pups, the sitters and the hunters have had in the middle of a meal, and what's left.
 fn meal_so_far(pack: Pack) -> List<Int> {
   var figures: List<Int> = [0, 0, 0, 0]

@@ -8,6 +8,7 @@ pub const all: List<Command<Action>> = [
   Command { id: :choose(:feather), label: "Tickle a nose", keys: "1" },
   Command { id: :choose(:cloud), label: "Move the shade", keys: "2" },
   Command { id: :choose(:grass), label: "Lead antelope", keys: "3" },
+  Command { id: :choose(:moon), label: "Soothe a dog", keys: "4" },
   Command { id: :find_rally, label: "Find a rally", keys: "r" },
   Command { id: :follow, label: "Follow this pack", keys: "f" },
   Command { id: :toggle(:paused), label: "Pause", keys: "p" },

@@ -11,6 +11,7 @@ pub table Tool | label: Str | hint: Str {
   feather      | "Tickle"   | "Tap a dog to make it sneeze. Drag to roam, and scroll or pinch to zoom."
   cloud        | "Shade"    | "Tap or drag to move a cloud. Shade matters most in the heat of noon."
   grass        | "Antelope" | "Tap or drag to lead a herd past a den, and watch the dogs wake."
+  moon         | "Soothe"   | "Tap a dog to send it to sleep. Drag to roam."
 }
 
 // `speed` is the seconds that pass on the plain for each of the viewer's.
@@ -29,6 +30,9 @@ pub var camera = Camera(plain.lookout)
 pub var is_following = false
 pub var is_help_open = false
 pub var is_notebook_open = false
+
+// What pressing a dog's tile does.
+pub live tile_tool = if @tool is :moon { Tool.moon } else { Tool.feather }
 
 var pointers = gestures.Pointers()
 var is_pinching = false
@@ -66,7 +70,9 @@ pub fn toggle_notebook() { @is_notebook_open = not @is_notebook_open }
 
 pub fn glide_to(at: Vec2, seconds: F32) { @camera.glide_to(at, seconds) }
 
-pub fn tickle(address: DogAddress) { @touches.push(:tickle(address)) }
+pub fn press_tile(address: DogAddress) {
+  @touches.push(if @tile_tool is :moon { :soothe(address) } else { :tickle(address) })
+}
 
 pub fn press(event: PointerEvent) {
   if event.button != 0 { return }
@@ -76,12 +82,12 @@ pub fn press(event: PointerEvent) {
 }
 
 // Two fingers never lift at the same instant, so a pinch lasts until both have gone. One finger
-// roams with the feather, and otherwise drags the tool.
+// roams with the feather or the moon, and otherwise drags the tool.
 pub fn drag(event: PointerEvent) {
   motion = @pointers.move(event) else return
   if @is_pinching {
     @camera.follow(motion)
-  } else if @tool is :feather {
+  } else if @tool is :feather | :moon {
     roam(motion)
   } else {
     use_tool(motion.x, motion.y)
@@ -121,5 +127,6 @@ fn use_tool(x: F64, y: F64) {
     :feather => :tickle_near(at, reach)
     :cloud => :pull_cloud(at)
     :grass => :lead_herd(at)
+    :moon => :soothe_near(at, reach)
   })
 }

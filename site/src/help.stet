@@ -24,9 +24,13 @@ pub view Help(on.close) {
       "to the pups and their babysitters."
     </p>
     <p>
+      "A dog that you soothe sleeps for 20 seconds, unless it's tickled or fed. A hunter won't, and "
+      "nor will a dog that has voted in the open rally, or the only babysitter that's awake."
+    </p>
+    <p>
       "The notebook counts every rally since you arrived. One is nudged if you touched its pack "
-      "while it was open, or in the 20 seconds before: by tickling a grown dog, by shading its den, "
-      "or by leading antelope close by."
+      "while it was open, or in the 20 seconds before: by tickling or soothing a grown dog, by shading "
+      "its den, or by leading antelope close by."
     </p>
     <shortcuts.Sheet commands={commands.all}/>
     <p>

@@ -48,7 +48,7 @@ pub fn expect_clear(tab: BrowserTab, selector: Str, window: BoundingBox) {
 test "at any size every tile can be reached, and the card keeps clear of the controls" {
   set_time_limit(32m)
   tab = open_paused(1280, 800)
-  for across in [320, 390, 479, 480, 667, 700, 701, 844, 860, 861, 1280] {
+  for across in [320, 390, 479, 480, 667, 700, 701, 844, 920, 921, 1280] {
     for down in [320, 390, 520, 521, 844] {
       tab.resize(across, down)
       window = window_of(across, down)
@@ -98,7 +98,7 @@ test "on a phone, the toolbar is all on the screen, and the panels keep clear" {
         hint = tab.bounding_box(role(:status))
         expect is_within(hint, window) and not hint.overlaps(tab.bounding_box(css(".zoom > *")))
         buttons = tab.bounding_boxes(css(".toolbar button"))
-        expect buttons.size == 8
+        expect buttons.size == 9
         expect buttons.all(button => is_within(button, window) and button.width >= 30.0)
       }
 
@@ -113,7 +113,7 @@ test "the toolbar fits on each side of the widths where it changes, with the lon
   set_time_limit(8m)
   tab = open_paused(390, 568, has_touch: true)
   tab.click("Antelope")
-  for across in [380, 381, 500, 501, 560, 561, 700, 701, 860, 861] {
+  for across in [380, 381, 500, 501, 560, 561, 700, 701, 760, 761, 860, 861, 920, 921] {
     tab.resize(across, 568)
     (bar, zoom) = (tab.bounding_box(css(".toolbar > div")), tab.bounding_box(css(".zoom > *")))
     expect is_within(bar, window_of(across, 568))

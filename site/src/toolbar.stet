@@ -20,6 +20,7 @@ pub view Toolbar(remark: Str) {
             :feather => <Icon name={icons.feather}/>
             :cloud => <Icon name={icons.cloud}/>
             :grass => <Icon name={icons.sprout}/>
+            :moon => <Icon name={icons.moon}/>
           }
           <span class="label">{tool.label}</span>
         </button>

@@ -145,7 +145,7 @@ test "at any size the notebook keeps clear, scrolls to its end, and leaves the c
   tab.click("Dogs")
 
   edges = [
-    (479, 320), (480, 520), (480, 521), (700, 390), (701, 390), (860, 521), (861, 320), (1280, 800),
+    (479, 320), (480, 520), (480, 521), (700, 390), (701, 390), (920, 521), (921, 320), (1280, 800),
   ]
   for (across, down) in phones[..] + edges {
     tab.resize(across, down)
