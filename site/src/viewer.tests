@@ -47,10 +47,10 @@ pub fn Viewer.color_over(self, at: Vec2, up: F32 = 0) -> TestColor {
   @tab.color_at(css("canvas"), pixel.x, pixel.y)
 }
 
-// Drags a place to the middle of the window, and zooms all the way in on it.
-pub fn Viewer.look_at(edit self, at: Vec2) {
+// Drags a place to the middle of the window, and zooms in on it.
+pub fn Viewer.look_at(edit self, at: Vec2, scale: F64 = closest) {
   @zoom("Show all", 0.0)
-  while @camera.zoom.scale < closest {
+  while @camera.zoom.scale < scale {
     @zoom("Zoom in", 2.0)
     for _ in 0..2 { @drag(@pixel_of(at), vec2(400, 250)) }
   }

@@ -88,6 +88,17 @@ test "a failed rally leaves a ring in its proposer's color, with its first arc a
   expect arcs.first() == true and arcs.last() == false
 }
 
+test "at the opening zoom, a yearling's rally that got two votes leaves two arcs of its color" {
+  set_time_limit(8m)
+  var viewer = Viewer()
+  ring = viewer.world.marks.rings.last_where(ring => ring.rank is :yearling and ring.votes == 2)
+    else panic("no such ring")
+  viewer.look_at(ring.at, scale: 8.0)
+  expect arcs_where(viewer, ring, color => is_color_of(:yearling, color))
+    == [true, true, false, false, false, false, false, false]
+  expect not is_color_of(:yearling, viewer.color_over(place_on(ring, 1)))
+}
+
 test "an antelope has a russet back and a white belly" {
   set_time_limit(8m)
   var viewer = Viewer()
