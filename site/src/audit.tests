@@ -2,7 +2,7 @@
 // the code between the proofs and the viewer, and doesn't depend on the opening seed.
 import shading { vec2 }
 import ./report { PackReport, Tally }
-import ./rules/council { Rank }
+import ./rules/council { DogId, Rank, Soothing }
 import ./rules/larder { Shares }
 import ./sim/den { Den }
 import ./sim/dice { Dice }
@@ -31,9 +31,11 @@ table votes_needed(rank: Rank) -> Int {
 }
 
 // What the onlooker has seen of one pack. `ranks` are from when it first looked, `dandelions` from
-// the latest rally and `shares` from the latest haul. The last four count from the beginning.
+// the latest rally and `shares` from the latest haul. `slept` has the seconds since each dog that
+// should be asleep was soothed. The last six count from the beginning.
 data Notes {
   ranks: List<Rank>,
+  slept: Map<DogId, F64> = Map(),
   dandelions: Int = 0,
   since_sneeze: F32 = 0,
   shares: Shares? = none,
@@ -42,10 +44,15 @@ data Notes {
   lost_chases: Int = 0,
   kills: Int = 0,
   hauls: Int = 0,
+  whole_sleeps: Int = 0,
+  fed_sleepers: Int = 0,
 }
 
-// One step or tickle in a pack's life, with the marks that it left and the antelope that it cost.
+type Cause = step | tickle(DogId) | soothe(DogId, Soothing)
+
+// One step or touch in a pack's life, with the marks that it left and the antelope that it cost.
 data Change {
+  cause: Cause,
   before: read Pack,
   after: read Pack,
   marks: Marks,
@@ -62,6 +69,7 @@ fn Notes.check(edit self, change: Change) {
   @check_kill(change)
   @check_meal(change)
   @check_event(change)
+  @check_sleep(change)
 }
 
 // The count is taken from the dandelions that the viewer sees, and not from the council.
@@ -187,11 +195,55 @@ fn Notes.check_event(edit self, change: Change) {
   }
 }
 
+// A soothed dog lies still for twenty seconds unless it's tickled or fed, and only its tile says
+// so.
+fn Notes.check_sleep(edit self, change: Change) {
+  (before, after) = (change.before, change.after)
+  match change.cause {
+    :tickle(id) => _ = @slept.swap_remove(id)
+    :soothe(id, soothing) => {
+      expect change.marks.sneezes.is_empty() and soothing == answer_to_soothing(before, id)
+      if soothing is :settled | :slept_on { @slept[id] = 0.0 }
+    }
+    :step => for id, seconds in copy @slept {
+      @slept[id] = seconds + change.seconds
+      if after.larder.portions[id].served > before.larder.portions[id].served {
+        expect not after.is_asleep(id)
+        _ = @slept.swap_remove(id)
+        @fed_sleepers += 1
+      } else if seconds + change.seconds >= 20.0 {
+        _ = @slept.swap_remove(id)
+        @whole_sleeps += 1
+      }
+    }
+  }
+
+  if @slept.is_empty() and after.ids().all(id => not after.is_soothed(id)) { return }
+  tiles = PackReport.of(after, 0).dogs.map(dog => dog.doing)
+  for id, tile in tiles { expect (tile is :soothed) == @slept.has(id) }
+  for id, _ in @slept {
+    expect after.is_asleep(id) and after.dogs[id].body.at == before.dogs[id].body.at
+  }
+
+  expect after.hunt is none or tiles.has(:babysitting)
+}
+
+fn answer_to_soothing(pack: Pack, id: DogId) -> Soothing {
+  tiles = PackReport.of(pack, 0).dogs.map(dog => dog.doing)
+  match tiles[id] {
+    :asleep | :soothed => :slept_on
+    :hunting | :sharing => :hunting
+    :voted => :voted
+    :babysitting if tiles.count(tile => tile is :babysitting) == 1 => :only_babysitter
+    else => :settled
+  }
+}
+
 fn headcount(herds: [Herd]) -> Int { herds.sum(herd => herd.antelope.size) }
 
 // Two packs compete for two herds. The viewer tickles dogs, and now and then leads one herd onto a
-// den, or both out of reach.
-fn watch(seed: u32, pace: Pace, seconds: Int) -> List<Notes> {
+// den, or both out of reach. They may soothe dogs as well.
+fn watch(seed: u32, pace: Pace, seconds: Int, is_soothing: Bool = false) -> List<Notes> {
   var dice = Dice(seed)
   (sites, start) = ([vec2(250, 300), vec2(272, 300)], F64(dice.roll(0, 179)))
   var packs = sites.map(site => Pack(Den(site, edit dice), Sky.at(start), edit dice))
@@ -208,15 +260,21 @@ fn watch(seed: u32, pace: Pace, seconds: Int) -> List<Notes> {
     for edit herd in herds { herd.step(sites, edit dice, pace.seconds) }
     for k, edit pack in packs {
       (before, antelope) = (copy pack, headcount(herds))
-      var marks = Marks {}, event: Event? = none
+      var marks = Marks {}, event: Event? = none, cause = Cause.step
       if dice.chance(pace.seconds / 4) {
-        _ = tickle(edit pack, dice.roll(0, pack.dogs.size - 1), edit marks, edit dice)
+        id = dice.roll(0, pack.dogs.size - 1)
+        _ = tickle(edit pack, id, edit marks, edit dice)
+        cause = :tickle(id)
+      } else if is_soothing and dice.chance(pace.seconds / 3) {
+        id = dice.roll(0, pack.dogs.size - 1)
+        cause = :soothe(id, pack.soothe(id))
       } else {
         event = life.step(edit pack, weather, edit herds, edit marks, edit dice, pace.seconds)
       }
 
       antelope_lost = antelope - headcount(herds)
       notes[k].check(Change {
+        cause,
         before,
         after: pack,
         marks,
@@ -246,4 +304,19 @@ test "a hunter that's jostled at full speed keeps the rules" {
 test "every step keeps the rules, whatever the seed" (seed: u32) {
   set_time_limit(2m)
   _ = watch(seed, :fast, seconds: 90)
+}
+
+test "so does a day of soothing, with sleeps that run their course and others that a meal ends" {
+  set_time_limit(2m)
+  for pace in Pace.all {
+    notes = List
+      .filled_by(8, seed => watch(u32(seed), pace, seconds: 180, is_soothing: true))
+      .flat_map(both => both)
+    expect notes.sum(pack => pack.whole_sleeps) >= 100 and notes.sum(pack => pack.fed_sleepers) >= 8
+  }
+}
+
+test "soothing keeps the rules, whatever the seed" (seed: u32) {
+  set_time_limit(2m)
+  _ = watch(seed, :fast, seconds: 90, is_soothing: true)
 }

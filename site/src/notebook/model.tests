@@ -4,7 +4,7 @@ import ../rules/council { Rank, Stage }
 import ../session { Session, meddle }
 import ../sim/dice { Dice }
 import ../sim/pack { Pack }
-import ../sim/world { World }
+import ../sim/world { DogAddress, World }
 import ./score { Row, Score }
 
 // `voters` are those that were seen while it was open, and `meat` is all that its hunt killed.
@@ -81,6 +81,15 @@ fn expect_same(session: Session, onlookers: [Onlooker]) {
   }
 }
 
+// Returns the pack, if the dog is grown and went to sleep.
+fn soothe_any(edit session: Session, edit dice: Dice) -> Size? {
+  k = dice.roll(0, session.world.packs.size - 1)
+  dog = dice.roll(0, session.world.packs[k].dogs.size - 1)
+  _ = session.apply(:soothe(DogAddress { pack: k, dog }))
+  member = session.world.packs[k].council.members[dog]
+  if member.rank is not :pup and member.state is :asleep { k } else { none }
+}
+
 test "through two days of meddling, the notebook agrees with an onlooker of every pack" {
   set_time_limit(5m)
   var session = Session(), dice = Dice(5)
@@ -94,6 +103,10 @@ test "through two days of meddling, the notebook agrees with an onlooker of ever
       for address in meddle(edit session, edit dice) {
         rank = session.world.packs[address.pack].council.members[address.dog].rank
         if rank is not :pup { onlookers[address.pack].touches.push(session.world.time) }
+      }
+
+      if soothe_any(edit session, edit dice) is some(k) {
+        onlookers[k].touches.push(session.world.time)
       }
 
       for k, edit onlooker in onlookers { onlooker.look(session.world, session.world.packs[k]) }

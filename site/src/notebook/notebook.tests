@@ -1,5 +1,6 @@
 import ../rules/council { Rally }
 import ../session { Session }
+import ../sim/plain
 import ./wording
 
 // The cells from the alphas' down, with those for all of the ranks at the end.
@@ -50,4 +51,19 @@ test "the notebook is empty on arrival, and counts a rally that was open but not
   while session.world.packs[laden].hunt is not none { session.step(0.1) }
   expect session.notebook.diaries[laden].entries.is_empty()
   expect wording.total(session.notebook.diaries[laden].total) == "No rallies yet"
+}
+
+// These figures were taken before there was any soothing.
+test "a day in which no dog is soothed gives the same table as ever" {
+  set_time_limit(5m)
+  var session = Session()
+  _ = session.apply(:soothe_near(plain.size * 2, 1))
+  for _ in 0..180 * 15 { session.step(F32(1.0 / 60.0) * 4) }
+  expect cells(session.notebook) == [
+    "124 of 168, 74%", "none yet",
+    "81 of 114, 71%", "none yet",
+    "121 of 294, 41%", "none yet",
+    "45 of 207, 22%", "none yet",
+    "371 of 783, 47%", "none yet",
+  ]
 }

@@ -75,8 +75,9 @@ test "a tickle's twenty seconds don't run while the plain is paused" {
   expect tab.texts(css(".verdict"))[0].ends_with(", nudged")
 }
 
-fn hurry_through_a_day(is_open: Bool) -> BrowserTab {
+fn hurry_through_a_day(is_open: Bool, tool: Str) -> BrowserTab {
   tab = open_paused(800, 530)
+  tab.click(tool)
   if is_open { tab.press("n") }
   tab.press("h")
   wait(47s)
@@ -86,12 +87,13 @@ fn hurry_through_a_day(is_open: Bool) -> BrowserTab {
   tab
 }
 
+// Nor does it matter that Soothe is chosen, so long as no dog is tapped.
 test "a whole day gives the same notebook whether it's open or shut, and it turns to a new pack" {
   set_time_limit(24m)
-  shut = hurry_through_a_day(is_open: false)
+  shut = hurry_through_a_day(is_open: false, tool: "Soothe")
   (figures, diary) = (table(shut), entries(shut))
   shut.close()
-  tab = hurry_through_a_day(is_open: true)
+  tab = hurry_through_a_day(is_open: true, tool: "Tickle")
   expect table(tab) == figures and entries(tab) == diary
 
   // A late frame costs the page a step, so the twin has to find the moment where it stopped.
