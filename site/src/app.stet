@@ -57,6 +57,13 @@ claim never uses World.step except [World.new, Session.step]
 claim never uses Notebook.watch except [Session.step]
 claim never uses Notebook.new except [Session.new]
 
+// Only the viewer soothes a dog, and only a tickle, a mouthful or time brings that to an end.
+claim never uses Council.soothe except [Pack.soothe]
+claim never uses Pack.soothe except [Session.apply]
+claim never uses Pack.rouse except [World.tickle, Pack.serve]
+claim never uses World.tickle except [Session.apply]
+claim never uses Pack.wear_off_soothing except [life.step]
+
 const step_seconds = 1.0 / 60.0
 const steps_per_report = 10
 

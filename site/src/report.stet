@@ -91,6 +91,9 @@ pub fn dog_tags(pack: Pack, number: Size, is_picked: fn(DogId) -> Bool) -> List<
 fn percent(amount: F32) -> Int { (amount * 100).round().to_int_clamped(0, 100) }
 
 fn doing(pack: Pack, id: DogId) -> Doing {
+  claim (result is :soothed) == (pack.soothed_for[id] > 0.0)
+  claim (result is :soothed | :asleep) == (pack.council.members[id].state is :asleep)
+
   if pack.is_soothed(id) { return :soothed }
   if pack.is_asleep(id) { return :asleep }
   if pack.is_pup(id) { return :playing }

@@ -142,7 +142,16 @@ pub fn Council.doze(edit self, dog: DogId) {
 // that's awake at home, if there is one.
 pub fn Council.soothe(edit self, dog: DogId) -> Soothing {
   require dog < @members.size
-  claim has_same_business(@stage, old @stage)
+  spec before = old self
+  claim result == before.answer_to_soothing(dog)
+  claim has_same_business(@stage, before.stage)
+  claim if result is :settled {
+    every other, member in before.members {
+      @members[other].state == if other == dog { :asleep } else { member.state }
+    }
+  } else {
+    identical(self, before)
+  }
 
   if @members[dog].state is :asleep { return :slept_on }
   if @members[dog].state is :hunting { return :hunting }
@@ -153,6 +162,17 @@ pub fn Council.soothe(edit self, dog: DogId) -> Soothing {
 
   @members[dog].state = :asleep
   :settled
+}
+
+pub spec fn Council.answer_to_soothing(self, dog: DogId) -> Soothing {
+  is_last_up = every other, member in @members { member.can_vote() == (other == dog) }
+  match @members[dog].state {
+    :asleep => :slept_on
+    :hunting => :hunting
+    :awake if @stage is :rallying(rally) and rally.voters.has(dog) => :voted
+    :awake if @stage is :away(_, _) and is_last_up => :only_babysitter
+    :awake => :settled
+  }
 }
 
 fn Council.stand_in_for(self, babysitter: DogId) -> DogId? {
@@ -210,6 +230,11 @@ pub fn Council.close(edit self, babysitter: DogId) -> Bool {
     @stage == (if result { Stage.away(rally, babysitter) } else { Stage.resting })
   } else {
     @stage == old @stage
+  }
+
+  // However many dogs are asleep, a pack that leaves has somebody to hunt.
+  claim if result {
+    any member in @members { member.state is :hunting }
   }
 
   claim result or @members == old @members

@@ -27,6 +27,10 @@ pub fn step(
   // Nor does a rally close unseen, in a step that also opens one.
   claim Pack.close_rally.calls.size == (if result is some(:closed(_)) { 1 } else { 0 })
 
+  // Soothing wears off by just the time that has passed.
+  claim Pack.wear_off_soothing.calls.size == 1
+  claim before Pack.wear_off_soothing(_, passed) { identical(passed, seconds) }
+
   pack.countdown -= seconds
   pack.wear_off_soothing(seconds)
   event = if pack.tick(seconds) {

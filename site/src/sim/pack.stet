@@ -42,7 +42,14 @@ pub unique type Pack {
   pub countdown: F32 = 0,
   until_thought: F32,
 }
-  claim @council.members.size == @larder.portions.size
+  claim @council.members.size == @larder.portions.size == @soothed_for.size
+  // A soothed dog is asleep, whatever goes on around it, and only these methods alter its time.
+  claim every id, left in @soothed_for {
+    if left > 0.0 { @council.members[id].state is :asleep }
+  }
+  claim every method except [soothe, wear_off_soothing, rouse, serve] {
+    identical(@soothed_for, old @soothed_for)
+  }
   // Only a dog that's hunting carries meat, and until that's all served, `carriers` are the
   // hunters.
   claim every id, portion in @larder.portions {
@@ -126,11 +133,15 @@ pub fn Pack.is_soothed(self, id: DogId) -> Bool { @soothed_for[id] > 0.0 }
 
 // A soothed dog sleeps on.
 pub fn Pack.wake(edit self, id: DogId) {
+  claim @is_asleep(id) == old @is_soothed(id)
+
   if not @is_soothed(id) { @council.wake(id) }
 }
 
 // Wakes even a soothed dog, as only a tickle or a mouthful does.
 pub fn Pack.rouse(edit self, id: DogId) {
+  claim not @is_asleep(id) and only_differ_at(@soothed_for, old @soothed_for, id)
+
   @soothed_for[id] = 0.0
   @council.wake(id)
 }
@@ -138,7 +149,13 @@ pub fn Pack.rouse(edit self, id: DogId) {
 pub fn Pack.doze(edit self, id: DogId) { @council.doze(id) }
 
 pub fn Pack.soothe(edit self, id: DogId) -> Soothing {
+  claim result == (old @council).answer_to_soothing(id)
   claim has_same_business(@council.stage, old @council.stage)
+  claim if result is :settled | :slept_on {
+    @soothed_for[id] == 20.0 and only_differ_at(@soothed_for, old @soothed_for, id)
+  } else {
+    identical(self, old self)
+  }
 
   soothing = @council.soothe(id)
   if soothing.is_asleep() { @soothed_for[id] = soothing_seconds }
@@ -146,9 +163,22 @@ pub fn Pack.soothe(edit self, id: DogId) -> Soothing {
 }
 
 pub fn Pack.wear_off_soothing(edit self, seconds: F32) {
+  claim @council == old @council
+  claim every id, left in old @soothed_for {
+    if left > 0.0 {
+      identical(@soothed_for[id], max(left - seconds, 0.0))
+    } else {
+      not @is_soothed(id)
+    }
+  }
+
   for edit left in @soothed_for {
     if left > 0.0 { left = max(left - seconds, 0.0) }
   }
+}
+
+spec fn only_differ_at(after: [F64], before: [F64], id: DogId) -> Bool {
+  every other, left in before { other == id or identical(after[other], left) }
 }
 
 // ## Votes
@@ -184,7 +214,7 @@ pub fn Pack.sneeze(edit self, id: DogId) -> Ruling {
 }
 
 pub fn Pack.close_rally(edit self, babysitter: DogId) -> Bool {
-  require not @is_soothed(babysitter)
+  proved require not @is_soothed(babysitter)
   claim result == (old @council.stage is :rallying(rally) and rally.voters.size >= rally.threshold)
   claim if old @council.stage is :rallying(rally) {
     @council.stage == (if result { Stage.away(rally, babysitter) } else { Stage.resting })
@@ -253,6 +283,13 @@ pub fn Pack.serve(edit self, hunter: DogId) -> DogId? {
   // Dogs at home are only fed until they aren't hungry.
   claim if result is some(fed) {
     @council.members[fed].state is :hunting or @larder.portions[fed].belly <= larder.full
+  }
+
+  // A mouthful wakes the dog that gets it, and ends no other dog's soothing.
+  claim if result is some(fed) {
+    not @is_asleep(fed) and only_differ_at(@soothed_for, old @soothed_for, fed)
+  } else {
+    identical(@soothed_for, old @soothed_for)
   }
 
   if not @are_hunters_home() { return none }

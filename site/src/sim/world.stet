@@ -98,6 +98,9 @@ pub fn World.dog_near(self, at: Vec2, reach: F32) -> DogAddress? {
 }
 
 pub fn World.tickle(edit self, address: DogAddress) -> Outcome {
+  claim not @packs[address.pack].is_asleep(address.dog)
+  claim before Pack.rouse(_, woken) { woken == address.dog }
+
   tickle.tickle(edit @packs[address.pack], address.dog, edit @marks, edit @dice)
 }
 
