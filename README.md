@@ -84,6 +84,14 @@ So these hold whatever the dogs or the viewer do.
 - Each dog counts once in a rally. A sneeze is counted exactly when a rally is open and the dog is
   awake, grown and not yet counted, so sleepers and pups don't vote. Nothing else adds a vote.
 - While a pack is away, a grown dog is awake and not hunting, to mind the pups. Pups never hunt.
+  A pack that leaves always has a hunter.
+- Only the viewer's touch soothes a dog, and it's refused exactly for a hunter, a voter in the open
+  rally and the only babysitter awake. A refusal leaves the pack as it was. Otherwise the dog is given
+  20 seconds, and is asleep for as long as any are left, so it's never woken to babysit.
+- Each step of a pack's life takes just its own length off those seconds. Nothing else cuts them short
+  but a tickle or a mouthful, and either one wakes its dog.
+- The card's report has a dog as soothed exactly while it has seconds left, and as soothed or asleep
+  exactly while it sleeps. The tile's and the remark's words are only tested.
 - Once a pack has been made, its only new food is the meat of a carcass, and each carcass is used
   once: a step of a pack's life can only butcher an antelope by leaving one fewer on the plain. A kill
   takes one antelope from a herd, and never from a herd of three.
@@ -120,9 +128,9 @@ These hold for the [notebook](site/src/notebook/notebook.stet), through every
   hunt's haul, or no meal if the hunt made no kill, and a finished entry never changes.
 
 A few things are checked as the page runs, and would stop it: that a dog belongs to the pack, that
-the babysitter isn't a pup, that no dog begins with more than 30 mouthfuls, that a carcass goes to a
-pack whose hunters are out and carry nothing yet, that a herd has from three to eight antelope, and
-that the notebook has a diary for each pack.
+there's a dog to babysit and it isn't a pup, that no dog begins with more than 30 mouthfuls, that a
+carcass goes to a pack whose hunters are out and carry nothing yet, that a herd has from three to
+eight antelope, and that the notebook has a diary for each pack.
 
 ## What's only tested
 
@@ -138,10 +146,13 @@ that the notebook has a diary for each pack.
   morsel for each mouthful that's shared, and the right count and shares on the card. A haul's line
   ends with any meat that was left, and if all of it was, the news is that they were too full. The
   hunters' tiles say "sharing" while they're at the den with a haul.
+- Which dog a tap soothes, that it lies still without a sneeze, and that its seconds follow Pause and
+  Hurry. That an unused Soothe changes nothing is tested by a day's table from before there was one,
+  and by the checksum below.
 - Which rallies are nudged, an entry's day and period, and the notebook's words and bars.
 - That the notebook only watches. Its methods can only read the world, and a test has a checksum of a
   day's rallies, with and without touches, from before there was one.
-- The ranks' colors, the tags, and that the panels keep clear of each other, at phones' sizes and on
+- The ranks' colors, the rings' soft arcs, the tags, and that the panels keep clear of each other, at phones' sizes and on
   each side of the layout's limits.
 - Which cloud or herd a press picks, and that a small screen's tiles can be reached.
 - How moods, shade and antelope sway a pack, that each dog feels the heat of the place where it is,
@@ -152,9 +163,10 @@ that the notebook has a diary for each pack.
   measured. The shaders for wading, panting and a falling antelope are only tested on the CPU.
 
 [audit.tests](site/src/audit.tests) checks two packs after every step, from many seeds, and counts
-their votes, kills and mouthfuls for itself. If it fails, new opening `luck` won't help. Another test
-runs the whole plain for a day while it tickles dogs and drags clouds and herds at random.
-[model.tests](site/src/notebook/model.tests) keeps a second, slow notebook through two days of that.
+their votes, kills, mouthfuls and seconds of soothing for itself. If it fails, new opening `luck` won't
+help. Another test runs the whole plain for a day while it tickles dogs and drags clouds and herds at
+random. [model.tests](site/src/notebook/model.tests) keeps a second, slow notebook through two days of
+that, and soothes dogs too.
 
 ## The code
 
@@ -166,7 +178,8 @@ app.stet and the files beside it. The picture tests pause the page, and use a tw
 know where to look. A change to the simulation changes that world, so it usually needs new `luck` in
 session.stet: one that begins with a rally, and leaves those tests a clear view of what they look for.
 The seed lays out the plain and its clouds, and can stay. It also needs new checksums in
-session.tests, and the opening rally's dogs in the tests of the notebook's panel and of the tags.
+session.tests, a new day's table in notebook.tests, and the opening rally's dogs in the tests of the
+notebook's panel and of the tags.
 
 The page uses Stet's look, icons, dialog, tooltips, shortcuts and gestures, extra/zoomable's zoom
 rules and buttons, and extra/data_table for the notebook's table. It leaves these parts, which might
