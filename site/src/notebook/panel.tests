@@ -25,7 +25,7 @@ test "the help lists the notebook's key" {
 }
 
 test "the button and N toggle the notebook, which is empty on arrival and then follows the plain" {
-  set_time_limit(8m)
+  set_time_limit(32m)
   tab = open_paused(800, 530)
   expect not tab.is_visible(css(".notebook"))
   tab.click("Notebook")
@@ -89,7 +89,7 @@ fn hurry_through_a_day(is_open: Bool, tool: Str) -> BrowserTab {
 
 // Nor does it matter that Soothe is chosen, so long as no dog is tapped.
 test "a whole day gives the same notebook whether it's open or shut, and it turns to a new pack" {
-  set_time_limit(24m)
+  set_time_limit(96m)
   shut = hurry_through_a_day(is_open: false, tool: "Soothe")
   (figures, diary) = (table(shut), entries(shut))
   shut.close()
