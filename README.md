@@ -74,10 +74,11 @@ and the zoom buttons. Up to 700 pixels wide, it takes the card's place while it'
 Each [pack](site/src/sim/pack.stet) has a [council](site/src/rules/council.stet) and a
 [larder](site/src/rules/larder.stet). Code outside those three files can only change them through
 the pack's methods. It can't copy a pack, and only a new world gets new councils, larders or herds.
-So these hold whatever the dogs or the viewer do.
+So these hold whatever the dogs or the viewer do. The proofs stop short of the screen: which dog a
+tap reaches, and what the card, the tiles, the remarks and the notebook show, are only tested.
 
 - A rally opens only when a dog that's awake and grown proposes one to a resting pack, and that dog is
-  its proposer. It keeps every vote until it closes.
+  its proposer. The rally keeps every vote until it closes.
 - When a rally closes, the council sends the pack out if the count has reached the threshold for its
   proposer's rank, and there's no other way for it to go. A more senior dog always needs fewer votes,
   and no dog's rank ever changes.
@@ -85,22 +86,21 @@ So these hold whatever the dogs or the viewer do.
   awake, grown and not yet counted, so sleepers and pups don't vote. Nothing else adds a vote.
 - While a pack is away, a grown dog is awake and not hunting, to mind the pups. Pups never hunt.
   A pack that leaves always has a hunter.
-- Only the viewer's touch soothes a dog, and it's refused exactly for a hunter, a voter in the open
-  rally and the only babysitter awake. A refusal leaves the pack as it was. Otherwise the dog is given
-  20 seconds, and is asleep for as long as any are left, so it's never woken to babysit.
-- Each step of a pack's life takes just its own length off those seconds. Nothing else cuts them short
-  but a tickle or a mouthful, and either one wakes its dog.
-- The card's report has a dog as soothed exactly while it has seconds left, and as soothed or asleep
-  exactly while it sleeps. The tile's and the remark's words are only tested.
-- Once a pack has been made, its only new food is the meat of a carcass, and each carcass is used
-  once: a step of a pack's life can only butcher an antelope by leaving one fewer on the plain. A kill
-  takes one antelope from a herd, and never from a herd of three.
+- Only the viewer can soothe a dog. Any dog can be soothed but a hunter, a voter in the open rally or
+  the only babysitter awake, and a refusal leaves the pack as it was.
+- A soothed dog sleeps for 20 seconds, and is never woken to babysit. Only a tickle or a mouthful ends
+  that sooner, and either one wakes it. The seconds are counted on its pack's clock, and it's only
+  tested that this keeps time with the plain.
+- A dog is described as "soothed" exactly while it has some of those seconds left, and as "asleep"
+  whenever else it sleeps.
+- A pack's only new food is the meat of a carcass. Each carcass is used once, and leaves one antelope
+  fewer on the plain. A kill takes one antelope from a herd, and never from a herd of three.
 - No belly ever holds more than 30 mouthfuls, and dogs at home are only fed until they aren't hungry.
 - A pack's room is what each hunter lacks of 30, plus what each dog at home lacks of not being hungry.
   The haul is all of a carcass's meat, or the pack's room if that's less. The rest stays at the kill,
   and nobody ever eats it, so an antelope's meat is exactly the haul plus what's left.
-- There's always room for what's carried, so once the hunters are back, each can serve all of its
-  load. A hunter only gives to another hunter when it holds 30 itself.
+- The pack always has room for the meat that's carried, so once the hunters are back, all of it can be
+  served. A hunter only feeds another hunter when its own belly holds 30.
 - Only hunters carry meat, and no dog joins or leaves a hunt partway. Nobody is fed until all of them
   are back at the den, and their hunt can't end until they're back and it has all been served.
 - Each mouthful that's served comes out of the load that a hunter is carrying, and what's been served
@@ -110,11 +110,12 @@ So these hold whatever the dogs or the viewer do.
 - A haul's shares are exactly what the pups, the hunters and the other grown dogs were served, and
   what's still carried.
 
-The claims about what may change cover every method of a pack, a council or a larder, even a later
-one, and the compiler lets only a pack's own methods propose, vote, leave, load, serve or come home.
-What's left is a new plain function in pack.stet that overwrites a pack's fields, itself or through
-one in rules/, or code outside `life.step` that makes up a carcass and puts it in a pack's hunt.
-There's none, so keep it that way.
+The proofs also cover any method that's later added to a pack, a council or a larder, and the compiler
+lets only a pack's own methods propose, vote, leave, load, serve or come home. Two kinds of new code
+could still get around them, so add neither:
+
+- A plain function in pack.stet that overwrites a pack's fields, itself or through one in rules/.
+- Code outside `life.step` that makes up a carcass and puts it in a pack's hunt.
 
 These hold for the [notebook](site/src/notebook/notebook.stet), through every
 [step of a visit](site/src/session.stet). Nothing else can close a rally or end a hunt.
@@ -122,10 +123,12 @@ These hold for the [notebook](site/src/notebook/notebook.stet), through every
 - Each rally that closes is counted exactly once, in its proposer's row and in its pack's total, and
   as carried exactly when its pack left. Which of the two columns it goes in is only tested.
 - The packs' totals add up to the table's, and a percentage is the nearest whole one, halves up.
-- A diary has its pack's latest eight rallies, newest first. An entry has its rally's proposer and
-  all of its votes, in order. That a failed one has no others is only tested.
-- An entry is only "Still out" while its pack is away on that rally. It then gets the shares of that
-  hunt's haul, or no meal if the hunt made no kill, and a finished entry never changes.
+- A diary has its pack's latest eight rallies, newest first, and a finished entry never changes.
+- An entry has its rally's proposer, and exactly its votes, in order. For a failed rally, it's only
+  tested that a vote at the very last moment is listed, and that no vote is made up.
+- An entry is only "Still out" while its pack is away on that rally. When the hunt ends, the entry gets
+  the shares of the pack's latest haul, or "Came back with nothing". Choosing between the two is only
+  tested, so it isn't proved that the meal is from that very hunt.
 
 A few things are checked as the page runs, and would stop it: that a dog belongs to the pack, that
 there's a dog to babysit and it isn't a pup, that no dog begins with more than 30 mouthfuls, that a
@@ -146,9 +149,10 @@ eight antelope, and that the notebook has a diary for each pack.
   morsel for each mouthful that's shared, and the right count and shares on the card. A haul's line
   ends with any meat that was left, and if all of it was, the news is that they were too full. The
   hunters' tiles say "sharing" while they're at the den with a haul.
-- Which dog a tap soothes, that it lies still without a sneeze, and that its seconds follow Pause and
-  Hurry. That an unused Soothe changes nothing is tested by a day's table from before there was one,
-  and by the checksum below.
+- Which dog a tap tickles or soothes, though only for a tap on the middle of its body.
+- That a soothed dog lies still without a sneeze, and that its seconds follow Pause and Hurry. That an
+  unused Soothe changes nothing is tested by a day's table from before there was one, and by the
+  checksum below.
 - Which rallies are nudged, an entry's day and period, and the notebook's words and bars.
 - That the notebook only watches. Its methods can only read the world, and a test has a checksum of a
   day's rallies, with and without touches, from before there was one.
