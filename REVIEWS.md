@@ -65,3 +65,69 @@ notebook's counts.
   from its start, a failed rally's entry without the votes of its last step, every tile showing the
   first dog's state, and packs that live at twice the plain's pace. None is in the program, and I
   didn't run the tests on them. They show where README.md called too much proved.
+
+## 2027-01-09, at ca6482b
+
+This one looked where the last didn't: at the reasons on the tiles, the hunts that bring nothing, the
+camera, the keys and the page's speed. It found three more bugs, each seen in Chromium. The code
+hasn't changed, so the two above are still there.
+
+### Bugs
+
+**1. A hungry dog's tile says "not hungry".**
+
+- Input: open the page in a 1280 by 800 window, touch nothing, and read Marula Bend's card after 112
+  seconds, at dusk. A rally there has just failed.
+- Right answer: Moyo's tile gives a reason that's true of Moyo, who holds 3 mouthfuls. README.md says
+  that a dog is hungry below ten, and the ticket says that the tile tells the truth about the dog.
+- What it did: the tile says "not hungry", beside a hunger bar that's 70% full. The bars for heat and
+  fatigue are empty. Zuri's says the same with 5 mouthfuls.
+- It's common. I read every tile's report once a second through the first day. Of the 50,122 that said
+  "not hungry", 18,721 (37%) were of a dog with fewer than ten mouthfuls. In 1,208 the dog had four or
+  fewer, and hunger was its tallest bar.
+- It can point to the wrong tool. In 2,457 of the 50,122, the same dog without its heat would have
+  been "keen to go", but README.md offers shade for a hot pack and antelope for one that isn't hungry.
+
+**2. Hunters give up with prey in reach, once their herd has been led.**
+
+- Input: in a 1280 by 800 window, pause at the opening, and choose Show all and Antelope. Drag from
+  (674, 25) to (1170, 25), which leads the herd that Leadwood End's nine hunters are after. To watch
+  them, press `4`, tap the hunter at (649, 58), who refuses, and press `F`. Zoom in, and unpause.
+- Right answer: a kill. README.md says that a hunt makes one when there's prey within reach, and that
+  hunters give up if no herd that can spare an antelope is within a 25-second run. Three such herds
+  were within 30 meters of their den, and only one of them was led.
+- What it did: they passed up the other two, and ran for 24 seconds until they were in among the led
+  herd, which could still spare one. Then they turned for home, with "The antelope got away."
+- I gave a `Session` 35 such drags, of up to 170 meters, in the first ten seconds. Eleven of the hunts
+  brought nothing, and ten of those gave up within ten meters of a herd that could spare one.
+- The last review took empty hunts like these to be allowed. If leading the prey away is meant to foil
+  a hunt, it's README.md that's wrong.
+
+**3. Turning a phone leaves the view partly off the plain, with Show all disabled.**
+
+- Input: at 390 by 844, press Show all on arrival, and then turn the phone to 844 by 390.
+- Right answer: the plain fills the window, as README.md says that it does when zoomed all the way out.
+- What it did: the plain ends 637 pixels across. The last quarter of the screen is ground with no
+  dens, trees or animals, and the plain's western quarter is out of sight. Show all and Zoom out are
+  both disabled. It stays so until the viewer moves the view, and then a drag of 10 pixels to the left
+  makes the picture jump 207 to the right.
+
+### For the owner to decide
+
+- Holding `H` down turns Hurry on and off with each repeat of the key, so where it ends is luck.
+- A den at the east edge can't be dragged clear of the card at the opening zoom. At 1280 by 800, the
+  card covers Aloe Grove's northeast quarter, even with the view as far east as it goes.
+
+### What else I tried
+
+- The built site in Chromium, on the real clock, with the GPU's draw calls stubbed out, since there's
+  no real GPU here. It was ready in 1.6 seconds, and ran at 56 to 60 frames a second, even with Hurry,
+  Show all and the notebook. With those and Follow, between 400 presses of Find a rally, it ran at 36
+  to 48. Its heap went from 6 to 8 MB in all.
+- Three untouched hours of the plain, in Hurry's longer steps: 49,985 rallies, none marked as nudged,
+  and 21,669 kills. The diary reached day 61, as it should.
+- Find a rally, twelve times from noon on. It found an open rally each time, and one had just begun
+  somewhere at every second of the first day.
+- 300 taps of Antelope on dens. The herd came within nine meters in six seconds for 288 of them.
+- A drag that ends over the card, a right click, keys while the help is open or a disabled button has
+  the focus, the notebook at 568 by 320 and the tiles at 320 by 568. None went wrong.
