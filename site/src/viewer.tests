@@ -36,6 +36,13 @@ pub fn open_paused(across: Int, down: Int, has_touch: Bool = false) -> BrowserTa
   tab
 }
 
+pub fn drag_across(tab: BrowserTab, from: (F64, F64), to: (F64, F64)) {
+  tab.point_at(css("canvas"), from.0, from.1)
+  tab.pointer_down()
+  tab.point_at(css("canvas"), to.0, to.1)
+  tab.pointer_up()
+}
+
 // The pixel that's `up` meters above a place on the plain.
 pub fn Viewer.pixel_of(self, at: Vec2, up: F32 = 0) -> Vec2 {
   view = @camera.view()
@@ -96,10 +103,7 @@ fn Viewer.drag(edit self, from: Vec2, to: Vec2) {
   way = (to - from).max(vec2(-380, -230)).min(vec2(380, 230)).map(part => part.round()).to_f64()
   if way.length() < 20.0 { return }
   (x, y) = (width / 2.0 + way.x, height / 2.0 + way.y)
-  @tab.point_at(css("canvas"), width / 2.0, height / 2.0)
-  @tab.pointer_down()
-  @tab.point_at(css("canvas"), x, y)
-  @tab.pointer_up()
+  drag_across(@tab, (width / 2.0, height / 2.0), (x, y))
   @camera.follow(Motion { x, y, dx: way.x, dy: way.y })
 }
 
