@@ -1,6 +1,15 @@
 // Which dog a tap reaches.
+import shading { Camera2d, Vec2 }
 import test_tabs { BrowserTab, css, role, wait }
+import ./art/figures { Figure }
+import ./art/shapes { Window }
+import ./session { Session }
+import ./sim/dice { Dice }
+import ./sim/plain { slant }
+import ./sim/sky { Sky }
+import ./sim/world { DogAddress, World }
 import ./viewer { drag_across, open_paused }
+import ./words
 
 // Returns the remark.
 fn tap(tab: BrowserTab, x: F64, y: F64) -> List<Text> {
@@ -36,4 +45,58 @@ test "a tap or Enter on Amara's muzzle soothes her, and not Pili behind her" wit
     expect tap(tab, 580.0, 375.0) == ["Pili sleeps on."]
     tab.close()
   }
+}
+
+const fine_pixel: F32 = 0.004
+
+fn opacity(figure: Figure, at: Vec2, sky: Sky) -> F32 {
+  figure.color_at(at * slant, sky, fine_pixel).a
+}
+
+// The dogs that are painted over a place, in the order that the scene draws them. It's none at the
+// soft edge of one, or where there may be a sleeper's Z, which has gone 2.5 seconds later.
+fn painted_over(world: World, at: Vec2) -> List<DogAddress>? {
+  spot = Window { camera: Camera2d { top_left: at * slant, size: Vec2.zero() }, pixel: fine_pixel }
+  var found = List<DogAddress>()
+  for figure in figures.in_window(world, spot) {
+    :dog(dog) = figure else continue
+    now = opacity(figure, at, world.sky())
+    if now == 0 { continue }
+    if now < 0.99 { return none }
+    if dog.alertness <= 0.1 and opacity(figure, at, Sky.at(world.time + 2.5)) == 0 { return none }
+    for k, pack in world.packs {
+      if pack.dogs.find_where(one => one.seed == dog.seed and one.body.at == dog.at) is some(id) {
+        found.push(DogAddress { pack: k, dog: id })
+      }
+    }
+  }
+
+  found
+}
+
+test "a tap reaches the front dog that's painted there, or else the nearest within reach" (
+  seed: u32,
+) {
+  set_time_limit(5m)
+  var session = Session(), dice = Dice(seed), overlaps = 0, misses = 0
+  for _ in 0..dice.roll(0, 900) { session.step(0.2) }
+  for _ in 0..4000 {
+    k = dice.roll(0, session.world.packs.size - 1)
+    near = session.world.packs[k].dogs[dice.roll(0, session.world.packs[k].dogs.size - 1)].chest()
+    at = near + dice.within(1.3) / slant
+    painted = painted_over(session.world, at) else continue
+    if painted.size > 1 { overlaps += 1 }
+    if painted.is_empty() { misses += 1 }
+
+    wanted = if painted.is_empty() { session.world.dog_near(at, 1) } else { painted.last() }
+    remark = session.apply(if dice.chance(0.5) { :tickle_near(at, 1) } else { :soothe_near(at, 1) })
+      else panic("a tap always gets a remark")
+    if wanted is some(address) {
+      expect remark.contains(words.dog_name(address)) and session.watched == address.pack
+    } else {
+      expect remark.starts_with("There's no ")
+    }
+  }
+
+  expect overlaps > 5 and misses > 100
 }
