@@ -7,6 +7,9 @@ leaves its ring in the dust, and one that carries streams off after antelope and
 A day lasts three minutes, with sleep at noon and a rush of rallies at dusk.
 
 - **Tickle** a dog to make it sneeze. That wakes a sleeper, calls a rally or casts a vote.
+- A tap or Enter on any part of a dog picks that dog, or the one in front where they overlap. The meat
+  in its mouth counts, but its Z, its shadow and legs that are under water don't. Trees, antelope and
+  clouds never catch the tap. One that's on no dog picks the nearest within reach.
 - **Move the shade** onto a pack that's too hot to stir. A press picks the cloud that it begins on, or
   the top one where they overlap, unless that cloud is more than half faded out at close zoom. Any
   other press picks the nearest shadow. The shadow comes to the pointer, and cools the dogs under it.
@@ -149,7 +152,8 @@ eight antelope, and that the notebook has a diary for each pack.
   morsel for each mouthful that's shared, and the right count and shares on the card. A haul's line
   ends with any meat that was left, and if all of it was, the news is that they were too full. The
   hunters' tiles say "sharing" while they're at the den with a haul.
-- Which dog a tap tickles or soothes, though only for a tap on the middle of its body.
+- Which dog a tap tickles or soothes. Thousands of taps, on and around dogs, are compared with what
+  the scene's shaders paint there.
 - That a soothed dog lies still without a sneeze, and that its seconds follow Pause and Hurry. That an
   unused Soothe changes nothing is tested by a day's table from before there was one, and by the
   checksum below.

@@ -1,6 +1,7 @@
 // One viewer's visit: the world, their notebook, the pack that they're watching, and what they do.
 import shading { Camera2d, Vec2 }
 import ./art/clouds
+import ./art/figures
 import ./camera { Camera }
 import ./notebook/notebook { Notebook, carried_in, closed_in, has_noted }
 import ./report { DogTag, PackReport }
@@ -11,9 +12,10 @@ import ./sim/world { DogAddress, World }
 import ./words
 import ./sim/rally
 
-// `reach` is how near to `at` a dog has to be, in meters. A touch waits for the next frame, when
-// another pack may be watched, so `tickle` and `soothe` say which pack they mean. `take_hold` is
-// where a press began, with the part of the picture that was then on the screen.
+// `reach` is how near to `at` a dog has to be, in meters, if none is drawn there. A touch waits for
+// the next frame, when another pack may be watched, so `tickle` and `soothe` say which pack they
+// mean. `take_hold` is where a press began, with the part of the picture that was then on the
+// screen.
 pub type Touch =
   | tickle_near(at: Vec2, reach: F32)
   | tickle(DogAddress)
@@ -102,10 +104,10 @@ pub fn Session.apply(edit self, touch: Touch) -> Text? {
 
   match touch {
     :tickle_near(at, reach) =>
-      return @tickle(@world.dog_near(at, reach) else return "There's no nose there to tickle.")
+      return @tickle(@tapped_dog(at, reach) else return "There's no nose there to tickle.")
     :tickle(address) => return @tickle(address)
     :soothe_near(at, reach) =>
-      return @soothe(@world.dog_near(at, reach) else return "There's no dog there to soothe.")
+      return @soothe(@tapped_dog(at, reach) else return "There's no dog there to soothe.")
     :soothe(address) => return @soothe(address)
     :take_hold(at, seen) =>
       @world.take_hold(at, pressed_cloud: clouds.top_over(@world.clouds, at, seen))
@@ -118,6 +120,10 @@ pub fn Session.apply(edit self, touch: Touch) -> Text? {
   // What the viewer has just taken may be at a den already, and gone again after one step.
   @notebook.note_shade_and_prey(@world)
   none
+}
+
+fn Session.tapped_dog(self, at: Vec2, reach: F32) -> DogAddress? {
+  figures.top_dog_over(@world, at) else @world.dog_near(at, reach)
 }
 
 fn Session.tickle(edit self, address: DogAddress) -> Text {

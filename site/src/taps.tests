@@ -74,13 +74,12 @@ fn painted_over(world: World, at: Vec2) -> List<DogAddress>? {
   found
 }
 
-test "a tap reaches the front dog that's painted there, or else the nearest within reach" (
-  seed: u32,
-) {
+test "a tap reaches the front dog that's painted there, or else the nearest within reach" {
   set_time_limit(5m)
-  var session = Session(), dice = Dice(seed), overlaps = 0, misses = 0
-  for _ in 0..dice.roll(0, 900) { session.step(0.2) }
-  for _ in 0..4000 {
+  var session = Session(), dice = Dice(1), overlaps = 0, misses = 0
+  for count in 0..900 * 40 {
+    // There are forty taps between steps, for a day.
+    if count % 40 == 0 { session.step(0.2) }
     k = dice.roll(0, session.world.packs.size - 1)
     near = session.world.packs[k].dogs[dice.roll(0, session.world.packs[k].dogs.size - 1)].chest()
     at = near + dice.within(1.3) / slant
@@ -98,5 +97,5 @@ test "a tap reaches the front dog that's painted there, or else the nearest with
     }
   }
 
-  expect overlaps > 5 and misses > 100
+  expect overlaps > 200 and misses > 10_000
 }

@@ -53,6 +53,12 @@ pub fn DogFigure.of(pack: Pack, id: DogId) -> DogFigure {
 pub fn DogFigure.quad(self) -> Quad { upright(@at, 1.3 * @size, 1.75 * @size) }
 
 pub fn DogFigure.color_at(self, picture_point: Vec2, seconds: F32, picture_pixel: F32) -> Rgba {
+  body = @body_color(picture_point, seconds, picture_pixel)
+  @with_snore(body, above(@at, picture_point) / @size, seconds, picture_pixel / @size)
+}
+
+// The dog itself, with any meat that's in its mouth.
+pub fn DogFigure.body_color(self, picture_point: Vec2, seconds: F32, picture_pixel: F32) -> Rgba {
   point = to_local(picture_point, @at, @facing, @size)
   pixel = picture_pixel / @size
   breath = sin(seconds * 2 + @seed * 40) * 0.012
@@ -78,8 +84,7 @@ pub fn DogFigure.color_at(self, picture_point: Vec2, seconds: F32, picture_pixel
   }
 
   color = @with_tongue(color, point - head, seconds, pixel)
-  color = @with_head(color, point - head, pixel)
-  @with_snore(color, above(@at, picture_point) / @size, seconds, pixel)
+  @with_head(color, point - head, pixel)
 }
 
 // No two dogs have the same blotches. Pups are black and white until their color comes in.

@@ -1,9 +1,10 @@
 // Whatever stands up from the plain. They share one list, so that nearer ones can be drawn in
 // front.
 import shading { Quad, Rgba, Vec2, smoothstep }
+import ../sim/plain { slant }
 import ../sim/scenery { Landmark }
 import ../sim/sky { Sky }
-import ../sim/world { World }
+import ../sim/world { DogAddress, World }
 import ./dogs { DogFigure }
 import ./landmarks
 import ./shadows { Shadow }
@@ -47,6 +48,30 @@ pub fn in_window(world: World, window: Window) -> List<Figure> {
 
   figures.sort_by(figure => figure.at().y)
   figures
+}
+
+// The front dog of those that are drawn over a place on the plain. As in `in_window`, that's the
+// southmost, or the later of two that are level.
+pub fn top_dog_over(world: World, at: Vec2) -> DogAddress? {
+  var found: DogAddress? = none, southmost = -F32.infinity()
+  for k, pack in world.packs {
+    for id, dog in pack.dogs {
+      if dog.body.at.y >= southmost and is_over(DogFigure.of(pack, id), at * slant, world.sky()) {
+        (found, southmost) = (DogAddress { pack: k, dog: id }, dog.body.at.y)
+      }
+    }
+  }
+
+  found
+}
+
+// It asks the shader, with a pixel so small that the dog's edge is sharp.
+fn is_over(dog: DogFigure, point: Vec2, sky: Sky) -> Bool {
+  quad = dog.quad()
+  from_center = (point - quad.center).abs()
+  from_center.x <= quad.across.x
+    and from_center.y <= quad.down.y
+    and finish(dog.body_color(point, sky.seconds, 0.001), dog.at, point, sky).a >= 0.5
 }
 
 fn Figure.at(self) -> Vec2 {

@@ -84,7 +84,7 @@ pub fn World.step(edit self, seconds: F32) -> List<Event?> {
 
 // ## What the viewer can do
 
-// The dog that looks nearest to a place, if any is within reach.
+// The dog whose middle looks nearest to a place, if any is within reach.
 pub fn World.dog_near(self, at: Vec2, reach: F32) -> DogAddress? {
   var found: DogAddress? = none, least = reach
   for k, pack in @packs {
