@@ -1,6 +1,8 @@
+import ./session { Session }
 import ./sim/den { Den }
 import ./sim/dice { Dice }
 import ./sim/marks { Marks }
+import ./sim/pack { set_bellies }
 import ./sim/rally
 import ./sim/sky { Sky }
 import ./sim/tickle { tickle }
@@ -22,4 +24,38 @@ test "a report follows a rally from its proposal to its failure" {
   expect not rally.close(edit pack, edit marks)
   closed = PackReport.of(pack, 0)
   expect closed.news == "Too few sneezed, so nobody goes." and closed.tally is none
+}
+
+test "at the first dusk, four hungry dogs that are neither hot nor tired are just not keen" {
+  var session = Session()
+  for _ in 0..112 * 60 { session.step(F32(1.0 / 60.0)) }
+  tiles = session.report().dogs
+    .filter(dog => dog.doing.label.starts_with("not "))
+    .map(
+      dog => "{dog.name} {session.world.packs[0].larder.portions[dog.address.dog].belly} {dog.doing.label}"
+    )
+  expect tiles == ["Farai 8 not keen", "Kagiso 8 not keen", "Moyo 3 not keen", "Zuri 5 not keen"]
+  expect session.report().dogs.any(dog => dog.name == "Vusi" and dog.doing.label == "keen to go")
+}
+
+// The tile of an adult that's awake in a resting pack, and has no zeal.
+fn tile_with(belly: Size, heat: F32, fatigue: F32) -> Text {
+  var dice = Dice(1)
+  var pack = Pack(Den(vec2(250, 200), edit dice), Sky.at(10.0), edit dice)
+  set_bellies(edit pack, belly)
+  pack.wake(4)
+  expect pack.council.members[4].rank is :adult
+  edit mood = pack.dogs[4].mood
+  (mood.hunger, mood.heat, mood.fatigue, mood.zeal) = (1 - F32(belly) / 10, heat, fatigue, 0)
+  PackReport.of(pack, 0).dogs[4].doing.label
+}
+
+// The bars are in whole percent, so the last two are at 30% and tied.
+test tile_with {
+  10, 0.9, 0      => "not hungry"
+  9, 0.4, 0.4     => "too hot"
+  9, 0.1, 0.3     => "too tired"
+  9, 0.29, 0.29   => "not keen"
+  9, 0.296, 0     => "too hot"
+  9, 0.398, 0.402 => "too hot"
 }
