@@ -43,7 +43,19 @@ pub data PackReport {
   dogs: List<DogReport>,
 }
 
+// Whether the reason on a tile is borne out by the dog's belly, and by the bars beside it.
+spec fn has_true_reason(tile: DogReport, belly: Size) -> Bool {
+  match tile.doing {
+    :not_hungry => belly >= 10
+    :too_hot => belly < 10 and tile.heat >= 30 and tile.heat >= tile.fatigue
+    :too_tired => belly < 10 and tile.fatigue >= 30 and tile.fatigue > tile.heat
+    else => true
+  }
+}
+
 pub fn PackReport.of(pack: Pack, number: Size) -> PackReport {
+  claim every id, tile in result.dogs { has_true_reason(tile, pack.larder.portions[id].belly) }
+
   PackReport {
     name: words.pack_name(number),
     den: pack.den.at,
