@@ -18,6 +18,9 @@ A day lasts three minutes, with sleep at noon and a rush of rallies at dusk.
 - **Soothe** a dog to send it to sleep, and leave a rally short of its vote.
 - Drag to roam, and scroll or pinch to zoom out until the plain just fills the window. The card shows
   what one pack's dogs are thinking, and can follow their hunt. `?` lists the keys.
+- The tile of a dog that's holding back says "not hungry" if it has ten mouthfuls or more. Otherwise it
+  says "too hot" or "too tired" for the taller of those two bars, if that's at 30% or more, and heat
+  wins a tie. Otherwise it says "not keen".
 - Up to 700 pixels wide or 520 high, the card starts without its tiles, and **Dogs** folds them out
   and away. They stay that way when the card changes pack. The open card scrolls if it must, and
   keeps clear of the toolbar, its remark and the zoom buttons. On a small phone that's on its side,
@@ -96,6 +99,8 @@ tap reaches, and what the card, the tiles, the remarks and the notebook show, ar
   tested that this keeps time with the plain.
 - A dog is described as "soothed" exactly while it has some of those seconds left, and as "asleep"
   whenever else it sleeps.
+- No hungry dog is described as "not hungry". Whichever of the four reasons for holding back a dog is
+  given, it's the one that its belly and its bars call for. Which dogs hold back is only tested.
 - A pack's only new food is the meat of a carcass. Each carcass is used once, and leaves one antelope
   fewer on the plain. A kill takes one antelope from a herd, and never from a herd of three.
 - No belly ever holds more than 30 mouthfuls, and dogs at home are only fed until they aren't hungry.

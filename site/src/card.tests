@@ -96,7 +96,8 @@ test "a tile soothes while Soothe is chosen, tickles with any other tool, and sa
     wait(70ms)
     expect tab.texts(role(:status))
       == ["A sneeze in your sleep isn't a vote. But Moyo is awake now."]
-    expect tab.texts(moyo) == ["Moyo yearling not hungry"] and not tab.is_visible(css(".votes"))
+    expect tab.texts(moyo) == ["Moyo yearling not keen"] and not tab.is_visible(css(".votes"))
+    expect tab.attribute(moyo, "aria-label") == "Tickle Moyo, yearling, not keen"
   }
 }
 

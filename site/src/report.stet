@@ -18,7 +18,11 @@ pub table Doing | label: Str {
   too_hot       | "too hot"
   too_tired     | "too tired"
   not_hungry    | "not hungry"
+  not_keen      | "not keen"
 }
+
+// Heat or fatigue is only given as a reason once its bar is at this percent.
+const telling_percent = 30
 
 // The feelings are in percent.
 pub data DogReport {
@@ -49,11 +53,13 @@ spec fn has_true_reason(tile: DogReport, belly: Size) -> Bool {
     :not_hungry => belly >= 10
     :too_hot => belly < 10 and tile.heat >= 30 and tile.heat >= tile.fatigue
     :too_tired => belly < 10 and tile.fatigue >= 30 and tile.fatigue > tile.heat
+    :not_keen => belly < 10 and tile.heat < 30 and tile.fatigue < 30
     else => true
   }
 }
 
 pub fn PackReport.of(pack: Pack, number: Size) -> PackReport {
+  claim result.dogs.size == pack.council.members.size
   claim every id, tile in result.dogs { has_true_reason(tile, pack.larder.portions[id].belly) }
 
   PackReport {
@@ -115,12 +121,16 @@ fn doing(pack: Pack, id: DogId) -> Doing {
 
   if pack.council.stage is :away(_, _) { return :babysitting }
   if pack.council.stage is :rallying(rally) and rally.voters.has(id) { return :voted }
-  match pack.dogs[id].mood.objection() {
-    none => :keen
-    some(:too_hot) => :too_hot
-    some(:too_tired) => :too_tired
-    some(:not_hungry) => :not_hungry
-  }
+  if pack.dogs[id].mood.is_willing() { :keen } else { reason_for_holding_back(pack, id) }
+}
+
+// It goes by the bars as they're drawn, in whole percent.
+fn reason_for_holding_back(pack: Pack, id: DogId) -> Doing {
+  if pack.larder.portions[id].belly >= larder.full { return :not_hungry }
+  mood = pack.dogs[id].mood
+  (heat, fatigue) = (percent(mood.heat), percent(mood.fatigue))
+  if max(heat, fatigue) < telling_percent { return :not_keen }
+  if heat >= fatigue { :too_hot } else { :too_tired }
 }
 
 // Hunters that come home with nothing gather at the den too.

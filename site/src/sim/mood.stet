@@ -23,12 +23,4 @@ pub fn Mood.eagerness(self) -> F32 {
     - @fatigue * 0.6
 }
 
-pub type Objection = too_hot | too_tired | not_hungry
-
-// The main reason why a dog would withhold its vote, or none if it wouldn't.
-pub fn Mood.objection(self) -> Objection? {
-  if @eagerness() >= willing { return none }
-  fullness = 1 - @hunger
-  if @heat > max(@fatigue, fullness) { return :too_hot }
-  if @fatigue > fullness { :too_tired } else { :not_hungry }
-}
+pub fn Mood.is_willing(self) -> Bool { @eagerness() >= willing }

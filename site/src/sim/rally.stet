@@ -69,7 +69,7 @@ pub fn think(edit pack: Pack, id: DogId, edit marks: Marks, edit dice: Dice) {
   if pack.is_asleep(id) {
     waking = 0.05 + saturate(mood.eagerness()) * 0.2 + mood.excitement.powi(4)
     if dice.chance(waking * thought_seconds) { pack.wake(id) }
-  } else if mood.objection() is none and not pack.is_pup(id) and pack.dogs[id].stance > 0.9 {
+  } else if mood.is_willing() and not pack.is_pup(id) and pack.dogs[id].stance > 0.9 {
     // A dog that has already voted is sometimes too excited to stop.
     sneezing: F32 = if has_voted { 0.04 } else { 0.33 }
     if dice.chance(sneezing * thought_seconds) { _ = sneeze(edit pack, id, edit marks) }
@@ -80,7 +80,7 @@ pub fn think(edit pack: Pack, id: DogId, edit marks: Marks, edit dice: Dice) {
 pub fn move(edit pack: Pack, id: DogId, time: F32, seconds: F32) {
   :rallying(rally) = pack.council.stage else return
   is_supporter = rally.voters.has(id)
-    or (pack.council.members[id].can_vote() and pack.dogs[id].mood.objection() is none)
+    or (pack.council.members[id].can_vote() and pack.dogs[id].mood.is_willing())
   if id == rally.proposer {
     pack.dogs[id].run_to(pack.meeting_place, 4, seconds)
   } else if is_supporter {
