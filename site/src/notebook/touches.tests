@@ -89,6 +89,41 @@ test "a tickle just after a rally closes is too late for that one, and can nudge
     == [false, true, true, false]
 }
 
+// Vusi calls a rally at about 94.5 seconds into a real visit. `touch` is called at each whole
+// second from 96, and this returns the second that the rally closed, and its entry.
+fn vusis_rally(touch: fn(edit Session, Int)) -> (F64, Text) {
+  var session = Session(), steps = 0
+  while steps < 96 * 60 or session.world.packs[0].council.stage is :rallying(_) {
+    if steps >= 96 * 60 and steps % 60 == 0 { touch(edit session, steps / 60) }
+    session.step(F32(1.0 / 60.0))
+    steps += 1
+  }
+
+  (F64(steps) / 60.0, lines(session.notebook.diaries[0])[0][0])
+}
+
+test "waking a pup again and again doesn't hold a rally open" {
+  set_time_limit(2m)
+  (closed, entry) = vusis_rally((edit session, second) => if second % 3 == 0 {
+    _ = session.apply(:soothe(DogAddress { pack: 0, dog: odi }))
+    _ = session.apply(:tickle(DogAddress { pack: 0, dog: odi }))
+  })
+
+  expect closed.is_near(104.5, 0.3)
+  expect entry == "Day 1, afternoon: Vusi the adult, failed with 1 vote (6 needed)"
+}
+
+test "waking a grown dog leaves a rally four seconds, and nudges it" {
+  set_time_limit(2m)
+  (closed, entry) = vusis_rally((edit session, second) => if second == 103 {
+    expect session.world.packs[0].is_asleep(amara)
+    _ = session.apply(:tickle(DogAddress { pack: 0, dog: amara }))
+  })
+
+  expect closed.is_near(107.0, 0.3)
+  expect entry == "Day 1, dusk: Vusi the adult, failed with 3 votes (6 needed), nudged"
+}
+
 fn with_cloud_at(offset: Vec2) -> Session {
   var session = lone_pack()
   set_clouds(edit session.world, [Cloud { at: lookout + offset, radius: 10, seed: 0 }])
