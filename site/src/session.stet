@@ -102,6 +102,14 @@ spec fn is_called_by(pack: Pack, rank: Int) -> Bool {
 pub fn Session.apply(edit self, touch: Touch) -> Text? {
   claim if are_hunts_matched(old self) { are_hunts_matched(self) }
 
+  // Nothing alters the time that a rally has left but a tickle of one of its pack's grown dogs.
+  claim every k, pack in old @world.packs {
+    identical(@world.packs[k].countdown, pack.countdown)
+      or any World.tickle(_, address) returned _ {
+        address.pack == k and not pack.is_pup(address.dog)
+      }
+  }
+
   match touch {
     :tickle_near(at, reach) =>
       return @tickle(@tapped_dog(at, reach) else return "There's no nose there to tickle.")

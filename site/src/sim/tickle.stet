@@ -11,6 +11,14 @@ const grace_seconds: F32 = 4
 pub type Outcome = proposed | sneezed(Ruling)
 
 pub fn tickle(edit pack: Pack, id: DogId, edit marks: Marks, edit dice: Dice) -> Outcome {
+  claim if old pack.is_pup(id) { identical(pack.countdown, old pack.countdown) }
+  claim if not old pack.is_pup(id)
+      and result is :proposed | :sneezed(:counted | :asleep)
+      and pack.council.stage is :rallying(open)
+      and open.voters.size < open.threshold {
+    pack.countdown >= 4
+  }
+
   if rally.propose(edit pack, id, edit marks, edit dice) { return :proposed }
 
   // A sleeper is woken by its own sneeze, too late for that one to count.
