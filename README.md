@@ -6,7 +6,9 @@ back. A vote bursts like a dandelion and lights an arc of the rally's ring. A ra
 leaves its ring in the dust, and one that carries streams off after antelope and brings meat home.
 A day lasts three minutes, with sleep at noon and a rush of rallies at dusk.
 
-- **Tickle** a dog to make it sneeze. That wakes a sleeper, calls a rally or casts a vote.
+- **Tickle** a dog to make it sneeze. That wakes a sleeper, calls a rally or casts a vote. A tickle
+  that wakes a grown dog, or casts its vote, leaves a rally that's short of votes at least four
+  seconds. Tickling a pup never gives a rally more time.
 - A tap or Enter on any part of a dog picks that dog, or the one in front where they overlap. The meat
   in its mouth counts, but its Z, its shadow and legs that are under water don't. Trees, antelope and
   clouds never catch the tap. One that's on no dog picks the nearest within reach.
@@ -90,6 +92,9 @@ tap reaches, and what the card, the tiles, the remarks and the notebook show, ar
   and no dog's rank ever changes.
 - Each dog counts once in a rally. A sneeze is counted exactly when a rally is open and the dog is
   awake, grown and not yet counted, so sleepers and pups don't vote. Nothing else adds a vote.
+- No touch alters the time that a rally has left, but a tickle of one of its pack's grown dogs. One
+  that wakes that dog or casts its vote leaves at least four seconds, if the rally is still short.
+  It's only tested that the rally then closes on time.
 - While a pack is away, a grown dog is awake and not hunting, to mind the pups. Pups never hunt.
   A pack that leaves always has a hunter.
 - Only the viewer can soothe a dog. Any dog can be soothed but a hunter, a voter in the open rally or

@@ -5,7 +5,8 @@ import ./marks { Marks }
 import ./pack { Pack }
 import ./rally
 
-// A rally that's short of votes waits this long for the viewer to tickle another nose.
+// A rally that's short of votes waits this long for the viewer to tickle another nose. It
+// doesn't wait after a pup's, which the notebook counts as no touch.
 const grace_seconds: F32 = 4
 
 pub type Outcome = proposed | sneezed(Ruling)
@@ -16,7 +17,7 @@ pub fn tickle(edit pack: Pack, id: DogId, edit marks: Marks, edit dice: Dice) ->
       and result is :proposed | :sneezed(:counted | :asleep)
       and pack.council.stage is :rallying(open)
       and open.voters.size < open.threshold {
-    pack.countdown >= 4
+    pack.countdown >= 4 or (old pack.countdown).is_nan()
   }
 
   if rally.propose(edit pack, id, edit marks, edit dice) { return :proposed }
@@ -25,6 +26,7 @@ pub fn tickle(edit pack: Pack, id: DogId, edit marks: Marks, edit dice: Dice) ->
   ruling = rally.sneeze(edit pack, id, edit marks)
   pack.rouse(id)
   if ruling is :counted | :asleep
+      and not pack.is_pup(id)
       and pack.council.stage is :rallying(open)
       and open.voters.size < open.threshold {
     pack.countdown = max(pack.countdown, grace_seconds)
