@@ -1,3 +1,23 @@
+fn is_on_plain(camera: Camera) -> Bool {
+  view = camera.view()
+  beyond = view.top_left + view.size - plain.size * slant
+  view.top_left.x > -0.01 and view.top_left.y > -0.01 and beyond.x < 0.01 and beyond.y < 0.01
+}
+
+test "in the southeast corner, no change of size shows ground beyond the plain" {
+  sizes = [(390.0, 844.0), (844.0, 390.0), (1280.0, 800.0)]
+  for before in sizes {
+    for after in sizes {
+      var camera = Camera(plain.lookout)
+      camera.resize(before.0, before.1)
+      camera.follow(Motion { x: 0.0, y: 0.0, dx: -20_000.0, dy: -20_000.0 })
+      expect (camera.pixel_of(plain.size) - camera.screen).length() < 1
+      camera.resize(after.0, after.1)
+      expect is_on_plain(camera)
+    }
+  }
+}
+
 test "the picture isn't stretched, and stays on the plain" (
   width: u8,
   height: u8,
@@ -18,9 +38,7 @@ test "the picture isn't stretched, and stays on the plain" (
 
   view = camera.view()
   expect (view.size.x / view.size.y).is_near(F32(across / down), 0.01)
-  expect view.top_left.x > -0.01 and view.top_left.y > -0.01
-  beyond = view.top_left + view.size - plain.size * slant
-  expect beyond.x < 0.01 and beyond.y < 0.01
+  expect is_on_plain(camera)
 }
 
 test "gliding brings a place to the middle of the screen" {

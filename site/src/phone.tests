@@ -1,7 +1,12 @@
-// The card on a screen that's too small to show its tiles all the time.
+// A phone's screen, which can be turned, and is too small to show the card's tiles all the time.
+import shading { Vec2, vec2 }
 import test_tabs { BoundingBox, BrowserTab, css, role, wait }
 import ./controls { Tool }
-import ./viewer { open_paused }
+import ./session { Session }
+import ./sim/den
+import ./sim/plain { slant }
+import ./viewer { drag_across, open_paused }
+import ./words
 
 with test_tabs
 
@@ -121,4 +126,32 @@ test "the toolbar fits on each side of the widths where it changes, with the lon
     expect tab.bounding_boxes(css(".toolbar button"))
       .all(button => is_within(button, bar) and button.width >= 30.0)
   }
+}
+
+// The pixels of the plain's northwest and southeast corners after Show all, going by the tag that's
+// pinned to a den.
+fn corners(tab: BrowserTab, dens: [Vec2]) -> (Vec2, Vec2) {
+  (window, tag) = (tab.bounding_box(css("canvas")), tab.bounding_box(css(".name-tag")))
+  picture = plain.size * slant
+  scale = max(F32(window.width) / picture.x, F32(window.height) / picture.y)
+  k = List.filled_by(dens.size, k => words.pack_name(k)).find(tab.texts(css("h2"))[0])
+    else panic("no pack has that name")
+  northwest = vec2(F32(tag.x + tag.width / 2.0), F32(tag.y))
+    - (dens[k] + vec2(0, den.radius + 1.2)) * slant * scale
+  (northwest, northwest + picture * scale)
+}
+
+test "after Show all, the plain fills a phone that's turned, and the next drag doesn't jump" {
+  set_time_limit(8m)
+  (tab, dens) = (open_paused(390, 844), Session().world.packs.map(pack => pack.den.at))
+  tab.click("Show all")
+  tab.resize(844, 390)
+  wait(70ms)
+  (northwest, southeast) = corners(tab, dens)
+  expect northwest.x.is_near(0, 1) and southeast.x.is_near(844, 1)
+  expect northwest.y < 1 and southeast.y > 389
+
+  drag_across(tab, (400.0, 200.0), (390.0, 200.0))
+  wait(70ms)
+  expect (corners(tab, dens).0 - northwest).length() <= 10
 }
