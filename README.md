@@ -18,8 +18,9 @@ A day lasts three minutes, with sleep at noon and a rush of rallies at dusk.
 - **Lead antelope** past a den, to tempt a pack that isn't hungry. The calm herd that's nearest to
   where the press begins comes, and then wanders back to its pasture.
 - **Soothe** a dog to send it to sleep, and leave a rally short of its vote.
-- Drag to roam, and scroll or pinch to zoom out until the plain just fills the window. The card shows
-  what one pack's dogs are thinking, and can follow their hunt. `?` lists the keys.
+- Drag to roam, and scroll or pinch to zoom out until the plain just fills the window. The view
+  stays wholly on the plain, even as the window changes size. The card shows what one pack's dogs are
+  thinking, and can follow their hunt. `?` lists the keys.
 - The tile of a dog that's holding back says "not hungry" if it has ten mouthfuls or more. Otherwise it
   says "too hot" or "too tired" for the taller of those two bars, if that's at 30% or more, and heat
   wins a tie. Otherwise it says "not keen".
@@ -172,6 +173,7 @@ eight antelope, and that the notebook has a diary for each pack.
   day's rallies, with and without touches, from before there was one.
 - The ranks' colors, the rings' soft arcs, the tags, and that the panels keep clear of each other, at phones' sizes and on
   each side of the layout's limits.
+- That the view stays on the plain, through any mix of drags, zooms and changes of size.
 - Which cloud or herd a press picks, and that a small screen's tiles can be reached.
 - How moods, shade and antelope sway a pack, that each dog feels the heat of the place where it is,
   and that the hungriest pup eats first.

@@ -14,7 +14,12 @@ pub fn Camera.new(at: Vec2) -> Camera {
 }
 
 pub fn Camera.resize(edit self, width: F64, height: F64) {
-  @screen = vec2(F32(max(width, 1.0)), F32(max(height, 1.0)))
+  screen = vec2(F32(max(width, 1.0)), F32(max(height, 1.0)))
+  if screen == @screen { return }
+  @screen = screen
+
+  // A screen of another shape may reach past the plain's edge, and any motion brings it back.
+  @zoom_by(1.0)
 }
 
 // At a scale of 1 the plain just covers the screen, so its edges never show.
