@@ -87,6 +87,43 @@ test "a drag leads the calm herd that was nearest to where it began, however far
   }
 }
 
+// Drags with Antelope between two pixels, after Show all, and returns which herd is led.
+fn lead_across(edit session: Session, from: (F64, F64), to: (F64, F64)) -> Size {
+  var camera = Camera(plain.lookout)
+  camera.zoom_by(0.0)
+  (press, place) = (camera.place_under(from.0, from.1), camera.place_under(to.0, to.1))
+  for touch in [Touch.take_hold(press, camera.view()), :lead_herd(place), :let_go] {
+    _ = session.apply(touch)
+  }
+
+  session.world.herds.find_where(herd => herd.lured > 0) else panic("no herd is led")
+}
+
+test "a herd that's led 264 meters to Marula Bend arrives" {
+  var session = Session(), closest = F32.infinity()
+  k = lead_across(edit session, (141.0, 385.0), (912.0, 397.0))
+  place = copy session.world.herds[k].lure
+  expect (session.world.herds[k].at - place).length().is_near(264, 1)
+  for _ in 0..25 * 60 {
+    session.step(F32(1.0 / 60.0))
+    closest = min(closest, (session.world.herds[k].at - place).length())
+  }
+
+  expect closest < 2
+}
+
+test "leading away the herd that a pack is after foils its hunt" {
+  var session = Session()
+  k = lead_across(edit session, (674.0, 25.0), (1170.0, 25.0))
+  leadwood_end = session.pack_numbers().first_where(n => words.pack_name(n) == "Leadwood End")
+    else panic("no pack has that name")
+  hunt = copy session.world.packs[leadwood_end].hunt else panic("the pack is at home")
+  expect hunt.hunters.size == 9 and hunt.phase is :chasing(quarry, _) and quarry == k
+  for _ in 0..26 * 60 { session.step(F32(1.0 / 60.0)) }
+  expect PackReport.of(session.world.packs[leadwood_end], leadwood_end).news
+    == "The antelope got away."
+}
+
 // A visit to a plain that has only its first pack.
 pub fn lone_visit() -> Session {
   var world = World(seed, luck: luck)
