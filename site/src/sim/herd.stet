@@ -34,6 +34,10 @@ pub unique type Herd {
   pub readonly lured: F32 = 0,
   until_thought: F32,
 } where fewest <= antelope.size <= most
+  // Only a fright ends a lead while the herd is more than two meters short.
+  claim every method except [scare] {
+    if old @lured > 0 and (old @lure - old @at).length() > 2 { @lured != 0 }
+  }
 
 fn Antelope.new(herd_at: Vec2, size: F32, edit dice: Dice) -> Antelope {
   slot = dice.within(4.2)

@@ -24,6 +24,68 @@ test "a herd moves off a den" {
   expect (herd.at - middle).length() > 9
 }
 
+fn place_at(east: u8, south: u8) -> Vec2 {
+  plain.inside(vec2(F32(east), F32(south)) / 255 * plain.size)
+}
+
+// It comes at 13 meters a second, and slows as it gets near. A lead lasts for 15 seconds if that
+// brings the herd to within two meters, and otherwise until it's there.
+fn expect_arrival(edit herd: Herd, place: Vec2, is_hurried: Bool) {
+  var dice = Dice(2), left: F32 = 15, is_late = false
+  seconds = F32(1.0 / 60.0) * (if is_hurried { 4 } else { 1 })
+  herd.lead_to(place)
+  loop {
+    (was_at, way) = (copy herd.at, place - herd.at)
+    left = max(left - seconds, 0)
+    if left == 0 and way.length() > 2 { is_late = true }
+    herd.step([], edit dice, seconds)
+    if left == 0 and not is_late { expect herd.lured == 0 }
+    if herd.lured == 0 {
+      expect left == 0 and way.length() <= (if is_late { 0.5 } else { 2 })
+      return
+    }
+
+    if herd.fright > 0 { continue }
+    wanted = was_at + way.normalize_or_zero() * min(13, way.length() * 1.2) * seconds
+    expect (herd.at - plain.inside(wanted)).length() < 0.001
+  }
+}
+
+test "a led herd arrives from anywhere, even if it's still bolting when the lead begins" (
+  places: List<(u8, u8)>,
+  is_bolting: Bool,
+  is_hurried: Bool,
+) {
+  var herd = new_herd()
+  for (east, south) in places {
+    if is_bolting { herd.scare(middle) }
+    expect_arrival(edit herd, place_at(east, south), is_hurried)
+  }
+}
+
+test "so does one that fifteen seconds only just bring there, or only just don't" {
+  for is_hurried in [false, true] {
+    for tenths in 1700..2050 {
+      var herd = new_herd()
+      expect_arrival(edit herd, middle + vec2(F32(tenths) / 10, 0), is_hurried)
+    }
+  }
+}
+
+test "a fright ends a long lead, and so does another lead" {
+  var herd = new_herd()
+  herd.lead_to(vec2(6, 10))
+  run(edit herd, [], 16)
+  expect herd.is_following_lead()
+  expect_arrival(edit herd, middle, is_hurried: false)
+
+  herd.lead_to(vec2(6, 10))
+  run(edit herd, [], 16)
+  herd.scare(herd.at - vec2(5, 0))
+  run(edit herd, [], 3)
+  expect not herd.is_following_lead()
+}
+
 // A place is in 255ths of the plain, and a chase comes from so many 255ths of a turn.
 type Push = chase(from: u8, seconds: u8) | lead(east: u8, south: u8)
 
@@ -41,7 +103,7 @@ test "wherever a herd is chased or led, it finds its way back between the dens" 
         run(edit herd, dens, 1)
       }
       :lead(east, south) => {
-        herd.lead_to(plain.inside(vec2(F32(east), F32(south)) / 255 * plain.size))
+        herd.lead_to(place_at(east, south))
         run(edit herd, dens, 15)
       }
     }
