@@ -16,7 +16,9 @@ A day lasts three minutes, with sleep at noon and a rush of rallies at dusk.
   the top one where they overlap, unless that cloud is more than half faded out at close zoom. Any
   other press picks the nearest shadow. The shadow comes to the pointer, and cools the dogs under it.
 - **Lead antelope** past a den, to tempt a pack that isn't hungry. The calm herd that's nearest to
-  where the press begins comes, and then wanders back to its pasture.
+  where the press begins comes, however far that is, and then wanders back to its pasture. It follows
+  for 15 seconds, or until just after it arrives if those don't bring it within two meters. Only a
+  fright from hunters, or another lead, ends that sooner.
 - **Soothe** a dog to send it to sleep, and leave a rally short of its vote.
 - Drag to roam, and scroll or pinch to zoom out until the plain just fills the window. The view
   stays wholly on the plain, even as the window changes size. The card shows what one pack's dogs are
@@ -109,6 +111,8 @@ tap reaches, and what the card, the tiles, the remarks and the notebook show, ar
   given, it's the one that its belly and its bars call for. Which dogs hold back is only tested.
 - A pack's only new food is the meat of a carcass. Each carcass is used once, and leaves one antelope
   fewer on the plain. A kill takes one antelope from a herd, and never from a herd of three.
+- While a led herd is more than two meters short, only a fright or another lead ends its lead. That it
+  keeps coming, how fast, and that only hunters frighten it, are only tested.
 - No belly ever holds more than 30 mouthfuls, and dogs at home are only fed until they aren't hungry.
 - A pack's room is what each hunter lacks of 30, plus what each dog at home lacks of not being hungry.
   The haul is all of a carcass's meat, or the pack's room if that's less. The rest stays at the kill,

@@ -13,7 +13,11 @@ pub const most = 8
 pub const bolting_speed: F32 = 6
 const seconds_per_calf: F32 = 16
 const lure_seconds: F32 = 15
+const led_speed: F32 = 13
 const calf_size: F32 = 0.55
+
+// A led herd has arrived once it's within this many meters.
+const arrival_reach: F32 = 2
 
 // A herd that's more than this many meters from its pasture begins to head back.
 const pasture_radius: F32 = 15
@@ -34,9 +38,10 @@ pub unique type Herd {
   pub readonly lured: F32 = 0,
   until_thought: F32,
 } where fewest <= antelope.size <= most
-  // Only a fright ends a lead while the herd is more than two meters short.
+  // Only a fright or another lead ends a lead while the herd is more than two meters short.
+  claim every method except [lead_to] { identical(@lure, old @lure) }
   claim every method except [scare] {
-    if old @lured > 0 and (old @lure - old @at).length() > 2 { @lured != 0 }
+    if old @lured > 0 and (old @lure - old @at).length() > 2 { not (@lured <= 0) }
   }
 
 fn Antelope.new(herd_at: Vec2, size: F32, edit dice: Dice) -> Antelope {
@@ -56,7 +61,7 @@ pub fn Herd.new(at: Vec2, edit dice: Dice) -> Herd {
 
 pub fn Herd.step(edit self, dens: [Vec2], edit dice: Dice, seconds: F32) {
   @fright = max(@fright - seconds, 0)
-  @lured = max(@lured - seconds, 0)
+  if @lured > 0 { @count_down_lead(seconds) }
   @until_thought -= seconds
   if @until_thought <= 0 {
     @until_thought += 1
@@ -67,11 +72,20 @@ pub fn Herd.step(edit self, dens: [Vec2], edit dice: Dice, seconds: F32) {
   for edit one in @antelope { one.keep_up(@at, seconds) }
 }
 
+// A herd slows as it arrives, to less than five meters in its last second. One that's too far off
+// for that gets the time to come and stay a moment, before its sweet grass begins to wither.
+fn Herd.count_down_lead(edit self, seconds: F32) {
+  (left, distance) = (max(@lured - seconds, 0), (@lure - @at).length())
+  still_to_cover = if left > 0 { @lured * 5 } else { 0 }
+  is_late = left < 1 and distance > arrival_reach + still_to_cover
+  @lured = if is_late { distance / led_speed + 3 } else { left }
+}
+
 fn Herd.velocity(self) -> Vec2 {
   if @fright > 0 { return @heading * bolting_speed }
   if @lured == 0 { return @heading * @pace }
   way = @lure - @at
-  way * min(1.2, 13 / max(way.length(), 0.001))
+  way * min(1.2, led_speed / max(way.length(), 0.001))
 }
 
 pub fn Herd.lead_to(edit self, place: Vec2) {

@@ -104,7 +104,7 @@ test "wherever a herd is chased or led, it finds its way back between the dens" 
       }
       :lead(east, south) => {
         herd.lead_to(place_at(east, south))
-        run(edit herd, dens, 15)
+        while herd.lured > 0 { run(edit herd, dens, 1) }
       }
     }
   }
