@@ -160,8 +160,9 @@ eight antelope, and that the notebook has a diary for each pack.
   grown antelope is 135 mouthfuls, give or take a fifth.
 - That the dogs on the plain do what their council says. Only hunters leave the den, they run there
   and back, a carcass is one that they ran down, and each rally and each hunt ends.
-- That a hunt makes a kill when there's prey within reach. It may bring nothing, since hunters give up
-  if no herd that can spare an antelope is within a 25-second run.
+- That hunters keep to the herd that they chose while it can spare an antelope, and give up after a
+  25-second chase, however near they are. So a hunt may bring nothing, and leading the prey away may
+  foil it.
 - That the herds stay spread over the plain, wherever they're chased or led.
 - That the viewer sees what happened: a dandelion for each vote, a ring for each failed rally, a
   morsel for each mouthful that's shared, and the right count and shares on the card. A haul's line

@@ -119,7 +119,18 @@ test "leading away the herd that a pack is after foils its hunt" {
     else panic("no pack has that name")
   hunt = copy session.world.packs[leadwood_end].hunt else panic("the pack is at home")
   expect hunt.hunters.size == 9 and hunt.phase is :chasing(quarry, _) and quarry == k
-  for _ in 0..26 * 60 { session.step(F32(1.0 / 60.0)) }
+
+  // They pass up the other herds, and are in among this one when their time runs out.
+  var chased = hunt.age, gap: F32 = 0
+  for _ in 0..26 * 60 {
+    session.step(F32(1.0 / 60.0))
+    outing = session.world.packs[leadwood_end].hunt else panic("the hunt has ended")
+    :chasing(still, _) = outing.phase else continue
+    expect still == k
+    (chased, gap) = (outing.age, (session.world.herds[k].at - outing.front).length())
+  }
+
+  expect chased.is_near(25, 0.3) and gap < 10 and session.world.herds[k].can_spare_one()
   expect PackReport.of(session.world.packs[leadwood_end], leadwood_end).news
     == "The antelope got away."
 }
