@@ -14,7 +14,7 @@ pub type Outcome = proposed | sneezed(Ruling)
 pub fn tickle(edit pack: Pack, id: DogId, edit marks: Marks, edit dice: Dice) -> Outcome {
   claim if old pack.is_pup(id) { identical(pack.countdown, old pack.countdown) }
   claim if not old pack.is_pup(id)
-      and result is :proposed | :sneezed(:counted | :asleep)
+      and (old pack.is_asleep(id) or result is :proposed | :sneezed(:counted))
       and pack.council.stage is :rallying(open)
       and open.voters.size < open.threshold {
     pack.countdown >= 4 or (old pack.countdown).is_nan()
