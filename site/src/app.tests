@@ -3,7 +3,8 @@ import test_tabs { BrowserTab, css, open_tab, role, wait }
 import ./controls { Tool }
 import ./sim/world { DogAddress }
 import ./words
-import ./viewer { Viewer, is_pale, open_paused }
+import ./testing/tabs { drag, open_paused }
+import ./testing/viewer { Viewer, is_pale }
 
 with test_tabs
 
@@ -89,10 +90,7 @@ test "dragging with a cloud moves the shade, and not the plain" {
   place = viewer.open_ground()
   (tag, to) = (viewer.tab.bounding_box(css(".name-tag")), viewer.pixel_of(place).to_f64())
   viewer.tab.click("Shade")
-  viewer.tab.point_at(css("canvas"), 400.0, 200.0)
-  viewer.tab.pointer_down()
-  viewer.tab.point_at(css("canvas"), to.x, to.y)
-  viewer.tab.pointer_up()
+  drag(viewer.tab, (400.0, 200.0), (to.x, to.y))
   viewer.play(2s)
   expect is_pale(viewer.color_over(place, up: 14))
   expect viewer.tab.bounding_box(css(".name-tag")) == tag

@@ -1,15 +1,15 @@
 import test_tabs { BrowserTab, becomes_true, css, role, wait }
 import ./rules/council { Rank }
 import ./sim/pack { Pack }
-import ./viewer { Viewer, has_dot_of, open_paused }
+import ./testing/tabs { open_paused, tile, tile_selector }
+import ./testing/viewer { Viewer, has_dot_of }
 
 with test_tabs
 
 // A sleeper needs one tickle to wake it, and another to sneeze for real.
 fn tickle_awake(tab: BrowserTab, position: Int) {
-  tile = "li:nth-child({position}) > .dog"
-  for _ in 0..=tab.count(css("{tile}.asleep")) {
-    tab.click(css(tile))
+  for _ in 0..=tab.count(css("{tile_selector(position)}.asleep")) {
+    tab.click(tile(position))
     wait(70ms)
   }
 }
@@ -66,7 +66,7 @@ test "a grown dog's tile has its rank's color beside the rank's name" {
   expect tab.texts(css(".dog .rank:has(i)")).size == 10
     and tab.texts(css(".dog .rank:not(:has(i))")) == ["pup", "pup", "pup"]
   for (position, rank) in [(1, Rank.alpha), (3, Rank.elder), (4, Rank.adult), (8, Rank.yearling)] {
-    expect has_dot_of(tab, "li:nth-child({position}) > .dog", rank)
+    expect has_dot_of(tab, tile_selector(position), rank)
   }
 }
 
@@ -74,8 +74,8 @@ test "a tile tickles the dog that it names, even as the card is turning to anoth
   set_time_limit(8m)
   tab = open_paused(1000, 700)
   tab.press("r")
-  expect tab.texts(css("li:first-child > .dog b")) == ["Amara"]
-  tab.click(css("li:first-child > .dog"))
+  expect tab.texts(css("{tile_selector(1)} b")) == ["Amara"]
+  tab.click(tile(1))
   wait(70ms)
   expect tab.has_text(role(:status), "Amara")
 }
@@ -83,7 +83,7 @@ test "a tile tickles the dog that it names, even as the card is turning to anoth
 test "a tile soothes while Soothe is chosen, tickles with any other tool, and says which" {
   set_time_limit(8m)
   tab = open_paused(800, 530)
-  moyo = css("li:nth-child(8) > .dog")
+  moyo = tile(8)
   for tool in ["Tickle", "Shade", "Antelope"] {
     tab.click("Soothe")
     expect tab.attribute(moyo, "aria-label")?.starts_with("Soothe Moyo, yearling, ") == true

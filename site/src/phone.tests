@@ -5,7 +5,8 @@ import ./controls { Tool }
 import ./session { Session }
 import ./sim/den
 import ./sim/plain { slant }
-import ./viewer { drag_across, open_paused }
+import ./testing/layout { expect_clear, is_within, phones, window_of }
+import ./testing/tabs { drag, open_paused, tile }
 import ./words
 
 with test_tabs
@@ -34,21 +35,6 @@ test "on a phone, Dogs folds out tiles that work, and they stay out for the next
   }
 }
 
-pub fn is_within(inner: BoundingBox, outer: BoundingBox) -> Bool {
-  outer.x <= inner.x
-    and inner.x + inner.width <= outer.x + outer.width
-    and outer.y - 1.0 <= inner.y
-    and inner.y + inner.height <= outer.y + outer.height + 1.0
-}
-
-pub fn expect_clear(tab: BrowserTab, selector: Str, window: BoundingBox) {
-  panel = tab.bounding_box(css(selector))
-  expect is_within(panel, window) and not tab.overflows_horizontally(css(selector))
-  for name in [".masthead", ".toolbar > div", ".toolbar > p", ".zoom > *"] {
-    expect not panel.overlaps(tab.bounding_box(css(name)))
-  }
-}
-
 // The sizes are phones', and those on each side of every width and height where the card changes.
 test "at any size every tile can be reached, and the card keeps clear of the controls" {
   set_time_limit(32m)
@@ -64,10 +50,9 @@ test "at any size every tile can be reached, and the card keeps clear of the con
       tab.click("Dogs")
       expect_clear(tab, ".pack", window)
       for position in [13, 1] {
-        tile = css("li:nth-child({position}) > .dog")
-        tab.click(tile)
+        tab.click(tile(position))
         wait(70ms)
-        expect is_within(tab.bounding_box(tile), tab.bounding_box(css(".pack")))
+        expect is_within(tab.bounding_box(tile(position)), tab.bounding_box(css(".pack")))
         expect tab.count(css(".remark")) == 1
         expect_clear(tab, ".pack", window)
       }
@@ -75,12 +60,6 @@ test "at any size every tile can be reached, and the card keeps clear of the con
       tab.click("Dogs")
     }
   }
-}
-
-pub const phones = [(320, 568), (390, 844), (568, 320), (844, 390)]
-
-pub fn window_of(across: Int, down: Int) -> BoundingBox {
-  BoundingBox { x: 0.0, y: 0.0, width: F64(across), height: F64(down) }
 }
 
 // A touch screen has larger buttons and text.
@@ -151,7 +130,6 @@ test "after Show all, the plain fills a phone that's turned, and the next drag d
   expect northwest.x.is_near(0, 1) and southeast.x.is_near(844, 1)
   expect northwest.y < 1 and southeast.y > 389
 
-  drag_across(tab, (400.0, 200.0), (390.0, 200.0))
-  wait(70ms)
+  drag(tab, (400.0, 200.0), (390.0, 200.0))
   expect (corners(tab, dens).0 - northwest).length() <= 10
 }

@@ -1,6 +1,6 @@
 // Which cloud the Shade tool fetches.
 import shading { Vec2, vec2 }
-import test_tabs { BrowserTab, css, wait }
+import test_tabs { css, wait }
 import ./art/clouds { CloudFigure }
 import ./art/shapes { Window }
 import ./camera { Camera }
@@ -10,19 +10,8 @@ import ./sim/plain { slant }
 import ./sim/sky { Sky }
 import ./sim/weather { Cloud }
 import ./sim/world { set_clouds }
-import ./viewer { Viewer, is_pale, open_paused }
-
-// Moves the mouse from one pixel to another in so many equal steps, with its button down.
-fn drag(tab: BrowserTab, from: (F64, F64), to: (F64, F64), steps: Int) {
-  tab.point_at(css("canvas"), from.0, from.1)
-  tab.pointer_down()
-  for step in 1..=steps {
-    part = F64(step) / F64(steps)
-    tab.point_at(css("canvas"), from.0 + (to.0 - from.0) * part, from.1 + (to.1 - from.1) * part)
-  }
-
-  tab.pointer_up()
-}
+import ./testing/tabs { drag, open_paused }
+import ./testing/viewer { Viewer, is_pale }
 
 test "the cloud that's dragged is the one that comes, slowly or in one jump" with test_tabs {
   set_time_limit(8m)
@@ -30,7 +19,7 @@ test "the cloud that's dragged is the one that comes, slowly or in one jump" wit
     tab = open_paused(1280, 800)
     tab.click("Show all")
     tab.click("Shade")
-    drag(tab, (873.0, 172.0), (700.0, 120.0), steps)
+    drag(tab, (873.0, 172.0), (700.0, 120.0), steps: steps)
     tab.click("Pause")
     wait(1s)
     tab.click("Pause")

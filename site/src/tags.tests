@@ -2,13 +2,11 @@ import test_tabs { BrowserTab, becomes_true, css, role, wait }
 import ./camera { Camera }
 import ./sim/dog { Dog }
 import ./sim/plain
-import ./viewer { open_paused }
+import ./testing/tabs { drag, open_paused, tap, tile }
 
 with test_tabs
 
 fn tagged(tab: BrowserTab) -> List<Text> { tab.texts(css(".dog-tag")) }
-
-fn tile(position: Int) -> Text { css("li:nth-child({position}) > .dog") }
 
 // Where a dog is in the opening view of a large window.
 fn pixel_of(dog: Dog) -> Vec2 { Camera(plain.lookout).pixel_of(dog.chest()) }
@@ -16,13 +14,6 @@ fn pixel_of(dog: Dog) -> Vec2 { Camera(plain.lookout).pixel_of(dog.chest()) }
 fn is_tag_by(tab: BrowserTab, dog: Dog) -> Bool {
   (tag, chest) = (tab.bounding_box(css(".dog-tag")), pixel_of(dog).to_f64())
   (tag.x + tag.width / 2.0).is_near(chest.x, 6.0) and 5.0 < chest.y - tag.y - tag.height < 25.0
-}
-
-fn tap(tab: BrowserTab, x: F64, y: F64) {
-  tab.point_at(css("canvas"), x, y)
-  tab.pointer_down()
-  tab.pointer_up()
-  wait(70ms)
 }
 
 test "a tag follows the proposer, lets a tap through, and goes when the rally closes" {
@@ -78,15 +69,6 @@ test "a tile tags its dog while it's pointed at or has the focus" {
   expect tagged(tab).is_empty()
 }
 
-// Drags the plain by so many pixels.
-fn drag_by(tab: BrowserTab, across: F64, down: F64) {
-  tab.point_at(css("canvas"), 400.0, 300.0)
-  tab.pointer_down()
-  tab.point_at(css("canvas"), 400.0 + across, 300.0 + down)
-  tab.pointer_up()
-  wait(70ms)
-}
-
 test "a tag hides while it would overlap any panel, even by its edge" {
   set_time_limit(16m)
   tab = open_paused(800, 600)
@@ -97,15 +79,21 @@ test "a tag hides while it would overlap any panel, even by its edge" {
     panel = tab.bounding_box(css(name))
     x = if panel.x < 400.0 { panel.x + panel.width - 5.0 } else { panel.x + 5.0 - tag.width }
     (across, down) = (x - tag.x, max(panel.y + 5.0, 65.0) - tag.y)
-    for _ in 0..2 { drag_by(tab, across / 2.0, down / 2.0) }
+    for _ in 0..2 {
+      drag(tab, (400.0, 300.0), (400.0 + across / 2.0, 300.0 + down / 2.0))
+    }
+
     expect not tab.is_visible(css(".name-tag")) and tab.texts(css(".pack h2")) == ["Marula Bend"]
-    for _ in 0..2 { drag_by(tab, -across / 2.0, -down / 2.0) }
+    for _ in 0..2 {
+      drag(tab, (400.0, 300.0), (400.0 - across / 2.0, 300.0 - down / 2.0))
+    }
+
     expect tab.is_visible(css(".name-tag"))
   }
 
   // A panel that opens over a dog's tag hides that too.
   tab.press("n")
-  drag_by(tab, -200.0, -100.0)
+  drag(tab, (400.0, 300.0), (200.0, 200.0))
   tab.focus(tile(13))
   wait(70ms)
   expect tagged(tab) == ["Odi, pup"]

@@ -2,7 +2,7 @@ import math { tau }
 import shading { Vec2, direction, vec2 }
 import test_tabs { TestColor }
 import ../sim/marks { Ring }
-import ../viewer { Viewer, is_color_of, is_dark, is_pale, is_red }
+import ../testing/viewer { Viewer, is_color_of, is_dark, is_pale, is_red }
 import ../sim/weather { Cloud }
 
 with test_tabs

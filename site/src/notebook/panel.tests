@@ -1,7 +1,8 @@
 import test_tabs { BrowserTab, becomes_true, css, open_tab, wait }
-import ../phone { expect_clear, is_within, phones, window_of }
 import ../session { Session }
-import ../viewer { has_dot_of, open_paused }
+import ../testing/layout { expect_clear, is_within, phones, window_of }
+import ../testing/tabs { open_paused, tile }
+import ../testing/viewer { has_dot_of }
 import ./diary { lines }
 import ./notebook { cells }
 
@@ -15,8 +16,6 @@ fn entries_of(session: Session, pack: Size) -> List<Text> {
   lines(session.notebook.diaries[pack], pack: pack)
     .flat_map(entry => [entry[0], "Voters: {entry[1]}"] + entry[2..])
 }
-
-fn tickle(tab: BrowserTab, position: Int) { tab.click(css("li:nth-child({position}) > .dog")) }
 
 test "the help lists the notebook's key" {
   tab = open_tab("/")
@@ -65,8 +64,8 @@ test "a tickle's twenty seconds don't run while the plain is paused" {
   set_time_limit(8m)
   tab = open_paused(800, 530)
   tab.press("n")
-  expect tab.texts(css("li:nth-child(4) > .dog")) == ["Pili adult asleep"]
-  tickle(tab, 4)
+  expect tab.texts(tile(4)) == ["Pili adult asleep"]
+  tab.click(tile(4))
   tab.set_frame_rate(1)
   wait(1m)
   tab.set_frame_rate(15)
@@ -125,7 +124,7 @@ fn open_with_full_diary() -> BrowserTab {
   tab.press("n")
   tab.press("h")
   while tab.count(css(".diary li")) < 8 {
-    for _ in 0..2 { tickle(tab, 8) }
+    for _ in 0..2 { tab.click(tile(8)) }
     wait(1s)
   }
 

@@ -1,13 +1,14 @@
 // Helps a test to find things in the page's picture.
 import shading { Vec2, vec2 }
-import test_tabs { BrowserTab, TestColor, css, open_blank_tab, wait }
+import test_tabs { BrowserTab, TestColor, css, wait }
 import extra/gestures { Motion }
-import ./art/ranks
-import ./rules/council { Rank }
-import ./camera { Camera, closest }
-import ./sim/plain { slant }
-import ./sim/world { World }
-import ./session { Session }
+import ../art/ranks
+import ../rules/council { Rank }
+import ../camera { Camera, closest }
+import ../sim/plain { slant }
+import ../sim/world { World }
+import ../session { Session }
+import ./tabs { open_paused }
 
 const width = 800.0
 const height = 500.0
@@ -20,27 +21,6 @@ pub fn Viewer.new() -> Viewer {
   var camera = Camera(plain.lookout)
   camera.resize(width, height)
   Viewer { tab: open_paused(800, 500), world: Session().world, camera }
-}
-
-// Opens the page in a tab with a GPU that isn't drawing yet.
-pub fn open_paused(across: Int, down: Int, has_touch: Bool = false) -> BrowserTab {
-  tab = open_blank_tab()
-  tab.add_gpu()
-  if has_touch { tab.add_touch_screen() }
-  tab.resize(across, down)
-  tab.set_frame_rate(15)
-  tab.set_gpu_drawing(false)
-  tab.visit("/")
-  tab.click("Pause")
-  wait(200ms)
-  tab
-}
-
-pub fn drag_across(tab: BrowserTab, from: (F64, F64), to: (F64, F64)) {
-  tab.point_at(css("canvas"), from.0, from.1)
-  tab.pointer_down()
-  tab.point_at(css("canvas"), to.0, to.1)
-  tab.pointer_up()
 }
 
 // The pixel that's `up` meters above a place on the plain.
@@ -59,7 +39,7 @@ pub fn Viewer.look_at(edit self, at: Vec2, scale: F64 = closest) {
   @zoom("Show all", 0.0)
   while @camera.zoom.scale < scale {
     @zoom("Zoom in", 2.0)
-    for _ in 0..2 { @drag(@pixel_of(at), vec2(400, 250)) }
+    for _ in 0..2 { @roam(@pixel_of(at), vec2(400, 250)) }
   }
 
   @draw()
@@ -67,10 +47,7 @@ pub fn Viewer.look_at(edit self, at: Vec2, scale: F64 = closest) {
 
 pub fn Viewer.tap(self, at: Vec2) {
   pixel = @pixel_of(at).to_f64()
-  @tab.point_at(css("canvas"), pixel.x, pixel.y)
-  @tab.pointer_down()
-  @tab.pointer_up()
-  wait(70ms)
+  tabs.tap(@tab, pixel.x, pixel.y)
 }
 
 // Lets the page's world run on, and pauses it again. The twin world stays as it was.
@@ -99,11 +76,11 @@ fn Viewer.zoom(edit self, button: Str, scale: F64) {
 }
 
 // It goes as far as it can without leaving the middle of the window.
-fn Viewer.drag(edit self, from: Vec2, to: Vec2) {
+fn Viewer.roam(edit self, from: Vec2, to: Vec2) {
   way = (to - from).max(vec2(-380, -230)).min(vec2(380, 230)).map(part => part.round()).to_f64()
   if way.length() < 20.0 { return }
   (x, y) = (width / 2.0 + way.x, height / 2.0 + way.y)
-  drag_across(@tab, (width / 2.0, height / 2.0), (x, y))
+  tabs.drag(@tab, (width / 2.0, height / 2.0), (x, y))
   @camera.follow(Motion { x, y, dx: way.x, dy: way.y })
 }
 
