@@ -1,3 +1,5 @@
+import ./testing/steps { usual_step }
+
 fn is_on_plain(camera: Camera) -> Bool {
   view = camera.view()
   beyond = view.top_left + view.size - plain.size * slant
@@ -64,6 +66,6 @@ test "gliding brings a place to the middle of the screen" {
   var camera = Camera(plain.lookout)
   place = vec2(120, 300)
   expect not camera.shows(place)
-  for _ in 0..300 { camera.glide_to(place, 1.0 / 60.0) }
+  for _ in 0..300 { camera.glide_to(place, usual_step) }
   expect (camera.pixel_of(place) - vec2(640, 400)).length() < 1
 }

@@ -6,6 +6,7 @@ import ./sim/pack { set_bellies }
 import ./sim/rally
 import ./sim/sky { Sky }
 import ./sim/tickle { tickle }
+import ./testing/visits { run_for }
 
 test "a report follows a rally from its proposal to its failure" {
   var dice = Dice(1), marks = Marks {}
@@ -28,7 +29,7 @@ test "a report follows a rally from its proposal to its failure" {
 
 test "at the first dusk, four hungry dogs that are neither hot nor tired are just not keen" {
   var session = Session()
-  for _ in 0..112 * 60 { session.step(F32(1.0 / 60.0)) }
+  run_for(edit session, 112)
   tiles = session.report().dogs
     .filter(dog => dog.doing.label.starts_with("not "))
     .map(

@@ -2,6 +2,8 @@ import shading { vec2 }
 import ./sim/dice { Dice }
 import ./sim/plain
 import ./sim/world { clear_around_first_pack }
+import ./testing/steps { hurried_step, usual_step }
+import ./testing/visits { drag_tool, meddle, run_for }
 
 test "tickling a dog turns the viewer's attention to its pack" {
   var session = Session()
@@ -69,7 +71,7 @@ test "a tickle that misses says so" {
 test "the viewer's first ten seconds show a rally that sends a pack off" {
   var session = Session()
   expect session.world.packs[0].council.stage is :resting
-  for _ in 0..600 { session.step(F32(1.0 / 60.0)) }
+  run_for(edit session, 10)
   expect session.world.packs[0].hunt is not none
 }
 
@@ -77,9 +79,7 @@ test "a drag leads the calm herd that was nearest to where it began, however far
   var session = Session(), dice = Dice(1)
   for _ in 0..200 {
     (press, to) = (plain.anywhere(edit dice), plain.inside(plain.anywhere(edit dice)))
-    for touch in [Touch.take_hold(press, Camera(press).view()), :lead_herd(to), :let_go] {
-      _ = session.apply(touch)
-    }
+    drag_tool(edit session, press, [:lead_herd(to)])
 
     calm = session.world.herds.filter_map(herd => if herd.fright == 0 { herd.at } else { none })
     led = session.world.herds.filter_map(herd => if herd.lure == to { herd.at } else { none })
@@ -92,10 +92,7 @@ fn lead_across(edit session: Session, from: (F64, F64), to: (F64, F64)) -> Size 
   var camera = Camera(plain.lookout)
   camera.zoom_by(0.0)
   (press, place) = (camera.place_under(from.0, from.1), camera.place_under(to.0, to.1))
-  for touch in [Touch.take_hold(press, camera.view()), :lead_herd(place), :let_go] {
-    _ = session.apply(touch)
-  }
-
+  drag_tool(edit session, press, [:lead_herd(place)], camera: camera)
   session.world.herds.find_where(herd => herd.lured > 0) else panic("no herd is led")
 }
 
@@ -105,7 +102,7 @@ test "a herd that's led 264 meters to Marula Bend arrives" {
   place = copy session.world.herds[k].lure
   expect (session.world.herds[k].at - place).length().is_near(264, 1)
   for _ in 0..25 * 60 {
-    session.step(F32(1.0 / 60.0))
+    session.step(usual_step)
     closest = min(closest, (session.world.herds[k].at - place).length())
   }
 
@@ -123,7 +120,7 @@ test "leading away the herd that a pack is after foils its hunt" {
   // They pass up the other herds, and are in among this one when their time runs out.
   var chased = hunt.age, gap: F32 = 0
   for _ in 0..26 * 60 {
-    session.step(F32(1.0 / 60.0))
+    session.step(usual_step)
     outing = session.world.packs[leadwood_end].hunt else panic("the hunt has ended")
     :chasing(still, _) = outing.phase else continue
     expect still == k
@@ -142,28 +139,13 @@ pub fn lone_visit() -> Session {
   Session { world, notebook: Notebook(1) }
 }
 
-// The viewer tickles a few dogs of one pack, and moves a cloud or a herd. It returns the dogs.
-pub fn meddle(edit session: Session, edit dice: Dice) -> List<DogAddress> {
-  pack = dice.roll(0, session.world.packs.size - 1)
-  size = session.world.packs[pack].dogs.size
-  tickled = List.filled_by(3, _ => DogAddress { pack, dog: dice.roll(0, size - 1) })
-  for address in tickled { _ = session.apply(:tickle(address)) }
-
-  place = plain.anywhere(edit dice)
-  _ = session.apply(:take_hold(place, Camera(place).view()))
-  to = place + dice.within(40)
-  _ = session.apply(if dice.chance(0.3) { :pull_cloud(to) } else { :lead_herd(to) })
-  _ = session.apply(:let_go)
-  tickled
-}
-
 // How many rallies close in a hurried day, and a checksum of when, where and how each one does.
 fn rallies_of_a_day(is_meddling: Bool) -> (Int, Int) {
   var session = Session(), dice = Dice(1), rallies = 0, checksum = 0
   for step in 0..180 * 15 {
     if is_meddling and step % 15 == 0 { _ = meddle(edit session, edit dice) }
     were_open = session.world.packs.map(pack => pack.council.stage is :rallying(_))
-    session.step(F32(1.0 / 60.0) * 4)
+    session.step(hurried_step)
     for k, pack in session.world.packs {
       if not were_open[k] or pack.council.stage is :rallying(_) { continue }
       has_left = if pack.hunt is none { 0 } else { 1 }

@@ -12,6 +12,7 @@ import ./sim/weather { Cloud }
 import ./sim/world { set_clouds }
 import ./testing/tabs { drag, open_paused }
 import ./testing/viewer { Viewer, is_pale }
+import ./testing/visits { drag_tool }
 
 test "the cloud that's dragged is the one that comes, slowly or in one jump" with test_tabs {
   set_time_limit(8m)
@@ -46,13 +47,6 @@ test "Enter takes hold of a cloud too, and brings it to the middle of the screen
 
 const middle = vec2(250, 220)
 
-// Presses at one place and drags through the others, with the touches that the controls would send.
-fn drag_shade(edit session: Session, camera: Camera, press: Vec2, moves: [Vec2]) {
-  _ = session.apply(:take_hold(press, camera.view()))
-  for place in moves { _ = session.apply(:pull_cloud(place)) }
-  _ = session.apply(:let_go)
-}
-
 fn zoomed_to(scale: F64) -> Camera {
   var camera = Camera(middle)
   camera.zoom_by(0.0)
@@ -73,7 +67,7 @@ fn expect_to_fetch(fetched: Size, camera: Camera) {
   for steps in [40, 1] {
     set_clouds(edit session.world, two_clouds)
     moves = List.filled_by(steps, k => middle.mix(den, F32(k + 1) / F32(steps)))
-    drag_shade(edit session, camera, middle, moves)
+    drag_tool(edit session, middle, moves.map(to => :pull_cloud(to)), camera: camera)
     var drifting = copy two_clouds[1 - fetched]
     for _ in 0..20 {
       session.step(0.2)
@@ -119,7 +113,7 @@ test "a drag fetches the top cloud that shows where it began, or else the neares
     press = middle + dice.within(16)
     moves = List.filled_by(dice.roll(1, 3), _ => press + dice.within(60))
     set_clouds(edit session.world, sky)
-    drag_shade(edit session, camera, press, moves)
+    drag_tool(edit session, press, moves.map(to => :pull_cloud(to)), camera: camera)
 
     // Later clouds are drawn over earlier ones.
     layers = sky.filter(cloud => shows_over(cloud, press, camera))

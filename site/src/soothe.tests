@@ -1,32 +1,18 @@
 // What comes of soothing the dogs of the first pack, Marula Bend.
 import shading { vec2 }
-import ./notebook/diary {
-  amara, farai, finish_rally, kagiso, lines, lone_pack, moyo, odi, open_rally, pili, step_fed,
-}
-import ./notebook/touches { drag, pass }
 import ./session { Session }
 import ./sim/pack { set_bellies }
 import ./sim/plain { lookout }
-import ./sim/world { DogAddress, change_first_pack, set_herd }
-
-fn soothe(edit session: Session, dog: Size) -> Text? {
-  session.apply(:soothe(DogAddress { pack: 0, dog }))
+import ./sim/world { change_first_pack, set_herd }
+import ./testing/marula_bend {
+  amara, farai, finish_rally, kagiso, lone_pack, moyo, odi, open_rally, pili, run_fed_for, soothe,
+  step_fed, tickle, wake,
 }
+import ./testing/notes { diary_lines }
+import ./testing/steps { usual_step }
+import ./testing/visits { drag_tool, run_for }
 
-fn tickle(edit session: Session, dog: Size) -> Text? {
-  session.apply(:tickle(DogAddress { pack: 0, dog }))
-}
-
-fn wake(edit session: Session, dog: Size) {
-  change_first_pack(edit session.world, (edit pack) => pack.wake(dog))
-}
-
-fn tile(session: Session, dog: Size) -> Text { session.report().dogs[dog].doing.label }
-
-// Unlike `pass`, this lets the dogs get hungry.
-fn play(edit session: Session, seconds: Int) {
-  for _ in 0..seconds * 60 { session.step(F32(1.0 / 60.0)) }
-}
+fn tile_label(session: Session, dog: Size) -> Text { session.report().dogs[dog].doing.label }
 
 test "a dog lies down without a sneeze, and sleeps for twenty seconds with a herd in plain sight" {
   var session = lone_pack()
@@ -35,36 +21,36 @@ test "a dog lies down without a sneeze, and sleeps for twenty seconds with a her
   (dog, sneezes) = (copy session.world.packs[0].dogs[moyo], session.world.marks.sneezes.size)
   expect session.report().news == "Resting, with 8 of 13 asleep."
   expect session.apply(:soothe_near(dog.chest(), 0.1)) == "Moyo settles down to sleep."
-  expect tile(session, moyo) == "soothed" and session.world.marks.sneezes.size == sneezes
+  expect tile_label(session, moyo) == "soothed" and session.world.marks.sneezes.size == sneezes
   expect session.report().news == "Resting, with 9 of 13 asleep."
 
-  drag(edit session, :lead_herd(lookout + vec2(0, 10)))
-  pass(edit session, 19)
+  drag_tool(edit session, lookout, [:lead_herd(lookout + vec2(0, 10))])
+  run_fed_for(edit session, 19)
   sleeper = copy session.world.packs[0].dogs[moyo]
-  expect tile(session, moyo) == "soothed" and sleeper.mood.temptation > 0.5
+  expect tile_label(session, moyo) == "soothed" and sleeper.mood.temptation > 0.5
   expect sleeper.body.at == dog.body.at and sleeper.stance < 0.01 and sleeper.since_sneeze > 19
-  pass(edit session, 2)
-  expect tile(session, moyo) != "soothed"
+  run_fed_for(edit session, 2)
+  expect tile_label(session, moyo) != "soothed"
 }
 
 test "soothing a sleeper starts its twenty seconds afresh, and then it wakes when it likes" {
   var session = lone_pack()
-  expect tile(session, pili) == "asleep" and soothe(edit session, pili) == "Pili sleeps on."
-  pass(edit session, 15)
+  expect tile_label(session, pili) == "asleep" and soothe(edit session, pili) == "Pili sleeps on."
+  run_fed_for(edit session, 15)
   expect soothe(edit session, pili) == "Pili sleeps on."
-  pass(edit session, 19)
-  expect tile(session, pili) == "soothed"
-  pass(edit session, 2)
-  expect tile(session, pili) == "asleep"
-  while tile(session, pili) == "asleep" { step_fed(edit session) }
+  run_fed_for(edit session, 19)
+  expect tile_label(session, pili) == "soothed"
+  run_fed_for(edit session, 2)
+  expect tile_label(session, pili) == "asleep"
+  while tile_label(session, pili) == "asleep" { step_fed(edit session) }
 }
 
 test "a soothing ends on the step that completes its twenty seconds, at either pace" {
   for speed in [1, 4] {
     var session = lone_pack(), steps = 0
     _ = soothe(edit session, pili)
-    while tile(session, pili) == "soothed" {
-      step_fed(edit session, seconds: F32(1.0 / 60.0) * F32(speed))
+    while tile_label(session, pili) == "soothed" {
+      step_fed(edit session, seconds: usual_step * F32(speed))
       steps += 1
     }
 
@@ -75,27 +61,27 @@ test "a soothing ends on the step that completes its twenty seconds, at either p
 test "a tickle wakes a soothed dog for good, and it takes another to call a rally" {
   var session = lone_pack()
   _ = soothe(edit session, moyo)
-  pass(edit session, 5)
+  run_fed_for(edit session, 5)
   expect tickle(edit session, moyo) == "A sneeze in your sleep isn't a vote. But Moyo is awake now."
-  expect tile(session, moyo) == "not hungry" and session.report().tally is none
+  expect tile_label(session, moyo) == "not hungry" and session.report().tally is none
   expect tickle(edit session, moyo) == "Moyo the yearling calls a rally, and needs 8 votes."
 }
 
 test "an alpha comes up short when the other eight grown dogs are soothed" {
   var session = Session()
-  play(edit session, 40)
+  run_for(edit session, 40)
   for dog in [amara, farai] { wake(edit session, dog) }
   for dog in 2..10 { _ = soothe(edit session, dog) }
   for dog in [amara, farai] { _ = tickle(edit session, dog) }
 
   opened = session.world.time
   while session.report().tally is not none {
-    session.step(F32(1.0 / 60.0))
+    session.step(usual_step)
     expect session.report().dogs[2..10].all(dog => dog.doing is :soothed)
   }
 
   expect 10.0 <= session.world.time - opened < 10.3
-  expect lines(session.notebook.diaries[0])[0]
+  expect diary_lines(session.notebook.diaries[0])[0]
     == ["Day 1, noon: Amara the alpha, failed with 2 votes (3 needed), nudged", "Amara, Farai"]
 }
 
@@ -114,7 +100,7 @@ fn on_a_hunt() -> Session {
 fn steps_until(take session: Session, news: Str) -> Int {
   for step in 0..60 * 60 {
     if session.report().news == news { return step }
-    session.step(F32(1.0 / 60.0))
+    session.step(usual_step)
   }
 
   panic("that news never came")
@@ -123,18 +109,18 @@ fn steps_until(take session: Session, news: Str) -> Int {
 test "a soothed pup sleeps into the meal, and wakes at its first mouthful" {
   var session = on_a_hunt()
   for _ in 0..steps_until(copy session, "Pups eat first, and then babysitters.") - 8 * 60 {
-    session.step(F32(1.0 / 60.0))
+    session.step(usual_step)
   }
 
   expect session.report().news == "The hunters are bringing meat home."
   _ = soothe(edit session, odi)
   tapped = session.world.time
   while session.world.packs[0].larder.portions[odi].served == 0 {
-    expect tile(session, odi) == "soothed"
-    session.step(F32(1.0 / 60.0))
+    expect tile_label(session, odi) == "soothed"
+    session.step(usual_step)
   }
 
-  expect tile(session, odi) == "playing" and 7.5 < session.world.time - tapped < 10.0
+  expect tile_label(session, odi) == "playing" and 7.5 < session.world.time - tapped < 10.0
 }
 
 fn expect_refusal(session: Session, dog: Size, remark: Str) {
@@ -152,7 +138,7 @@ test "a tap on a dog that the pack needs awake changes nothing, and the remark s
 
   session = on_a_hunt()
   expect_refusal(session, amara, "Amara is out on the hunt, and won't sleep.")
-  while tile(session, amara) == "hunting" { session.step(0.05) }
+  while tile_label(session, amara) == "hunting" { session.step(0.05) }
   expect_refusal(session, amara, "Amara has only just come home, and won't sleep yet.")
 }
 
@@ -162,10 +148,10 @@ test "any babysitter can be soothed but the last one that's awake" {
   name = session.report().dogs[sitter].name
   expect_refusal(session, sitter, "{name} is the only babysitter awake, and won't sleep.")
 
-  expect tile(session, moyo) == "asleep"
+  expect tile_label(session, moyo) == "asleep"
   wake(edit session, moyo)
   expect soothe(edit session, sitter) == "{name} settles down to sleep."
-  expect tile(session, sitter) == "soothed" and tile(session, moyo) == "babysitting"
+  expect tile_label(session, sitter) == "soothed" and tile_label(session, moyo) == "babysitting"
   expect_refusal(session, moyo, "Moyo is the only babysitter awake, and won't sleep.")
 }
 

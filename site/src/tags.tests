@@ -3,6 +3,7 @@ import ./camera { Camera }
 import ./sim/dog { Dog }
 import ./sim/plain
 import ./testing/tabs { drag, open_paused, tap, tile }
+import ./testing/visits { run_for }
 
 with test_tabs
 
@@ -25,7 +26,7 @@ test "a tag follows the proposer, lets a tap through, and goes when the rally cl
   tab.press("p")
   for seconds in 1..=5 {
     wait(1s)
-    for _ in 0..60 { twin.step(F32(1.0 / 60.0)) }
+    run_for(edit twin, 1)
     if seconds < 3 { continue }
     expect tagged(tab) == ["Kagiso, elder"] and is_tag_by(tab, twin.world.packs[0].dogs[2])
   }

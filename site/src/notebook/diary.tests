@@ -1,74 +1,16 @@
 // The diary of the first pack, Marula Bend.
 import shading { vec2 }
-import ../session { Session, lone_visit }
-import ../sim/dice { Dice }
-import ../sim/marks { Marks }
-import ../sim/pack { Pack, hold_bellies }
+import ../session { Session }
+import ../sim/pack { Pack }
 import ../sim/plain
-import ../sim/rally
-import ../sim/world { change_first_pack, set_herd }
+import ../sim/world { set_herd }
+import ../testing/marula_bend {
+  amara, chipo, farai, finish_rally, kagiso, lone_pack, moyo, open_rally, sefu, step_fed,
+}
+import ../testing/notes { diary_lines }
 import ./wording
 
-pub const amara = 0
-pub const farai = 1
-pub const kagiso = 2
-pub const pili = 3
-const chipo = 5
-pub const moyo = 7
-const sefu = 8
-pub const odi = 12
-
-// The entries, as the page words them.
-pub fn lines(diary: Diary, pack: Size = 0) -> List<List<Text>> {
-  diary.entries.map(entry => {
-    var said: List<Text> = [
-      "{wording.before_rank(entry, pack)}{entry.verdict.rank.name}{wording.after_rank(entry)}",
-      wording.voters(entry, pack),
-    ]
-    if wording.hunt(entry) is some(hunt) { said.push(hunt) }
-    said
-  })
-}
-
 fn hunts(session: Session) -> List<Text?> { session.notebook.diaries[0].entries.map(wording.hunt) }
-
-// Steps the world, with these bellies or else with no room in any, so that no dog wants to hunt.
-pub fn step_fed(edit session: Session, seconds: F32 = 0.05, bellies: List<Size>? = none) {
-  change_first_pack(
-    edit session.world,
-    (edit pack) => hold_bellies(edit pack, bellies else pack.dogs.map(_ => 30)),
-  )
-  session.step(seconds)
-}
-
-// The pack is by itself on the plain, and its dogs only sneeze when the test has them do so.
-pub fn lone_pack() -> Session {
-  var session = lone_visit()
-  change_first_pack(edit session.world, (edit pack) => {
-    for edit dog in pack.dogs { dog.mood.temptation = 0 }
-  })
-
-  session
-}
-
-// The first of these dogs proposes and the rest sneeze, all without a touch from the viewer.
-pub fn open_rally(edit session: Session, dogs: [Size]) {
-  var marks = Marks {}, dice = Dice(1)
-  change_first_pack(edit session.world, (edit pack) => {
-    for dog in dogs { pack.wake(dog) }
-    expect rally.propose(edit pack, dogs[0], edit marks, edit dice)
-    for dog in dogs[1..] { _ = rally.sneeze(edit pack, dog, edit marks) }
-  })
-}
-
-pub fn finish_rally(edit session: Session) {
-  expect session.world.packs[0].council.stage is :rallying(_)
-  before = copy session.notebook.diaries[0]
-  while session.world.packs[0].council.stage is :rallying(_) {
-    expect session.notebook.diaries[0] == before
-    step_fed(edit session)
-  }
-}
 
 fn hold_rally(edit session: Session, dogs: [Size]) {
   open_rally(edit session, dogs)
@@ -114,11 +56,11 @@ test "an entry is written when its rally closes, and keeps the meal of its own h
   hold_rally(edit session, [kagiso, sefu, sefu, farai, chipo, amara])
   first = "Day 1, dawn: Kagiso the elder, carried with 5 votes (4 needed)"
   voters = "Kagiso, Sefu, Farai, Chipo, Amara"
-  expect lines(session.notebook.diaries[0]) == [[first, voters, "Still out"]]
+  expect diary_lines(session.notebook.diaries[0]) == [[first, voters, "Still out"]]
 
   finish_usual_hunt(edit session, nearly_full(session.world.packs[0]), [13, 6, 7])
   meal = "26 bites: pups 13, sitters 6, hunters 7, and 109 left at the kill"
-  expect lines(session.notebook.diaries[0]) == [[first, voters, meal]]
+  expect diary_lines(session.notebook.diaries[0]) == [[first, voters, meal]]
 
   set_herd(edit session.world, plain.lookout - vec2(300, 0))
   hold_rally(edit session, [amara, farai, kagiso])
@@ -130,7 +72,7 @@ test "an entry is written when its rally closes, and keeps the meal of its own h
   finish_usual_hunt(edit session, List.filled(13, 30), [0, 0, 0])
   no_room = "0 bites: pups 0, sitters 0, hunters 0, and 135 left at the kill"
   expect hunts(session) == [no_room, "Came back with nothing", meal]
-  expect lines(session.notebook.diaries[0])[2] == [first, voters, meal]
+  expect diary_lines(session.notebook.diaries[0])[2] == [first, voters, meal]
 }
 
 test "a diary counts every rally, and lists the latest eight, newest first" {
@@ -155,6 +97,6 @@ test "an entry has the day and the period of its den when the rally closed" {
   }
 
   // Dawn comes to this den at 176.5 seconds, and to the middle of the plain at 180.
-  expect lines(session.notebook.diaries[0]).map(entry => entry[0].cut(':').0)
+  expect diary_lines(session.notebook.diaries[0]).map(entry => entry[0].cut(':').0)
     == ["Day 2, noon", "Day 2, dawn", "Day 1, dusk"]
 }

@@ -1,10 +1,11 @@
 // A second notebook, kept the slow way from the ticket's words. It knows nothing of a step's
 // events, and forgets no touch and no rally.
 import ../rules/council { Rank, Stage }
-import ../session { Session, meddle }
+import ../session { Session }
 import ../sim/dice { Dice }
 import ../sim/pack { Pack }
 import ../sim/world { DogAddress, World }
+import ../testing/visits { meddle }
 import ./score { Row, Score }
 
 // `voters` are those that were seen while it was open, and `meat` is all that its hunt killed.

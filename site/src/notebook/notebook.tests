@@ -1,15 +1,9 @@
 import ../rules/council { Rally }
 import ../session { Session }
 import ../sim/plain
+import ../testing/notes { table_cells }
+import ../testing/steps { hurried_step }
 import ./wording
-
-// The cells from the alphas' down, with those for all of the ranks at the end.
-pub fn cells(notebook: Notebook) -> List<Text> {
-  (notebook.rows[..] + [notebook.all()]).flat_map(row => [
-    wording.cell(row.left_alone),
-    wording.cell(row.nudged),
-  ])
-}
 
 fn record_some(edit notebook: Notebook, rank: Rank, carried: Size, closed: Size, is_nudged: Bool) {
   for k in 0..closed {
@@ -23,7 +17,7 @@ test "each rally is in its own cell of the table, in the last row, and in its pa
   record_some(edit notebook, :alpha, 1, 8, false)
   record_some(edit notebook, :alpha, 2, 3, true)
   record_some(edit notebook, :yearling, 0, 4, false)
-  expect cells(notebook) == [
+  expect table_cells(notebook) == [
     "1 of 8, 13%", "2 of 3, 67%",
     "none yet", "none yet",
     "none yet", "none yet",
@@ -36,7 +30,7 @@ test "each rally is in its own cell of the table, in the last row, and in its pa
 
 test "the notebook is empty on arrival, and counts a rally that was open but not a hunt that was out" {
   var session = Session()
-  expect cells(session.notebook) == List.filled(10, "none yet")
+  expect table_cells(session.notebook) == List.filled(10, "none yet")
   expect session.notebook.diaries.all(diary => wording.total(diary.total) == "No rallies yet")
 
   rallying = session.world.packs.find_where(pack => pack.council.stage is :rallying(_))
@@ -58,8 +52,8 @@ test "a day in which no dog is soothed gives the same table as ever" {
   set_time_limit(5m)
   var session = Session()
   _ = session.apply(:soothe_near(plain.size * 2, 1))
-  for _ in 0..180 * 15 { session.step(F32(1.0 / 60.0) * 4) }
-  expect cells(session.notebook) == [
+  for _ in 0..180 * 15 { session.step(hurried_step) }
+  expect table_cells(session.notebook) == [
     "124 of 168, 74%", "none yet",
     "81 of 114, 71%", "none yet",
     "121 of 294, 41%", "none yet",

@@ -1,10 +1,10 @@
 import test_tabs { BrowserTab, becomes_true, css, open_tab, wait }
 import ../session { Session }
 import ../testing/layout { expect_clear, is_within, phones, window_of }
+import ../testing/notes { diary_lines, table_cells }
+import ../testing/steps { hurried_step }
 import ../testing/tabs { open_paused, tile }
 import ../testing/viewer { has_dot_of }
-import ./diary { lines }
-import ./notebook { cells }
 
 with test_tabs
 
@@ -13,7 +13,7 @@ fn table(tab: BrowserTab) -> List<Text> { tab.texts(css(".notebook td:not(:first
 fn entries(tab: BrowserTab) -> List<Text> { tab.texts(css(".diary p")) }
 
 fn entries_of(session: Session, pack: Size) -> List<Text> {
-  lines(session.notebook.diaries[pack], pack: pack)
+  diary_lines(session.notebook.diaries[pack], pack: pack)
     .flat_map(entry => [entry[0], "Voters: {entry[1]}"] + entry[2..])
 }
 
@@ -97,8 +97,8 @@ test "a whole day gives the same notebook whether it's open or shut, and it turn
 
   // A late frame costs the page a step, so the twin has to find the moment where it stopped.
   var twin = Session(), steps = 0
-  while cells(twin.notebook) != figures {
-    twin.step(F32(1.0 / 60.0) * 4)
+  while table_cells(twin.notebook) != figures {
+    twin.step(hurried_step)
     steps += 1
     expect steps <= 47 * 60
   }

@@ -1,26 +1,20 @@
 // Which rallies of the first pack, Marula Bend, count as nudged.
 import shading { vec2 }
 import ../camera { Camera }
-import ../session { Session, Touch }
+import ../session { Session }
 import ../sim/plain { lookout }
-import ../sim/world { DogAddress, change_first_pack, scare_herds, set_clouds, set_herd }
-import ./diary { amara, finish_rally, lines, lone_pack, moyo, odi, open_rally, pili, step_fed }
-import ./notebook { cells }
+import ../sim/world { change_first_pack, scare_herds, set_clouds, set_herd }
+import ../testing/marula_bend {
+  amara, finish_rally, lone_pack, moyo, odi, open_rally, pili, run_fed_for, soothe, tickle, wake,
+}
+import ../testing/notes { diary_lines, table_cells }
+import ../testing/steps { usual_step }
+import ../testing/visits { drag_tool }
 
 fn tickle_sleeper(edit session: Session, dog: Size) {
   change_first_pack(edit session.world, (edit pack) => pack.doze(dog))
   expect session.world.packs[0].is_asleep(dog)
-  _ = session.apply(:tickle(DogAddress { pack: 0, dog }))
-}
-
-pub fn drag(edit session: Session, touch: Touch) {
-  for each in [Touch.take_hold(lookout, Camera(lookout).view()), touch, :let_go] {
-    _ = session.apply(each)
-  }
-}
-
-pub fn pass(edit session: Session, seconds: Int) {
-  for _ in 0..seconds * 20 { step_fed(edit session) }
+  _ = tickle(edit session, dog)
 }
 
 fn finish_nudged(edit session: Session) -> Bool {
@@ -30,22 +24,22 @@ fn finish_nudged(edit session: Session) -> Bool {
 
 // The rally opens after so many seconds, and fails ten seconds after that.
 fn is_nudged_after(take session: Session, seconds: Int) -> Bool {
-  pass(edit session, seconds)
+  run_fed_for(edit session, seconds)
   open_rally(edit session, [amara])
   finish_nudged(edit session)
 }
 
 test "a rally that's tickled into being is nudged, and has no hunt if it fails" {
   var session = lone_pack()
-  pass(edit session, 55)
-  change_first_pack(edit session.world, (edit pack) => pack.wake(moyo))
-  _ = session.apply(:tickle(DogAddress { pack: 0, dog: moyo }))
+  run_fed_for(edit session, 55)
+  wake(edit session, moyo)
+  _ = tickle(edit session, moyo)
   tickle_sleeper(edit session, pili)
-  expect cells(session.notebook)[7] == "none yet"
+  expect table_cells(session.notebook)[7] == "none yet"
   finish_rally(edit session)
-  expect lines(session.notebook.diaries[0])
+  expect diary_lines(session.notebook.diaries[0])
     == [["Day 1, noon: Moyo the yearling, failed with 1 vote (8 needed), nudged", "Moyo"]]
-  expect cells(session.notebook)[6..8] == ["none yet", "0 of 1, 0%"]
+  expect table_cells(session.notebook)[6..8] == ["none yet", "0 of 1, 0%"]
   expect session.world.marks.rings.last()?.rank == :yearling
 }
 
@@ -60,7 +54,7 @@ test "a tickle nudges a rally that opens within twenty seconds, unless it's a pu
 test "so does soothing a grown dog, from the moment of the tap and not for as long as it sleeps" {
   for (dog, seconds, is_nudged) in [(pili, 19, true), (pili, 21, false), (odi, 0, false)] {
     var session = lone_pack()
-    _ = session.apply(:soothe(DogAddress { pack: 0, dog }))
+    _ = soothe(edit session, dog)
     expect is_nudged_after(session, seconds) == is_nudged
   }
 }
@@ -69,7 +63,7 @@ test "soothing a dog nudges the rally that's open, but a tap that's refused does
   for (dog, is_nudged) in [(pili, true), (amara, false)] {
     var session = lone_pack()
     open_rally(edit session, [amara])
-    _ = session.apply(:soothe(DogAddress { pack: 0, dog }))
+    _ = soothe(edit session, dog)
     expect finish_nudged(edit session) == is_nudged
   }
 }
@@ -80,7 +74,7 @@ test "a tickle just after a rally closes is too late for that one, and can nudge
   finish_rally(edit session)
   tickle_sleeper(edit session, pili)
   for _ in 0..3 {
-    pass(edit session, 3)
+    run_fed_for(edit session, 3)
     open_rally(edit session, [amara])
     finish_rally(edit session)
   }
@@ -95,18 +89,18 @@ fn vusis_rally(touch: fn(edit Session, Int)) -> (F64, Text) {
   var session = Session(), steps = 0
   while steps < 96 * 60 or session.world.packs[0].council.stage is :rallying(_) {
     if steps >= 96 * 60 and steps % 60 == 0 { touch(edit session, steps / 60) }
-    session.step(F32(1.0 / 60.0))
+    session.step(usual_step)
     steps += 1
   }
 
-  (F64(steps) / 60.0, lines(session.notebook.diaries[0])[0][0])
+  (F64(steps) / 60.0, diary_lines(session.notebook.diaries[0])[0][0])
 }
 
 test "waking a pup again and again doesn't hold a rally open" {
   set_time_limit(2m)
   (closed, entry) = vusis_rally((edit session, second) => if second % 3 == 0 {
-    _ = session.apply(:soothe(DogAddress { pack: 0, dog: odi }))
-    _ = session.apply(:tickle(DogAddress { pack: 0, dog: odi }))
+    _ = soothe(edit session, odi)
+    _ = tickle(edit session, odi)
   })
 
   expect closed.is_near(104.5, 0.3)
@@ -117,7 +111,7 @@ test "waking a grown dog leaves a rally four seconds, and nudges it" {
   set_time_limit(2m)
   (closed, entry) = vusis_rally((edit session, second) => if second == 103 {
     expect session.world.packs[0].is_asleep(amara)
-    _ = session.apply(:tickle(DogAddress { pack: 0, dog: amara }))
+    _ = tickle(edit session, amara)
   })
 
   expect closed.is_near(107.0, 0.3)
@@ -134,8 +128,8 @@ test "a cloud nudges an open rally if the viewer brings its shadow over the midd
   for (meters, is_nudged) in [(0.0, true), (9.5, true), (11.5, false)] {
     var session = with_cloud_at(vec2(60, 0))
     open_rally(edit session, [amara])
-    pass(edit session, 5)
-    drag(edit session, :pull_cloud(lookout + vec2(F32(meters), 0)))
+    run_fed_for(edit session, 5)
+    drag_tool(edit session, lookout, [:pull_cloud(lookout + vec2(F32(meters), 0))])
     expect finish_nudged(edit session) == is_nudged
   }
 }
@@ -146,7 +140,7 @@ test "a cloud that came by itself is no touch, and nor is one that the wind has 
   // It's held for forty seconds, and its shadow is still on the den long after that.
   for (seconds, is_nudged) in [(59, true), (61, false)] {
     var session = with_cloud_at(vec2(-60, 0))
-    drag(edit session, :pull_cloud(lookout - vec2(8, 0)))
+    drag_tool(edit session, lookout, [:pull_cloud(lookout - vec2(8, 0))])
     expect is_nudged_after(session, seconds) == is_nudged
   }
 }
@@ -161,7 +155,7 @@ test "a herd nudges an open rally if the viewer leads it to within 14 meters of 
   for (meters, is_nudged) in [(10.0, true), (13.8, true), (14.2, false)] {
     var session = with_herd_at(vec2(0, 40))
     open_rally(edit session, [amara])
-    drag(edit session, :lead_herd(lookout + vec2(0, F32(meters))))
+    drag_tool(edit session, lookout, [:lead_herd(lookout + vec2(0, F32(meters)))])
     expect finish_nudged(edit session) == is_nudged
   }
 }
@@ -172,7 +166,7 @@ test "a herd that came by itself is no touch, and nor is one that has stopped fo
   // It follows for fifteen seconds.
   for (seconds, is_nudged) in [(34, true), (36, false)] {
     var session = with_herd_at(vec2(0, 40))
-    drag(edit session, :lead_herd(lookout))
+    drag_tool(edit session, lookout, [:lead_herd(lookout)])
     expect is_nudged_after(session, seconds) == is_nudged
   }
 }
@@ -187,6 +181,6 @@ test "a herd that bolts past the den isn't following, even while the viewer goes
 
 test "a herd that's led away from the very edge of its reach has still touched the pack" {
   var session = with_herd_at(vec2(0, 13.9))
-  drag(edit session, :lead_herd(lookout + vec2(0, 60)))
+  drag_tool(edit session, lookout, [:lead_herd(lookout + vec2(0, 60))])
   expect is_nudged_after(session, 0)
 }

@@ -1,3 +1,5 @@
+import ../testing/steps { hurried_step, usual_step }
+
 const middle = vec2(250, 300)
 
 fn run(edit herd: Herd, dens: [Vec2], seconds: Int) {
@@ -32,7 +34,7 @@ fn place_at(east: u8, south: u8) -> Vec2 {
 // brings the herd to within two meters, and otherwise until it's there.
 fn expect_arrival(edit herd: Herd, place: Vec2, is_hurried: Bool) {
   var dice = Dice(2), left: F32 = 15, is_late = false
-  seconds = F32(1.0 / 60.0) * (if is_hurried { 4 } else { 1 })
+  seconds = if is_hurried { hurried_step } else { usual_step }
   herd.lead_to(place)
   loop {
     (was_at, way) = (copy herd.at, place - herd.at)

@@ -1,0 +1,34 @@
+// Does to a session what the page and the viewer would.
+import shading { Vec2 }
+import ../camera { Camera }
+import ../session { Session, Touch }
+import ../sim/dice { Dice }
+import ../sim/plain
+import ../sim/world { DogAddress }
+import ./steps { usual_step }
+
+pub fn run_for(edit session: Session, seconds: Int) {
+  for _ in 0..seconds * 60 { session.step(usual_step) }
+}
+
+// Takes hold at a place, makes these moves, and lets go. With no `camera`, the view is of that
+// place.
+pub fn drag_tool(edit session: Session, from: Vec2, moves: [Touch], camera: Camera? = none) {
+  _ = session.apply(:take_hold(from, (camera else Camera(from)).view()))
+  for move in moves { _ = session.apply(move) }
+  _ = session.apply(:let_go)
+}
+
+// The viewer tickles a few dogs of one pack, and moves a cloud or a herd. It returns the dogs.
+pub fn meddle(edit session: Session, edit dice: Dice) -> List<DogAddress> {
+  pack = dice.roll(0, session.world.packs.size - 1)
+  size = session.world.packs[pack].dogs.size
+  tickled = List.filled_by(3, _ => DogAddress { pack, dog: dice.roll(0, size - 1) })
+  for address in tickled { _ = session.apply(:tickle(address)) }
+
+  place = plain.anywhere(edit dice)
+  to = place + dice.within(40)
+  move: Touch = if dice.chance(0.3) { :pull_cloud(to) } else { :lead_herd(to) }
+  drag_tool(edit session, place, [move])
+  tickled
+}
