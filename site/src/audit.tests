@@ -4,7 +4,6 @@ import shading { vec2 }
 import ./report { PackReport, Tally }
 import ./rules/council { DogId, Rank, Soothing }
 import ./rules/larder { Shares }
-import ./sim/den { Den }
 import ./sim/dice { Dice }
 import ./sim/event { Event }
 import ./sim/herd { Herd }
@@ -14,6 +13,7 @@ import ./sim/pack { Pack }
 import ./sim/sky { Sky }
 import ./sim/tickle { tickle }
 import ./sim/weather { Weather }
+import ./testing/packs { new_pack }
 
 // The steps that the page takes: as usual, in a hurry, and before the viewer arrives.
 table Pace | seconds: F32 | steps_a_second: Int {
@@ -246,7 +246,7 @@ fn headcount(herds: [Herd]) -> Int { herds.sum(herd => herd.antelope.size) }
 fn watch(seed: u32, pace: Pace, seconds: Int, is_soothing: Bool = false) -> List<Notes> {
   var dice = Dice(seed)
   (sites, start) = ([vec2(250, 300), vec2(272, 300)], F64(dice.roll(0, 179)))
-  var packs = sites.map(site => Pack(Den(site, edit dice), Sky.at(start), edit dice))
+  var packs = sites.map(site => new_pack(Sky.at(start), edit dice, den_at: site))
   var herds = sites.map(site => Herd(site + dice.within(50), edit dice))
   var notes = packs.map(pack => Notes { ranks: pack.council.members.map(member => member.rank) })
 

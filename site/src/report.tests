@@ -1,16 +1,15 @@
 import ./session { Session }
-import ./sim/den { Den }
 import ./sim/dice { Dice }
 import ./sim/marks { Marks }
 import ./sim/pack { set_bellies }
 import ./sim/rally
-import ./sim/sky { Sky }
 import ./sim/tickle { tickle }
 import ./testing/visits { run_for }
+import ./testing/packs { dawn, new_pack }
 
 test "a report follows a rally from its proposal to its failure" {
   var dice = Dice(1), marks = Marks {}
-  var pack = Pack(Den(vec2(250, 200), edit dice), Sky.at(10.0), edit dice)
+  var pack = new_pack(dawn, edit dice)
   expect PackReport.of(pack, 0).news == "Resting, with {pack.dogs.size} of {pack.dogs.size} asleep."
 
   for id in [2, 2, 0, 0, 1] { _ = tickle(edit pack, id, edit marks, edit dice) }
@@ -42,7 +41,7 @@ test "at the first dusk, four hungry dogs that are neither hot nor tired are jus
 // The tile of an adult that's awake in a resting pack, and has no zeal.
 fn tile_with(belly: Size, heat: F32, fatigue: F32) -> Text {
   var dice = Dice(1)
-  var pack = Pack(Den(vec2(250, 200), edit dice), Sky.at(10.0), edit dice)
+  var pack = new_pack(dawn, edit dice)
   set_bellies(edit pack, belly)
   pack.wake(4)
   expect pack.council.members[4].rank is :adult

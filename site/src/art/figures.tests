@@ -1,13 +1,11 @@
 // These run a figure's shader on the CPU, so they don't need the seeded world to offer a subject.
 import shading { vec2 }
 import ../sim/body { Body }
-import ../sim/den { Den }
 import ../sim/dice { Dice }
 import ../sim/herd { Antelope }
-import ../sim/pack { Pack }
 import ../sim/plain { slant }
+import ../testing/packs { new_pack, noon }
 
-const noon = Sky.at(70.0)
 const dry_land = vec2(250, 300)
 
 data Speck { height: F32, color: Rgba }
@@ -34,7 +32,7 @@ fn standing_dog(at: Vec2, heat: F32 = 0) -> Figure { :dog(alpha_at(at, raised: 1
 
 fn alpha_at(at: Vec2, raised: F32, heat: F32 = 0) -> DogFigure {
   var dice = Dice(1)
-  var pack = Pack(Den(at, edit dice), noon, edit dice)
+  var pack = new_pack(noon, edit dice, den_at: at)
   edit dog = pack.dogs[0]
   (dog.body.at, dog.stance, dog.alertness, dog.mood.heat) = (at, raised, raised, heat)
   DogFigure.of(pack, 0)

@@ -1,12 +1,9 @@
 import shading { vec2 }
-import ./den { Den }
 import ./pack { set_bellies }
 import ./life
 import ./rally
-import ./sky { Sky }
 import ./weather { Weather }
-
-const dawn = Sky.at(10.0)
+import ../testing/packs { dawn, new_pack }
 
 data Story { pack: Pack, kills: Int, farthest: F32, morsels: Int, shared: Int }
 
@@ -26,7 +23,7 @@ fn one_hunt(
   are_sleepers_soothed: Bool = false,
 ) -> Story {
   var dice = Dice(seed), marks = Marks {}, farthest: F32 = 0
-  var pack = Pack(Den(vec2(250, 200), edit dice), dawn, edit dice)
+  var pack = new_pack(dawn, edit dice)
   var herds = prey.map(offset => Herd(pack.den.at + offset, edit dice))
   set_bellies(edit pack, belly)
   for id in 0..min(awake, pack.dogs.size) { pack.wake(id) }

@@ -1,6 +1,7 @@
 import shading { vec2 }
 import ../rules/larder { top_up }
 import ./weather { Cloud }
+import ../testing/packs { dawn, new_pack, noon }
 
 // Only a test can give a pack food that it didn't hunt.
 pub fn set_bellies(edit pack: Pack, belly: Size) { pack.larder = Larder(pack.dogs.map(_ => belly)) }
@@ -20,7 +21,7 @@ pub fn hold_bellies(edit pack: Pack, bellies: [Size]) {
 pub fn party(hunters: [Size], sitters: [Size], pups: [Size]) -> Pack {
   var dice = Dice(1)
   loop {
-    var pack = Pack(Den(vec2(250, 200), edit dice), Sky.at(10.0), edit dice)
+    var pack = new_pack(dawn, edit dice)
     bellies = hunters + sitters + pups
     if pack.dogs.size != bellies.size or pack.ids().count(id => pack.is_pup(id)) != pups.size {
       continue
@@ -46,7 +47,7 @@ pub fn send_out(edit pack: Pack, hunters: Size) {
 // Dogs 0, 1 and 2 of a starving pack have voted to go, and are still standing at the den.
 fn setting_out() -> Pack {
   var dice = Dice(1)
-  var pack = Pack(Den(vec2(250, 200), edit dice), Sky.at(10.0), edit dice)
+  var pack = new_pack(dawn, edit dice)
   set_bellies(edit pack, 0)
   send_out(edit pack, 3)
   pack
@@ -94,9 +95,7 @@ test "a hunt isn't over while a hunter is out, or has meat to share" {
 fn heat_at(place: Vec2, cloud: Cloud) -> F32 {
   var pack = setting_out(), dice = Dice(1)
   pack.dogs[0].body.at = place
-  for _ in 0..60 {
-    pack.feel(Weather { sky: Sky.at(70.0), clouds: [cloud] }, edit dice)
-  }
+  for _ in 0..60 { pack.feel(Weather { sky: noon, clouds: [cloud] }, edit dice) }
 
   pack.dogs[0].mood.heat
 }
@@ -114,12 +113,10 @@ test "each dog feels the heat of the place where it is, wherever its den and its
   seed: u32,
 ) {
   var dice = Dice(seed)
-  var pack = Pack(Den(vec2(250, 200), edit dice), Sky.at(70.0), edit dice)
+  var pack = new_pack(noon, edit dice)
   cloud = Cloud { ..Cloud(edit dice), at: pack.den.at + dice.within(20) }
   for edit dog in pack.dogs { dog.body.at = pack.den.at + dice.within(25) }
-  for _ in 0..60 {
-    pack.feel(Weather { sky: Sky.at(70.0), clouds: [cloud] }, edit dice)
-  }
+  for _ in 0..60 { pack.feel(Weather { sky: noon, clouds: [cloud] }, edit dice) }
 
   for dog in pack.dogs {
     radii = (dog.body.at - cloud.at).length() / cloud.radius

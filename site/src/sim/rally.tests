@@ -1,16 +1,13 @@
-import ./den { Den }
 import ./pack { set_bellies }
 import ./life
-import ./sky { Sky }
 import ./herd { Herd }
 import ./weather { Weather }
-
-const dawn = Sky.at(10.0)
+import ../testing/packs { dawn, new_pack }
 
 // Dog `proposer` calls a rally in a pack that's awake, and this runs it to its end.
 fn after_rally(proposer: DogId, belly: Size, seed: u32) -> (Pack, Marks) {
   var dice = Dice(seed), marks = Marks {}, herds = List<Herd>()
-  var pack = Pack(Den(vec2(250, 200), edit dice), dawn, edit dice)
+  var pack = new_pack(dawn, edit dice)
   set_bellies(edit pack, belly)
   for id in pack.ids() { pack.wake(id) }
   expect propose(edit pack, proposer, edit marks, edit dice)
@@ -55,7 +52,7 @@ test "a pack that's in two minds follows its alpha more often than a yearling" {
 // These dogs vote, the first of them having proposed, and the rally closes with the rest soothed.
 fn after_soothing_all_but(voters: [DogId]) -> Pack {
   var dice = Dice(1), marks = Marks {}
-  var pack = Pack(Den(vec2(250, 200), edit dice), dawn, edit dice)
+  var pack = new_pack(dawn, edit dice)
   for id in voters { pack.wake(id) }
   expect propose(edit pack, voters[0], edit marks, edit dice)
   for id in voters[1..] { _ = sneeze(edit pack, id, edit marks) }

@@ -1,13 +1,13 @@
 import shading { vec2 }
-import ./den { Den }
 import ./pack { set_bellies }
 import ./weather { Cloud, Weather }
+import ../testing/packs { new_pack }
 
 // How many of the ten or so grown dogs are awake, on average, over a minute at this time of day.
 fn awake_at(time: F64, belly: Size, clouds: [Cloud] = []) -> Int {
   sky = Sky.at(time)
   var dice = Dice(1), awake = 0
-  var pack = Pack(Den(vec2(250, 200), edit dice), sky, edit dice)
+  var pack = new_pack(sky, edit dice)
   for _ in 0..240 {
     set_bellies(edit pack, belly)
     pack.feel(Weather { sky, clouds }, edit dice)

@@ -1,11 +1,9 @@
-import shading { vec2 }
-import ./den { Den }
-import ./sky { Sky }
+import ../testing/packs { new_pack, noon }
 
 // What comes of tickling these dogs in turn, in a pack that's fast asleep. Dog -1 is a pup.
 fn outcomes(ids: [Int]) -> List<Outcome> {
   var dice = Dice(1), marks = Marks {}
-  var pack = Pack(Den(vec2(250, 200), edit dice), Sky.at(70.0), edit dice)
+  var pack = new_pack(noon, edit dice)
   ids.map(id => tickle(edit pack, id.floor_mod(pack.dogs.size), edit marks, edit dice))
 }
 

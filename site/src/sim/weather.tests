@@ -1,4 +1,4 @@
-const noon = Sky.at(70.0)
+import ../testing/packs { noon }
 
 fn drift(edit cloud: Cloud, seconds: Int) {
   for _ in 0..seconds * 10 { cloud.step(0.1) }
