@@ -60,6 +60,37 @@ test "three tickled votes send an alpha's pack off, and the card accounts for wh
     == ["Last meal, {haul} bites: pups {pups}, sitters {babysitters}, hunters {hunters}"]
 }
 
+// Presses the tiles of these dogs in turn, and returns the remarks.
+fn press_tiles(tab: BrowserTab, names: [Str]) -> List<Text> {
+  names.flat_map(name => {
+    tab.click(css(".dog b", text: name))
+    wait(70ms)
+    tab.texts(role(:status))
+  })
+}
+
+test "README.md's example sends Marula Bend hunting" {
+  set_time_limit(8m)
+  tab = open_paused(1280, 800)
+  expect press_tiles(tab, ["Farai", "Kagiso", "Sefu"]) == [
+    "Farai the alpha calls a rally, and needs 3 votes.",
+    "Kagiso sneezes, and that's a vote.",
+    "Sefu sneezes, and that's a vote.",
+  ]
+  expect tab.texts(css(".votes")) == ["3 votes, and 3 were enough"]
+  tab.press("p")
+  wait(3s)
+  expect tab.texts(css(".news")) == ["9 hunters are after the antelope."]
+}
+
+test "a pup's sneeze adds nothing to the card's count" {
+  set_time_limit(8m)
+  tab = open_paused(1280, 800)
+  expect press_tiles(tab, ["Sefu", "Farai", "Odi", "Odi"]).last()
+    == "Odi is a pup, and too young to vote."
+  expect tab.texts(css(".votes")) == ["2 of the 8 votes needed"]
+}
+
 test "a grown dog's tile has its rank's color beside the rank's name" {
   set_time_limit(8m)
   tab = open_paused(800, 530)

@@ -1,9 +1,11 @@
 import shading { vec2 }
+import ./art/figures
+import ./art/shapes { Window }
 import ./sim/dice { Dice }
 import ./sim/plain
 import ./sim/world { clear_around_first_pack }
 import ./testing/steps { hurried_step, usual_step }
-import ./testing/visits { drag_tool, meddle, run_for }
+import ./testing/visits { drag_tool, expect_news, meddle, run_for, since_arrival }
 
 test "tickling a dog turns the viewer's attention to its pack" {
   var session = Session()
@@ -109,6 +111,34 @@ test "a herd that's led 264 meters to Marula Bend arrives" {
   expect closest < 2
 }
 
+// How large the sweet grass is drawn, if there is any.
+fn grass_scale(session: Session) -> F32? {
+  window = Window { camera: Camera(plain.lookout).view(), pixel: 1 }
+  for figure in figures.in_window(session.world, window) {
+    if figure is :landmark(grass) and grass.kind is :sweet_grass { return grass.scale }
+  }
+
+  none
+}
+
+test "its sweet grass stays whole until the herd has come, and withers as the lead ends" {
+  var session = Session()
+  k = lead_across(edit session, (141.0, 385.0), (912.0, 397.0))
+  place = copy session.world.herds[k].lure
+  while (session.world.herds[k].at - place).length() > 2 { session.step(usual_step) }
+  expect since_arrival(session).is_near(20.9, 0.1)
+  while grass_scale(session) == 1 { session.step(usual_step) }
+  expect since_arrival(session).is_near(22.35, 0.1)
+  while grass_scale(session) is some(scale) {
+    expect F64(scale).is_near(23.35 - since_arrival(session), 0.1)
+    expect session.world.herds[k].is_following_lead()
+    session.step(usual_step)
+  }
+
+  expect since_arrival(session).is_near(23.35, 0.1)
+  expect not session.world.herds[k].is_following_lead()
+}
+
 test "leading away the herd that a pack is after foils its hunt" {
   var session = Session()
   k = lead_across(edit session, (674.0, 25.0), (1170.0, 25.0))
@@ -116,6 +146,13 @@ test "leading away the herd that a pack is after foils its hunt" {
     else panic("no pack has that name")
   hunt = copy session.world.packs[leadwood_end].hunt else panic("the pack is at home")
   expect hunt.hunters.size == 9 and hunt.phase is :chasing(quarry, _) and quarry == k
+
+  var told = copy session
+  expect_news(edit told, leadwood_end, [
+    (24.5, "The antelope got away."),
+    (54.2, "The hunters are home."),
+    (56.5, "Resting"),
+  ])
 
   // They pass up the other herds, and are in among this one when their time runs out.
   var chased = hunt.age, gap: F32 = 0

@@ -18,6 +18,29 @@ test "a tap on Sefu's nose tickles Sefu, though Kagiso's body is nearer" with te
   expect tab.texts(role(:status)) == ["Sefu the yearling calls a rally, and needs 8 votes."]
 }
 
+test "a right click does nothing, and a left one tickles" with test_tabs {
+  set_time_limit(8m)
+  tab = open_paused(1280, 800)
+  tab.right_click(css("canvas"))
+  wait(70ms)
+  expect tab.count(css(".remark")) == 0
+  tap(tab, 640.0, 400.0)
+  expect tab.texts(css(".remark")) == ["Farai the alpha calls a rally, and needs 3 votes."]
+}
+
+test "a finger that's interrupted does nothing, and one that lifts tickles" with test_tabs {
+  set_time_limit(8m)
+  tab = open_paused(1280, 800, has_touch: true)
+  tab.finger_down(css("canvas"), 691.0, 406.0)
+  tab.cancel_touch()
+  wait(70ms)
+  expect tab.count(css(".remark")) == 0
+  tab.finger_down(css("canvas"), 691.0, 406.0)
+  tab.finger_up()
+  wait(70ms)
+  expect tab.texts(css(".remark")) == ["Sefu the yearling calls a rally, and needs 8 votes."]
+}
+
 test "a tap or Enter on Amara's muzzle soothes her, and not Pili behind her" with test_tabs {
   set_time_limit(8m)
   for is_by_key in [false, true] {

@@ -10,6 +10,7 @@ pub const amara = 0
 pub const farai = 1
 pub const kagiso = 2
 pub const pili = 3
+pub const vusi = 4
 pub const chipo = 5
 pub const moyo = 7
 pub const sefu = 8
