@@ -6,7 +6,8 @@ import ./sim/dice { Dice }
 import ./sim/herd { Herd }
 import ./sim/hunt { Hunt }
 import ./sim/marks { Marks }
-import ./sim/pack { Pack, party, send_out, thought_seconds }
+import ./sim/pack { Pack, party, send_out }
+import ./sim/timing { thought_seconds }
 
 // `reports` are the card's, at each thought from the vote until the hunt has ended.
 data Story { pack: Pack, kills: Int, reports: List<PackReport> }

@@ -166,7 +166,7 @@ fn news(pack: Pack, number: Size) -> Text {
 }
 
 fn resting_news(pack: Pack) -> Text {
-  if pack.countdown > 0 and pack.last_rally_failed { return "Too few sneezed, so nobody goes." }
+  if pack.timing.lull() is some(:after_failing) { return "Too few sneezed, so nobody goes." }
   asleep = pack.ids().count(id => pack.is_asleep(id))
   "Resting, with {asleep} of {pack.dogs.size} asleep."
 }

@@ -104,7 +104,7 @@ pub fn Session.apply(edit self, touch: Touch) -> Text? {
 
   // Nothing alters the time that a rally has left but a tickle of one of its pack's grown dogs.
   claim every k, pack in old @world.packs {
-    identical(@world.packs[k].countdown, pack.countdown)
+    identical(@world.packs[k].timing, pack.timing)
       or any World.tickle(_, address) returned _ {
         address.pack == k and not pack.is_pup(address.dog)
       }

@@ -3,6 +3,7 @@ import shading { vec2 }
 import ./session { Session }
 import ./sim/pack { set_bellies }
 import ./sim/plain { lookout }
+import ./sim/timing { cut_rally_short }
 import ./sim/world { change_first_pack, set_herd }
 import ./testing/marula_bend {
   amara, farai, finish_rally, kagiso, lone_pack, moyo, odi, open_rally, pili, run_fed_for, soothe,
@@ -90,7 +91,7 @@ fn on_a_hunt() -> Session {
   var session = lone_pack()
   set_herd(edit session.world, lookout + vec2(0, 45))
   open_rally(edit session, [amara, farai, kagiso])
-  change_first_pack(edit session.world, (edit pack) => { pack.countdown = 0 })
+  change_first_pack(edit session.world, (edit pack) => cut_rally_short(edit pack.timing))
   finish_rally(edit session)
   change_first_pack(edit session.world, (edit pack) => set_bellies(edit pack, 0))
   session

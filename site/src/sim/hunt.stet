@@ -7,8 +7,9 @@ import ./dice { Dice }
 import ./herd { Herd }
 import ./marks { Dust, Marks }
 import ./meal
-import ./pack { Pack, thought_seconds }
+import ./pack { Pack }
 import ./plain
+import ./timing { thought_seconds }
 
 const chasing_speed: F32 = 8
 const homeward_speed: F32 = 6.5

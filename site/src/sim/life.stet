@@ -31,9 +31,8 @@ pub fn step(
   claim Pack.wear_off_soothing.calls.size == 1
   claim before Pack.wear_off_soothing(_, passed) { identical(passed, seconds) }
 
-  pack.countdown -= seconds
   pack.wear_off_soothing(seconds)
-  event = if pack.tick(seconds) {
+  event = if pack.timing.tick(seconds) {
     think(edit pack, weather, edit herds, edit marks, edit dice)
   } else {
     none
@@ -98,14 +97,14 @@ spec fn has_only_talked(before: Pack, after: Pack) -> Bool {
     and has_same_ranks(after.council.members, before.council.members)
     and match before.council.stage {
       :resting => after.council.stage is :resting
-        or (after.council.stage is :rallying(_) and after.countdown > 0)
+        or (after.council.stage is :rallying(_) and after.timing.rally_left > 0)
       :rallying(was) => after.council.stage is :rallying(now) and is_later(now, was)
       :away(_, _) => after.council.stage == before.council.stage
     }
 }
 
 fn close_rally_if_due(edit pack: Pack, herds: [Herd], edit marks: Marks) -> Event? {
-  claim (result is none) == (old pack.countdown > 0 or old pack.council.stage is not :rallying(_))
+  claim (result is none) == (old pack.timing.rally_left > 0 or old pack.council.stage is not :rallying(_))
   claim if result is none {
     identical(pack, old pack)
   } else {
@@ -114,7 +113,7 @@ fn close_rally_if_due(edit pack: Pack, herds: [Herd], edit marks: Marks) -> Even
 
   claim pack.council.stage is not :away(_, _) or result is none or not pack.is_sharing()
 
-  if pack.countdown > 0 { return none }
+  if pack.timing.rally_left > 0 { return none }
   :rallying(open) = copy pack.council.stage else return none
   is_carried = rally.close(edit pack, edit marks)
   if is_carried { pack.hunt = Hunt(pack, herds) }
@@ -137,7 +136,7 @@ fn go_on_hunting(
     return none
   }
 
-  pack.countdown = rally.lull_seconds
+  pack.timing.begin_lull(:after_hunting)
 
   // After a hunt with no kill, the larder still has the shares of an earlier one.
   if not outing.has_killed { return :came_home(none) }

@@ -13,10 +13,8 @@ import ./dog { Dog }
 import ./sky { Sky }
 import ./herd { Herd }
 import ./hunt { Hunt }
+import ./timing { Timing, thought_seconds }
 import ./weather { Weather }
-
-// Dogs move at every step, but only make up their minds this often.
-pub const thought_seconds: F32 = 0.25
 
 const seconds_per_mouthful: F32 = 12
 const elbow_room: F32 = 1.5
@@ -26,9 +24,8 @@ const soothing_seconds = 20.0
 const home_reach: F32 = 9
 
 // The dogs are in the same order in `dogs`, `council`, `larder` and `soothed_for`, which has the
-// seconds that each must still sleep. `countdown` is the seconds that are left of a rally, or of
-// the lull after one. `carriers` are the hunters who brought the latest haul. It's unique so that
-// no code can put back a copy from before a meal or a vote.
+// seconds that each must still sleep. `carriers` are the hunters who brought the latest haul. It's
+// unique so that no code can put back a copy from before a meal or a vote.
 pub unique type Pack {
   pub readonly den: Den,
   pub dogs: List<Dog>,
@@ -38,9 +35,7 @@ pub unique type Pack {
   pub meeting_place: Vec2,
   pub hunt: Hunt? = none,
   pub readonly carriers: List<DogId> = [],
-  pub last_rally_failed: Bool = false,
-  pub countdown: F32 = 0,
-  until_thought: F32,
+  pub timing: Timing,
 }
   claim @council.members.size == @larder.portions.size == @soothed_for.size
   // A soothed dog is asleep, whatever goes on around it, and only these methods alter its time.
@@ -113,7 +108,7 @@ pub fn Pack.new(den: Den, sky: Sky, edit dice: Dice) -> Pack {
     larder: Larder(ranks.map(_ => last_meal + dice.roll(0, 2))),
     soothed_for: List.filled(ranks.size, 0.0),
     meeting_place: den.at,
-    until_thought: dice.between(0, thought_seconds),
+    timing: Timing(edit dice),
   }
 }
 
@@ -351,14 +346,6 @@ pub fn Pack.jostle(edit self, seconds: F32) {
       @dogs[earlier].body.at -= nudge
     }
   }
-}
-
-// Whether it's time for the dogs to think again.
-pub fn Pack.tick(edit self, seconds: F32) -> Bool {
-  @until_thought -= seconds
-  if @until_thought > 0 { return false }
-  @until_thought += thought_seconds
-  true
 }
 
 pub fn Pack.feel(edit self, weather: Weather, edit dice: Dice) {

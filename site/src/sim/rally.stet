@@ -6,21 +6,14 @@ import ../rules/council { DogId, Rally, Ruling }
 import ./dice { Dice }
 import ./marks { Marks, Ring, Sneeze }
 import ./mood { willing }
-import ./pack { Pack, thought_seconds }
+import ./pack { Pack }
 import ./rest
-
-const longest_seconds: F32 = 10
-
-// A rally goes on this long after the deciding vote, so that the viewer can see it land.
-const cheer_seconds: F32 = 1.6
-
-// Nobody proposes again for this long after a rally or a hunt.
-pub const lull_seconds: F32 = 6
+import ./timing { thought_seconds }
 
 // The more a dog wants to hunt, the sooner it asks.
 pub fn consider_proposing(edit pack: Pack, id: DogId, edit marks: Marks, edit dice: Dice) {
   urge = pack.dogs[id].mood.eagerness() - willing
-  if pack.countdown > 0 or urge < 0 { return }
+  if pack.timing.lull() is not none or urge < 0 { return }
   if dice.chance((0.07 + urge * 0.15) * thought_seconds) {
     _ = propose(edit pack, id, edit marks, edit dice)
   }
@@ -30,13 +23,13 @@ pub fn consider_proposing(edit pack: Pack, id: DogId, edit marks: Marks, edit di
 pub fn propose(edit pack: Pack, id: DogId, edit marks: Marks, edit dice: Dice) -> Bool {
   if not pack.propose(id) { return false }
   pack.meeting_place = pack.den.at + vec2(0, 1.2) + dice.within(2.2)
-  pack.countdown = longest_seconds
+  pack.timing.open_rally()
   _ = sneeze(edit pack, id, edit marks)
   true
 }
 
 pub fn has_just_begun(pack: Pack) -> Bool {
-  pack.council.stage is :rallying(_) and pack.countdown > longest_seconds * 0.7
+  pack.council.stage is :rallying(_) and pack.timing.has_most_of_rally_left()
 }
 
 pub fn sneeze(edit pack: Pack, id: DogId, edit marks: Marks) -> Ruling {
@@ -53,7 +46,7 @@ pub fn sneeze(edit pack: Pack, id: DogId, edit marks: Marks) -> Ruling {
   if ruling is :counted
       and pack.council.stage is :rallying(rally)
       and rally.voters.size == rally.threshold {
-    pack.countdown = cheer_seconds
+    pack.timing.begin_cheer()
   }
 
   ruling
@@ -112,9 +105,8 @@ pub fn ring(pack: Pack, rally: Rally) -> Ring {
 pub fn close(edit pack: Pack, edit marks: Marks) -> Bool {
   :rallying(rally) = copy pack.council.stage else return false
   for edit dog in pack.dogs { dog.mood.excitement = 0 }
-  pack.countdown = lull_seconds
   is_carried = pack.close_rally(choose_babysitter(pack, rally))
-  pack.last_rally_failed = not is_carried
+  pack.timing.begin_lull(if is_carried { :after_leaving } else { :after_failing })
   if not is_carried { marks.rings.push(ring(pack, rally)) }
   is_carried
 }

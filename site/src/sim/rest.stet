@@ -2,8 +2,9 @@
 import shading { saturate }
 import ../rules/council { DogId }
 import ./dice { Dice }
-import ./pack { Pack, thought_seconds }
+import ./pack { Pack }
 import ./sky { Sky }
+import ./timing { thought_seconds }
 
 // The chances here are for each second.
 pub fn think(edit pack: Pack, id: DogId, sky: Sky, edit dice: Dice) {
