@@ -84,7 +84,7 @@ test "a drag leads the calm herd that was nearest to where it began, however far
     drag_tool(edit session, press, [:lead_herd(to)])
 
     calm = session.world.herds.filter_map(herd => if herd.fright == 0 { herd.at } else { none })
-    led = session.world.herds.filter_map(herd => if herd.lure == to { herd.at } else { none })
+    led = session.world.herds.filter_map(herd => if herd.lead?.to == to { herd.at } else { none })
     expect led == [calm.min_by(at => (at - press).length()) else panic("every herd is bolting")]
   }
 }
@@ -95,13 +95,13 @@ fn lead_across(edit session: Session, from: (F64, F64), to: (F64, F64)) -> Size 
   camera.zoom_by(0.0)
   (press, place) = (camera.place_under(from.0, from.1), camera.place_under(to.0, to.1))
   drag_tool(edit session, press, [:lead_herd(place)], camera: camera)
-  session.world.herds.find_where(herd => herd.lured > 0) else panic("no herd is led")
+  session.world.herds.find_where(herd => herd.lead is not none) else panic("no herd is led")
 }
 
 test "a herd that's led 264 meters to Marula Bend arrives" {
   var session = Session(), closest = F32.infinity()
   k = lead_across(edit session, (141.0, 385.0), (912.0, 397.0))
-  place = copy session.world.herds[k].lure
+  place = copy session.world.herds[k].lead?.to else panic("it was just led")
   expect (session.world.herds[k].at - place).length().is_near(264, 1)
   for _ in 0..25 * 60 {
     session.step(usual_step)
@@ -124,7 +124,7 @@ fn grass_scale(session: Session) -> F32? {
 test "its sweet grass stays whole until the herd has come, and withers as the lead ends" {
   var session = Session()
   k = lead_across(edit session, (141.0, 385.0), (912.0, 397.0))
-  place = copy session.world.herds[k].lure
+  place = copy session.world.herds[k].lead?.to else panic("it was just led")
   while (session.world.herds[k].at - place).length() > 2 { session.step(usual_step) }
   expect since_arrival(session).is_near(20.9, 0.1)
   while grass_scale(session) == 1 { session.step(usual_step) }

@@ -40,9 +40,9 @@ pub fn in_window(world: World, window: Window) -> List<Figure> {
       if window.shows(one.body.at, 3.5) { figures.push(:antelope(AntelopeFigure.of(one))) }
     }
 
-    if herd.lured > 0 {
-      scale = min(herd.lured, 1)
-      figures.push(:landmark(Landmark { kind: :sweet_grass, at: herd.lure, scale, seed: 0 }))
+    if herd.lead is some(lead) {
+      scale = lead.grass_scale()
+      figures.push(:landmark(Landmark { kind: :sweet_grass, at: lead.to, scale, seed: 0 }))
     }
   }
 

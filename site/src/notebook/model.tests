@@ -23,7 +23,7 @@ data Onlooker { stage: Stage, opened: F64, touches: List<F64> = [], rallies: Lis
 fn is_touched(world: World, pack: Pack) -> Bool {
   world.clouds.any(cloud => cloud.moored > 0 and (cloud.at - pack.den.at).length() < cloud.radius)
     or world.herds.any(
-      herd => herd.lured > 0 and herd.fright == 0 and (herd.at - pack.den.at).length() <= 14
+      herd => herd.lead is not none and herd.fright == 0 and (herd.at - pack.den.at).length() <= 14
     )
 }
 

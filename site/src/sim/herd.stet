@@ -4,6 +4,7 @@ import shading { Vec2, clamp, direction, saturate, vec2 }
 import ./body { Body, ease }
 import ./carcass { Carcass }
 import ./dice { Dice }
+import ./lead { Lead }
 import ./plain
 
 // The last few of a herd are too wary to be caught, so no herd dies out.
@@ -12,12 +13,7 @@ pub const most = 8
 
 pub const bolting_speed: F32 = 6
 const seconds_per_calf: F32 = 16
-const lure_seconds: F32 = 15
-const led_speed: F32 = 13
 const calf_size: F32 = 0.55
-
-// A led herd has arrived once it's within this many meters.
-const arrival_reach: F32 = 2
 
 // A herd that's more than this many meters from its pasture begins to head back.
 const pasture_radius: F32 = 15
@@ -25,8 +21,8 @@ const pasture_radius: F32 = 15
 // `slot` is its place in the herd, and `grazing` lowers its head.
 pub data Antelope { body: Body, slot: Vec2, size: F32, seed: F32, grazing: F32 = 0 }
 
-// The antelope keep to their slots around `at`, which moves along `heading`. `fright` is the
-// seconds that it will go on bolting, and `lured` those that it will go on heading for `lure`.
+// The antelope keep to their slots around `at`, which moves along `heading` unless the herd is
+// following a `lead`. `fright` is the seconds that it will go on bolting.
 pub unique type Herd {
   pub readonly at: Vec2,
   pub readonly antelope: List<Antelope>,
@@ -34,14 +30,15 @@ pub unique type Herd {
   heading: Vec2,
   pace: F32 = 0,
   pub readonly fright: F32 = 0,
-  pub readonly lure: Vec2 = Vec2.zero(),
-  pub readonly lured: F32 = 0,
+  pub readonly lead: Lead? = none,
   until_thought: F32,
 } where fewest <= antelope.size <= most
   // Only a fright or another lead ends a lead while the herd is more than two meters short.
-  claim every method except [lead_to] { identical(@lure, old @lure) }
+  claim every method except [lead_to] {
+    if @lead is some(now) { old @lead is some(was) and identical(now.to, was.to) }
+  }
   claim every method except [scare] {
-    if old @lured > 0 and (old @lure - old @at).length() > 2 { not (@lured <= 0) }
+    if old @lead is some(was) and (was.to - old @at).length() > 2 { @lead is not none }
   }
 
 fn Antelope.new(herd_at: Vec2, size: F32, edit dice: Dice) -> Antelope {
@@ -61,7 +58,7 @@ pub fn Herd.new(at: Vec2, edit dice: Dice) -> Herd {
 
 pub fn Herd.step(edit self, dens: [Vec2], edit dice: Dice, seconds: F32) {
   @fright = max(@fright - seconds, 0)
-  if @lured > 0 { @count_down_lead(seconds) }
+  if @lead is some(current) { @lead = current.after(seconds, @at) }
   @until_thought -= seconds
   if @until_thought <= 0 {
     @until_thought += 1
@@ -72,29 +69,15 @@ pub fn Herd.step(edit self, dens: [Vec2], edit dice: Dice, seconds: F32) {
   for edit one in @antelope { one.keep_up(@at, seconds) }
 }
 
-// A herd slows as it arrives, to less than five meters in its last second. One that's too far off
-// for that gets the time to come and stay a moment, before its sweet grass begins to wither.
-fn Herd.count_down_lead(edit self, seconds: F32) {
-  (left, distance) = (max(@lured - seconds, 0), (@lure - @at).length())
-  still_to_cover = if left > 0 { @lured * 5 } else { 0 }
-  is_late = left < 1 and distance > arrival_reach + still_to_cover
-  @lured = if is_late { distance / led_speed + 3 } else { left }
-}
-
 fn Herd.velocity(self) -> Vec2 {
   if @fright > 0 { return @heading * bolting_speed }
-  if @lured == 0 { return @heading * @pace }
-  way = @lure - @at
-  way * min(1.2, led_speed / max(way.length(), 0.001))
+  if @lead is some(current) { current.velocity(@at) } else { @heading * @pace }
 }
 
-pub fn Herd.lead_to(edit self, place: Vec2) {
-  @lure = place
-  @lured = lure_seconds
-}
+pub fn Herd.lead_to(edit self, place: Vec2) { @lead = Lead(place) }
 
-// A herd that's bolting pays no heed to its lure.
-pub fn Herd.is_following_lead(self) -> Bool { @lured > 0 and @fright == 0 }
+// A herd that's bolting pays no heed to its lead.
+pub fn Herd.is_following_lead(self) -> Bool { @lead is not none and @fright == 0 }
 
 // It happens once a second.
 fn Herd.think(edit self, dens: [Vec2], edit dice: Dice) {
@@ -133,7 +116,7 @@ fn Antelope.keep_up(edit self, herd_at: Vec2, seconds: F32) {
 
 pub fn Herd.scare(edit self, hunter_at: Vec2) {
   @fright = 2
-  @lured = 0
+  @lead = none
   @heading = (@heading + (@at - hunter_at).normalize_or_zero()).normalize() else @heading
 }
 

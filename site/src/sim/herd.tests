@@ -41,8 +41,8 @@ fn expect_arrival(edit herd: Herd, place: Vec2, is_hurried: Bool) {
     left = max(left - seconds, 0)
     if left == 0 and way.length() > 2 { is_late = true }
     herd.step([], edit dice, seconds)
-    if left == 0 and not is_late { expect herd.lured == 0 }
-    if herd.lured == 0 {
+    if left == 0 and not is_late { expect herd.lead is none }
+    if herd.lead is none {
       expect left == 0 and way.length() <= (if is_late { 0.5 } else { 2 })
       return
     }
@@ -106,7 +106,7 @@ test "wherever a herd is chased or led, it finds its way back between the dens" 
       }
       :lead(east, south) => {
         herd.lead_to(place_at(east, south))
-        while herd.lured > 0 { run(edit herd, dens, 1) }
+        while herd.lead is not none { run(edit herd, dens, 1) }
       }
     }
   }

@@ -104,7 +104,8 @@ spec fn has_only_talked(before: Pack, after: Pack) -> Bool {
 }
 
 fn close_rally_if_due(edit pack: Pack, herds: [Herd], edit marks: Marks) -> Event? {
-  claim (result is none) == (old pack.timing.rally_left > 0 or old pack.council.stage is not :rallying(_))
+  claim (result is none)
+    == (old pack.timing.rally_left > 0 or old pack.council.stage is not :rallying(_))
   claim if result is none {
     identical(pack, old pack)
   } else {
