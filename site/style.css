@@ -20,8 +20,8 @@ main {
 }
 
 canvas { position: absolute; inset: 0; width: 100%; height: 100%; touch-action: none; cursor: grab; outline-offset: -3px; }
-canvas.feather { cursor: url(/feather.svg) 2 2, pointer; }
-canvas.moon { cursor: pointer; }
+canvas.tickle { cursor: url(/feather.svg) 2 2, pointer; }
+canvas.soothe { cursor: pointer; }
 
 .glass { background: rgb(43 27 19 / 0.93); border-radius: 14px; box-shadow: 0 4px 18px rgb(40 20 5 / 0.3); }
 .glass button:is([aria-pressed="true"], [aria-expanded="true"]) { background: var(--gold); color: var(--earth); }

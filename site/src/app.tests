@@ -153,7 +153,7 @@ test "a pinch only moves the camera until its last finger lifts, and then a drag
     tab.finger_move(css("canvas"), 330.0, 320.0)
     tab.finger_up()
     moved = tag_offset(tab, 330.0, 290.0) - before
-    expect (moved - vec2(0, if tool is :feather | :moon { 30 } else { 0 })).length() < 2
+    expect (moved - vec2(0, if tool is :tickle | :soothe { 30 } else { 0 })).length() < 2
   }
 }
 
@@ -269,6 +269,14 @@ test "Soothe is the fourth tool, and the rules give its key and say that it's a 
   expect tab.has_text(css(".shortcuts"), "Soothe a dog")
     and tab.is_visible(css(".shortcuts kbd", text: "4"))
   expect tab.has_text(css(".help"), "by tickling or soothing a grown dog")
+}
+
+test "the canvas has the chosen tool's class, which style.css gives its cursor" {
+  tab = open_tab("/")
+  for (key, class) in [("4", "soothe"), ("1", "tickle")] {
+    tab.press(key)
+    expect tab.attribute(css("canvas"), "class") == class
+  }
 }
 
 test "the rules open at their beginning, however short the window" {

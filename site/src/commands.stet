@@ -5,10 +5,10 @@ import ./controls { Pace, Tool }
 pub type Action = choose(Tool) | toggle(Pace) | find_rally | follow | notebook | help
 
 pub const all: List<Command<Action>> = [
-  Command { id: :choose(:feather), label: "Tickle a nose", keys: "1" },
-  Command { id: :choose(:cloud), label: "Move the shade", keys: "2" },
-  Command { id: :choose(:grass), label: "Lead antelope", keys: "3" },
-  Command { id: :choose(:moon), label: "Soothe a dog", keys: "4" },
+  Command { id: :choose(:tickle), label: "Tickle a nose", keys: "1" },
+  Command { id: :choose(:shade), label: "Move the shade", keys: "2" },
+  Command { id: :choose(:antelope), label: "Lead antelope", keys: "3" },
+  Command { id: :choose(:soothe), label: "Soothe a dog", keys: "4" },
   Command { id: :find_rally, label: "Find a rally", keys: "r" },
   Command { id: :follow, label: "Follow this pack", keys: "f" },
   Command { id: :toggle(:paused), label: "Pause", keys: "p" },

@@ -8,10 +8,10 @@ import ./sim/plain
 import ./sim/world { DogAddress }
 
 pub table Tool | label: Str | hint: Str {
-  feather      | "Tickle"   | "Tap a dog to make it sneeze. Drag to roam, and scroll or pinch to zoom."
-  cloud        | "Shade"    | "Tap or drag to move a cloud. Shade matters most in the heat of noon."
-  grass        | "Antelope" | "Tap or drag to lead a herd past a den, and watch the dogs wake."
-  moon         | "Soothe"   | "Tap a dog to send it to sleep. Drag to roam."
+  tickle       | "Tickle"   | "Tap a dog to make it sneeze. Drag to roam, and scroll or pinch to zoom."
+  shade        | "Shade"    | "Tap or drag to move a cloud. Shade matters most in the heat of noon."
+  antelope     | "Antelope" | "Tap or drag to lead a herd past a den, and watch the dogs wake."
+  soothe       | "Soothe"   | "Tap a dog to send it to sleep. Drag to roam."
 }
 
 // `speed` is the seconds that pass on the plain for each of the viewer's.
@@ -24,7 +24,7 @@ pub table Pace | speed: F32 {
 // A finger is wider than a dog that's far away.
 const reach_pixels = 26.0
 
-pub var tool = Tool.feather
+pub var tool = Tool.tickle
 pub var pace = Pace.usual
 pub var camera = Camera(plain.lookout)
 pub var is_following = false
@@ -32,7 +32,7 @@ pub var is_help_open = false
 pub var is_notebook_open = false
 
 // What pressing a dog's tile does.
-pub live tile_tool = if @tool is :moon { Tool.moon } else { Tool.feather }
+pub live tile_tool = if @tool is :soothe { Tool.soothe } else { Tool.tickle }
 
 var pointers = gestures.Pointers()
 var is_pinching = false
@@ -71,7 +71,7 @@ pub fn toggle_notebook() { @is_notebook_open = not @is_notebook_open }
 pub fn glide_to(at: Vec2, seconds: F32) { @camera.glide_to(at, seconds) }
 
 pub fn press_tile(address: DogAddress) {
-  @touches.push(if @tile_tool is :moon { :soothe(address) } else { :tickle(address) })
+  @touches.push(if @tile_tool is :soothe { :soothe(address) } else { :tickle(address) })
 }
 
 pub fn press(event: PointerEvent) {
@@ -82,12 +82,12 @@ pub fn press(event: PointerEvent) {
 }
 
 // Two fingers never lift at the same instant, so a pinch lasts until both have gone. One finger
-// roams with the feather or the moon, and otherwise drags the tool.
+// roams with Tickle or Soothe, and otherwise drags the tool.
 pub fn drag(event: PointerEvent) {
   motion = @pointers.move(event) else return
   if @is_pinching {
     @camera.follow(motion)
-  } else if @tool is :feather | :moon {
+  } else if @tool is :tickle | :soothe {
     roam(motion)
   } else {
     use_tool(motion.x, motion.y)
@@ -124,9 +124,9 @@ fn use_tool(x: F64, y: F64) {
   at = @camera.place_under(x, y)
   reach = max(@camera.place_under(x + reach_pixels, y).x - at.x, 1.3)
   @touches.push(match @tool {
-    :feather => :tickle_near(at, reach)
-    :cloud => :pull_cloud(at)
-    :grass => :lead_herd(at)
-    :moon => :soothe_near(at, reach)
+    :tickle => :tickle_near(at, reach)
+    :shade => :pull_cloud(at)
+    :antelope => :lead_herd(at)
+    :soothe => :soothe_near(at, reach)
   })
 }

@@ -17,10 +17,10 @@ pub view Toolbar(remark: Str) {
           on.click={controls.choose(tool)}
         >
           match tool {
-            :feather => <Icon name={icons.feather}/>
-            :cloud => <Icon name={icons.cloud}/>
-            :grass => <Icon name={icons.sprout}/>
-            :moon => <Icon name={icons.moon}/>
+            :tickle => <Icon name={icons.feather}/>
+            :shade => <Icon name={icons.cloud}/>
+            :antelope => <Icon name={icons.sprout}/>
+            :soothe => <Icon name={icons.moon}/>
           }
           <span class="label">{tool.label}</span>
         </button>
