@@ -6,6 +6,7 @@ import ./camera { Camera }
 import ./session { Touch }
 import ./sim/plain
 import ./sim/world { DogAddress }
+import ./taps { Aim }
 
 pub table Tool | label: Str | hint: Str {
   tickle       | "Tickle"   | "Tap a dog to make it sneeze. Drag to roam, and scroll or pinch to zoom."
@@ -71,7 +72,8 @@ pub fn toggle_notebook() { @is_notebook_open = not @is_notebook_open }
 pub fn glide_to(at: Vec2, seconds: F32) { @camera.glide_to(at, seconds) }
 
 pub fn press_tile(address: DogAddress) {
-  @touches.push(if @tile_tool is :soothe { :soothe(address) } else { :tickle(address) })
+  aim = Aim.tile(address)
+  @touches.push(if @tile_tool is :soothe { :soothe(aim) } else { :tickle(aim) })
 }
 
 pub fn press(event: PointerEvent) {
@@ -96,12 +98,12 @@ pub fn drag(event: PointerEvent) {
 
 pub fn lift(event: PointerEvent) {
   if @pointers.lift(event) { use_tool(event.x, event.y) }
-  @touches.push(:let_go)
+  @touches.push(:drag(:let_go))
 }
 
 pub fn cancel(event: PointerEvent) {
   @pointers.cancel(event)
-  @touches.push(:let_go)
+  @touches.push(:drag(:let_go))
 }
 
 // The arrows roam, and Enter uses the tool in the middle of the screen.
@@ -111,22 +113,22 @@ pub fn press_key(event: KeyEvent) {
   if event.key == "Enter" {
     take_hold(screen.x / 2.0, screen.y / 2.0)
     use_tool(screen.x / 2.0, screen.y / 2.0)
-    @touches.push(:let_go)
+    @touches.push(:drag(:let_go))
   }
 }
 
 // Nothing moves yet, since the press may turn out to be half of a pinch.
 fn take_hold(x: F64, y: F64) {
-  @touches.push(:take_hold(@camera.place_under(x, y), @camera.view()))
+  @touches.push(:drag(:take_hold(@camera.place_under(x, y), @camera.view())))
 }
 
 fn use_tool(x: F64, y: F64) {
   at = @camera.place_under(x, y)
   reach = max(@camera.place_under(x + reach_pixels, y).x - at.x, 1.3)
   @touches.push(match @tool {
-    :tickle => :tickle_near(at, reach)
-    :shade => :pull_cloud(at)
-    :antelope => :lead_herd(at)
-    :soothe => :soothe_near(at, reach)
+    :tickle => :tickle(:place(at, reach))
+    :shade => :drag(:pull_cloud(at))
+    :antelope => :drag(:lead_herd(at))
+    :soothe => :soothe(:place(at, reach))
   })
 }

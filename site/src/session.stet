@@ -1,31 +1,22 @@
 // One viewer's visit: the world, their notebook, the pack that they're watching, and what they do.
 import shading { Camera2d, Vec2 }
 import ./art/clouds
-import ./art/figures
 import ./camera { Camera }
 import ./notebook/notebook { Notebook, carried_in, closed_in, has_noted }
 import ./report { DogTag, PackReport }
 import ./rules/council { DogId }
 import ./sim/event { Event, has_closed, is_told }
 import ./sim/pack { Pack }
-import ./sim/world { DogAddress, World }
+import ./sim/world { World }
+import ./taps { Aim }
 import ./words
 import ./sim/rally
 
-// `reach` is how near to `at` a dog has to be, in meters, if none is drawn there. A touch waits for
-// the next frame, when another pack may be watched, so `tickle` and `soothe` say which pack they
-// mean. `take_hold` is where a press began, with the part of the picture that was then on the
-// screen.
-pub type Touch =
-  | tickle_near(at: Vec2, reach: F32)
-  | tickle(DogAddress)
-  | soothe_near(at: Vec2, reach: F32)
-  | soothe(DogAddress)
-  | take_hold(at: Vec2, seen: Camera2d)
-  | pull_cloud(Vec2)
-  | lead_herd(Vec2)
-  | let_go
-  | find_rally
+pub type Touch = tickle(Aim) | soothe(Aim) | drag(Drag) | find_rally
+
+// The parts of moving a cloud or a herd. `take_hold` is where a press began, with the part of the
+// picture that was then on the screen.
+pub type Drag = take_hold(at: Vec2, seen: Camera2d) | pull_cloud(Vec2) | lead_herd(Vec2) | let_go
 
 const seed = 121
 
@@ -111,41 +102,43 @@ pub fn Session.apply(edit self, touch: Touch) -> Text? {
   }
 
   match touch {
-    :tickle_near(at, reach) =>
-      return @tickle(@tapped_dog(at, reach) else return "There's no nose there to tickle.")
-    :tickle(address) => return @tickle(address)
-    :soothe_near(at, reach) =>
-      return @soothe(@tapped_dog(at, reach) else return "There's no dog there to soothe.")
-    :soothe(address) => return @soothe(address)
-    :take_hold(at, seen) =>
-      @world.take_hold(at, pressed_cloud: clouds.top_over(@world.clouds, at, seen))
-    :pull_cloud(to) => @world.pull_cloud(to)
-    :lead_herd(to) => @world.lead_herd(to)
-    :let_go => @world.let_go()
-    :find_rally => return @find_rally()
+    :tickle(aim) => @tickle(aim)
+    :soothe(aim) => @soothe(aim)
+    :drag(part) => {
+      @drag(part)
+      none
+    }
+    :find_rally => @find_rally()
   }
-
-  // What the viewer has just taken may be at a den already, and gone again after one step.
-  @notebook.note_shade_and_prey(@world)
-  none
 }
 
-fn Session.tapped_dog(self, at: Vec2, reach: F32) -> DogAddress? {
-  figures.top_dog_over(@world, at) else @world.dog_near(at, reach)
-}
-
-fn Session.tickle(edit self, address: DogAddress) -> Text {
+fn Session.tickle(edit self, aim: Aim) -> Text {
+  address = aim.pick_dog(@world) else return "There's no nose there to tickle."
   @watched = address.pack
   @notebook.note_touch(@world, address)
   outcome = @world.tickle(address)
   words.remark(@world.packs[address.pack], address, outcome)
 }
 
-fn Session.soothe(edit self, address: DogAddress) -> Text {
+fn Session.soothe(edit self, aim: Aim) -> Text {
+  address = aim.pick_dog(@world) else return "There's no dog there to soothe."
   @watched = address.pack
   soothing = @world.soothe(address)
   if soothing.is_asleep() { @notebook.note_touch(@world, address) }
   words.soothing_remark(@world.packs[address.pack], address, soothing)
+}
+
+fn Session.drag(edit self, part: Drag) {
+  match part {
+    :take_hold(at, seen) =>
+      @world.take_hold(at, pressed_cloud: clouds.top_over(@world.clouds, at, seen))
+    :pull_cloud(to) => @world.pull_cloud(to)
+    :lead_herd(to) => @world.lead_herd(to)
+    :let_go => @world.let_go()
+  }
+
+  // What the viewer has just taken may be at a den already, and gone again after one step.
+  @notebook.note_shade_and_prey(@world)
 }
 
 // Turns to the nearest other pack whose rally has most of its time still to run.

@@ -3,15 +3,15 @@ import ./art/figures
 import ./art/shapes { Window }
 import ./sim/dice { Dice }
 import ./sim/plain
-import ./sim/world { clear_around_first_pack }
+import ./sim/world { DogAddress, clear_around_first_pack }
 import ./testing/steps { hurried_step, usual_step }
 import ./testing/visits { drag_tool, expect_news, meddle, run_for, since_arrival }
 
 test "tickling a dog turns the viewer's attention to its pack" {
   var session = Session()
-  expect session.apply(:tickle_near(session.world.packs[9].dogs[0].chest(), 0.1)) is not none
+  expect session.apply(:tickle(:place(session.world.packs[9].dogs[0].chest(), 0.1))) is not none
   expect session.watched == 9
-  expect session.apply(:tickle(DogAddress { pack: 4, dog: 0 })) is not none
+  expect session.apply(:tickle(:tile(DogAddress { pack: 4, dog: 0 }))) is not none
   expect session.watched == 4
 }
 
@@ -24,7 +24,7 @@ test "a dog that's tickled at the edge of the screen keeps its pack on the card"
   // The screen is just under 55 meters wide.
   camera = Camera(chest - vec2(27, 0))
   expect camera.shows(chest) and not camera.shows(den)
-  _ = session.apply(:tickle_near(chest, 0.1))
+  _ = session.apply(:tickle(:place(chest, 0.1)))
   session.look_through(camera)
   expect session.watched == 0
 }
@@ -37,7 +37,7 @@ test "whichever dog on the screen is tickled, at home or hunting, the card shows
     chests = session.world.packs.map(pack => pack.dogs.map(dog => dog.chest()))
     for k, pack in chests {
       for chest in pack.filter(chest => camera.shows(chest)) {
-        _ = session.apply(:tickle_near(chest, 0.01))
+        _ = session.apply(:tickle(:place(chest, 0.01)))
         session.look_through(camera)
         expect session.report().name == words.pack_name(k)
         tickles += 1
@@ -67,7 +67,7 @@ test "finding a rally turns to another pack that has one" {
 
 test "a tickle that misses says so" {
   var session = Session()
-  expect session.apply(:tickle_near(plain.size * 2, 1)) == "There's no nose there to tickle."
+  expect session.apply(:tickle(:place(plain.size * 2, 1))) == "There's no nose there to tickle."
 }
 
 test "the viewer's first ten seconds show a rally that sends a pack off" {

@@ -21,7 +21,7 @@ test "a dog lies down without a sneeze, and sleeps for twenty seconds with a her
   wake(edit session, moyo)
   (dog, sneezes) = (copy session.world.packs[0].dogs[moyo], session.world.marks.sneezes.size)
   expect session.report().news == "Resting, with 8 of 13 asleep."
-  expect session.apply(:soothe_near(dog.chest(), 0.1)) == "Moyo settles down to sleep."
+  expect session.apply(:soothe(:place(dog.chest(), 0.1))) == "Moyo settles down to sleep."
   expect tile_label(session, moyo) == "soothed" and session.world.marks.sneezes.size == sneezes
   expect session.report().news == "Resting, with 9 of 13 asleep."
 
@@ -159,11 +159,11 @@ test "any babysitter can be soothed but the last one that's awake" {
 test "a tap turns the card to its dog's pack, whatever comes of it, unless it misses" {
   var session = Session()
   for k in 0..session.world.packs.size {
-    _ = session.apply(:soothe_near(session.world.packs[k].dogs[0].chest(), 0.01))
+    _ = session.apply(:soothe(:place(session.world.packs[k].dogs[0].chest(), 0.01)))
     expect session.watched == k
   }
 
   before = session.report()
-  expect session.apply(:soothe_near(plain.size * 2, 1)) == "There's no dog there to soothe."
+  expect session.apply(:soothe(:place(plain.size * 2, 1))) == "There's no dog there to soothe."
   expect session.report() == before
 }

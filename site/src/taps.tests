@@ -1,13 +1,10 @@
-// Which dog a tap reaches.
-import shading { Camera2d, Vec2 }
+import shading { Camera2d, vec2 }
 import test_tabs { css, role, wait }
 import ./art/figures { Figure }
 import ./art/shapes { Window }
 import ./session { Session }
 import ./sim/dice { Dice }
-import ./sim/plain { slant }
 import ./sim/sky { Sky }
-import ./sim/world { DogAddress, World }
 import ./testing/tabs { drag, open_paused, tap }
 import ./words
 
@@ -63,6 +60,13 @@ test "a tap or Enter on Amara's muzzle soothes her, and not Pili behind her" wit
   }
 }
 
+test "the viewer finds the dog that's under the pointer, and none in empty grass" {
+  world = World(1)
+  expect nearest_dog(world, world.packs[7].dogs[3].chest(), reach: 1)
+    == DogAddress { pack: 7, dog: 3 }
+  expect nearest_dog(world, vec2(-50, -50), reach: 1) is none
+}
+
 const fine_pixel: F32 = 0.004
 
 fn opacity(figure: Figure, at: Vec2, sky: Sky) -> F32 {
@@ -103,9 +107,10 @@ test "a tap reaches the front dog that's painted there, or else the nearest with
     if painted.size > 1 { overlaps += 1 }
     if painted.is_empty() { misses += 1 }
 
-    wanted = if painted.is_empty() { session.world.dog_near(at, 1) } else { painted.last() }
-    remark = session.apply(if dice.chance(0.5) { :tickle_near(at, 1) } else { :soothe_near(at, 1) })
-      else panic("a tap always gets a remark")
+    wanted = if painted.is_empty() { nearest_dog(session.world, at, 1) } else { painted.last() }
+    remark = session.apply(
+      if dice.chance(0.5) { :tickle(:place(at, 1)) } else { :soothe(:place(at, 1)) }
+    ) else panic("a tap always gets a remark")
     if wanted is some(address) {
       expect remark.contains(words.dog_name(address)) and session.watched == address.pack
     } else {

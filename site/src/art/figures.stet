@@ -1,10 +1,9 @@
 // Whatever stands up from the plain. They share one list, so that nearer ones can be drawn in
 // front.
 import shading { Quad, Rgba, Vec2, smoothstep }
-import ../sim/plain { slant }
 import ../sim/scenery { Landmark }
 import ../sim/sky { Sky }
-import ../sim/world { DogAddress, World }
+import ../sim/world { World }
 import ./dogs { DogFigure }
 import ./landmarks
 import ./shadows { Shadow }
@@ -50,28 +49,14 @@ pub fn in_window(world: World, window: Window) -> List<Figure> {
   figures
 }
 
-// The front dog of those that are drawn over a place on the plain. As in `in_window`, that's the
-// southmost, or the later of two that are level.
-pub fn top_dog_over(world: World, at: Vec2) -> DogAddress? {
-  var found: DogAddress? = none, southmost = -F32.infinity()
-  for k, pack in world.packs {
-    for id, dog in pack.dogs {
-      if dog.body.at.y >= southmost and is_over(DogFigure.of(pack, id), at * slant, world.sky()) {
-        (found, southmost) = (DogAddress { pack: k, dog: id }, dog.body.at.y)
-      }
-    }
-  }
-
-  found
-}
-
-// It asks the shader, with a pixel so small that the dog's edge is sharp.
-fn is_over(dog: DogFigure, point: Vec2, sky: Sky) -> Bool {
+// Whether a dog is drawn over a point of the picture. It asks the shader, with a pixel so small
+// that the dog's edge is sharp.
+pub fn is_over(dog: DogFigure, point: Vec2, sky: Sky) -> Bool {
   quad = dog.quad()
   from_center = (point - quad.center).abs()
   from_center.x <= quad.across.x
     and from_center.y <= quad.down.y
-    and finish(dog.body_color(point, sky.seconds, 0.001), dog.at, point, sky).a >= 0.5
+    and hide_wading_legs(dog.body_color(point, sky.seconds, 0.001), dog.at, point).a >= 0.5
 }
 
 fn Figure.at(self) -> Vec2 {
@@ -101,14 +86,20 @@ pub fn Figure.quad(self) -> Quad {
 pub fn Figure.color_at(self, point: Vec2, sky: Sky, pixel: F32) -> Rgba {
   match self {
     :landmark(landmark) => landmarks.color_at(landmark, point, sky, pixel)
-    :dog(dog) => finish(dog.color_at(point, sky.seconds, pixel), dog.at, point, sky)
-    :antelope(antelope) => finish(antelope.color_at(point, pixel), antelope.at, point, sky)
+    :dog(dog) => {
+      lit = light.picked_out(dog.color_at(point, sky.seconds, pixel), dog.at, sky)
+      hide_wading_legs(lit, dog.at, point)
+    }
+    :antelope(antelope) => {
+      lit = light.picked_out(antelope.color_at(point, pixel), antelope.at, sky)
+      hide_wading_legs(lit, antelope.at, point)
+    }
   }
 }
 
 // An animal that's fording the river is hidden up to the waterline.
-fn finish(color: Rgba, at: Vec2, point: Vec2, sky: Sky) -> Rgba {
+fn hide_wading_legs(color: Rgba, at: Vec2, point: Vec2) -> Rgba {
   depth = ground.water_depth(at)
   showing = if depth > 0 { smoothstep(depth - 0.15, depth, above(at, point).y) } else { 1 }
-  light.picked_out(color, at, sky) * showing
+  color * showing
 }

@@ -86,7 +86,7 @@ fn expect_same(session: Session, onlookers: [Onlooker]) {
 fn soothe_any(edit session: Session, edit dice: Dice) -> Size? {
   k = dice.roll(0, session.world.packs.size - 1)
   dog = dice.roll(0, session.world.packs[k].dogs.size - 1)
-  _ = session.apply(:soothe(DogAddress { pack: k, dog }))
+  _ = session.apply(:soothe(:tile(DogAddress { pack: k, dog })))
   member = session.world.packs[k].council.members[dog]
   if member.rank is not :pup and member.state is :asleep { k } else { none }
 }

@@ -51,7 +51,7 @@ test "the notebook is empty on arrival, and counts a rally that was open but not
 test "a day in which no dog is soothed gives the same table as ever" {
   set_time_limit(5m)
   var session = Session()
-  _ = session.apply(:soothe_near(plain.size * 2, 1))
+  _ = session.apply(:soothe(:place(plain.size * 2, 1)))
   for _ in 0..180 * 15 { session.step(hurried_step) }
   expect table_cells(session.notebook) == [
     "124 of 168, 74%", "none yet",

@@ -173,9 +173,9 @@ test "a herd that came by itself is no touch, and nor is one that has stopped fo
 
 test "a herd that bolts past the den isn't following, even while the viewer goes on dragging" {
   var session = with_herd_at(vec2(0, 13))
-  _ = session.apply(:take_hold(lookout, Camera(lookout).view()))
+  _ = session.apply(:drag(:take_hold(lookout, Camera(lookout).view())))
   for _ in 0..3 { scare_herds(edit session.world, lookout) }
-  _ = session.apply(:lead_herd(lookout + vec2(0, 60)))
+  _ = session.apply(:drag(:lead_herd(lookout + vec2(0, 60))))
   expect not is_nudged_after(session, 0)
 }
 

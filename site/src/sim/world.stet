@@ -84,19 +84,6 @@ pub fn World.step(edit self, seconds: F32) -> List<Event?> {
 
 // ## What the viewer can do
 
-// The dog whose middle looks nearest to a place, if any is within reach.
-pub fn World.dog_near(self, at: Vec2, reach: F32) -> DogAddress? {
-  var found: DogAddress? = none, least = reach
-  for k, pack in @packs {
-    for id, dog in pack.dogs {
-      distance = ((dog.chest() - at) * plain.slant).length()
-      if distance < least { (found, least) = (DogAddress { pack: k, dog: id }, distance) }
-    }
-  }
-
-  found
-}
-
 pub fn World.tickle(edit self, address: DogAddress) -> Outcome {
   claim not @packs[address.pack].is_asleep(address.dog)
   claim before Pack.rouse(_, woken) { woken == address.dog }

@@ -33,12 +33,6 @@ fn at_noon() -> World {
   world
 }
 
-test "the viewer finds the dog that's under the pointer, and none in empty grass" {
-  world = World(1)
-  expect world.dog_near(world.packs[7].dogs[3].chest(), reach: 1) == DogAddress { pack: 7, dog: 3 }
-  expect world.dog_near(vec2(-50, -50), reach: 1) is none
-}
-
 test "a cloud that's pulled over a den cools its dogs" {
   var world = at_noon()
   k = world.packs.find_where(pack => pack.dogs[0].mood.heat > 0.6) else panic("nobody is hot")

@@ -28,11 +28,11 @@ pub fn lone_pack() -> Session {
 
 // These two return the remark.
 pub fn tickle(edit session: Session, dog: Size) -> Text? {
-  session.apply(:tickle(DogAddress { pack: 0, dog }))
+  session.apply(:tickle(:tile(DogAddress { pack: 0, dog })))
 }
 
 pub fn soothe(edit session: Session, dog: Size) -> Text? {
-  session.apply(:soothe(DogAddress { pack: 0, dog }))
+  session.apply(:soothe(:tile(DogAddress { pack: 0, dog })))
 }
 
 // It wakes as if by itself, so that's no touch.

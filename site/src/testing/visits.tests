@@ -2,7 +2,7 @@
 import shading { Vec2 }
 import ../camera { Camera }
 import ../report { PackReport }
-import ../session { Session, Touch }
+import ../session { Drag, Session }
 import ../sim/dice { Dice }
 import ../sim/plain
 import ../sim/world { DogAddress }
@@ -36,10 +36,10 @@ pub fn expect_news(edit session: Session, pack: Size, turns: [(F64, Str)]) {
 
 // Takes hold at a place, makes these moves, and lets go. With no `camera`, the view is of that
 // place.
-pub fn drag_tool(edit session: Session, from: Vec2, moves: [Touch], camera: Camera? = none) {
-  _ = session.apply(:take_hold(from, (camera else Camera(from)).view()))
-  for move in moves { _ = session.apply(move) }
-  _ = session.apply(:let_go)
+pub fn drag_tool(edit session: Session, from: Vec2, moves: [Drag], camera: Camera? = none) {
+  _ = session.apply(:drag(:take_hold(from, (camera else Camera(from)).view())))
+  for move in moves { _ = session.apply(:drag(move)) }
+  _ = session.apply(:drag(:let_go))
 }
 
 // The viewer tickles a few dogs of one pack, and moves a cloud or a herd. It returns the dogs.
@@ -47,11 +47,11 @@ pub fn meddle(edit session: Session, edit dice: Dice) -> List<DogAddress> {
   pack = dice.roll(0, session.world.packs.size - 1)
   size = session.world.packs[pack].dogs.size
   tickled = List.filled_by(3, _ => DogAddress { pack, dog: dice.roll(0, size - 1) })
-  for address in tickled { _ = session.apply(:tickle(address)) }
+  for address in tickled { _ = session.apply(:tickle(:tile(address))) }
 
   place = plain.anywhere(edit dice)
   to = place + dice.within(40)
-  move: Touch = if dice.chance(0.3) { :pull_cloud(to) } else { :lead_herd(to) }
+  move: Drag = if dice.chance(0.3) { :pull_cloud(to) } else { :lead_herd(to) }
   drag_tool(edit session, place, [move])
   tickled
 }
