@@ -7,6 +7,7 @@ import ./herd { Herd }
 import ./hunt { Hunt }
 import ./marks { Marks }
 import ./meal
+import ./neighbors
 import ./pack { Pack }
 import ./rally
 import ./rest
@@ -78,7 +79,7 @@ fn make_up_minds(
   claim has_only_talked(old pack, pack)
 
   pack.feel(weather, edit dice)
-  pack.watch_for_prey(herds)
+  neighbors.watch_for_prey(edit pack, herds)
   for id in 0..pack.dogs.size {
     invariant has_only_talked(old pack, pack)
 
@@ -160,7 +161,7 @@ fn move(edit pack: Pack, weather: Weather, herds: [Herd], seconds: F32) {
     }
   }
 
-  if pack.council.stage is not :resting { pack.jostle(seconds) }
+  if pack.council.stage is not :resting { neighbors.jostle(edit pack, seconds) }
   var outing = pack.hunt.take() else return
   outing.move(edit pack, herds, seconds)
   pack.hunt = outing

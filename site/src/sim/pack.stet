@@ -1,6 +1,6 @@
 // A family of dogs that share a den. Other modules can read its council and its larder, but can
 // only change them through the methods here.
-import shading { Vec2, smoothstep }
+import shading { Vec2 }
 import ../rules/council {
   Council, DogId, Member, Rank, Ruling, Soothing, Stage, has_same_business, has_same_hunters,
   has_same_ranks,
@@ -11,13 +11,11 @@ import ./den { Den }
 import ./dice { Dice }
 import ./dog { Dog }
 import ./sky { Sky }
-import ./herd { Herd }
 import ./hunt { Hunt }
 import ./timing { Timing, thought_seconds }
 import ./weather { Weather }
 
 const seconds_per_mouthful: F32 = 12
-const elbow_room: F32 = 1.5
 const soothing_seconds = 20.0
 
 // A hunter is home once it's within this many meters of the middle of the den.
@@ -327,27 +325,9 @@ pub fn Pack.come_home(edit self) -> Bool {
   true
 }
 
-// ## Bodies and moods
+// ## Digestion
 
-// Dogs that are on their feet nudge each other apart, so that they don't merge into one heap.
-// A soothed one lies down where it is.
-pub fn Pack.jostle(edit self, seconds: F32) {
-  for later in 0..@dogs.size {
-    if @dogs[later].stance < 0.5 { continue }
-    for earlier in 0..later {
-      apart = @dogs[later].body.at - @dogs[earlier].body.at
-      if @dogs[earlier].stance < 0.5 or apart.length_squared() > elbow_room * elbow_room {
-        continue
-      }
-
-      if @is_soothed(later) or @is_soothed(earlier) { continue }
-      nudge = apart.normalize_or_zero() * ((elbow_room - apart.length()) * min(seconds * 4, 0.5))
-      @dogs[later].body.at += nudge
-      @dogs[earlier].body.at -= nudge
-    }
-  }
-}
-
+// At each thought, a dog may digest a mouthful, and feels its belly and the heat.
 pub fn Pack.feel(edit self, weather: Weather, edit dice: Dice) {
   for id, edit dog in @dogs {
     if dice.chance(thought_seconds / seconds_per_mouthful) { @larder.digest(id) }
@@ -361,14 +341,5 @@ pub fn Pack.feel(edit self, weather: Weather, edit dice: Dice) {
       open_heat * (1 - shade),
       thought_seconds,
     )
-  }
-}
-
-// Antelope that pass close to the den are a temptation, which lingers after they've gone.
-pub fn Pack.watch_for_prey(edit self, herds: [Herd]) {
-  nearest = herd.nearest(herds, @den.at, herd => herd.fright == 0)
-  nearness = nearest.map(k => smoothstep(14, 9, (herds[k].at - @den.at).length())) else 0
-  for edit dog in @dogs {
-    dog.mood.temptation = max(nearness, dog.mood.temptation - thought_seconds * 0.08)
   }
 }

@@ -2,6 +2,7 @@ import shading { vec2 }
 import ../rules/larder { top_up }
 import ./weather { Cloud }
 import ../testing/packs { dawn, new_pack, noon }
+import ./herd { Herd }
 
 // Only a test can give a pack food that it didn't hunt.
 pub fn set_bellies(edit pack: Pack, belly: Size) { pack.larder = Larder(pack.dogs.map(_ => belly)) }
