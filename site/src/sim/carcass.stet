@@ -1,5 +1,5 @@
 // The only source of meat. It's in a file of its own so that other code has to call `Carcass.new`,
-// which app.stet only lets `Herd.lose_one` do.
+// which routes.stet only lets `Herd.lose_one` do.
 import ./dice { Dice }
 import ./herd { Antelope, bolting_speed }
 
