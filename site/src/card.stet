@@ -4,6 +4,7 @@ import ./controls
 import ./rank_name { RankName }
 import ./report { DogReport, PackReport, Tally }
 import ./rules/larder { Shares }
+import ./words
 
 // A small screen only shows the tiles once they've been folded out. card.css says which are small.
 pub view Card(pack: PackReport) {
@@ -66,12 +67,13 @@ view Haul(shares: Shares) {
     </div>
     <p>
       if shares.carried == 0 { "Last meal, " }
-      "{shares.haul} bites: "
-      <span class="pups">"pups {shares.pups}"</span>", "
-      <span class="babysitters">"sitters {shares.babysitters}"</span>", "
-      <span class="hunters">"hunters {shares.hunters}"</span>
-      if shares.carried > 0 { ", " <span class="carried">"carried {shares.carried}"</span> }
-      if shares.left > 0 { ", and {shares.left} left at the kill" }
+      for at, phrase in words.meal(shares) key at {
+        if phrase.share is some(share) {
+          <span class={share.name}>{phrase.text}</span>
+        } else {
+          {phrase.text}
+        }
+      }
     </p>
   </div>
 }

@@ -182,6 +182,8 @@ test "each of a meal's figures is under its own name, and has its own part of th
 
   bite = viewer.tab.bounding_box(css(".bar")).width / F64(figures.sum())
   for k, name in ["pups", "babysitters", "hunters", "carried"] {
+    expect viewer.tab.texts(css(".haul span.{name}")).flat_map(text => numbers_in(text))
+      == [figures[k]]
     expect viewer.tab.bounding_box(css(".bar .{name}")).width.is_near(F64(figures[k]) * bite, 0.5)
   }
 }

@@ -65,7 +65,7 @@ pub fn PackReport.of(pack: Pack, number: Size) -> PackReport {
   PackReport {
     name: words.pack_name(number),
     den: pack.den.at,
-    news: news(pack, number),
+    news: words.news(pack, number),
     tally: if pack.council.stage is :rallying(rally) {
       Tally { votes: rally.voters.size, threshold: rally.threshold }
     } else {
@@ -136,37 +136,4 @@ fn reason_for_holding_back(pack: Pack, id: DogId) -> Doing {
 // Hunters that come home with nothing gather at the den too.
 fn is_home_with_meat(pack: Pack) -> Bool {
   pack.hunt is some(hunt) and hunt.phase is :sharing and hunt.has_killed and pack.larder.haul > 0
-}
-
-fn news(pack: Pack, number: Size) -> Text {
-  if pack.council.stage is :rallying(rally) {
-    proposer = words.dog_name(DogAddress { pack: number, dog: rally.proposer })
-    rank = pack.council.members[rally.proposer].rank
-    verb = if rally.voters.size < rally.threshold { "proposes a hunt" } else { "has the votes" }
-    return "{proposer} the {rank.name} {verb}."
-  }
-
-  hunt = pack.hunt else return resting_news(pack)
-  match hunt.phase {
-    :chasing(_, _) => "{hunt.hunters.size} hunters are after the antelope."
-    :killing(_) => "They've caught one."
-    :returning => if pack.larder.carried() > 0 {
-      "The hunters are bringing meat home."
-    } else if hunt.has_killed {
-      "They were too full to carry any."
-    } else {
-      "The antelope got away."
-    }
-    :sharing => if pack.larder.carried() > 0 {
-      "Pups eat first, and then babysitters."
-    } else {
-      "The hunters are home."
-    }
-  }
-}
-
-fn resting_news(pack: Pack) -> Text {
-  if pack.timing.lull() is some(:after_failing) { return "Too few sneezed, so nobody goes." }
-  asleep = pack.ids().count(id => pack.is_asleep(id))
-  "Resting, with {asleep} of {pack.dogs.size} asleep."
 }

@@ -113,15 +113,15 @@ pub fn Session.apply(edit self, touch: Touch) -> Text? {
 }
 
 fn Session.tickle(edit self, aim: Aim) -> Text {
-  address = aim.pick_dog(@world) else return "There's no nose there to tickle."
+  address = aim.pick_dog(@world) else return words.no_dog_to_tickle
   @watched = address.pack
   @notebook.note_touch(@world, address)
   outcome = @world.tickle(address)
-  words.remark(@world.packs[address.pack], address, outcome)
+  words.tickle_remark(@world.packs[address.pack], address, outcome)
 }
 
 fn Session.soothe(edit self, aim: Aim) -> Text {
-  address = aim.pick_dog(@world) else return "There's no dog there to soothe."
+  address = aim.pick_dog(@world) else return words.no_dog_to_soothe
   @watched = address.pack
   soothing = @world.soothe(address)
   if soothing.is_asleep() { @notebook.note_touch(@world, address) }
@@ -145,8 +145,8 @@ fn Session.drag(edit self, part: Drag) {
 fn Session.find_rally(edit self) -> Text? {
   here = @world.packs[@watched].den.at
   fresh = @pack_numbers().filter(k => k != @watched and rally.has_just_begun(@world.packs[k]))
-  @watched = fresh.min_by(k => (@world.packs[k].den.at - here).length())
-    else return "No rally is starting just now. A tickle might help."
+  @watched =
+    fresh.min_by(k => (@world.packs[k].den.at - here).length()) else return words.no_rally_to_find
   none
 }
 

@@ -65,6 +65,11 @@ test "finding a rally turns to another pack that has one" {
   expect session.watched != 0 and session.report().tally is not none
 }
 
+test "finding a rally says so when no other pack has one" {
+  var session = lone_visit()
+  expect session.apply(:find_rally) == "No rally is starting just now. A tickle might help."
+}
+
 test "a tickle that misses says so" {
   var session = Session()
   expect session.apply(:tickle(:place(plain.size * 2, 1))) == "There's no nose there to tickle."

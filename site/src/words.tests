@@ -17,7 +17,7 @@ test "a sneeze during any part of a hunt is told where the hunters really are" {
     for dog in world.packs[k].ids() {
       address = DogAddress { pack: k, dog }
       if world.tickle(address) != :sneezed(:no_rally) { continue }
-      said = remark(world.packs[k], address, :sneezed(:no_rally))
+      said = tickle_remark(world.packs[k], address, :sneezed(:no_rally))
       expect said.contains("already left") == not are_home and said.contains("home") == are_home
       remarks.add(said.replace(dog_name(address), ""))
     }

@@ -32,17 +32,12 @@ pub fn voters(entry: Entry, pack: Size) -> Text {
   entry.verdict.rally.voters.map(dog => name(pack, dog)).join(", ")
 }
 
-// A meal is in the card's words.
 pub fn hunt(entry: Entry) -> Text? {
   match entry.sequel {
     :stayed => none
     :still_out => "Still out"
     :came_home(none) => "Came back with nothing"
-    :came_home(some(meal)) => {
-      eaten = "pups {meal.pups}, sitters {meal.babysitters}, hunters {meal.hunters}"
-      left = if meal.left > 0 { ", and {meal.left} left at the kill" } else { "" }
-      "{meal.haul} bites: {eaten}{left}"
-    }
+    :came_home(some(meal)) => words.meal(meal).map(phrase => phrase.text).join("")
   }
 }
 
