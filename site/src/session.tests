@@ -199,9 +199,10 @@ fn rallies_of_a_day(is_meddling: Bool) -> (Int, Int) {
   (rallies, checksum)
 }
 
-// These figures were taken before there was a notebook. Only a change that's meant to alter what
-// the dogs do should need new ones.
-test "watching changes nothing, so the same rallies close at the same moments as ever" {
+// These figures pin down what the dogs do all day, so they catch anything that disturbs the plain
+// or its dice by accident, as a notebook that did more than watch would. Only a change that's meant
+// to alter what the dogs do should need new ones.
+test "watching changes nothing, so a day's rallies close at known moments" {
   set_time_limit(5m)
   expect rallies_of_a_day(is_meddling: false) == (783, 726906187)
   expect rallies_of_a_day(is_meddling: true) == (803, 580871220)

@@ -1,5 +1,6 @@
-// A second notebook, kept the slow way from the ticket's words. It knows nothing of a step's
-// events, and forgets no touch and no rally.
+// A second notebook, kept the slow way from README.md's rules. It knows nothing of a step's events,
+// and forgets no touch and no rally, so it catches the real one missing a rally, counting it in the
+// wrong column or giving it another hunt's meal.
 import ../rules/council { Rank, Stage }
 import ../session { Session }
 import ../sim/dice { Dice }

@@ -47,8 +47,9 @@ test "the notebook is empty on arrival, and counts a rally that was open but not
   expect wording.total(session.notebook.diaries[laden].total) == "No rallies yet"
 }
 
-// These figures were taken before there was any soothing.
-test "a day in which no dog is soothed gives the same table as ever" {
+// This is the table of a day that nobody touches. Soothing mustn't sway any dog, or roll the
+// plain's dice, until a tap has sent one to sleep.
+test "a day in which no dog is soothed gives the table of an untouched plain" {
   set_time_limit(5m)
   var session = Session()
   _ = session.apply(:soothe(:place(plain.size * 2, 1)))
