@@ -23,8 +23,9 @@ pub type Lead { pub readonly to: Vec2, seconds_left: F32 = usual_seconds }
 
 pub fn Lead.new(to: Vec2) -> Lead { Lead { to } }
 
-// The lead that's left after a step, if any. A herd that will fall short gets its extra time before
-// the grass withers, and not when the time is up, or the grass would vanish and spring up again.
+// The lead that's left after a step, if any. Once the grass is due to wither, a herd gets its extra
+// time as soon as it's sure to fall short. If that waited until the time was up, the grass would
+// vanish and spring up again.
 pub fn Lead.after(self, seconds: F32, herd_at: Vec2) -> Lead? {
   (left, distance) = (max(@seconds_left - seconds, 0), (@to - herd_at).length())
   can_still_cover = if left > 0 { @seconds_left * closing_speed } else { 0 }
@@ -33,7 +34,7 @@ pub fn Lead.after(self, seconds: F32, herd_at: Vec2) -> Lead? {
     return Lead { to: @to, seconds_left: seconds_to_arrive(distance) }
   }
 
-  if left > 0 { Lead { to: @to, seconds_left: left } } else { none }
+  if left == 0 { none } else { Lead { to: @to, seconds_left: left } }
 }
 
 fn seconds_to_arrive(distance: F32) -> F32 {

@@ -49,7 +49,8 @@ pub fn Timing.open_rally(edit self) { (@rally_left, @lull_left) = (rally_seconds
 
 pub fn Timing.begin_cheer(edit self) { @rally_left = cheer_seconds }
 
-// `max` would keep a NaN, and the prover can't tell that no step ever brings one.
+// `max` would keep a NaN. No step brings one, but the prover can't tell, and this way `tickle` can
+// claim its four seconds with no exception.
 pub fn Timing.give_grace(edit self) {
   @rally_left = if @rally_left > grace_seconds { @rally_left } else { grace_seconds }
 }
