@@ -11,7 +11,7 @@ You need Stet, and a browser with WebGPU.
 
     stet run      # serves the page at http://127.0.0.1:8080
     stet prove    # proves the claims
-    stet test     # runs the tests, which takes about ten minutes and needs Chromium
+    stet test     # runs the tests, which takes 10 to 20 minutes and needs Chromium
 
 To send a pack hunting, open the page in a window of about 1280 by 800.
 

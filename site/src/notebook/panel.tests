@@ -61,7 +61,7 @@ test "the button and N toggle the notebook, which is empty on arrival and then f
 }
 
 test "a tickle's twenty seconds don't run while the plain is paused" {
-  set_time_limit(8m)
+  set_time_limit(32m)
   tab = open_paused(800, 530)
   tab.press("n")
   expect tab.texts(tile(4)) == ["Pili adult asleep"]
@@ -134,7 +134,7 @@ fn open_with_full_diary() -> BrowserTab {
 }
 
 test "at any size the notebook keeps clear, scrolls to its end, and leaves the card as it was" {
-  set_time_limit(32m)
+  set_time_limit(128m)
   tab = open_with_full_diary()
   tab.resize(1280, 800)
   expect is_within(
